@@ -1,0 +1,27 @@
+# Notes
+
+## Open questions
+- **Must new costs be whole numbers?** SPEC.md asks for the smallest change from an exact linear
+  solver, and that answer can have fractions, even though the input is whole. So new costs are exact
+  fractions, and are never rounded, since rounding could let a rival win. A system that only takes
+  whole numbers would need an integer search on top of this one, which is a much harder problem.
+- **Is a tie good enough?** SPEC.md says "a shortest one", so it is. The smallest change leaves a
+  route tied with the rivals that forced it, and a system that splits traffic among equal paths will
+  use those too.
+- **What if a current cost is outside its own range?** "All costs stay in range" and "nothing is
+  changed" could then disagree, so that input is refused.
+
+## What must always hold
+1. With the new costs, no path between the ends of one of my routes is cheaper than that route.
+2. My locked edges never change, and every cost stays in its range.
+3. If my routes are already shortest, nothing is changed.
+4. No costs that favor my routes are a smaller total change than the ones that I'm given.
+5. I'm told that it's impossible only when no allowed costs favor all of my routes.
+6. Every change names at least one rival path, and each would beat its route if that change were
+   undone.
+
+## Other rules
+- The total change is the sum of how far each edge's cost moves, up or down.
+- Costs and ranges can't be negative, since a loop that paid its travelers would leave no path
+  shortest.
+- A route that visits a node twice is refused. A route of one node and no edges is accepted.
