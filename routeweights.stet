@@ -3,10 +3,16 @@
 
 pub module
 
+import ./src/costs
+import ./src/fraction
 import ./src/network
+
+pub type Positive = fraction.Positive
 
 pub type Allowed = network.Allowed
 pub type Edge = network.Edge
 pub type Path = network.Path
 pub type InputError = network.InputError
 pub type PathError = network.PathError
+pub type Costs = costs.Costs
+pub type Fraction = fraction.Fraction

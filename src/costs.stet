@@ -1,0 +1,54 @@
+// A cost for each edge of a network.
+
+import big { Integer }
+import ./fraction { Fraction, Positive }
+import ./network { Edge, Path }
+
+// The costs share a denominator, so that paths can be added up and compared as whole numbers.
+pub data Costs { numerators: List<Integer>, denominator: Positive }
+
+pub fn Costs.current(edges: [Edge]) -> Costs {
+  claim result.denominator.value() == 1 and result.numerators.size == edges.size
+  claim every index, edge in edges { result.numerators[index].value() == edge.cost }
+
+  Costs {
+    numerators: edges.map(edge => Integer.from_int(edge.cost)),
+    denominator: Integer.from_int(1),
+  }
+}
+
+pub fn Costs.of_edge(self, edge: Size) -> Fraction {
+  require edge < @numerators.size
+  claim result.numerator.value() * @denominator.value()
+    == @numerators[edge].value() * result.denominator.value()
+
+  Fraction(@numerators[edge], @denominator)
+}
+
+pub fn Costs.of_path(self, path: Path) -> Fraction {
+  require path.edges.all(edge => edge < @numerators.size)
+
+  Fraction(@scaled_sum(path.edges), @denominator)
+}
+
+// Returns none if some cost isn't a whole number.
+pub fn Costs.to_ints(self) -> List<Int>? {
+  claim if result is some(ints) { ints.size == @numerators.size }
+  claim if result is some(ints) {
+    every edge, whole in ints { whole * @denominator.value() == @numerators[edge].value() }
+  }
+
+  var ints = List<Int>()
+  for numerator in @numerators {
+    ints.push(try Fraction { numerator, denominator: copy @denominator }.to_int())
+  }
+
+  ints
+}
+
+// The total cost of these edges, times the denominator.
+internal fn Costs.scaled_sum(self, edges: [Size]) -> Integer {
+  var sum = Integer.from_int(0)
+  for edge in edges { sum = sum.add(@numerators[edge]) }
+  sum
+}

@@ -1,0 +1,43 @@
+// Exact fractions of any size.
+
+import big { Integer }
+
+pub type Positive = Integer where it.sign() > 0
+
+// Every Fraction that the package returns is in lowest terms, so == compares their values.
+pub data Fraction { numerator: Integer, denominator: Positive }
+
+pub fn Fraction.new(numerator: Integer, denominator: Positive) -> Fraction {
+  claim result.numerator.value() * denominator.value()
+    == numerator.value() * result.denominator.value()
+
+  common = gcd(numerator, denominator)
+  Fraction {
+    numerator: divide_exactly(numerator, common),
+    denominator: divide_exactly(denominator, common),
+  }
+}
+
+// Returns none if the fraction isn't a whole number, or doesn't fit in an Int.
+pub fn Fraction.to_int(self) -> Int? {
+  claim if result is some(whole) { whole * @denominator.value() == @numerator.value() }
+
+  division = @numerator.div_rem_truncated(@denominator) else panic("a denominator is positive")
+  if division.remainder.is_zero() { division.quotient.to_int() } else { none }
+}
+
+Fraction is Shown {
+  fn text(self) -> Text {
+    if @denominator.to_int() == 1 { "{@numerator}" } else { "{@numerator}/{@denominator}" }
+  }
+}
+
+pub fn gcd(a: Integer, b: Integer) -> Integer { a.magnitude.gcd(b.magnitude).to_integer() }
+
+pub fn divide_exactly(number: Integer, divisor: Integer) -> Integer {
+  claim result.value() * divisor.value() == number.value()
+
+  division = number.div_rem_truncated(divisor) else panic("the divisor isn't 0")
+  if not division.remainder.is_zero() { panic("the divisor is a factor of the number") }
+  division.quotient
+}
