@@ -1,0 +1,184 @@
+// A small exact linear solver. It finds the least sum of some variables, each between 0 and a bound
+// of its own, under constraints that may be added between one solve and the next.
+//
+// It uses the dual simplex method. That starts with every variable at 0, where the sum is least,
+// and mends one broken constraint at a time, so each solve carries on from the last one's answer.
+
+import big { Integer }
+import ./fraction { Positive, divide_exactly, gcd }
+import ./row { Row, Term }
+
+// The caller's variables are numbered from 0. The next number stands for the negated sum, and is
+// followed by a slack variable for each constraint. Every variable that isn't basic is 0.
+pub type Solver {
+  bounds: List<Int>,
+
+  // The rows hold bound - x in place of a reflected variable x.
+  is_reflected: List<Bool>,
+
+  rows: List<Row> = [],
+
+  // Its coefficients are the rates at which the variables would raise the sum. None is negative.
+  objective: Row,
+
+  constraint_count: Size = 0,
+}
+
+// How much a constraint counts in the solver's reasoning. Constraints are numbered in the order
+// that they were added, and those that don't count are left out.
+pub data Multiplier { constraint: Size, weight: Integer }
+
+// Adding up the constraints, each times weight / scale, shows that no sum could be smaller.
+pub data Optimum {
+  numerators: List<Integer>,
+  denominator: Positive,
+  multipliers: List<Multiplier>,
+  scale: Positive,
+}
+
+// Adding up the constraints of an infeasible problem, each times its weight, gives one that can't
+// be met within the bounds.
+pub type Verdict = optimal(Optimum) | infeasible(List<Multiplier>)
+
+pub fn Solver.new(take bounds: List<Int>) -> Solver {
+  require bounds.all(bound => bound >= 0)
+
+  one = Integer.from_int(1)
+  terms = List.filled_by(bounds.size, variable => Term { variable, coefficient: one })
+  objective = Row { basic: bounds.size, scale: one, terms, constant: Integer.from_int(0) }
+  Solver { is_reflected: List.filled(bounds.size, false), bounds, objective }
+}
+
+// Adds the constraint that the terms add up to at most the limit. No two may share a variable.
+pub fn Solver.constrain(edit self, take terms: List<Term>, take limit: Integer) {
+  terms.retain(term => not term.coefficient.is_zero())
+  terms.sort_by(term => term.variable)
+  for edit term in terms {
+    if @is_reflected[term.variable] {
+      limit = limit.sub(term.coefficient.mul_int(@bounds[term.variable]))
+      term.coefficient = term.coefficient.neg()
+    }
+  }
+
+  slack = @first_slack() + @constraint_count
+  var added = Row { basic: slack, scale: Integer.from_int(1), terms, constant: limit }
+  for row in @rows { added.eliminate(row) }
+  @rows.push(added)
+  @constraint_count += 1
+}
+
+pub fn Solver.solve(edit self) -> Verdict {
+  while @leaving_row() is some(index) {
+    if not @rows[index].constant.negative { @reflect(index) }
+    at = @entering_term(@rows[index]) else return :infeasible(@multipliers(@rows[index]))
+    @pivot(index, at)
+  }
+
+  :optimal(@optimum())
+}
+
+fn Solver.first_slack(self) -> Size { @bounds.size + 1 }
+
+// Chooses a row whose basic variable is out of bounds. Taking the lowest variable, here and among
+// ties in entering_term, is Bland's rule, which can't go round in circles.
+fn Solver.leaving_row(self) -> Size? {
+  var best: Size? = none
+  for index, row in @rows {
+    if best is some(other) and @rows[other].basic < row.basic { continue }
+    if @is_out_of_bounds(row) { best = index }
+  }
+
+  best
+}
+
+fn Solver.is_out_of_bounds(self, row: Row) -> Bool {
+  if row.constant.negative { return true }
+  @bounds.get(row.basic) is some(bound) and row.constant.compare(row.scale.mul_int(bound)) > 0
+}
+
+// Turns a basic variable that's above its bound into one that's below 0.
+fn Solver.reflect(edit self, index: Size) {
+  variable = @rows[index].basic
+  @rows[index].reflect(@bounds[variable])
+  @is_reflected[variable] = not @is_reflected[variable]
+}
+
+// Chooses the term that lifts a negative basic variable at the least cost to the sum. If none can
+// lift it, the constraints can't be met.
+fn Solver.entering_term(self, row: Row) -> Size? {
+  var best: Size? = none, best_rate = Integer.from_int(0)
+  for at, term in row.terms {
+    if not term.coefficient.negative { continue }
+    rate = @rate(term.variable)
+    if best is some(other) {
+      // This compares rate / -coefficient for the two terms, without dividing.
+      if rate.mul(row.terms[other].coefficient).compare(best_rate.mul(term.coefficient)) <= 0 {
+        continue
+      }
+    }
+
+    (best, best_rate) = (at, rate)
+  }
+
+  best
+}
+
+fn Solver.rate(self, variable: Size) -> Integer {
+  at = @objective.find(variable) else return Integer.from_int(0)
+  @objective.terms[at].coefficient
+}
+
+fn Solver.pivot(edit self, index: Size, at: Size) {
+  var row = @rows.swap_remove(index)
+  row.solve_for(at)
+  for edit other in @rows { other.eliminate(row) }
+  @objective.eliminate(row)
+  @rows.push(row)
+}
+
+// A row is a sum of multiples of the constraints, and each one's slack records which multiple.
+fn Solver.multipliers(self, row: Row) -> List<Multiplier> {
+  terms = row.terms + [Term { variable: row.basic, coefficient: row.scale }]
+  terms
+    .filter(term => term.variable >= @first_slack())
+    .map(term => Multiplier {
+      constraint: term.variable - @first_slack(),
+      weight: term.coefficient,
+    })
+    .sorted_by(multiplier => multiplier.constraint)
+}
+
+fn Solver.optimum(self) -> Optimum {
+  denominator = @common_denominator()
+  var numerators = List.filled(@bounds.size, Integer.from_int(0))
+  for row in @rows {
+    if row.basic < @bounds.size {
+      numerators[row.basic] = divide_exactly(row.constant.mul(denominator), row.scale)
+    }
+  }
+
+  for variable, bound in @bounds {
+    if @is_reflected[variable] {
+      numerators[variable] = denominator.mul_int(bound).sub(numerators[variable])
+    }
+  }
+
+  Optimum {
+    numerators,
+    denominator,
+    multipliers: @multipliers(@objective),
+    scale: @objective.scale,
+  }
+}
+
+// The least number that makes all of the caller's variables whole.
+fn Solver.common_denominator(self) -> Integer {
+  var common = Integer.from_int(1)
+  for row in @rows {
+    if row.basic < @bounds.size {
+      common = common.mul(divide_exactly(row.scale, gcd(row.scale, row.constant.mul(common))))
+    }
+  }
+
+  common
+}

@@ -1,0 +1,92 @@
+import ./fraction { Fraction }
+
+fn Solver.at_most(edit self, coefficients: [Int], limit: Int) {
+  terms = List.filled_by(coefficients.size, variable => Term {
+    variable,
+    coefficient: Integer.from_int(coefficients[variable]),
+  })
+
+  @constrain(terms, Integer.from_int(limit))
+}
+
+fn values(verdict: Verdict) -> Text {
+  :optimal(optimum) = verdict else return "infeasible"
+  optimum.numerators.map(n => "{Fraction(n, optimum.denominator)}").join(" ")
+}
+
+test "with nothing in the way, every variable is 0" {
+  var solver = Solver([5, 5])
+  solver.at_most([1, -1], 0)
+  expect values(solver.solve()) == "0 0"
+}
+
+test "the answer may be a fraction" {
+  var solver = Solver([9, 9, 9])
+  for pair in [[-1, -1, 0], [0, -1, -1], [-1, 0, -1]] { solver.at_most(pair, -1) }
+  expect values(solver.solve()) == "1/2 1/2 1/2"
+}
+
+test "a variable stops at its bound, and comes back if a later constraint needs it to" {
+  var solver = Solver([3, 20])
+  solver.at_most([-2, -1], -10)
+  expect values(solver.solve()) == "3 4"
+  solver.at_most([1, 0], 1)
+  expect values(solver.solve()) == "1 8"
+}
+
+test "only the constraints that clash are blamed" {
+  var solver = Solver([9, 9, 9])
+  solver.at_most([1, -1, 0], -1)
+  solver.at_most([0, 0, -1], -4)
+  solver.at_most([-1, 1, 0], 0)
+  expect solver.solve() is :infeasible(blamed) and blamed.map(it => it.constraint) == [0, 2]
+}
+
+type Coefficient = Int where -3 <= it <= 3
+type Bound = Int where 0 <= it <= 6
+type Limit = Int where -8 <= it <= 12
+data Inequality { coefficients: [Coefficient; 4], limit: Limit }
+
+// By linear programming duality, an answer that passes these checks is the right one.
+test "every verdict comes with multipliers that bear it out" (
+  bounds: [Bound; 4],
+  system: List<Inequality>,
+) {
+  var solver = Solver(bounds.map(bound => Int(bound)))
+  for index, inequality in system {
+    solver.at_most(inequality.coefficients.map(n => Int(n)), inequality.limit)
+    match solver.solve() {
+      :infeasible(multipliers) => expect least_sum(bounds, system, multipliers, 0) > 0
+      :optimal(optimum) => {
+        point = optimum.numerators.map(n => small(n))
+        (denominator, scale) = (small(optimum.denominator), small(optimum.scale))
+        expect every i, value in point { 0 <= value <= bounds[i] * denominator }
+        expect system[..=index].all(added => is_met(added, point, denominator))
+        expect point.sum() * scale
+          == least_sum(bounds, system, optimum.multipliers, scale) * denominator
+      }
+    }
+  }
+}
+
+fn small(number: Integer) -> Int { number.to_int() else panic("the test's numbers are small") }
+
+fn is_met(inequality: Inequality, point: [Int], denominator: Int) -> Bool {
+  var sum = 0
+  for i, value in point { sum += inequality.coefficients[i] * value }
+  sum <= inequality.limit * denominator
+}
+
+// The least that scale × the sum can be, given only the bounds and the weighted constraints' total.
+fn least_sum(bounds: [Bound], system: [Inequality], multipliers: [Multiplier], scale: Int) -> Int {
+  var rates = [scale; 4], least = 0
+  for multiplier in multipliers {
+    (weight, inequality) = (small(multiplier.weight), system[multiplier.constraint])
+    if weight <= 0 { panic("a weight is positive") }
+    least -= weight * inequality.limit
+    for i in 0..4 { rates[i] += weight * inequality.coefficients[i] }
+  }
+
+  for i, bound in bounds { least += min(rates[i], 0) * bound }
+  least
+}
