@@ -46,6 +46,10 @@ pub fn Costs.to_ints(self) -> List<Int>? {
   ints
 }
 
+internal fn Costs.is_cheaper(self, edges: [Size], other_edges: [Size]) -> Bool {
+  @scaled_sum(edges).compare(@scaled_sum(other_edges)) < 0
+}
+
 // The total cost of these edges, times the denominator.
 internal fn Costs.scaled_sum(self, edges: [Size]) -> Integer {
   var sum = Integer.from_int(0)
