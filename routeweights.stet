@@ -5,7 +5,10 @@ pub module
 
 import ./src/costs
 import ./src/fraction
+import ./src/fitting
 import ./src/network
+import ./src/outcome
+import ./src/rivals
 
 pub type Positive = fraction.Positive
 
@@ -16,3 +19,17 @@ pub type InputError = network.InputError
 pub type PathError = network.PathError
 pub type Costs = costs.Costs
 pub type Fraction = fraction.Fraction
+pub type Rival = rivals.Rival
+pub type Reason = fitting.Reason
+pub type Outcome = outcome.Outcome
+pub type Adjustment = outcome.Adjustment
+pub type Conflict = outcome.Conflict
+
+// Finds the smallest total change of costs that makes every route a shortest path between its ends.
+pub fn solve(edges: [Edge], routes: [Path]) -> Outcome fails InputError {
+  network.validate(edges, routes)
+  match fitting.propose(edges, routes) {
+    :fitted(fit) => :adjusted(outcome.adjustment(edges, fit.costs))
+    :impossible(reasons) => :impossible(Conflict { reasons })
+  }
+}

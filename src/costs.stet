@@ -56,3 +56,13 @@ internal fn Costs.scaled_sum(self, edges: [Size]) -> Integer {
   for edge in edges { sum = sum.add(@numerators[edge]) }
   sum
 }
+
+// The sum of how far each cost is from its edge's current one, times the denominator.
+internal fn Costs.scaled_change(self, edges: [Edge]) -> Integer {
+  var sum = Integer.from_int(0)
+  for index, edge in edges {
+    sum = sum.add(@numerators[index].sub(@denominator.mul_int(edge.cost)).abs())
+  }
+
+  sum
+}

@@ -58,7 +58,7 @@ fn shortcuts(route: Path, shortest: Path, costs: Costs) -> List<Path> {
 pub data Imbalance { edge: Size, excess: Int }
 
 // Returns the edges that matter when a route is compared with a rival. Those that both take cancel.
-pub fn Rival.imbalances(self, routes: [Path]) -> List<Imbalance> {
+internal fn Rival.imbalances(self, routes: [Path]) -> List<Imbalance> {
   var excesses = Map<Size, Int>()
   for edge in routes[@route].edges { excesses.get_or_insert(edge, 0) += 1 }
   for edge in @path.edges { excesses.get_or_insert(edge, 0) -= 1 }

@@ -1,0 +1,143 @@
+import ./src/samples { Sample, alternatives, length, road, routes_through, sample, street }
+
+fn adjust(edges: [Edge], routes: [Str]) -> Adjustment {
+  :adjusted(adjustment) = solve(edges, routes_through(edges, routes)) else panic("it's possible")
+  adjustment
+}
+
+fn refute(edges: [Edge], routes: [Str]) -> Conflict {
+  :impossible(conflict) = solve(edges, routes_through(edges, routes)) else panic("it's impossible")
+  conflict
+}
+
+test "routes that are already shortest change nothing, even in a tie" {
+  edges = [road("A", "B", 1), road("B", "C", 1), road("A", "C", 2)]
+  expect adjust(edges, ["A B C", "A C"]).costs.to_ints() == [1, 1, 2]
+  expect adjust(edges, []).costs.to_ints() == [1, 1, 2]
+  expect adjust([], ["A"]).total_change.to_int() == 0
+}
+
+test "one change to a shared edge is preferred to a change for each rival" {
+  edges = [
+    road("A", "B", 9),
+    road("A", "X", 2),
+    road("X", "B", 2),
+    road("A", "Y", 3),
+    road("Y", "B", 3),
+  ]
+  adjustment = adjust(edges, ["A B"])
+  expect adjustment.total_change.to_int() == 5
+  expect adjustment.costs.to_ints() is some(costs) and costs[0] <= 6
+}
+
+test "locks and ranges move the change to other edges" {
+  edges = [road("A", "B", 9, :between(7, 9)), road("A", "X", 2, :locked), road("X", "B", 2)]
+  expect adjust(edges, ["A B"]).costs.to_ints() is some(costs) and costs[1] == 2
+  tight = [edges[0], edges[1], road("X", "B", 2, :between(2, 5))]
+  expect adjust(tight, ["A B"]).costs.to_ints() == [7, 2, 5]
+}
+
+// Each two spokes together have to rise by 1, to match the locked rim between their ends.
+fn wheel() -> List<Edge> {
+  spokes = ["A", "B", "C"].map(node => street("Hub", node, 1))
+  spokes + [("A", "B"), ("B", "C"), ("C", "A")].map(((from, to)) => road(from, to, 3, :locked))
+}
+
+test "the smallest change may be a fraction" {
+  adjustment = adjust(wheel(), ["A B", "B C", "C A"])
+  expect every spoke in 0..3 { "{adjustment.costs.of_edge(spoke)}" == "3/2" }
+  expect "{adjustment.total_change}" == "3/2" and adjustment.costs.to_ints() is none
+}
+
+test "costs may be as large as an Int holds" {
+  top = Int.max_value()
+  edges = [
+    road("A", "B", top, :between(0, top)),
+    road("B", "C", top, :between(0, top)),
+    road("A", "C", 0, :locked),
+  ]
+  adjustment = adjust(edges, ["A B C"])
+  expect adjustment.costs.to_ints() == [0, 0, 0]
+  expect "{adjustment.total_change}" == "18446744073709551614"
+}
+
+test "routes that can each be favored may be impossible together" {
+  edges = [
+    street("A", "B", 2, :between(1, 99)),
+    street("B", "C", 2, :between(1, 99)),
+    street("A", "C", 2),
+  ]
+  routes = ["A B C", "A C B"]
+  _ = adjust(edges, [routes[each(0, 1)]])
+  expect refute(edges, routes).reasons.map(reason => "{reason.rival.path}") == ["A > C", "A > B"]
+}
+
+test "bad input is refused" {
+  expect solve([road("A", "B", 100)], []) fails :cost_out_of_range(0)
+}
+
+// The model tries every way to give each edge a multiple of 1 / parts, and returns the least total
+// change that favors the routes, in those parts.
+fn least_change(problem: Sample, parts: Int) -> Int? {
+  contests =
+    problem.routes.flat_map(route => alternatives(problem.edges, route).map(path => (route, path)))
+  ranges = problem.edges.map(edge => range_of(edge))
+  var costs = ranges.map(range => range.0 * parts), least: Int? = none
+  loop {
+    if contests.all(((route, path)) => length(route, costs) <= length(path, costs)) {
+      var change = 0
+      for index, edge in problem.edges { change += (costs[index] - edge.cost * parts).abs() }
+      least = min(least else change, change)
+    }
+
+    var carry = 0
+    while carry < costs.size and costs[carry] == ranges[carry].1 * parts {
+      costs[carry] = ranges[carry].0 * parts
+      carry += 1
+    }
+
+    if carry == costs.size { return least }
+    costs[carry] += 1
+  }
+}
+
+fn range_of(edge: Edge) -> (Int, Int) {
+  match edge.allowed {
+    :locked => (edge.cost, edge.cost)
+    :between(lowest, highest) => (lowest, highest)
+  }
+}
+
+// Returns the costs times their denominator, and that denominator.
+fn scaled(given: Costs) -> (List<Int>, Int) {
+  numerators = given.numerators.map(numerator => numerator.to_int() else panic("it's small"))
+  (numerators, given.denominator.to_int() else panic("it's small"))
+}
+
+test "the answer is the one that trying all costs gives" {
+  problem = sample(each(0..300), 4, 6, 2)
+  match solve(problem.edges, problem.routes) {
+    :impossible(_) => expect least_change(problem, 2) is none
+    :adjusted(adjustment) => {
+      parts = 2 * scaled(adjustment.costs).1
+      total = adjustment.total_change
+      expect least_change(problem, parts) is some(least)
+        and total.numerator.mul_int(parts) == total.denominator.mul_int(least)
+    }
+  }
+}
+
+// Only about three of these answers in a thousand have fractions.
+test "new costs are allowed, and no path beats a route" {
+  problem = sample(each(0..1000), 7, 18, 30)
+  :adjusted(adjustment) = solve(problem.edges, problem.routes) else return
+  (costs, parts) = scaled(adjustment.costs)
+  for index, edge in problem.edges {
+    expect range_of(edge).0 * parts <= costs[index] <= range_of(edge).1 * parts
+  }
+
+  for route in problem.routes {
+    expect alternatives(problem.edges, route)
+      .all(path => length(route, costs) <= length(path, costs))
+  }
+}

@@ -1,0 +1,85 @@
+// Fits costs to the routes: finds the rivals that win under the costs so far, forbids each to win,
+// and solves again. That ends, since a rival is never found twice and there are only so many.
+
+import big { Integer }
+import ./costs { Costs }
+import ./network { Edge, Path }
+import ./rivals { Rival, find_rivals }
+import ./row { Term }
+import ./search { Atlas }
+import ./simplex { Multiplier, Optimum, Solver }
+
+// The demand that a route cost no more than this rival, and how many times it's counted when such
+// demands are added up.
+pub data Reason { rival: Rival, weight: Integer }
+
+// Fitted costs come with reasons that show, when each counts for weight / scale, that no smaller
+// change would do.
+pub data Fit { costs: Costs, reasons: List<Reason>, scale: Integer }
+
+pub type Proposal = fitted(Fit) | impossible(List<Reason>)
+
+// The input has to be valid.
+pub fn propose(edges: [Edge], routes: [Path]) -> Proposal {
+  atlas = Atlas(edges)
+  var solver =
+    Solver(edges.flat_map(edge => [edge.highest() - edge.cost, edge.cost - edge.lowest()]))
+  var known = List<Rival>()
+  loop {
+    optimum = match solver.solve() {
+      :optimal(found) => found
+      :infeasible(multipliers) => return :impossible(reasons_for(multipliers, known))
+    }
+
+    costs = costs_at(optimum, edges)
+    winners = find_rivals(atlas, costs, routes)
+    if winners.is_empty() {
+      reasons = reasons_for(optimum.multipliers, known)
+      return :fitted(Fit { costs, reasons, scale: optimum.scale })
+    }
+
+    for rival in winners { forbid(edit solver, rival, edges, routes) }
+    known.append(winners)
+  }
+}
+
+// The solver has two variables for each edge, which say how far its cost rises and falls.
+fn rise(edge: Size) -> Size { 2 * edge }
+
+fn fall(edge: Size) -> Size { 2 * edge + 1 }
+
+// Adds the constraint that the rival costs at least as much as its route.
+fn forbid(edit solver: Solver, rival: Rival, edges: [Edge], routes: [Path]) {
+  var terms = List<Term>(), lead = Integer.from_int(0)
+  for imbalance in rival.imbalances(routes) {
+    (index, excess) = (imbalance.edge, Integer.from_int(imbalance.excess))
+    edge = edges[index]
+    lead = lead.sub(excess.mul_int(edge.cost))
+    if edge.cost < edge.highest() {
+      terms.push(Term { variable: rise(index), coefficient: excess })
+    }
+
+    if edge.cost > edge.lowest() {
+      terms.push(Term { variable: fall(index), coefficient: excess.neg() })
+    }
+  }
+
+  solver.constrain(terms, lead)
+}
+
+fn costs_at(optimum: Optimum, edges: [Edge]) -> Costs {
+  numerators = List.filled_by(edges.size, index => {
+    change = optimum.numerators[rise(index)].sub(optimum.numerators[fall(index)])
+    optimum.denominator.mul_int(edges[index].cost).add(change)
+  })
+
+  Costs { numerators, denominator: optimum.denominator }
+}
+
+// Each known rival made one constraint, in order.
+fn reasons_for(multipliers: [Multiplier], known: [Rival]) -> List<Reason> {
+  multipliers.map(multiplier => Reason {
+    rival: known[multiplier.constraint],
+    weight: multiplier.weight,
+  })
+}
