@@ -8,6 +8,7 @@ import ./src/fraction
 import ./src/fitting
 import ./src/network
 import ./src/outcome
+import ./src/reasons
 import ./src/rivals
 
 pub type Positive = fraction.Positive
@@ -20,16 +21,19 @@ pub type PathError = network.PathError
 pub type Costs = costs.Costs
 pub type Fraction = fraction.Fraction
 pub type Rival = rivals.Rival
-pub type Reason = fitting.Reason
+pub type Reason = reasons.Reason
 pub type Outcome = outcome.Outcome
 pub type Adjustment = outcome.Adjustment
+pub type Change = outcome.Change
 pub type Conflict = outcome.Conflict
+pub type Limit = outcome.Limit
+pub type Obstacle = outcome.Obstacle
 
 // Finds the smallest total change of costs that makes every route a shortest path between its ends.
 pub fn solve(edges: [Edge], routes: [Path]) -> Outcome fails InputError {
   network.validate(edges, routes)
   match fitting.propose(edges, routes) {
-    :fitted(fit) => :adjusted(outcome.adjustment(edges, fit.costs))
-    :impossible(reasons) => :impossible(Conflict { reasons })
+    :fitted(fit) => :adjusted(outcome.adjustment(edges, routes, fit.costs, fit.reasons))
+    :impossible(found) => :impossible(outcome.conflict(edges, routes, found))
   }
 }

@@ -72,6 +72,36 @@ test "routes that can each be favored may be impossible together" {
   expect refute(edges, routes).reasons.map(reason => "{reason.rival.path}") == ["A > C", "A > B"]
 }
 
+test "a change names the rivals that forced it, and no others" {
+  edges = [
+    road("A", "B", 9, :locked),
+    road("A", "X", 2),
+    road("X", "B", 2, :locked),
+    road("A", "Y", 4, :locked),
+    road("Y", "B", 4),
+    road("A", "Z", 20),
+    road("Z", "B", 20),
+  ]
+
+  changes = adjust(edges, ["A B"]).changes
+  expect changes.map(change => (change.edge, change.old_cost, "{change.new_cost}"))
+    == [(1, 2, "7"), (4, 4, "5")]
+  expect changes.map(change => change.rivals.map(rival => "{rival.path}"))
+    == [["A > X > B"], ["A > Y > B"]]
+}
+
+test "a conflict names the limits that stand in the way, and no others" {
+  edges = [
+    road("S", "A", 1, :locked),
+    road("A", "B", 9, :between(8, 9)),
+    road("A", "X", 2, :locked),
+    road("X", "B", 2, :between(2, 5)),
+  ]
+
+  expect refute(edges, ["S A B"]).limits.map(limit => (limit.edge, limit.obstacle))
+    == [(1, :cannot_fall), (2, :locked), (3, :cannot_rise)]
+}
+
 test "bad input is refused" {
   expect solve([road("A", "B", 100)], []) fails :cost_out_of_range(0)
 }
@@ -140,4 +170,43 @@ test "new costs are allowed, and no path beats a route" {
     expect alternatives(problem.edges, route)
       .all(path => length(route, costs) <= length(path, costs))
   }
+}
+
+test "every change is listed, with rivals that win if it's undone by the least amount" {
+  problem = sample(each(0..1000), 7, 18, 30)
+  :adjusted(adjustment) = solve(problem.edges, problem.routes) else return
+  (costs, parts) = scaled(adjustment.costs)
+  for index, edge in problem.edges {
+    listed = adjustment.changes.filter(change => change.edge == index)
+    expect listed.size == if costs[index] == edge.cost * parts { 0 } else { 1 }
+    [change] = listed else continue
+    expect change.old_cost == edge.cost and not change.rivals.is_empty()
+    expect change.new_cost.numerator.mul_int(parts)
+      == change.new_cost.denominator.mul_int(costs[index])
+
+    var undone = copy costs
+    undone[index] += (edge.cost * parts - costs[index]).sign()
+    for rival in change.rivals {
+      route = problem.routes[rival.route]
+      expect alternatives(problem.edges, route).has(rival.path)
+      expect length(rival.path, undone) < length(route, undone)
+    }
+  }
+}
+
+test "a conflict remains when all that it doesn't name is lifted" {
+  problem = sample(each(0..1000), 7, 18, 30)
+  :impossible(conflict) = solve(problem.edges, problem.routes) else return
+  var edges = problem.edges.map(edge => Edge { ..edge, allowed: :between(0, 1_000_000) })
+  for limit in conflict.limits {
+    (lowest, highest) = range_of(problem.edges[limit.edge])
+    edges[limit.edge].allowed = match limit.obstacle {
+      :locked => :locked
+      :cannot_fall => :between(lowest, 1_000_000)
+      :cannot_rise => :between(0, highest)
+    }
+  }
+
+  routes = conflict.reasons.map(reason => problem.routes[reason.rival.route])
+  expect solve(edges, routes) is :impossible(_)
 }

@@ -4,14 +4,11 @@
 import big { Integer }
 import ./costs { Costs }
 import ./network { Edge, Path }
+import ./reasons { Reason }
 import ./rivals { Rival, find_rivals }
 import ./row { Term }
 import ./search { Atlas }
 import ./simplex { Multiplier, Optimum, Solver }
-
-// The demand that a route cost no more than this rival, and how many times it's counted when such
-// demands are added up.
-pub data Reason { rival: Rival, weight: Integer }
 
 // Fitted costs come with reasons that show, when each counts for weight / scale, that no smaller
 // change would do.

@@ -1,18 +1,72 @@
-// What the caller is told.
+// What the caller is told: the changes and why each was needed, or why none would do.
 
 import ./costs { Costs }
-import ./fitting { Reason }
 import ./fraction { Fraction }
-import ./network { Edge }
+import ./network { Edge, Path }
+import ./reasons { Reason, loads }
+import ./rivals { Rival }
 
 pub type Outcome = adjusted(Adjustment) | impossible(Conflict)
 
-// The new costs of all the edges, and the sum of how far each has moved.
-pub data Adjustment { costs: Costs, total_change: Fraction }
+// The new costs of all the edges, the sum of how far each has moved, and those that did, in order.
+pub data Adjustment { costs: Costs, total_change: Fraction, changes: List<Change> }
 
-// No allowed costs keep all of these rivals from winning.
-pub data Conflict { reasons: List<Reason> }
+// Each rival ties with its route under the new costs, and would win if this edge's cost went any of
+// the way back.
+pub data Change { edge: Size, old_cost: Int, new_cost: Fraction, rivals: List<Rival> }
 
-pub fn adjustment(edges: [Edge], take costs: Costs) -> Adjustment {
-  Adjustment { total_change: Fraction(costs.scaled_change(edges), costs.denominator), costs }
+// Count each reason as many times as its weight. The routes then cost more in all than their rivals
+// do, even with each edge in `limits` as far in the routes' favor as it's allowed to go. The other
+// edges cancel out. So whatever the costs are, one of these rivals wins.
+pub data Conflict { reasons: List<Reason>, limits: List<Limit> }
+
+pub data Limit { edge: Size, obstacle: Obstacle }
+
+pub type Obstacle = locked | cannot_fall | cannot_rise
+
+pub fn adjustment(
+  edges: [Edge],
+  routes: [Path],
+  take costs: Costs,
+  reasons: [Reason],
+) -> Adjustment {
+  var changes = List<Change>()
+  for index, edge in edges {
+    direction = costs.numerators[index].compare(costs.denominator.mul_int(edge.cost))
+    if direction == 0 { continue }
+    rivals = rivals_pushing(index, direction, routes, reasons)
+    changes.push(Change {
+      edge: index,
+      old_cost: edge.cost,
+      new_cost: costs.of_edge(index),
+      rivals,
+    })
+  }
+
+  total_change = Fraction(costs.scaled_change(edges), costs.denominator)
+  Adjustment { costs, total_change, changes }
+}
+
+// A rival pushes up the edges that only it takes, and pushes down those that only its route takes.
+fn rivals_pushing(edge: Size, direction: Int, routes: [Path], reasons: [Reason]) -> List<Rival> {
+  reasons.filter_map(reason => {
+    (on_route, on_rival) =
+      (routes[reason.rival.route].edges.has(edge), reason.rival.path.edges.has(edge))
+    if on_rival != on_route and on_rival == (direction > 0) { reason.rival } else { none }
+  })
+}
+
+pub fn conflict(edges: [Edge], routes: [Path], take reasons: List<Reason>) -> Conflict {
+  var limits = List<Limit>()
+  for index, load in loads(reasons, routes, edges.size) {
+    if load.is_zero() { continue }
+    obstacle: Obstacle = match edges[index].allowed {
+      :locked => :locked
+      :between(_, _) => if load.negative { :cannot_rise } else { :cannot_fall }
+    }
+
+    limits.push(Limit { edge: index, obstacle })
+  }
+
+  Conflict { reasons, limits }
 }
