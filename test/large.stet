@@ -1,0 +1,72 @@
+// Solves a city's grid of streets, and prints how long that took. The routes are the shortest under
+// hidden costs, so there's an answer, and it can't be a larger change than those costs are.
+//
+// Its arguments are the grid's width, the number of routes, and how far the hidden costs stray.
+
+import graph
+import random
+import routeweights { Edge, Path, solve }
+
+const top_cost = 1000
+
+fn main() {
+  numbers = Env.args().map(argument => argument.to_int() else panic("each argument is a number"))
+  match numbers {
+    [width, route_count, spread] => run(width, route_count, spread)
+    [] => run(12, 60, 50)
+    else => panic("give three arguments, or none")
+  }
+}
+
+fn run(width: Int, route_count: Int, spread: Int) {
+  var rng = random.new(1)
+  ends = grid(width)
+  var edges = List<Edge>(), hidden = List<u32>(), hidden_change = 0
+  for (from, to) in ends {
+    cost = rng.between(1, 100)
+    is_locked = rng.chance(0.1)
+    hidden_cost = if is_locked { cost } else { rng.between(max(1, cost - spread), cost + spread) }
+    hidden.push(u32(hidden_cost))
+    hidden_change += (hidden_cost - cost).abs()
+    edges.push(Edge {
+      from: "{from}",
+      to: "{to}",
+      cost,
+      allowed: if is_locked { :locked } else { :between(1, top_cost) },
+      is_two_way: true,
+    })
+  }
+
+  city = graph.Network.undirected(width * width, ends) else panic("the streets are in the grid")
+  var routes = List<Path>()
+  for _ in 0..route_count {
+    (from, to) = (rng.below(width * width), rng.below(width * width))
+    found = city.shortest_path(from, to, hidden) else panic("a grid is connected")
+    routes.push(Path {
+      nodes: found.nodes.map(node => "{node}"),
+      edges: found.edges.map(edge => Size(edge)),
+    })
+  }
+
+  started = Clock.monotonic()
+  :adjusted(adjustment) = solve(edges, routes) else panic("the hidden costs favor every route")
+  total = adjustment.total_change
+  if total.numerator.compare(total.denominator.mul_int(hidden_change)) > 0 {
+    panic("the hidden costs are a smaller change")
+  }
+
+  Console.print(
+    "{edges.size} edges, {route_count} routes: {adjustment.changes.size} changes, "
+      + "{total} in all, in {Clock.monotonic() - started}"
+  )
+}
+
+fn grid(width: Int) -> List<(Int, Int)> {
+  var ends = List<(Int, Int)>()
+  for node in 0..width * width {
+    if node % width > 0 { ends.push((node - 1, node)) }
+    if node >= width { ends.push((node - width, node)) }
+  }
+
+  ends
+}
