@@ -67,10 +67,14 @@ pub fn Solver.constrain(edit self, take terms: List<Term>, take limit: Integer) 
   @constraint_count += 1
 }
 
-pub fn Solver.solve(edit self) -> Verdict {
-  while @leaving_row() is some(index) {
+// Pivots that don't raise the sum could go round in circles. So after `patience` of them in a row,
+// it follows Bland's rule until the sum rises. That's much slower, but it can't circle.
+pub fn Solver.solve(edit self, patience: Size = 50) -> Verdict {
+  var stalls = 0
+  while @leaving_row(stalls >= patience) is some(index) {
     if not @rows[index].constant.negative { @reflect(index) }
     at = @entering_term(@rows[index]) else return :infeasible(@multipliers(@rows[index]))
+    stalls = if @rate(@rows[index].terms[at].variable).is_zero() { stalls + 1 } else { 0 }
     @pivot(index, at)
   }
 
@@ -79,22 +83,35 @@ pub fn Solver.solve(edit self) -> Verdict {
 
 fn Solver.first_slack(self) -> Size { @bounds.size + 1 }
 
-// Chooses a row whose basic variable is out of bounds. Taking the lowest variable, here and among
-// ties in entering_term, is Bland's rule, which can't go round in circles.
-fn Solver.leaving_row(self) -> Size? {
-  var best: Size? = none
+// Chooses a row whose basic variable is out of bounds, which is normally the steepest. Bland's rule
+// takes the lowest variable instead, as entering_term does among ties.
+fn Solver.leaving_row(self, use_blands_rule: Bool) -> Size? {
+  var best: Size? = none, best_score = 0.0
   for index, row in @rows {
-    if best is some(other) and @rows[other].basic < row.basic { continue }
-    if @is_out_of_bounds(row) { best = index }
+    overshoot = @overshoot(row) else continue
+    score = if use_blands_rule { -F64(row.basic) } else { steepness(row, overshoot) }
+    if best is none or score > best_score { (best, best_score) = (index, score) }
   }
 
   best
 }
 
-fn Solver.is_out_of_bounds(self, row: Row) -> Bool {
-  if row.constant.negative { return true }
-  @bounds.get(row.basic) is some(bound) and row.constant.compare(row.scale.mul_int(bound)) > 0
+// How far the basic variable is out of bounds, times the row's scale.
+fn Solver.overshoot(self, row: Row) -> Integer? {
+  if row.constant.negative { return row.constant.neg() }
+  excess = row.constant.sub(row.scale.mul_int(try @bounds.get(row.basic)))
+  if excess.sign() > 0 { excess } else { none }
 }
+
+// The square of the distance to the nearest point at which the row's basic variable is in bounds.
+// This only orders the work, so a rough figure does no harm, and nor does a wrong one.
+fn steepness(row: Row, overshoot: Integer) -> F64 {
+  var length = rough_square(row.scale)
+  for term in row.terms { length += rough_square(term.coefficient) }
+  rough_square(overshoot) / length
+}
+
+fn rough_square(number: Integer) -> F64 { (number.to_float() else F64.infinity()).powi(2) }
 
 // Turns a basic variable that's above its bound into one that's below 0.
 fn Solver.reflect(edit self, index: Size) {

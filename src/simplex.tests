@@ -51,11 +51,12 @@ data Inequality { coefficients: [Coefficient; 4], limit: Limit }
 test "every verdict comes with multipliers that bear it out" (
   bounds: [Bound; 4],
   system: List<Inequality>,
+  is_patient: Bool,
 ) {
   var solver = Solver(bounds.map(bound => Int(bound)))
   for index, inequality in system {
     solver.at_most(inequality.coefficients.map(n => Int(n)), inequality.limit)
-    match solver.solve() {
+    match solver.solve(if is_patient { 50 } else { 0 }) {
       :infeasible(multipliers) => expect least_sum(bounds, system, multipliers, 0) > 0
       :optimal(optimum) => {
         point = optimum.numerators.map(n => small(n))
