@@ -1,5 +1,6 @@
 // Fits costs to the routes: finds the rivals that win under the costs so far, forbids each to win,
-// and solves again. That ends, since a rival is never found twice and there are only so many.
+// and solves again. That ends, since there are only so many rivals, and the solver only forgets one
+// when the total change has risen to another of its finitely many values.
 
 import big { Integer }
 import ./costs { Costs }
@@ -35,6 +36,7 @@ pub fn propose(edges: [Edge], routes: [Path]) -> Proposal {
       return :fitted(Fit { costs, reasons, scale: optimum.scale })
     }
 
+    solver.forget_loose_constraints()
     for rival in winners { forbid(edit solver, rival, edges, routes) }
     known.append(winners)
   }

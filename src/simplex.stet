@@ -5,7 +5,7 @@
 // and mends one broken constraint at a time, so each solve carries on from the last one's answer.
 
 import big { Integer }
-import ./fraction { Positive, divide_exactly, gcd }
+import ./fraction { Fraction, Positive, divide_exactly, gcd }
 import ./row { Row, Term }
 
 // The caller's variables are numbered from 0. The next number stands for the negated sum, and is
@@ -22,6 +22,7 @@ pub type Solver {
   objective: Row,
 
   constraint_count: Size = 0,
+  sum_when_forgetting: Fraction? = none,
 }
 
 // How much a constraint counts in the solver's reasoning. Constraints are numbered in the order
@@ -79,6 +80,20 @@ pub fn Solver.solve(edit self, patience: Size = 50) -> Verdict {
   }
 
   :optimal(@optimum())
+}
+
+// Drops the constraints that the last optimum meets with room to spare, so that pivots needn't keep
+// their rows up to date. That optimum still stands, but a later one may break them.
+//
+// It does nothing unless the sum has risen since the last time. Otherwise a caller that adds broken
+// constraints again could go on swapping the same ones in and out forever.
+pub fn Solver.forget_loose_constraints(edit self) {
+  sum = Fraction(@objective.constant.neg(), @objective.scale)
+  if @sum_when_forgetting == sum { return }
+  @sum_when_forgetting = sum
+
+  first_slack = @first_slack()
+  @rows.retain(row => row.basic < first_slack or row.constant.is_zero())
 }
 
 fn Solver.first_slack(self) -> Size { @bounds.size + 1 }

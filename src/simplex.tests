@@ -1,5 +1,3 @@
-import ./fraction { Fraction }
-
 fn Solver.at_most(edit self, coefficients: [Int], limit: Int) {
   terms = List.filled_by(coefficients.size, variable => Term {
     variable,
@@ -40,6 +38,22 @@ test "only the constraints that clash are blamed" {
   solver.at_most([0, 0, -1], -4)
   solver.at_most([-1, 1, 0], 0)
   expect solver.solve() is :infeasible(blamed) and blamed.map(it => it.constraint) == [0, 2]
+}
+
+test "a loose constraint is forgotten, but only once the sum has risen" {
+  var solver = Solver([9])
+  solver.at_most([-1], -2)
+  solver.at_most([1], 4)
+  expect values(solver.solve()) == "2"
+  solver.forget_loose_constraints()
+  solver.at_most([1], 6)
+  expect values(solver.solve()) == "2"
+  solver.forget_loose_constraints()
+
+  solver.at_most([-1], -5)
+  expect values(solver.solve()) == "5"
+  solver.at_most([-1], -7)
+  expect values(solver.solve()) == "infeasible"
 }
 
 type Coefficient = Int where -3 <= it <= 3
