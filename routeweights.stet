@@ -3,6 +3,7 @@
 
 pub module
 
+import ./src/check_costs { confirms_favor }
 import ./src/costs
 import ./src/fraction
 import ./src/fitting
@@ -10,6 +11,7 @@ import ./src/network
 import ./src/outcome
 import ./src/reasons
 import ./src/rivals
+import ./src/rules { favors }
 
 pub type Positive = fraction.Positive
 
@@ -31,9 +33,18 @@ pub type Obstacle = outcome.Obstacle
 
 // Finds the smallest total change of costs that makes every route a shortest path between its ends.
 pub fn solve(edges: [Edge], routes: [Path]) -> Outcome fails InputError {
+  claim succeeds == network.is_valid_input(edges, routes)
+  claim if succeeds and result is :adjusted(adjustment) { favors(adjustment.costs, edges, routes) }
+
   network.validate(edges, routes)
   match fitting.propose(edges, routes) {
-    :fitted(fit) => :adjusted(outcome.adjustment(edges, routes, fit.costs, fit.reasons))
+    :fitted(fit) => {
+      if not confirms_favor(fit.costs, edges, routes) {
+        panic("the solver's costs favor the routes")
+      }
+
+      :adjusted(outcome.adjustment(edges, routes, fit.costs, fit.reasons))
+    }
     :impossible(found) => :impossible(outcome.conflict(edges, routes, found))
   }
 }

@@ -3,6 +3,7 @@
 import big { Integer }
 import ./fraction { Fraction, Positive }
 import ./network { Edge, Path }
+import ./rules { length }
 
 // The costs share a denominator, so that paths can be added up and compared as whole numbers.
 pub data Costs { numerators: List<Integer>, denominator: Positive }
@@ -27,6 +28,8 @@ pub fn Costs.of_edge(self, edge: Size) -> Fraction {
 
 pub fn Costs.of_path(self, path: Path) -> Fraction {
   require path.edges.all(edge => edge < @numerators.size)
+  claim result.numerator.value() * @denominator.value()
+    == length(self, path.edges) * result.denominator.value()
 
   Fraction(@scaled_sum(path.edges), @denominator)
 }
@@ -52,8 +55,15 @@ internal fn Costs.is_cheaper(self, edges: [Size], other_edges: [Size]) -> Bool {
 
 // The total cost of these edges, times the denominator.
 internal fn Costs.scaled_sum(self, edges: [Size]) -> Integer {
+  claim result.value() == length(self, edges)
+
   var sum = Integer.from_int(0)
-  for edge in edges { sum = sum.add(@numerators[edge]) }
+  for at, edge in edges {
+    invariant sum.value() == length(self, edges[..at])
+
+    sum = sum.add(@numerators[edge])
+  }
+
   sum
 }
 

@@ -80,3 +80,15 @@ pub fn Atlas.shortest_path(self, tree: Tree, end: Str) -> Path? {
 
   Path { nodes: nodes.reversed(), edges: edges.reversed() }
 }
+
+// Returns the distance to each node that can be reached, even from a start that no edge touches.
+pub fn Atlas.distances_by_name(self, costs: Costs, start: Str) -> Map<Text, Integer> {
+  var by_name = Map<Text, Integer>()
+  by_name[start] = Integer.from_int(0)
+  if not @numbers.has(start) { return by_name }
+  for node, found in @search(costs, start).distances {
+    if found is some(distance) { by_name[@names[node]] = distance }
+  }
+
+  by_name
+}

@@ -1,0 +1,114 @@
+// Checks that costs favor the routes. This is proved, and trusts neither the solver nor the search.
+
+import big { Integer }
+import ./costs { Costs }
+import ./network { Edge, Path }
+import ./rules { competes, favors, is_allowed, is_shortest, is_walk, length, price }
+import ./search { Atlas }
+
+pub fn confirms_favor(costs: Costs, edges: [Edge], routes: [Path]) -> Bool {
+  claim if result { favors(costs, edges, routes) }
+
+  if not keeps_to_limits(costs, edges) { return false }
+  atlas = Atlas(edges)
+  for route in routes {
+    distances = atlas.distances_by_name(costs, route.start())
+    if not confirms_shortest(route, edges, costs, distances) { return false }
+  }
+
+  true
+}
+
+fn keeps_to_limits(costs: Costs, edges: [Edge]) -> Bool {
+  claim result == is_allowed(costs, edges)
+
+  if costs.numerators.size != edges.size { return false }
+  for index, edge in edges {
+    amount = costs.numerators[index]
+    if amount.compare(costs.denominator.mul_int(edge.lowest())) < 0 { return false }
+    if amount.compare(costs.denominator.mul_int(edge.highest())) > 0 { return false }
+  }
+
+  true
+}
+
+// If no edge adds more to the distance than it costs, then no walk does either. So a route that
+// costs just what it adds to the distance is a shortest one.
+fn confirms_shortest(
+  route: Path,
+  edges: [Edge],
+  costs: Costs,
+  distances: Map<Text, Integer>,
+) -> Bool {
+  proved require costs.numerators.size == edges.size
+  claim if result { is_shortest(route, edges, costs) }
+
+  if not has_no_shortcut(edges, costs, distances) { return false }
+  at_start = distances.get(route.start()) else return false
+  at_end = distances.get(route.end()) else return false
+  prove every other: Path {
+    if competes(other, route, edges) {
+      at_end.value() - at_start.value() <= length(costs, other.edges)
+    }
+  } by {
+    no_walk_is_a_shortcut(other, other.edges.size, edges, costs, distances)
+  }
+
+  costs.scaled_sum(route.edges).compare(at_end.sub(at_start)) <= 0
+}
+
+fn has_no_shortcut(edges: [Edge], costs: Costs, distances: Map<Text, Integer>) -> Bool {
+  proved require costs.numerators.size == edges.size
+  claim if result { are_consistent(edges, costs, distances) }
+
+  for index, edge in edges {
+    amount = costs.numerators[index]
+    if is_shortcut(edge.from, edge.to, amount, distances) { return false }
+    if edge.is_two_way and is_shortcut(edge.to, edge.from, amount, distances) { return false }
+  }
+
+  true
+}
+
+// A node that has no distance is infinitely far away.
+fn is_shortcut(from: Str, to: Str, amount: Integer, distances: Map<Text, Integer>) -> Bool {
+  before = distances.get(from) else return false
+  after = distances.get(to) else return true
+  before.add(amount).compare(after) < 0
+}
+
+spec fn is_within(from: Text, to: Text, amount: Int, distances: Map<Text, Integer>) -> Bool {
+  before = distances.get(from) else return true
+  distances.get(to) is some(after) and after.value() <= before.value() + amount
+}
+
+spec fn are_consistent(edges: [Edge], costs: Costs, distances: Map<Text, Integer>) -> Bool {
+  every index, edge in edges {
+    is_within(edge.from, edge.to, price(costs, index), distances)
+      and (not edge.is_two_way or is_within(edge.to, edge.from, price(costs, index), distances))
+  }
+}
+
+proof fn no_walk_is_a_shortcut(
+  walk: Path,
+  steps: Int,
+  edges: [Edge],
+  costs: Costs,
+  distances: Map<Text, Integer>,
+) {
+  require is_walk(walk, edges),
+    are_consistent(edges, costs, distances),
+    0 <= steps <= walk.edges.size
+  claim is_within(walk.nodes[0], walk.nodes[steps], length(costs, walk.edges[..steps]), distances)
+  decreases steps
+
+  if steps > 0 {
+    no_walk_is_a_shortcut(walk, steps - 1, edges, costs, distances)
+    prove is_within(
+      walk.nodes[steps - 1],
+      walk.nodes[steps],
+      price(costs, walk.edges[steps - 1]),
+      distances,
+    )
+  }
+}

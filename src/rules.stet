@@ -1,0 +1,54 @@
+// The terms that the package's claims are stated in. None of this is ever run, and none of it calls
+// the code that it judges.
+//
+// Amounts here are whole numbers: the true amounts, times the denominator of the costs.
+
+import ./costs { Costs }
+import ./network { Edge, Path }
+
+pub spec fn price(costs: Costs, edge: Int) -> Int {
+  if 0 <= edge < costs.numerators.size { costs.numerators[edge].value() } else { 0 }
+}
+
+pub spec fn length(costs: Costs, steps: [Size]) -> Int { steps.sum(edge => price(costs, edge)) }
+
+// A walk follows the network's edges, and may visit a node any number of times.
+pub spec fn is_walk(path: Path, edges: [Edge]) -> Bool {
+  every i, index in path.edges {
+    index < edges.size and joins(edges[index], path.nodes[i], path.nodes[i + 1])
+  }
+}
+
+pub spec fn joins(edge: Edge, from: Text, to: Text) -> Bool {
+  (edge.from == from and edge.to == to) or (edge.is_two_way and edge.from == to and edge.to == from)
+}
+
+pub spec fn competes(other: Path, route: Path, edges: [Edge]) -> Bool {
+  is_walk(other, edges)
+    and other.nodes[0] == route.nodes[0]
+    and other.nodes[other.edges.size] == route.nodes[route.edges.size]
+}
+
+pub spec fn is_shortest(route: Path, edges: [Edge], costs: Costs) -> Bool {
+  every other: Path {
+    if competes(other, route, edges) { length(costs, route.edges) <= length(costs, other.edges) }
+  }
+}
+
+pub spec fn permits(edge: Edge, amount: Int, denominator: Int) -> Bool {
+  match edge.allowed {
+    :locked => amount == edge.cost * denominator
+    :between(lowest, highest) => lowest * denominator <= amount <= highest * denominator
+  }
+}
+
+pub spec fn is_allowed(costs: Costs, edges: [Edge]) -> Bool {
+  costs.numerators.size == edges.size and every index, edge in edges {
+    permits(edge, price(costs, index), costs.denominator.value())
+  }
+}
+
+// The costs keep to the locks and ranges, and make every route a shortest one.
+pub spec fn favors(costs: Costs, edges: [Edge], routes: [Path]) -> Bool {
+  is_allowed(costs, edges) and every route in routes { is_shortest(route, edges, costs) }
+}
