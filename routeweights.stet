@@ -4,6 +4,7 @@
 pub module
 
 import ./src/check_costs { confirms_favor }
+import ./src/check_reasons { confirms_conflict, confirms_least_change }
 import ./src/costs
 import ./src/fraction
 import ./src/fitting
@@ -11,7 +12,7 @@ import ./src/network
 import ./src/outcome
 import ./src/reasons
 import ./src/rivals
-import ./src/rules { favors }
+import ./src/rules { favors, is_conflict, is_least_change }
 
 pub type Positive = fraction.Positive
 
@@ -34,8 +35,17 @@ pub type Obstacle = outcome.Obstacle
 // Finds the smallest total change of costs that makes every route a shortest path between its ends.
 pub fn solve(edges: [Edge], routes: [Path]) -> Outcome fails InputError {
   claim succeeds == network.is_valid_input(edges, routes)
-  claim if succeeds and result is :adjusted(adjustment) { favors(adjustment.costs, edges, routes) }
+  claim if succeeds and result is :adjusted(adjustment) {
+    favors(adjustment.costs, edges, routes) and is_least_change(adjustment.costs, edges, routes)
+  }
 
+  claim if succeeds and result is :impossible(conflict) {
+    is_conflict(conflict.reasons, edges, routes)
+      and every other: Costs { not favors(other, edges, routes) }
+  }
+
+  // The search only proposes an answer. The claims rest on the checks, so a bug in the search would
+  // cause a panic, and not a wrong answer.
   network.validate(edges, routes)
   match fitting.propose(edges, routes) {
     :fitted(fit) => {
@@ -43,8 +53,15 @@ pub fn solve(edges: [Edge], routes: [Path]) -> Outcome fails InputError {
         panic("the solver's costs favor the routes")
       }
 
+      if not confirms_least_change(fit.costs, fit.reasons, fit.scale, edges, routes) {
+        panic("the solver's change is the smallest")
+      }
+
       :adjusted(outcome.adjustment(edges, routes, fit.costs, fit.reasons))
     }
-    :impossible(found) => :impossible(outcome.conflict(edges, routes, found))
+    :impossible(found) => {
+      if not confirms_conflict(found, edges, routes) { panic("the solver's conflict is real") }
+      :impossible(outcome.conflict(edges, routes, found))
+    }
   }
 }

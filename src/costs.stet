@@ -3,7 +3,7 @@
 import big { Integer }
 import ./fraction { Fraction, Positive }
 import ./network { Edge, Path }
-import ./rules { length }
+import ./rules { length, movement, total_change }
 
 // The costs share a denominator, so that paths can be added up and compared as whole numbers.
 pub data Costs { numerators: List<Integer>, denominator: Positive }
@@ -69,8 +69,12 @@ internal fn Costs.scaled_sum(self, edges: [Size]) -> Integer {
 
 // The sum of how far each cost is from its edge's current one, times the denominator.
 internal fn Costs.scaled_change(self, edges: [Edge]) -> Integer {
+  claim result.value() == total_change(self, edges)
+
   var sum = Integer.from_int(0)
   for index, edge in edges {
+    invariant sum.value() == range_list(0, index).sum(at => movement(self, edges, at))
+
     sum = sum.add(@numerators[index].sub(@denominator.mul_int(edge.cost)).abs())
   }
 

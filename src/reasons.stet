@@ -1,8 +1,10 @@
 // The comparisons between routes and rivals that an answer rests on.
 
 import big { Integer }
+import ./costs { Costs }
 import ./network { Path }
 import ./rivals { Rival }
+import ./rules { lead, length, price }
 
 // The demand that a route cost no more than this rival, and how many times it's counted when such
 // demands are added up.
@@ -11,8 +13,18 @@ pub data Reason { rival: Rival, weight: Integer }
 // Adds up the demands into one: the sum of each edge's load times its cost can't be more than 0. So
 // a positive load pushes a cost down, and a negative one pushes it up.
 pub fn loads(reasons: [Reason], routes: [Path], edge_count: Size) -> List<Integer> {
+  claim result.size == edge_count
+  claim every costs: Costs {
+    loaded_sum(result, costs) == weighted_lead(reasons, routes, costs)
+  }
+
   var totals = List.filled(edge_count, Integer.from_int(0))
-  for reason in reasons {
+  for at, reason in reasons {
+    invariant totals.size == edge_count
+    invariant every costs: Costs {
+      loaded_sum(totals, costs) == weighted_lead(reasons[..at], routes, costs)
+    }
+
     add_along(edit totals, routes[reason.rival.route].edges, reason.weight)
     add_along(edit totals, reason.rival.path.edges, reason.weight.neg())
   }
@@ -21,5 +33,42 @@ pub fn loads(reasons: [Reason], routes: [Path], edge_count: Size) -> List<Intege
 }
 
 fn add_along(edit totals: List<Integer>, steps: [Size], amount: Integer) {
-  for edge in steps { totals[edge] = totals[edge].add(amount) }
+  claim totals.size == old totals.size
+  claim every costs: Costs {
+    loaded_sum(totals, costs)
+      == loaded_sum(old totals, costs) + amount.value() * length(costs, steps)
+  }
+
+  for at, edge in steps {
+    invariant totals.size == old totals.size
+    invariant every costs: Costs {
+      loaded_sum(totals, costs)
+        == loaded_sum(old totals, costs) + amount.value() * length(costs, steps[..at])
+    }
+
+    spec before = totals
+    totals[edge] = totals[edge].add(amount)
+    prove every costs: Costs {
+      loaded_sum(totals, costs) == loaded_sum(before, costs) + amount.value() * price(costs, edge)
+    } by {
+      sum_differs_at(
+        range_list(0, totals.size),
+        edge,
+        index => loaded_price(totals, costs, index),
+        index => loaded_price(before, costs, index),
+      )
+    }
+  }
+}
+
+pub spec fn loaded_price(totals: [Integer], costs: Costs, edge: Int) -> Int {
+  if 0 <= edge < totals.size { totals[edge].value() * price(costs, edge) } else { 0 }
+}
+
+pub spec fn loaded_sum(totals: [Integer], costs: Costs) -> Int {
+  range_list(0, totals.size).sum(edge => loaded_price(totals, costs, edge))
+}
+
+pub spec fn weighted_lead(reasons: [Reason], routes: [Path], costs: Costs) -> Int {
+  reasons.sum(reason => reason.weight.value() * lead(reason.rival, routes, costs))
 }

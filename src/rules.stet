@@ -5,6 +5,8 @@
 
 import ./costs { Costs }
 import ./network { Edge, Path }
+import ./reasons { Reason }
+import ./rivals { Rival }
 
 pub spec fn price(costs: Costs, edge: Int) -> Int {
   if 0 <= edge < costs.numerators.size { costs.numerators[edge].value() } else { 0 }
@@ -51,4 +53,45 @@ pub spec fn is_allowed(costs: Costs, edges: [Edge]) -> Bool {
 // The costs keep to the locks and ranges, and make every route a shortest one.
 pub spec fn favors(costs: Costs, edges: [Edge], routes: [Path]) -> Bool {
   is_allowed(costs, edges) and every route in routes { is_shortest(route, edges, costs) }
+}
+
+pub spec fn movement(costs: Costs, edges: [Edge], index: Int) -> Int {
+  if not 0 <= index < edges.size { return 0 }
+  difference = price(costs, index) - edges[index].cost * costs.denominator.value()
+  max(difference, -difference)
+}
+
+pub spec fn total_change(costs: Costs, edges: [Edge]) -> Int {
+  range_list(0, edges.size).sum(index => movement(costs, edges, index))
+}
+
+// No costs that favor the routes are a smaller change than these, whatever their denominator.
+pub spec fn is_least_change(costs: Costs, edges: [Edge], routes: [Path]) -> Bool {
+  every other: Costs {
+    if favors(other, edges, routes) {
+      total_change(costs, edges) * other.denominator.value()
+        <= total_change(other, edges) * costs.denominator.value()
+    }
+  }
+}
+
+pub spec fn is_real(rival: Rival, edges: [Edge], routes: [Path]) -> Bool {
+  rival.route < routes.size and competes(rival.path, routes[rival.route], edges)
+}
+
+// How much cheaper a rival is than its route. It wins if this is positive.
+pub spec fn lead(rival: Rival, routes: [Path], costs: Costs) -> Int {
+  if rival.route >= routes.size { return 0 }
+  length(costs, routes[rival.route].edges) - length(costs, rival.path.edges)
+}
+
+pub spec fn holds_off(costs: Costs, reasons: [Reason], routes: [Path]) -> Bool {
+  every reason in reasons { lead(reason.rival, routes, costs) <= 0 }
+}
+
+// These are real rivals, and under any allowed costs, one of them wins.
+pub spec fn is_conflict(reasons: [Reason], edges: [Edge], routes: [Path]) -> Bool {
+  (every reason in reasons { is_real(reason.rival, edges, routes) }) and every costs: Costs {
+    not (is_allowed(costs, edges) and holds_off(costs, reasons, routes))
+  }
 }

@@ -1,0 +1,51 @@
+import ./network { Allowed }
+import ./samples { road, routes_through }
+
+// The route is the direct road, which costs 9. Going by X costs 4.
+fn fork(direct: Allowed, first_leg: Allowed) -> List<Edge> {
+  [road("A", "B", 9, direct), road("A", "X", 2, first_leg), road("X", "B", 2, :locked)]
+}
+
+fn reason(edges: [Edge], nodes: Str, weight: Int, route: Size = 0) -> Reason {
+  Reason {
+    rival: Rival { route, path: routes_through(edges, [nodes])[0] },
+    weight: Integer.from_int(weight),
+  }
+}
+
+fn accepts_as_least(new_costs: [Int], weight: Int, scale: Int) -> Bool {
+  edges = fork(:between(0, 99), :between(0, 99))
+  costs = Costs {
+    numerators: new_costs.map(n => Integer.from_int(n)),
+    denominator: Integer.from_int(1),
+  }
+
+  reasons = [reason(edges, "A X B", weight)]
+  confirms_least_change(costs, reasons, Integer.from_int(scale), edges, routes_through(edges, [
+    "A B",
+  ]))
+}
+
+test "the smallest change is accepted with the right weights" {
+  expect accepts_as_least([6, 4, 2], 1, 1) and accepts_as_least([4, 2, 2], 3, 3)
+  expect not accepts_as_least([6, 4, 2], 1, 2)
+}
+
+test "no weights vouch for a larger change" {
+  expect not accepts_as_least([6, 5, 2], each(-2..5), each(-2..5))
+}
+
+test "a conflict is accepted only if the ranges leave no room for a tie" {
+  highest = each(4, 5)
+  edges = fork(:between(7, 9), :between(0, highest))
+  expect confirms_conflict([reason(edges, "A X B", 1)], edges, routes_through(edges, ["A B"]))
+    == (highest == 4)
+}
+
+test "a rival has to join the ends of a route that exists" {
+  edges = fork(:locked, :locked)
+  routes = routes_through(edges, ["A B"])
+  expect confirms_conflict([reason(edges, "A X B", 1)], edges, routes)
+  expect not confirms_conflict([reason(edges, each("A X", "X B"), 1)], edges, routes)
+  expect not confirms_conflict([reason(edges, "A X B", 1, route: 1)], edges, routes)
+}
