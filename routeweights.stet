@@ -12,7 +12,7 @@ import ./src/network
 import ./src/outcome
 import ./src/reasons
 import ./src/rivals
-import ./src/rules { favors, is_conflict, is_least_change }
+import ./src/rules { favors, is_conflict, is_consistent, is_least_change }
 
 pub type Positive = fraction.Positive
 
@@ -36,7 +36,9 @@ pub type Obstacle = outcome.Obstacle
 pub fn solve(edges: [Edge], routes: [Path]) -> Outcome fails InputError {
   claim succeeds == network.is_valid_input(edges, routes)
   claim if succeeds and result is :adjusted(adjustment) {
-    favors(adjustment.costs, edges, routes) and is_least_change(adjustment.costs, edges, routes)
+    favors(adjustment.costs, edges, routes)
+      and is_least_change(adjustment.costs, edges, routes)
+      and is_consistent(adjustment, edges)
   }
 
   claim if succeeds and result is :impossible(conflict) {

@@ -1,5 +1,7 @@
 // Edges, the paths that run along them, and the input that the solver accepts.
 
+import ./rules { is_walk }
+
 // The costs that an edge may be given. A range includes both of its ends.
 pub type Allowed = locked | between(Int, Int)
 
@@ -83,6 +85,8 @@ pub fn Path.end(self) -> Str { @nodes[@edges.size] }
 
 // Whether each step is an edge of this network, taken in a direction that the edge allows.
 pub fn Path.runs_along(self, edges: [Edge]) -> Bool {
+  claim result == is_walk(self, edges)
+
   every i, edge in @edges {
     edge < edges.size and edges[edge].leads(@nodes[i], @nodes[i + 1])
   }

@@ -5,6 +5,7 @@ import ./fraction { Fraction }
 import ./network { Edge, Path }
 import ./reasons { Reason, loads }
 import ./rivals { Rival }
+import ./rules { describes, is_consistent, movement }
 
 pub type Outcome = adjusted(Adjustment) | impossible(Conflict)
 
@@ -30,8 +31,15 @@ pub fn adjustment(
   take costs: Costs,
   reasons: [Reason],
 ) -> Adjustment {
+  claim identical(result.costs, old costs) and is_consistent(result, edges)
+
   var changes = List<Change>()
   for index, edge in edges {
+    invariant every change in changes { describes(change, costs, edges) }
+    invariant every done in 0..index {
+      movement(costs, edges, done) == 0 or any change in changes { change.edge == done }
+    }
+
     direction = costs.numerators[index].compare(costs.denominator.mul_int(edge.cost))
     if direction == 0 { continue }
     rivals = rivals_pushing(index, direction, routes, reasons)

@@ -4,7 +4,9 @@
 // Amounts here are whole numbers: the true amounts, times the denominator of the costs.
 
 import ./costs { Costs }
+import ./fraction { Fraction }
 import ./network { Edge, Path }
+import ./outcome { Adjustment, Change }
 import ./reasons { Reason }
 import ./rivals { Rival }
 
@@ -94,4 +96,26 @@ pub spec fn is_conflict(reasons: [Reason], edges: [Edge], routes: [Path]) -> Boo
   (every reason in reasons { is_real(reason.rival, edges, routes) }) and every costs: Costs {
     not (is_allowed(costs, edges) and holds_off(costs, reasons, routes))
   }
+}
+
+pub spec fn stands_for(fraction: Fraction, amount: Int, costs: Costs) -> Bool {
+  fraction.numerator.value() * costs.denominator.value() == amount * fraction.denominator.value()
+}
+
+pub spec fn describes(change: Change, costs: Costs, edges: [Edge]) -> Bool {
+  change.edge < edges.size
+    and movement(costs, edges, change.edge) > 0
+    and change.old_cost == edges[change.edge].cost
+    and stands_for(change.new_cost, price(costs, change.edge), costs)
+}
+
+// The total and the list of changes agree with the costs, so a caller may apply either.
+pub spec fn is_consistent(adjustment: Adjustment, edges: [Edge]) -> Bool {
+  costs = adjustment.costs
+  stands_for(adjustment.total_change, total_change(costs, edges), costs)
+    and (every change in adjustment.changes { describes(change, costs, edges) })
+    and every index in 0..edges.size {
+      movement(costs, edges, index) == 0
+        or any change in adjustment.changes { change.edge == index }
+    }
 }
