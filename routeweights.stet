@@ -11,6 +11,7 @@ import ./src/fitting
 import ./src/network
 import ./src/outcome
 import ./src/reasons
+import ./src/report as wording
 import ./src/rivals
 import ./src/rules { favors, is_conflict, is_consistent, is_least_change }
 
@@ -66,4 +67,9 @@ pub fn solve(edges: [Edge], routes: [Path]) -> Outcome fails InputError {
       :impossible(outcome.conflict(edges, routes, found))
     }
   }
+}
+
+// Puts an outcome into words, on several lines. Pass the edges and routes that were solved.
+pub fn report(solved: Outcome, edges: [Edge], routes: [Path]) -> Text {
+  wording.report(solved, edges, routes)
 }
