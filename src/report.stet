@@ -40,7 +40,11 @@ fn conflict_lines(conflict: Conflict, edges: [Edge], routes: [Path]) -> List<Tex
 }
 
 fn defeat(rival: Rival, routes: [Path]) -> Text {
-  "{rival.path} beats route {rival.route} ({routes[rival.route]})"
+  route = routes[rival.route]
+
+  // A rival that takes a parallel edge would otherwise look just like its route.
+  way = if rival.path.nodes == route.nodes { " by edges {rival.path.edges}" } else { "" }
+  "{rival.path}{way} beats route {rival.route} ({route})"
 }
 
 fn obstacle(limit: Limit, edges: [Edge]) -> Text {

@@ -32,3 +32,10 @@ test "a conflict lists its rivals, and then its limits" {
       edge 2 (X > B) can't cost more than 5
     """
 }
+
+test "a rival on a parallel edge can be told from its route" {
+  edges = [road("A", "B", 9), road("A", "B", 2, :locked)]
+  routes = [Path { nodes: ["A", "B"], edges: [0] }]
+  text = report(solve(edges, routes), edges, routes)
+  expect text.ends_with("A > B by edges [1] beats route 0 (A > B)")
+}
