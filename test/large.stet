@@ -13,7 +13,7 @@ fn main() {
   numbers = Env.args().map(argument => argument.to_int() else panic("each argument is a number"))
   match numbers {
     [width, route_count, spread] => run(width, route_count, spread)
-    [] => run(12, 60, 50)
+    [] => run(23, 100, 50)
     else => panic("give three arguments, or none")
   }
 }

@@ -1,0 +1,64 @@
+// Solves many awkward problems that are too large for the tests' model: full of ties, or with costs
+// near the largest Int, and with routes that wander at random. `solve` checks each of its answers,
+// so what this adds is that it always ends, and that its checks never reject what it found.
+//
+// Its argument is the number of problems of each kind.
+
+import random
+import routeweights { Edge, Path, solve }
+
+fn main() {
+  count = match Env.args() {
+    [] => 300
+    [argument] => argument.to_int() else panic("the argument is a number")
+    else => panic("give one argument, or none")
+  }
+
+  for top_cost in [1, 3, 1000, Int.max_value() - 1] {
+    var whole = 0, fractional = 0, impossible = 0
+    for seed in 0..count {
+      var rng = random.new(seed)
+      edges = random_edges(edit rng, top_cost)
+      routes = List.filled_by(rng.between(1, 20), _ => wander(edit rng, edges))
+      match solve(edges, routes) {
+        :adjusted(adjustment) if adjustment.costs.to_ints() is none => fractional += 1
+        :adjusted(_) => whole += 1
+        :impossible(_) => impossible += 1
+      }
+    }
+
+    Console.print(
+      "costs to {top_cost}: {whole} whole, {fractional} fractional, {impossible} impossible"
+    )
+  }
+}
+
+fn random_edges(edit rng: random.Rng, top_cost: Int) -> List<Edge> {
+  node_count = rng.between(5, 40)
+  lowest = rng.below(2)
+  List.filled_by(3 * node_count, _ => Edge {
+    from: "{rng.below(node_count)}",
+    to: "{rng.below(node_count)}",
+    cost: rng.between(lowest, top_cost),
+    allowed: if rng.chance(0.05) { :locked } else { :between(lowest, Int.max_value()) },
+    is_two_way: rng.chance(0.5),
+  })
+}
+
+fn wander(edit rng: random.Rng, edges: [Edge]) -> Path {
+  var nodes: List<Text> = [edges[rng.below(edges.size)].from], steps = List<Size>()
+  for _ in 0..rng.between(1, 6) {
+    here = copy nodes[steps.size]
+    var exits = List<(Size, Text)>()
+    for index, edge in edges {
+      if edge.from == here { exits.push((index, edge.to)) }
+      if edge.is_two_way and edge.to == here { exits.push((index, edge.from)) }
+    }
+
+    (step, next) = rng.choice(exits.filter(exit => not nodes.has(exit.1))) else break
+    steps.push(step)
+    nodes.push(next)
+  }
+
+  Path { nodes, edges: steps }
+}
