@@ -5,6 +5,7 @@
 // and mends one broken constraint at a time, so each solve carries on from the last one's answer.
 
 import big { Integer }
+import random
 import ./fraction { Fraction, Positive, divide_exactly, gcd }
 import ./row { Row, Term }
 
@@ -21,8 +22,13 @@ pub type Solver {
   // Its coefficients are the rates at which the variables would raise the sum. None is negative.
   objective: Row,
 
+  // A sum with uneven weights, which is minimized among the points that tie on the true one. Ties
+  // are everywhere when a network's costs are alike, and the solver would otherwise wander among
+  // them.
+  tie_breaker: Row,
+
   constraint_count: Size = 0,
-  sum_when_forgetting: Fraction? = none,
+  progress_when_forgetting: (Fraction, Fraction)? = none,
 }
 
 // How much a constraint counts in the solver's reasoning. Constraints are numbered in the order
@@ -44,10 +50,19 @@ pub type Verdict = optimal(Optimum) | infeasible(List<Multiplier>)
 pub fn Solver.new(take bounds: List<Int>) -> Solver {
   require bounds.all(bound => bound >= 0)
 
-  one = Integer.from_int(1)
-  terms = List.filled_by(bounds.size, variable => Term { variable, coefficient: one })
-  objective = Row { basic: bounds.size, scale: one, terms, constant: Integer.from_int(0) }
-  Solver { is_reflected: List.filled(bounds.size, false), bounds, objective }
+  var rng = random.new(0)  // The seed is fixed, so that the same input gets the same answer.
+  objective = negated_sum(List.filled(bounds.size, 1))
+  tie_breaker = negated_sum(List.filled_by(bounds.size, _ => rng.between(1, 1 << 30)))
+  Solver { is_reflected: List.filled(bounds.size, false), bounds, objective, tie_breaker }
+}
+
+fn negated_sum(weights: [Int]) -> Row {
+  terms = List.filled_by(weights.size, variable => Term {
+    variable,
+    coefficient: Integer.from_int(weights[variable]),
+  })
+
+  Row { basic: weights.size, scale: Integer.from_int(1), terms, constant: Integer.from_int(0) }
 }
 
 // Adds the constraint that the terms add up to at most the limit. No two may share a variable.
@@ -68,14 +83,16 @@ pub fn Solver.constrain(edit self, take terms: List<Term>, take limit: Integer) 
   @constraint_count += 1
 }
 
-// Pivots that don't raise the sum could go round in circles. So after `patience` of them in a row,
-// it follows Bland's rule until the sum rises. That's much slower, but it can't circle.
+// Pivots that raise neither sum could go round in circles. So after `patience` of them in a row,
+// it follows Bland's rule until a sum rises. That's much slower, but it can't circle.
 pub fn Solver.solve(edit self, patience: Size = 50) -> Verdict {
   var stalls = 0
   while @leaving_row(stalls >= patience) is some(index) {
     if not @rows[index].constant.negative { @reflect(index) }
     at = @entering_term(@rows[index]) else return :infeasible(@multipliers(@rows[index]))
-    stalls = if @rate(@rows[index].terms[at].variable).is_zero() { stalls + 1 } else { 0 }
+    entering = @rows[index].terms[at].variable
+    is_stall = @objective.find(entering) is none and @tie_breaker.find(entering) is none
+    stalls = if is_stall { stalls + 1 } else { 0 }
     @pivot(index, at)
   }
 
@@ -85,16 +102,18 @@ pub fn Solver.solve(edit self, patience: Size = 50) -> Verdict {
 // Drops the constraints that the last optimum meets with room to spare, so that pivots needn't keep
 // their rows up to date. That optimum still stands, but a later one may break them.
 //
-// It does nothing unless the sum has risen since the last time. Otherwise a caller that adds broken
+// It does nothing unless a sum has risen since the last time. Otherwise a caller that adds broken
 // constraints again could go on swapping the same ones in and out forever.
 pub fn Solver.forget_loose_constraints(edit self) {
-  sum = Fraction(@objective.constant.neg(), @objective.scale)
-  if @sum_when_forgetting == sum { return }
-  @sum_when_forgetting = sum
+  progress = (basic_value(@objective), basic_value(@tie_breaker))
+  if @progress_when_forgetting == progress { return }
+  @progress_when_forgetting = progress
 
   first_slack = @first_slack()
   @rows.retain(row => row.basic < first_slack or row.constant.is_zero())
 }
+
+fn basic_value(row: Row) -> Fraction { Fraction(row.constant, row.scale) }
 
 fn Solver.first_slack(self) -> Size { @bounds.size + 1 }
 
@@ -138,26 +157,29 @@ fn Solver.reflect(edit self, index: Size) {
 // Chooses the term that lifts a negative basic variable at the least cost to the sum. If none can
 // lift it, the constraints can't be met.
 fn Solver.entering_term(self, row: Row) -> Size? {
-  var best: Size? = none, best_rate = Integer.from_int(0)
+  var best: Size? = none
   for at, term in row.terms {
     if not term.coefficient.negative { continue }
-    rate = @rate(term.variable)
-    if best is some(other) {
-      // This compares rate / -coefficient for the two terms, without dividing.
-      if rate.mul(row.terms[other].coefficient).compare(best_rate.mul(term.coefficient)) <= 0 {
-        continue
-      }
-    }
-
-    (best, best_rate) = (at, rate)
+    if best is some(other) and not @lifts_for_less(term, row.terms[other]) { continue }
+    best = at
   }
 
   best
 }
 
-fn Solver.rate(self, variable: Size) -> Integer {
-  at = @objective.find(variable) else return Integer.from_int(0)
-  @objective.terms[at].coefficient
+fn Solver.lifts_for_less(self, term: Term, other: Term) -> Bool {
+  order = compare_ratios(@objective, term, other)
+  order < 0 or (order == 0 and compare_ratios(@tie_breaker, term, other) < 0)
+}
+
+// Compares rate / -coefficient for two terms whose coefficients are negative, without dividing.
+fn compare_ratios(rates: Row, a: Term, b: Term) -> Int {
+  rate(rates, b.variable).mul(a.coefficient).compare(rate(rates, a.variable).mul(b.coefficient))
+}
+
+fn rate(rates: Row, variable: Size) -> Integer {
+  at = rates.find(variable) else return Integer.from_int(0)
+  rates.terms[at].coefficient
 }
 
 fn Solver.pivot(edit self, index: Size, at: Size) {
@@ -165,6 +187,7 @@ fn Solver.pivot(edit self, index: Size, at: Size) {
   row.solve_for(at)
   for edit other in @rows { other.eliminate(row) }
   @objective.eliminate(row)
+  @tie_breaker.eliminate(row)
   @rows.push(row)
 }
 

@@ -1,7 +1,8 @@
 // Solves a city's grid of streets, and prints how long that took. The routes are the shortest under
 // hidden costs, so there's an answer, and it can't be a larger change than those costs are.
 //
-// Its arguments are the grid's width, the number of routes, and how far the hidden costs stray.
+// Its arguments are the grid's width, the number of routes, the highest current cost, and how far
+// the hidden costs stray.
 
 import graph
 import random
@@ -12,18 +13,21 @@ const top_cost = 1000
 fn main() {
   numbers = Env.args().map(argument => argument.to_int() else panic("each argument is a number"))
   match numbers {
-    [width, route_count, spread] => run(width, route_count, spread)
-    [] => run(23, 100, 50)
-    else => panic("give three arguments, or none")
+    [width, route_count, highest, spread] => run(width, route_count, highest, spread)
+    [] => {
+      run(23, 100, 100, 50)
+      run(16, 100, 1, 9)  // Equal costs, as with hop counts, make ties everywhere.
+    }
+    else => panic("give four arguments, or none")
   }
 }
 
-fn run(width: Int, route_count: Int, spread: Int) {
+fn run(width: Int, route_count: Int, highest: Int, spread: Int) {
   var rng = random.new(1)
   ends = grid(width)
   var edges = List<Edge>(), hidden = List<u32>(), hidden_change = 0
   for (from, to) in ends {
-    cost = rng.between(1, 100)
+    cost = rng.between(1, highest)
     is_locked = rng.chance(0.1)
     hidden_cost = if is_locked { cost } else { rng.between(max(1, cost - spread), cost + spread) }
     hidden.push(u32(hidden_cost))
