@@ -25,3 +25,5 @@
 - Costs and ranges can't be negative, since a loop that paid its travelers would leave no path
   shortest.
 - A route that visits a node twice is refused. A route of one node and no edges is accepted.
+- An edge is one-way unless it's marked two-way, and then both directions share one cost.
+- A rival follows its route except for one detour, and needn't be the cheapest such path.
