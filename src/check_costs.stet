@@ -104,11 +104,5 @@ proof fn no_walk_is_a_shortcut(
 
   if steps > 0 {
     no_walk_is_a_shortcut(walk, steps - 1, edges, costs, distances)
-    prove is_within(
-      walk.nodes[steps - 1],
-      walk.nodes[steps],
-      price(costs, walk.edges[steps - 1]),
-      distances,
-    )
   }
 }

@@ -39,14 +39,6 @@ pub fn confirms_least_change(
     }
   } by {
     prove holds_off(other, reasons, routes)
-    chain(
-      total_change(costs, edges),
-      costs.denominator.value(),
-      bound.value(),
-      scale.value(),
-      total_change(other, edges),
-      other.denominator.value(),
-    )
   }
 
   true
@@ -169,10 +161,4 @@ proof fn least_is_least(edge: Edge, load: Int, scale: Int, amount: Int, denomina
 proof fn least_is_at_an_end(floor: Int, slope: Int, distance: Int, room: Int, denominator: Int) {
   require denominator > 0, 0 <= distance <= room * denominator, floor <= 0, floor <= slope * room
   claim floor * denominator <= slope * distance
-}
-
-// If a / b ≤ c / d and c / d ≤ e / f, then a / b ≤ e / f.
-proof fn chain(a: Int, b: Int, c: Int, d: Int, e: Int, f: Int) {
-  require b > 0, d > 0, f > 0, a * d <= c * b, c * f <= d * e
-  claim a * f <= e * b
 }

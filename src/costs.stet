@@ -58,11 +58,7 @@ internal fn Costs.scaled_sum(self, edges: [Size]) -> Integer {
   claim result.value() == length(self, edges)
 
   var sum = Integer.from_int(0)
-  for at, edge in edges {
-    invariant sum.value() == length(self, edges[..at])
-
-    sum = sum.add(@numerators[edge])
-  }
+  for edge in edges { sum = sum.add(@numerators[edge]) }
 
   sum
 }

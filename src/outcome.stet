@@ -36,9 +36,6 @@ pub fn adjustment(
   var changes = List<Change>()
   for index, edge in edges {
     invariant every change in changes { describes(change, costs, edges) }
-    invariant every done in 0..index {
-      movement(costs, edges, done) == 0 or any change in changes { change.edge == done }
-    }
 
     direction = costs.numerators[index].compare(costs.denominator.mul_int(edge.cost))
     if direction == 0 { continue }

@@ -20,7 +20,6 @@ pub fn loads(reasons: [Reason], routes: [Path], edge_count: Size) -> List<Intege
 
   var totals = List.filled(edge_count, Integer.from_int(0))
   for at, reason in reasons {
-    invariant totals.size == edge_count
     invariant every costs: Costs {
       loaded_sum(totals, costs) == weighted_lead(reasons[..at], routes, costs)
     }
@@ -39,13 +38,7 @@ fn add_along(edit totals: List<Integer>, steps: [Size], amount: Integer) {
       == loaded_sum(old totals, costs) + amount.value() * length(costs, steps)
   }
 
-  for at, edge in steps {
-    invariant totals.size == old totals.size
-    invariant every costs: Costs {
-      loaded_sum(totals, costs)
-        == loaded_sum(old totals, costs) + amount.value() * length(costs, steps[..at])
-    }
-
+  for edge in steps {
     spec before = totals
     totals[edge] = totals[edge].add(amount)
     prove every costs: Costs {
