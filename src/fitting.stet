@@ -1,6 +1,6 @@
 // Fits costs to the routes: finds the rivals that win under the costs so far, forbids each to win,
 // and solves again. That ends, since there are only so many rivals, and the solver only forgets one
-// when the total change has risen to another of its finitely many values.
+// after it has moved on to a new optimum, which it never goes back from.
 
 import big { Integer }
 import ./costs { Costs }
