@@ -40,12 +40,17 @@ fn Atlas.add_node(edit self, name: Str) -> Size {
   number
 }
 
+// Whether some edge touches this node.
+pub fn Atlas.has(self, name: Str) -> Bool { @numbers.has(name) }
+
 fn Atlas.number(self, name: Str) -> Size {
   @numbers.get(name) else panic("the node is at one end of an edge")
 }
 
 // No cost may be negative.
 pub fn Atlas.search(self, costs: Costs, start: Str) -> Tree {
+  require @has(start)
+
   var distances = List<Integer?>.filled(@names.size, none)
   var arrivals = List<Link?>.filled(@names.size, none)
   var queue = Heap<Visit>()
@@ -69,6 +74,8 @@ fn is_nearer(a: Visit, b: Visit) -> Bool { a.distance.compare(b.distance) < 0 }
 
 // Returns none if the tree doesn't reach that node.
 pub fn Atlas.shortest_path(self, tree: Tree, end: Str) -> Path? {
+  require @has(end)
+
   var node = @number(end)
   if tree.distances[node] is none { return none }
   var nodes: List<Text> = [end], edges = List<Size>()
@@ -85,7 +92,7 @@ pub fn Atlas.shortest_path(self, tree: Tree, end: Str) -> Path? {
 pub fn Atlas.distances_by_name(self, costs: Costs, start: Str) -> Map<Text, Integer> {
   var by_name = Map<Text, Integer>()
   by_name[start] = Integer.from_int(0)
-  if not @numbers.has(start) { return by_name }
+  if not @has(start) { return by_name }
   for node, found in @search(costs, start).distances {
     if found is some(distance) { by_name[@names[node]] = distance }
   }
