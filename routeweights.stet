@@ -13,7 +13,9 @@ import ./src/outcome
 import ./src/reasons
 import ./src/report as wording
 import ./src/rivals
-import ./src/rules { favors, is_conflict, is_consistent, is_least_change }
+import ./src/rules {
+  favors, is_conflict, is_consistent, is_least_change, is_to_blame, is_valid_input,
+}
 
 pub type Positive = fraction.Positive
 
@@ -35,7 +37,8 @@ pub type Obstacle = outcome.Obstacle
 
 // Finds the smallest total change of costs that makes every route a shortest path between its ends.
 pub fn solve(edges: [Edge], routes: [Path]) -> Outcome fails InputError {
-  claim succeeds == network.is_valid_input(edges, routes)
+  claim succeeds == is_valid_input(edges, routes)
+  claim if fails InputError(error) { is_to_blame(error, edges, routes) }
   claim if succeeds and result is :adjusted(adjustment) {
     favors(adjustment.costs, edges, routes)
       and is_least_change(adjustment.costs, edges, routes)

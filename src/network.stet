@@ -1,6 +1,6 @@
 // Edges, the paths that run along them, and the input that the solver accepts.
 
-import ./rules { is_walk }
+import ./rules { is_to_blame, is_valid_input, is_walk }
 
 // The costs that an edge may be given. A range includes both of its ends.
 pub type Allowed = locked | between(Int, Int)
@@ -100,6 +100,7 @@ Path is Shown {
 
 pub fn validate(edges: [Edge], routes: [Path]) fails InputError {
   claim succeeds == is_valid_input(edges, routes)
+  claim if fails InputError(error) { is_to_blame(error, edges, routes) }
 
   for index, edge in edges {
     if edge.lowest() < 0 { fail :negative_range(index) }
@@ -110,9 +111,4 @@ pub fn validate(edges: [Edge], routes: [Path]) fails InputError {
     if not route.runs_along(edges) { fail :broken_route(index) }
     if route.has_loop() { fail :looping_route(index) }
   }
-}
-
-pub spec fn is_valid_input(edges: [Edge], routes: [Path]) -> Bool {
-  (every edge in edges { 0 <= edge.lowest() <= edge.cost <= edge.highest() })
-    and every route in routes { route.runs_along(edges) and not route.has_loop() }
 }

@@ -48,5 +48,16 @@ test "a route that visits a node twice is refused" {
   expect validate(roads, [Path.through(roads, ["A", "B", "C", "B"])]) fails :looping_route(0)
 }
 
+test "a route that ends where it began is refused, even if it's one edge" {
+  edges = roads + [Edge { from: "A", to: "A", cost: 0, allowed: :locked }]
+  route = Path.through(edges, each<List<Str>>(["B", "C", "B"], ["A", "A"]))
+  expect validate(edges, [route]) fails :looping_route(0)
+}
+
+expect "{InputError.negative_range(2)}" == "edge 2 is allowed a negative cost"
+expect "{InputError.cost_out_of_range(2)}" == "the current cost of edge 2 is outside its range"
+expect "{InputError.broken_route(2)}" == "the edges of route 2 don't join its nodes"
 expect "{InputError.looping_route(2)}" == "route 2 visits a node twice"
+expect "{PathError.no_nodes}" == "a path needs at least one node"
 expect "{PathError.no_edge("A", "B")}" == "no edge leads from A to B"
+expect "{PathError.several_edges("A", "B")}" == "several edges lead from A to B"

@@ -5,7 +5,7 @@
 
 import ./costs { Costs }
 import ./fraction { Fraction }
-import ./network { Edge, Path }
+import ./network { Edge, InputError, Path }
 import ./outcome { Adjustment, Change }
 import ./reasons { Reason }
 import ./rivals { Rival }
@@ -43,6 +43,30 @@ pub spec fn permits(edge: Edge, amount: Int, denominator: Int) -> Bool {
   match edge.allowed {
     :locked => amount == edge.cost * denominator
     :between(lowest, highest) => lowest * denominator <= amount <= highest * denominator
+  }
+}
+
+pub spec fn may_be_negative(edge: Edge) -> Bool {
+  match edge.allowed {
+    :locked => edge.cost < 0
+    :between(lowest, _) => lowest < 0
+  }
+}
+
+pub spec fn revisits_a_node(path: Path) -> Bool { not path.nodes.all_distinct(node => node) }
+
+pub spec fn is_valid_input(edges: [Edge], routes: [Path]) -> Bool {
+  (every edge in edges { not may_be_negative(edge) and permits(edge, edge.cost, 1) })
+    and every route in routes { is_walk(route, edges) and not revisits_a_node(route) }
+}
+
+// The edge or route that the error names exists, and has the fault that it names.
+pub spec fn is_to_blame(error: InputError, edges: [Edge], routes: [Path]) -> Bool {
+  match error {
+    :negative_range(at) => at < edges.size and may_be_negative(edges[at])
+    :cost_out_of_range(at) => at < edges.size and not permits(edges[at], edges[at].cost, 1)
+    :broken_route(at) => at < routes.size and not is_walk(routes[at], edges)
+    :looping_route(at) => at < routes.size and revisits_a_node(routes[at])
   }
 }
 
