@@ -5,7 +5,7 @@ import ./fraction { Fraction }
 import ./network { Edge, Path }
 import ./reasons { Reason, loads }
 import ./rivals { Rival }
-import ./rules { describes, is_consistent, movement }
+import ./rules { are_in_order, describes, is_consistent, movement }
 
 pub type Outcome = adjusted(Adjustment) | impossible(Conflict)
 
@@ -35,7 +35,8 @@ pub fn adjustment(
 
   var changes = List<Change>()
   for index, edge in edges {
-    invariant every change in changes { describes(change, costs, edges) }
+    invariant every change in changes { change.edge < index and describes(change, costs, edges) }
+    invariant are_in_order(changes)
 
     direction = costs.numerators[index].compare(costs.denominator.mul_int(edge.cost))
     if direction == 0 { continue }

@@ -133,10 +133,18 @@ pub spec fn describes(change: Change, costs: Costs, edges: [Edge]) -> Bool {
     and stands_for(change.new_cost, price(costs, change.edge), costs)
 }
 
+// Each edge comes before the next, so none is listed twice.
+pub spec fn are_in_order(changes: [Change]) -> Bool {
+  every j in 0..changes.size {
+    every i in 0..j { changes[i].edge < changes[j].edge }
+  }
+}
+
 // The total and the list of changes agree with the costs, so a caller may apply either.
 pub spec fn is_consistent(adjustment: Adjustment, edges: [Edge]) -> Bool {
   costs = adjustment.costs
   stands_for(adjustment.total_change, total_change(costs, edges), costs)
+    and are_in_order(adjustment.changes)
     and (every change in adjustment.changes { describes(change, costs, edges) })
     and every index in 0..edges.size {
       movement(costs, edges, index) == 0
