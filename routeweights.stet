@@ -3,6 +3,7 @@
 
 pub module
 
+import ./src/check_changes { confirms_rivals }
 import ./src/check_costs { confirms_favor }
 import ./src/check_reasons { confirms_conflict, confirms_least_change }
 import ./src/costs
@@ -14,7 +15,7 @@ import ./src/reasons
 import ./src/report as wording
 import ./src/rivals
 import ./src/rules {
-  favors, is_conflict, is_consistent, is_least_change, is_to_blame, is_valid_input,
+  favors, is_conflict, is_consistent, is_explained, is_least_change, is_to_blame, is_valid_input,
 }
 
 pub type Positive = fraction.Positive
@@ -43,6 +44,7 @@ pub fn solve(edges: [Edge], routes: [Path]) -> Outcome fails InputError {
     favors(adjustment.costs, edges, routes)
       and is_least_change(adjustment.costs, edges, routes)
       and is_consistent(adjustment, edges)
+      and is_explained(adjustment, edges, routes)
   }
 
   claim if succeeds and result is :impossible(conflict) {
@@ -63,7 +65,12 @@ pub fn solve(edges: [Edge], routes: [Path]) -> Outcome fails InputError {
         panic("the solver's change is the smallest")
       }
 
-      :adjusted(outcome.adjustment(edges, routes, fit.costs, fit.reasons))
+      adjustment = outcome.adjustment(edges, routes, fit.costs, fit.reasons)
+      if not confirms_rivals(adjustment, edges, routes) {
+        panic("each change names rivals that forced it")
+      }
+
+      :adjusted(adjustment)
     }
     :impossible(found) => {
       if not confirms_conflict(found, edges, routes) { panic("the solver's conflict is real") }

@@ -63,7 +63,7 @@ fn are_sound(reasons: [Reason], edges: [Edge], routes: [Path]) -> Bool {
   reasons.all(reason => not reason.weight.negative and is_rival(reason.rival, edges, routes))
 }
 
-fn is_rival(rival: Rival, edges: [Edge], routes: [Path]) -> Bool {
+pub fn is_rival(rival: Rival, edges: [Edge], routes: [Path]) -> Bool {
   claim if result { is_real(rival, edges, routes) }
 
   route = routes.get(rival.route) else return false

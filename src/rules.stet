@@ -111,6 +111,14 @@ pub spec fn lead(rival: Rival, routes: [Path], costs: Costs) -> Int {
   length(costs, routes[rival.route].edges) - length(costs, rival.path.edges)
 }
 
+pub spec fn times_taken(steps: [Size], edge: Int) -> Int { steps.count(step => step == edge) }
+
+// How many more times a route takes an edge than its rival does.
+pub spec fn excess(rival: Rival, routes: [Path], edge: Int) -> Int {
+  if rival.route >= routes.size { return 0 }
+  times_taken(routes[rival.route].edges, edge) - times_taken(rival.path.edges, edge)
+}
+
 pub spec fn holds_off(costs: Costs, reasons: [Reason], routes: [Path]) -> Bool {
   every reason in reasons { lead(reason.rival, routes, costs) <= 0 }
 }
@@ -150,4 +158,35 @@ pub spec fn is_consistent(adjustment: Adjustment, edges: [Edge]) -> Bool {
       movement(costs, edges, index) == 0
         or any change in adjustment.changes { change.edge == index }
     }
+}
+
+// How far an edge's cost rises from one set of costs to the other, times both their denominators.
+pub spec fn rise(from: Costs, to: Costs, edge: Int) -> Int {
+  price(to, edge) * from.denominator.value() - price(from, edge) * to.denominator.value()
+}
+
+pub spec fn differ_only_at(a: Costs, b: Costs, edge: Int) -> Bool {
+  every other: Size { other == edge or rise(a, b, other) == 0 }
+}
+
+// The other costs take back some or all of this edge's change, and are otherwise the same.
+pub spec fn undoes(other: Costs, costs: Costs, edges: [Edge], edge: Int) -> Bool {
+  differ_only_at(costs, other, edge)
+    and movement(other, edges, edge) * costs.denominator.value()
+      < movement(costs, edges, edge) * other.denominator.value()
+}
+
+// The rival ties with its route, and would win if any part of this edge's change were undone.
+pub spec fn forces(rival: Rival, edge: Int, costs: Costs, edges: [Edge], routes: [Path]) -> Bool {
+  is_real(rival, edges, routes) and lead(rival, routes, costs) == 0 and every other: Costs {
+    if undoes(other, costs, edges, edge) { lead(rival, routes, other) > 0 }
+  }
+}
+
+pub spec fn is_explained(adjustment: Adjustment, edges: [Edge], routes: [Path]) -> Bool {
+  every change in adjustment.changes {
+    change.rivals.size > 0 and every rival in change.rivals {
+      forces(rival, change.edge, adjustment.costs, edges, routes)
+    }
+  }
 }

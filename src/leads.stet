@@ -1,0 +1,68 @@
+// Lemmas on how a rival's lead over its route follows the cost of one edge.
+
+import ./costs { Costs }
+import ./network { Edge, Path }
+import ./rivals { Rival }
+import ./rules { differ_only_at, excess, lead, length, price, rise, times_taken, undoes }
+
+pub proof fn undoing_breaks_a_tie(
+  rival: Rival,
+  routes: [Path],
+  costs: Costs,
+  other: Costs,
+  edges: [Edge],
+  edge: Int,
+) {
+  require 0 <= edge < edges.size, undoes(other, costs, edges, edge), lead(rival, routes, costs) == 0
+  require if price(costs, edge) > edges[edge].cost * costs.denominator.value() {
+    excess(rival, routes, edge) < 0
+  } else {
+    excess(rival, routes, edge) > 0
+  }
+
+  claim lead(rival, routes, other) > 0
+
+  lead_follows_one_edge(rival, routes, costs, other, edge)
+  nearer_is_back(
+    price(costs, edge),
+    costs.denominator.value(),
+    price(other, edge),
+    other.denominator.value(),
+    edges[edge].cost,
+  )
+  signs_multiply(excess(rival, routes, edge), rise(costs, other, edge))
+  signs_multiply(lead(rival, routes, other), costs.denominator.value())
+}
+
+// If b / b_parts is nearer to `origin` than a / a_parts is, then it lies in the origin's direction.
+proof fn nearer_is_back(a: Int, a_parts: Int, b: Int, b_parts: Int, origin: Int) {
+  require a_parts > 0, b_parts > 0
+  require max(b - origin * b_parts, origin * b_parts - b) * a_parts
+    < max(a - origin * a_parts, origin * a_parts - a) * b_parts
+  claim if a > origin * a_parts { b * a_parts < a * b_parts } else { b * a_parts > a * b_parts }
+}
+
+proof fn signs_multiply(a: Int, b: Int) {
+  claim (a * b > 0) == ((a > 0 and b > 0) or (a < 0 and b < 0))
+}
+
+proof fn lead_follows_one_edge(rival: Rival, routes: [Path], a: Costs, b: Costs, edge: Int) {
+  require differ_only_at(a, b, edge)
+  claim lead(rival, routes, b) * a.denominator.value()
+    == lead(rival, routes, a) * b.denominator.value()
+      + excess(rival, routes, edge) * rise(a, b, edge)
+
+  if rival.route < routes.size {
+    length_follows_one_edge(routes[rival.route].edges, a, b, edge)
+    length_follows_one_edge(rival.path.edges, a, b, edge)
+  }
+}
+
+proof fn length_follows_one_edge(steps: [Size], a: Costs, b: Costs, edge: Int) {
+  require differ_only_at(a, b, edge)
+  claim length(b, steps) * a.denominator.value()
+    == length(a, steps) * b.denominator.value() + times_taken(steps, edge) * rise(a, b, edge)
+  decreases steps.size
+
+  if steps.size > 0 { length_follows_one_edge(steps[..steps.size - 1], a, b, edge) }
+}
