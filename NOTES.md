@@ -27,3 +27,4 @@
 - A route that visits a node twice is refused. A route of one node and no edges is accepted.
 - An edge is one-way unless it's marked two-way, and then both directions share one cost.
 - A rival follows its route except for one detour, and needn't be the cheapest such path.
+- A conflict doesn't name a limit that only keeps a cost from going below 0, since I can't loosen it.

@@ -102,6 +102,18 @@ test "a conflict names the limits that stand in the way, and no others" {
     == [(1, :cannot_fall), (2, :locked), (3, :cannot_rise)]
 }
 
+test "a conflict doesn't name an edge that would have to cost less than nothing" {
+  edges = [
+    road("A", "B", 9, :between(8, 9)),
+    road("B", "C", 3, :between(0, 9)),
+    road("C", "D", 0, :locked),
+    road("A", "D", 0, :locked),
+  ]
+
+  expect refute(edges, ["A B C D"]).limits.map(limit => (limit.edge, limit.obstacle))
+    == [(0, :cannot_fall), (3, :locked)]
+}
+
 test "bad input is refused" {
   expect solve([road("A", "B", 100)], []) fails :cost_out_of_range(0)
 }

@@ -18,7 +18,8 @@ pub data Change { edge: Size, old_cost: Int, new_cost: Fraction, rivals: List<Ri
 
 // Count each reason as many times as its weight. The routes then cost more in all than their rivals
 // do, even with each edge in `limits` as far in the routes' favor as it's allowed to go. The other
-// edges cancel out. So whatever the costs are, one of these rivals wins.
+// edges cancel out, or would only help the routes by costing less than nothing. So whatever the
+// costs are, one of these rivals wins.
 pub data Conflict { reasons: List<Reason>, limits: List<Limit> }
 
 pub data Limit { edge: Size, obstacle: Obstacle }
@@ -66,6 +67,9 @@ pub fn conflict(edges: [Edge], routes: [Path], take reasons: List<Reason>) -> Co
   var limits = List<Limit>()
   for index, load in loads(reasons, routes, edges.size) {
     if load.is_zero() { continue }
+
+    // No range may go below 0, so there would be nothing for the operator to loosen.
+    if not load.negative and edges[index].lowest() == 0 { continue }
     obstacle: Obstacle = match edges[index].allowed {
       :locked => :locked
       :between(_, _) => if load.negative { :cannot_rise } else { :cannot_fall }
