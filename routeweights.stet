@@ -16,6 +16,7 @@ import ./src/report as wording
 import ./src/rivals
 import ./src/rules {
   favors, is_conflict, is_consistent, is_explained, is_least_change, is_to_blame, is_valid_input,
+  lists_its_limits,
 }
 
 pub type Positive = fraction.Positive
@@ -49,6 +50,7 @@ pub fn solve(edges: [Edge], routes: [Path]) -> Outcome fails InputError {
 
   claim if succeeds and result is :impossible(conflict) {
     is_conflict(conflict.reasons, edges, routes)
+      and lists_its_limits(conflict, edges, routes)
       and every other: Costs { not favors(other, edges, routes) }
   }
 

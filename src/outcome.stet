@@ -5,7 +5,9 @@ import ./fraction { Fraction }
 import ./network { Edge, Path }
 import ./reasons { Reason, loads }
 import ./rivals { Rival }
-import ./rules { are_in_order, describes, is_consistent, movement }
+import ./rules {
+  describes, is_apt, is_consistent, is_in_the_way, is_rising, lists_its_limits, net_excess,
+}
 
 pub type Outcome = adjusted(Adjustment) | impossible(Conflict)
 
@@ -37,7 +39,7 @@ pub fn adjustment(
   var changes = List<Change>()
   for index, edge in edges {
     invariant every change in changes { change.edge < index and describes(change, costs, edges) }
-    invariant are_in_order(changes)
+    invariant is_rising(changes.map(change => change.edge))
 
     direction = costs.numerators[index].compare(costs.denominator.mul_int(edge.cost))
     if direction == 0 { continue }
@@ -64,12 +66,21 @@ fn rivals_pushing(edge: Size, direction: Int, routes: [Path], reasons: [Reason])
 }
 
 pub fn conflict(edges: [Edge], routes: [Path], take reasons: List<Reason>) -> Conflict {
+  claim identical(result.reasons, old reasons) and lists_its_limits(result, edges, routes)
+
   var limits = List<Limit>()
   for index, load in loads(reasons, routes, edges.size) {
+    invariant every limit in limits { limit.edge < index and is_apt(limit, reasons, edges, routes) }
+    invariant is_rising(limits.map(limit => limit.edge))
+    invariant every at in 0..index {
+      not is_in_the_way(edges[at], net_excess(reasons, routes, at))
+        or any limit in limits { limit.edge == at }
+    }
+
     if load.is_zero() { continue }
 
     // No range may go below 0, so there would be nothing for the operator to loosen.
-    if not load.negative and edges[index].lowest() == 0 { continue }
+    if not load.negative and edges[index].lowest() <= 0 { continue }
     obstacle: Obstacle = match edges[index].allowed {
       :locked => :locked
       :between(_, _) => if load.negative { :cannot_rise } else { :cannot_fall }

@@ -4,7 +4,7 @@ import big { Integer }
 import ./costs { Costs }
 import ./network { Path }
 import ./rivals { Rival }
-import ./rules { lead, length, price }
+import ./rules { lead, length, net_excess, price, times_taken }
 
 // The demand that a route cost no more than this rival, and how many times it's counted when such
 // demands are added up.
@@ -14,12 +14,14 @@ pub data Reason { rival: Rival, weight: Integer }
 // a positive load pushes a cost down, and a negative one pushes it up.
 pub fn loads(reasons: [Reason], routes: [Path], edge_count: Size) -> List<Integer> {
   claim result.size == edge_count
+  claim every edge, load in result { load.value() == net_excess(reasons, routes, edge) }
   claim every costs: Costs {
     loaded_sum(result, costs) == weighted_lead(reasons, routes, costs)
   }
 
   var totals = List.filled(edge_count, Integer.from_int(0))
   for at, reason in reasons {
+    invariant every edge, load in totals { load.value() == net_excess(reasons[..at], routes, edge) }
     invariant every costs: Costs {
       loaded_sum(totals, costs) == weighted_lead(reasons[..at], routes, costs)
     }
@@ -33,12 +35,21 @@ pub fn loads(reasons: [Reason], routes: [Path], edge_count: Size) -> List<Intege
 
 fn add_along(edit totals: List<Integer>, steps: [Size], amount: Integer) {
   claim totals.size == old totals.size
+  claim every edge, total in totals {
+    total.value() == (old totals)[edge].value() + amount.value() * times_taken(steps, edge)
+  }
+
   claim every costs: Costs {
     loaded_sum(totals, costs)
       == loaded_sum(old totals, costs) + amount.value() * length(costs, steps)
   }
 
-  for edge in steps {
+  for at, edge in steps {
+    invariant every index, total in totals {
+      total.value()
+        == (old totals)[index].value() + amount.value() * times_taken(steps[..at], index)
+    }
+
     spec before = totals
     totals[edge] = totals[edge].add(amount)
     prove every costs: Costs {

@@ -6,7 +6,7 @@
 import ./costs { Costs }
 import ./fraction { Fraction }
 import ./network { Edge, InputError, Path }
-import ./outcome { Adjustment, Change }
+import ./outcome { Adjustment, Change, Conflict, Limit }
 import ./reasons { Reason }
 import ./rivals { Rival }
 
@@ -141,10 +141,10 @@ pub spec fn describes(change: Change, costs: Costs, edges: [Edge]) -> Bool {
     and stands_for(change.new_cost, price(costs, change.edge), costs)
 }
 
-// Each edge comes before the next, so none is listed twice.
-pub spec fn are_in_order(changes: [Change]) -> Bool {
-  every j in 0..changes.size {
-    every i in 0..j { changes[i].edge < changes[j].edge }
+// The edges are in order, and none is listed twice.
+pub spec fn is_rising(edges: [Size]) -> Bool {
+  every j in 0..edges.size {
+    every i in 0..j { edges[i] < edges[j] }
   }
 }
 
@@ -152,7 +152,7 @@ pub spec fn are_in_order(changes: [Change]) -> Bool {
 pub spec fn is_consistent(adjustment: Adjustment, edges: [Edge]) -> Bool {
   costs = adjustment.costs
   stands_for(adjustment.total_change, total_change(costs, edges), costs)
-    and are_in_order(adjustment.changes)
+    and is_rising(adjustment.changes.map(change => change.edge))
     and (every change in adjustment.changes { describes(change, costs, edges) })
     and every index in 0..edges.size {
       movement(costs, edges, index) == 0
@@ -189,4 +189,41 @@ pub spec fn is_explained(adjustment: Adjustment, edges: [Edge], routes: [Path]) 
       forces(rival, change.edge, adjustment.costs, edges, routes)
     }
   }
+}
+
+// How many more times the routes take an edge than their rivals do, counting each reason by its
+// weight. The routes need the edge's cost to fall if that's positive, and to rise if it's negative.
+pub spec fn net_excess(reasons: [Reason], routes: [Path], edge: Int) -> Int {
+  reasons.sum(reason => reason.weight.value() * excess(reason.rival, routes, edge))
+}
+
+pub spec fn floor(edge: Edge) -> Int {
+  if edge.allowed is :between(lowest, _) { lowest } else { edge.cost }
+}
+
+// The routes would gain if this edge's cost could go past its limit, without going below 0.
+pub spec fn is_in_the_way(edge: Edge, pressure: Int) -> Bool {
+  pressure < 0 or (pressure > 0 and floor(edge) > 0)
+}
+
+// The limit is on an edge that's in the way, and names the lock or the end that holds it back.
+pub spec fn is_apt(limit: Limit, reasons: [Reason], edges: [Edge], routes: [Path]) -> Bool {
+  if limit.edge >= edges.size { return false }
+  edge = edges[limit.edge]
+  pressure = net_excess(reasons, routes, limit.edge)
+  is_in_the_way(edge, pressure) and match limit.obstacle {
+    :locked => edge.allowed is :locked
+    :cannot_fall => edge.allowed is not :locked and pressure > 0
+    :cannot_rise => edge.allowed is not :locked and pressure < 0
+  }
+}
+
+// The limits are those of the edges that are in the way, and no others, in order.
+pub spec fn lists_its_limits(conflict: Conflict, edges: [Edge], routes: [Path]) -> Bool {
+  (every limit in conflict.limits { is_apt(limit, conflict.reasons, edges, routes) })
+    and is_rising(conflict.limits.map(limit => limit.edge))
+    and every index, edge in edges {
+      not is_in_the_way(edge, net_excess(conflict.reasons, routes, index))
+        or any limit in conflict.limits { limit.edge == index }
+    }
 }
