@@ -15,8 +15,8 @@ import ./src/reasons
 import ./src/report as wording
 import ./src/rivals
 import ./src/rules {
-  favors, is_conflict, is_consistent, is_explained, is_least_change, is_to_blame, is_valid_input,
-  lists_its_limits,
+  favors, is_conflict, is_consistent, is_decisive, is_explained, is_least_change, is_to_blame,
+  is_valid_input, lists_its_limits,
 }
 
 pub type Positive = fraction.Positive
@@ -51,6 +51,7 @@ pub fn solve(edges: [Edge], routes: [Path]) -> Outcome fails InputError {
   claim if succeeds and result is :impossible(conflict) {
     is_conflict(conflict.reasons, edges, routes)
       and lists_its_limits(conflict, edges, routes)
+      and is_decisive(conflict, edges, routes)
       and every other: Costs { not favors(other, edges, routes) }
   }
 

@@ -1,20 +1,20 @@
 // Checks that a change is the smallest, or that none would do, from the reasons that the solver
 // gave. This is proved, and doesn't trust the solver.
 //
-// Both checks rest on one bound. Costs that hold off every rival make the sum of load × cost at
-// most
-// 0. So scale × their total change is at least the sum, over the edges, of scale × that edge's
-//    change
-// + load × its cost, and each edge's term has a least value within its range.
+// Both checks rest on one bound. Under costs that hold off every rival, the sum of load × cost
+// isn't positive. So scale × their total change is at least the sum, over the edges, of the term
+// scale × change + load × cost, and each edge's term has a least value within its range.
 
 import big { Integer }
 import ./costs { Costs }
 import ./network { Edge, Path }
-import ./reasons { Reason, loaded_price, loaded_sum, loads, weighted_lead }
+import ./outcome { Conflict }
+import ./reasons { Reason, loaded_price, loaded_sum, loads }
 import ./rivals { Rival }
 import ./rules {
   favors, holds_off, is_allowed, is_conflict, is_least_change, is_real, is_walk, movement, permits,
-  price, total_change,
+  price, total_change, weighted_lead, ceiling, floor, net_excess, is_decisive, lists_its_limits,
+  obeys_all,
 }
 
 pub fn confirms_least_change(
@@ -48,6 +48,13 @@ pub fn confirms_least_change(
 // no such costs.
 pub fn confirms_conflict(reasons: [Reason], edges: [Edge], routes: [Path]) -> Bool {
   claim if result { is_conflict(reasons, edges, routes) }
+  claim if result {
+    every conflict: Conflict {
+      if identical(conflict.reasons, reasons) and lists_its_limits(conflict, edges, routes) {
+        is_decisive(conflict, edges, routes)
+      }
+    }
+  }
 
   are_sound(reasons, edges, routes)
     and lower_bound(reasons, Integer.from_int(0), edges, routes).sign() > 0
@@ -56,11 +63,11 @@ pub fn confirms_conflict(reasons: [Reason], edges: [Edge], routes: [Path]) -> Bo
 fn are_sound(reasons: [Reason], edges: [Edge], routes: [Path]) -> Bool {
   claim if result {
     every reason in reasons {
-      reason.weight.value() >= 0 and is_real(reason.rival, edges, routes)
+      reason.weight.value() > 0 and is_real(reason.rival, edges, routes)
     }
   }
 
-  reasons.all(reason => not reason.weight.negative and is_rival(reason.rival, edges, routes))
+  reasons.all(reason => reason.weight.sign() > 0 and is_rival(reason.rival, edges, routes))
 }
 
 pub fn is_rival(rival: Rival, edges: [Edge], routes: [Path]) -> Bool {
@@ -81,6 +88,12 @@ fn lower_bound(reasons: [Reason], scale: Integer, edges: [Edge], routes: [Path])
     }
   }
 
+  claim every costs: Costs {
+    if scale.value() == 0 and is_held_back(costs, reasons, edges, routes) {
+      result.value() * costs.denominator.value() <= weighted_lead(reasons, routes, costs)
+    }
+  }
+
   totals = loads(reasons, routes, edges.size)
   var bound = Integer.from_int(0)
   for index, edge in edges {
@@ -90,6 +103,22 @@ fn lower_bound(reasons: [Reason], scale: Integer, edges: [Edge], routes: [Path])
           <= scale.value() * range_list(0, index).sum(at => movement(costs, edges, at))
             + range_list(0, index).sum(at => loaded_price(totals, costs, at))
       }
+    }
+
+    invariant every costs: Costs {
+      if scale.value() == 0 and is_held_back(costs, reasons, edges, routes) {
+        bound.value() * costs.denominator.value()
+          <= range_list(0, index).sum(at => loaded_price(totals, costs, at))
+      }
+    }
+
+    prove every costs: Costs {
+      if scale.value() == 0 and is_held_back(costs, reasons, edges, routes) {
+        least(edge, totals[index].value(), scale.value()) * costs.denominator.value()
+          <= loaded_price(totals, costs, index)
+      }
+    } by {
+      one_end_is_enough(edge, totals[index].value(), price(costs, index), costs.denominator.value())
     }
 
     prove every costs: Costs {
@@ -161,4 +190,30 @@ proof fn least_is_least(edge: Edge, load: Int, scale: Int, amount: Int, denomina
 proof fn least_is_at_an_end(floor: Int, slope: Int, distance: Int, room: Int, denominator: Int) {
   require denominator > 0, 0 <= distance <= room * denominator, floor <= 0, floor <= slope * room
   claim floor * denominator <= slope * distance
+}
+
+// The amount is within the end of the edge's range that the load presses it toward.
+spec fn stops_short(edge: Edge, load: Int, amount: Int, denominator: Int) -> Bool {
+  (load <= 0 or amount >= floor(edge) * denominator)
+    and (load >= 0 or amount <= ceiling(edge) * denominator)
+}
+
+spec fn is_held_back(costs: Costs, reasons: [Reason], edges: [Edge], routes: [Path]) -> Bool {
+  every index, edge in edges {
+    stops_short(
+      edge,
+      net_excess(reasons, routes, index),
+      price(costs, index),
+      costs.denominator.value(),
+    )
+  }
+}
+
+proof fn one_end_is_enough(edge: Edge, load: Int, amount: Int, denominator: Int) {
+  require denominator > 0, stops_short(edge, load, amount, denominator)
+  claim least(edge, load, 0) * denominator <= load * amount
+
+  end = if load > 0 { floor(edge) } else { ceiling(edge) }
+  prove least(edge, load, 0) <= load * end
+  prove load * end * denominator <= load * amount
 }

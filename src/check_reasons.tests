@@ -49,3 +49,10 @@ test "a rival has to join the ends of a route that exists" {
   expect not confirms_conflict([reason(edges, each("A X", "X B"), 1)], edges, routes)
   expect not confirms_conflict([reason(edges, "A X B", 1, route: 1)], edges, routes)
 }
+
+test "a conflict can't be padded with a rival that doesn't count" {
+  edges = fork(:locked, :locked)
+  weight = each(-1, 0, 1)
+  reasons = [reason(edges, "A X B", 2), reason(edges, "A X B", weight)]
+  expect confirms_conflict(reasons, edges, routes_through(edges, ["A B"])) == (weight == 1)
+}

@@ -4,7 +4,7 @@ import big { Integer }
 import ./costs { Costs }
 import ./network { Path }
 import ./rivals { Rival }
-import ./rules { lead, length, net_excess, price, times_taken }
+import ./rules { length, net_excess, price, times_taken, weighted_lead }
 
 // The demand that a route cost no more than this rival, and how many times it's counted when such
 // demands are added up.
@@ -71,8 +71,4 @@ pub spec fn loaded_price(totals: [Integer], costs: Costs, edge: Int) -> Int {
 
 pub spec fn loaded_sum(totals: [Integer], costs: Costs) -> Int {
   range_list(0, totals.size).sum(edge => loaded_price(totals, costs, edge))
-}
-
-pub spec fn weighted_lead(reasons: [Reason], routes: [Path], costs: Costs) -> Int {
-  reasons.sum(reason => reason.weight.value() * lead(reason.rival, routes, costs))
 }

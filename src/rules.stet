@@ -191,6 +191,11 @@ pub spec fn is_explained(adjustment: Adjustment, edges: [Edge], routes: [Path]) 
   }
 }
 
+// How much more the routes cost than their rivals do, counting each reason by its weight.
+pub spec fn weighted_lead(reasons: [Reason], routes: [Path], costs: Costs) -> Int {
+  reasons.sum(reason => reason.weight.value() * lead(reason.rival, routes, costs))
+}
+
 // How many more times the routes take an edge than their rivals do, counting each reason by its
 // weight. The routes need the edge's cost to fall if that's positive, and to rise if it's negative.
 pub spec fn net_excess(reasons: [Reason], routes: [Path], edge: Int) -> Int {
@@ -199,6 +204,10 @@ pub spec fn net_excess(reasons: [Reason], routes: [Path], edge: Int) -> Int {
 
 pub spec fn floor(edge: Edge) -> Int {
   if edge.allowed is :between(lowest, _) { lowest } else { edge.cost }
+}
+
+pub spec fn ceiling(edge: Edge) -> Int {
+  if edge.allowed is :between(_, highest) { highest } else { edge.cost }
 }
 
 // The routes would gain if this edge's cost could go past its limit, without going below 0.
@@ -226,4 +235,29 @@ pub spec fn lists_its_limits(conflict: Conflict, edges: [Edge], routes: [Path]) 
       not is_in_the_way(edge, net_excess(conflict.reasons, routes, index))
         or any limit in conflict.limits { limit.edge == index }
     }
+}
+
+pub spec fn obeys(costs: Costs, limit: Limit, edges: [Edge]) -> Bool {
+  if limit.edge >= edges.size { return false }
+  (amount, denominator) = (price(costs, limit.edge), costs.denominator.value())
+  match limit.obstacle {
+    :locked => amount == edges[limit.edge].cost * denominator
+    :cannot_fall => amount >= floor(edges[limit.edge]) * denominator
+    :cannot_rise => amount <= ceiling(edges[limit.edge]) * denominator
+  }
+}
+
+// No cost is negative, and these limits hold. Any other lock or range may be broken.
+pub spec fn obeys_all(costs: Costs, limits: [Limit], edges: [Edge]) -> Bool {
+  (every index in 0..edges.size { price(costs, index) >= 0 })
+    and every limit in limits { obeys(costs, limit, edges) }
+}
+
+// Every rival counts, and the listed limits alone make the routes cost more than the rivals in all.
+pub spec fn is_decisive(conflict: Conflict, edges: [Edge], routes: [Path]) -> Bool {
+  (every reason in conflict.reasons { reason.weight.value() > 0 }) and every costs: Costs {
+    if obeys_all(costs, conflict.limits, edges) {
+      weighted_lead(conflict.reasons, routes, costs) > 0
+    }
+  }
 }
