@@ -1,8 +1,12 @@
 // Laws that follow from the claims of `solve`, each about a harm that must never happen. This file
 // is only here for its proofs, and the package's users can't import it.
 
-import ./routeweights { Costs, Edge, Path, solve }
-import ./src/rules { favors, is_shortest, movement, price, total_change }
+import ./routeweights { Costs, Edge, Limit, Path, solve }
+import ./src/leads { weighted_lead_follows_one_edge }
+import ./src/rules {
+  differ_only_at, favors, holds_off, is_real, is_shortest, movement, net_excess, obeys_all, price,
+  rise, total_change, weighted_lead,
+}
 
 // If the routes are already shortest, nothing is changed, and they're never called impossible.
 pub fn leaves_good_costs_alone(edges: [Edge], routes: [Path]) -> ProofOnly<Bool> {
@@ -33,4 +37,60 @@ pub fn never_lists_a_locked_edge(edges: [Edge], routes: [Path]) -> Bool {
 
   :adjusted(adjustment) = solve(edges, routes) else return true
   adjustment.changes.all(change => edges[change.edge].allowed is not :locked)
+}
+
+// No limit is missing. An operator who changes the costs, locks or ranges of any edges that a
+// conflict doesn't name is still told that it's impossible.
+pub fn unnamed_edges_never_help(edges: [Edge], routes: [Path], altered: [Edge]) -> Bool {
+  require altered.size == edges.size
+  require every index, edge in edges {
+    altered[index].from == edge.from
+      and altered[index].to == edge.to
+      and altered[index].is_two_way == edge.is_two_way
+  }
+
+  claim if succeeds { result }
+
+  :impossible(conflict) = solve(edges, routes) else return true
+  if conflict.limits.any(limit => altered[limit.edge] != edges[limit.edge]) { return true }
+  :adjusted(adjustment) = solve(altered, routes) else return true
+  prove obeys_all(adjustment.costs, conflict.limits, edges)
+  prove every reason in conflict.reasons { is_real(reason.rival, altered, routes) }
+  prove holds_off(adjustment.costs, conflict.reasons, routes)
+  prove weighted_lead(conflict.reasons, routes, adjustment.costs) <= 0
+  false
+}
+
+// No limit is idle, or points the wrong way. Moving a named edge's cost the way that it "can't" go
+// brings the routes nearer to their rivals. A lock doesn't name a way, but one of the two helps.
+pub fn named_edges_always_help(
+  edges: [Edge],
+  routes: [Path],
+  at: Size,
+  before: Costs,
+  after: Costs,
+) -> ProofOnly<Bool> {
+  claim if succeeds { result }
+
+  :impossible(conflict) = solve(edges, routes) else return proof_only(true)
+  limit = conflict.limits.get(at) else return proof_only(true)
+  spec is_pushed =
+    differ_only_at(before, after, limit.edge) and pushes_on(limit, rise(before, after, limit.edge))
+  spec gain = weighted_lead(conflict.reasons, routes, before) * after.denominator.value()
+    - weighted_lead(conflict.reasons, routes, after) * before.denominator.value()
+  prove if is_pushed {
+    gain == -net_excess(conflict.reasons, routes, limit.edge) * rise(before, after, limit.edge)
+  } by {
+    weighted_lead_follows_one_edge(conflict.reasons, routes, before, after, limit.edge)
+  }
+
+  proof_only(not is_pushed or gain > 0 or (limit.obstacle is :locked and gain < 0))
+}
+
+spec fn pushes_on(limit: Limit, distance: Int) -> Bool {
+  match limit.obstacle {
+    :locked => distance != 0
+    :cannot_fall => distance < 0
+    :cannot_rise => distance > 0
+  }
 }

@@ -2,8 +2,11 @@
 
 import ./costs { Costs }
 import ./network { Edge, Path }
+import ./reasons { Reason }
 import ./rivals { Rival }
-import ./rules { differ_only_at, excess, lead, length, price, rise, times_taken, undoes }
+import ./rules {
+  differ_only_at, excess, lead, length, price, net_excess, rise, times_taken, undoes, weighted_lead,
+}
 
 pub proof fn undoing_breaks_a_tie(
   rival: Rival,
@@ -44,6 +47,25 @@ proof fn nearer_is_back(a: Int, a_parts: Int, b: Int, b_parts: Int, origin: Int)
 
 proof fn signs_multiply(a: Int, b: Int) {
   claim (a * b > 0) == ((a > 0 and b > 0) or (a < 0 and b < 0))
+}
+
+pub proof fn weighted_lead_follows_one_edge(
+  reasons: [Reason],
+  routes: [Path],
+  a: Costs,
+  b: Costs,
+  edge: Int,
+) {
+  require differ_only_at(a, b, edge)
+  claim weighted_lead(reasons, routes, b) * a.denominator.value()
+    == weighted_lead(reasons, routes, a) * b.denominator.value()
+      + net_excess(reasons, routes, edge) * rise(a, b, edge)
+  decreases reasons.size
+
+  if reasons.last() is some(last) {
+    weighted_lead_follows_one_edge(reasons[..reasons.size - 1], routes, a, b, edge)
+    lead_follows_one_edge(last.rival, routes, a, b, edge)
+  }
 }
 
 proof fn lead_follows_one_edge(rival: Rival, routes: [Path], a: Costs, b: Costs, edge: Int) {
