@@ -34,11 +34,17 @@ pub fn Costs.of_path(self, path: Path) -> Fraction {
   Fraction(@scaled_sum(path.edges), @denominator)
 }
 
-// Returns none if some cost isn't a whole number.
+// Returns none if some cost isn't a whole number that fits in an Int.
 pub fn Costs.to_ints(self) -> List<Int>? {
   claim if result is some(ints) { ints.size == @numerators.size }
   claim if result is some(ints) {
     every edge, whole in ints { whole * @denominator.value() == @numerators[edge].value() }
+  }
+
+  claim if result is none {
+    any numerator in @numerators {
+      every whole: Int { whole * @denominator.value() != numerator.value() }
+    }
   }
 
   var ints = List<Int>()

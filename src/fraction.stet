@@ -21,6 +21,9 @@ pub fn Fraction.new(numerator: Integer, denominator: Positive) -> Fraction {
 // Returns none if the fraction isn't a whole number, or doesn't fit in an Int.
 pub fn Fraction.to_int(self) -> Int? {
   claim if result is some(whole) { whole * @denominator.value() == @numerator.value() }
+  claim if result is none {
+    every whole: Int { whole * @denominator.value() != @numerator.value() }
+  }
 
   division = @numerator.div_rem_truncated(@denominator) else panic("a denominator is positive")
   if division.remainder.is_zero() { division.quotient.to_int() } else { none }

@@ -1,6 +1,6 @@
 // Edges, the paths that run along them, and the input that the solver accepts.
 
-import ./rules { is_to_blame, is_valid_input, is_walk }
+import ./rules { has_one_edge, is_to_blame, is_valid_input, is_walk, joins }
 
 // The costs that an edge may be given. A range includes both of its ends.
 pub type Allowed = locked | between(Int, Int)
@@ -62,7 +62,10 @@ pub fn Edge.leads(self, from: Str, to: Str) -> Bool {
 // Returns the path that visits these nodes in order. Where parallel edges join two of them it fails
 // rather than guess, and the caller can build the Path from its fields.
 pub fn Path.through(edges: [Edge], nodes: [Str]) -> Path fails PathError {
-  claim if succeeds { result.runs_along(edges) and result.nodes.size == nodes.size }
+  claim succeeds
+    == (nodes.size > 0
+      and every i in 0..nodes.size - 1 { has_one_edge(edges, nodes[i], nodes[i + 1]) })
+  claim if succeeds { is_walk(result, edges) and result.nodes.size == nodes.size }
   claim if succeeds {
     every i, node in nodes { result.nodes[i] == node }
   }
@@ -74,6 +77,9 @@ pub fn Path.through(edges: [Edge], nodes: [Str]) -> Path fails PathError {
 }
 
 fn only_edge(edges: [Edge], from: Str, to: Str) -> Size fails PathError {
+  claim succeeds == has_one_edge(edges, from, to)
+  claim if succeeds { result < edges.size and joins(edges[result], from, to) }
+
   first = edges.find_where(edge => edge.leads(from, to)) else fail :no_edge(from, to)
   if edges[first + 1..].any(edge => edge.leads(from, to)) { fail :several_edges(from, to) }
   first

@@ -23,8 +23,12 @@ pub spec fn is_walk(path: Path, edges: [Edge]) -> Bool {
   }
 }
 
-pub spec fn joins(edge: Edge, from: Text, to: Text) -> Bool {
+pub spec fn joins(edge: Edge, from: Str, to: Str) -> Bool {
   (edge.from == from and edge.to == to) or (edge.is_two_way and edge.from == to and edge.to == from)
+}
+
+pub spec fn has_one_edge(edges: [Edge], from: Str, to: Str) -> Bool {
+  edges.count(edge => joins(edge, from, to)) == 1
 }
 
 pub spec fn competes(other: Path, route: Path, edges: [Edge]) -> Bool {
