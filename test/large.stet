@@ -1,5 +1,6 @@
 // Solves a city's grid of streets, and prints how long that took. The routes are the shortest under
-// hidden costs, so there's an answer, and it can't be a larger change than those costs are.
+// hidden costs, so there's an answer, and it can't be a larger change than those costs are. Then it
+// narrows the ranges until there's none, and audits the conflict.
 //
 // Its arguments are the grid's width, the number of routes, the highest current cost, and how far
 // the hidden costs stray.
@@ -7,22 +8,27 @@
 import graph
 import random
 import routeweights { Edge, Path, solve }
+import ./audit { audit }
 
 const top_cost = 1000
+
+data City { edges: List<Edge>, routes: List<Path>, hidden_change: Int }
 
 fn main() {
   numbers = Env.args().map(argument => argument.to_int() else panic("each argument is a number"))
   match numbers {
-    [width, route_count, highest, spread] => run(width, route_count, highest, spread)
+    [width, route_count, highest, spread] => adjust(city(width, route_count, highest, spread))
     [] => {
-      run(23, 100, 100, 50)
-      run(16, 100, 1, 9)  // Equal costs, as with hop counts, make ties everywhere.
+      uneven = city(23, 100, 100, 50)
+      adjust(uneven)
+      for room in [5, 30] { refute(uneven, room) }
+      adjust(city(16, 100, 1, 9))  // Equal costs, as with hop counts, make ties everywhere.
     }
     else => panic("give four arguments, or none")
   }
 }
 
-fn run(width: Int, route_count: Int, highest: Int, spread: Int) {
+fn city(width: Int, route_count: Int, highest: Int, spread: Int) -> City {
   var rng = random.new(1)
   ends = grid(width)
   var edges = List<Edge>(), hidden = List<u32>(), hidden_change = 0
@@ -41,28 +47,49 @@ fn run(width: Int, route_count: Int, highest: Int, spread: Int) {
     })
   }
 
-  city = graph.Network.undirected(width * width, ends) else panic("the streets are in the grid")
+  streets = graph.Network.undirected(width * width, ends) else panic("the streets are in the grid")
   var routes = List<Path>()
   for _ in 0..route_count {
     (from, to) = (rng.below(width * width), rng.below(width * width))
-    found = city.shortest_path(from, to, hidden) else panic("a grid is connected")
+    found = streets.shortest_path(from, to, hidden) else panic("a grid is connected")
     routes.push(Path {
       nodes: found.nodes.map(node => "{node}"),
       edges: found.edges.map(edge => Size(edge)),
     })
   }
 
+  City { edges, routes, hidden_change }
+}
+
+fn adjust(problem: City) {
+  (edges, routes) = (problem.edges, problem.routes)
   started = Clock.monotonic()
-  :adjusted(adjustment) = solve(edges, routes) else panic("the hidden costs favor every route")
+  outcome = solve(edges, routes)
+  elapsed = Clock.monotonic() - started
+  audit(outcome, edges, routes)
+  :adjusted(adjustment) = outcome else panic("the hidden costs favor every route")
   total = adjustment.total_change
-  if total.numerator.compare(total.denominator.mul_int(hidden_change)) > 0 {
+  if total.numerator.compare(total.denominator.mul_int(problem.hidden_change)) > 0 {
     panic("the hidden costs are a smaller change")
   }
 
   Console.print(
-    "{edges.size} edges, {route_count} routes: {adjustment.changes.size} changes, "
-      + "{total} in all, in {Clock.monotonic() - started}"
+    "{edges.size} edges, {routes.size} routes: {adjustment.changes.size} changes, "
+      + "{total} in all, in {elapsed}"
   )
+}
+
+// Lets no cost move further than `room`.
+fn refute(problem: City, room: Int) {
+  edges = problem.edges.map(edge => match edge.allowed {
+    :locked => copy edge
+    :between(_, _) => Edge { ..edge, allowed: :between(max(0, edge.cost - room), edge.cost + room) }
+  })
+
+  outcome = solve(edges, problem.routes)
+  audit(outcome, edges, problem.routes)
+  :impossible(conflict) = outcome else panic("the ranges are too narrow")
+  Console.print("Within {room}: {conflict.reasons.size} rivals, {conflict.limits.size} limits")
 }
 
 fn grid(width: Int) -> List<(Int, Int)> {

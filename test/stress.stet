@@ -1,11 +1,13 @@
 // Solves many awkward problems that are too large for the tests' model: full of ties, or with costs
 // near the largest Int, and with routes that wander at random. `solve` checks each of its answers,
-// so what this adds is that it always ends, and that its checks never reject what it found.
+// so what this adds is that it always ends, that its checks never reject what it found, and that an
+// outside audit agrees with the rivals and limits.
 //
 // Its argument is the number of problems of each kind.
 
 import random
 import routeweights { Edge, Path, solve }
+import ./audit { audit }
 
 fn main() {
   count = match Env.args() {
@@ -20,7 +22,9 @@ fn main() {
       var rng = random.new(seed)
       edges = random_edges(edit rng, top_cost)
       routes = List.filled_by(rng.between(1, 20), _ => wander(edit rng, edges))
-      match solve(edges, routes) {
+      outcome = solve(edges, routes)
+      audit(outcome, edges, routes)
+      match outcome {
         :adjusted(adjustment) if adjustment.costs.to_ints() is none => fractional += 1
         :adjusted(_) => whole += 1
         :impossible(_) => impossible += 1
@@ -30,6 +34,11 @@ fn main() {
     Console.print(
       "costs to {top_cost}: {whole} whole, {fractional} fractional, {impossible} impossible"
     )
+
+    // Otherwise a change to the generator could leave one kind of answer untried.
+    if count >= 300 and min(whole, min(fractional, impossible)) < 10 {
+      panic("each kind of answer comes up often")
+    }
   }
 }
 
