@@ -1,4 +1,6 @@
-import ./src/samples { Sample, alternatives, length, road, routes_through, sample, street }
+import ./src/samples {
+  Sample, alternatives, hub_sample, length, road, routes_through, sample, street,
+}
 
 fn adjust(edges: [Edge], routes: [Str]) -> Adjustment {
   :adjusted(adjustment) = solve(edges, routes_through(edges, routes)) else panic("it's possible")
@@ -169,9 +171,24 @@ test "the answer is the one that trying all costs gives" {
   }
 }
 
-// Only about three of these answers in a thousand have fractions.
+// Only about three of the first thousand have fractions in their answers, so the rest are made to.
+fn mixed_sample(index: Int) -> Sample {
+  if index < 1000 { sample(index, 7, 18, 30) } else { hub_sample(index) }
+}
+
+test "many of the samples have fractions in their answers" {
+  var fractional = 0
+  for index in 1000..1200 {
+    problem = mixed_sample(index)
+    :adjusted(adjustment) = solve(problem.edges, problem.routes) else continue
+    if adjustment.costs.to_ints() is none { fractional += 1 }
+  }
+
+  expect fractional >= 50
+}
+
 test "new costs are allowed, and no path beats a route" {
-  problem = sample(each(0..1000), 7, 18, 30)
+  problem = mixed_sample(each(0..1200))
   :adjusted(adjustment) = solve(problem.edges, problem.routes) else return
   (costs, parts) = scaled(adjustment.costs)
   for index, edge in problem.edges {
@@ -185,7 +202,7 @@ test "new costs are allowed, and no path beats a route" {
 }
 
 test "every change is listed, with rivals that win if it's undone by the least amount" {
-  problem = sample(each(0..1000), 7, 18, 30)
+  problem = mixed_sample(each(0..1200))
   :adjusted(adjustment) = solve(problem.edges, problem.routes) else return
   (costs, parts) = scaled(adjustment.costs)
   for index, edge in problem.edges {

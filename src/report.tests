@@ -17,6 +17,25 @@ test "each change is followed by its rivals" {
     """
 }
 
+test "a new cost that's a fraction is given exactly, and so is the total" {
+  spokes = ["A", "B", "C"].map(node => street("Hub", node, 1))
+  edges =
+    spokes + [("A", "B"), ("B", "C"), ("C", "A")].map(((from, to)) => road(from, to, 3, :locked))
+  routes = routes_through(edges, ["A B", "B C", "C A"])
+  expect report(solve(edges, routes), edges, routes) == """
+    Change 3 costs, by 3/2 in all.
+    Set edge 0 (Hub <> A) from 1 to 3/2, or else:
+      A > Hub > B beats route 0 (A > B)
+      C > Hub > A beats route 2 (C > A)
+    Set edge 1 (Hub <> B) from 1 to 3/2, or else:
+      A > Hub > B beats route 0 (A > B)
+      B > Hub > C beats route 1 (B > C)
+    Set edge 2 (Hub <> C) from 1 to 3/2, or else:
+      B > Hub > C beats route 1 (B > C)
+      C > Hub > A beats route 2 (C > A)
+    """
+}
+
 test "a conflict lists its rivals, and then its limits" {
   edges = [
     road("A", "B", 9, :between(8, 9)),

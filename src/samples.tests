@@ -72,3 +72,20 @@ pub fn sample(seed: Int, node_count: Int, edge_count: Size, top_cost: Int) -> Sa
 
   Sample { edges, routes }
 }
+
+// Makes a hub with a spoke to each node, and locked roads among the nodes, which are the routes.
+// Each road needs its two spokes to rise, and an odd ring of such needs is often met by halves.
+pub fn hub_sample(seed: Int) -> Sample {
+  var rng = random.new(seed)
+  var edges = List.filled_by(5, node => street("Hub", "{node}", rng.between(0, 2)))
+  var routes = List<Path>()
+  for to in 0..5 {
+    for from in 0..to {
+      if rng.chance(0.2) { continue }
+      routes.push(Path { nodes: ["{from}", "{to}"], edges: [edges.size] })
+      edges.push(street("{from}", "{to}", rng.between(5, 9), :locked))
+    }
+  }
+
+  Sample { edges, routes }
+}
