@@ -84,6 +84,28 @@ test "every verdict comes with multipliers that bear it out" (
   }
 }
 
+// The tie breaker makes a stall rare, so no other test runs out of patience partway.
+test "a solver whose every pivot stalls still ends, with a true verdict" (
+  bounds: [Bound; 4],
+  system: List<Inequality>,
+) {
+  var solver = Solver(bounds.map(bound => Int(bound)))
+  solver.objective.terms.clear()
+  solver.tie_breaker.terms.clear()
+  for inequality in system {
+    solver.at_most(inequality.coefficients.map(n => Int(n)), inequality.limit)
+  }
+
+  match solver.solve(patience: 1) {
+    :infeasible(multipliers) => expect least_sum(bounds, system, multipliers, 0) > 0
+    :optimal(optimum) => {
+      (point, denominator) = (optimum.numerators.map(n => small(n)), small(optimum.denominator))
+      expect every i, value in point { 0 <= value <= bounds[i] * denominator }
+      expect system.all(inequality => is_met(inequality, point, denominator))
+    }
+  }
+}
+
 fn small(number: Integer) -> Int { number.to_int() else panic("the test's numbers are small") }
 
 fn is_met(inequality: Inequality, point: [Int], denominator: Int) -> Bool {
