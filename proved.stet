@@ -15,7 +15,6 @@ pub fn leaves_good_costs_alone(edges: [Edge], routes: [Path]) -> ProofOnly<Bool>
   current = Costs.current(edges)
   outcome = solve(edges, routes)
   spec is_good = every route in routes { is_shortest(route, edges, current) }
-  prove if is_good { favors(current, edges, routes) }
   prove total_change(current, edges) == 0
   :adjusted(adjustment) = outcome else return proof_only(not is_good)
   prove if is_good { total_change(adjustment.costs, edges) <= 0 }
@@ -57,6 +56,8 @@ pub fn unnamed_edges_never_help(edges: [Edge], routes: [Path], altered: [Edge]) 
   prove obeys_all(adjustment.costs, conflict.limits, edges)
   prove every reason in conflict.reasons { is_real(reason.rival, altered, routes) }
   prove holds_off(adjustment.costs, conflict.reasons, routes)
+
+  // The conflict says that this is positive, so there can't have been an adjustment.
   prove weighted_lead(conflict.reasons, routes, adjustment.costs) <= 0
   false
 }

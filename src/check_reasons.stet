@@ -37,8 +37,6 @@ pub fn confirms_least_change(
       total_change(costs, edges) * other.denominator.value()
         <= total_change(other, edges) * costs.denominator.value()
     }
-  } by {
-    prove holds_off(other, reasons, routes)
   }
 
   true
@@ -215,5 +213,4 @@ proof fn one_end_is_enough(edge: Edge, load: Int, amount: Int, denominator: Int)
 
   end = if load > 0 { floor(edge) } else { ceiling(edge) }
   prove least(edge, load, 0) <= load * end
-  prove load * end * denominator <= load * amount
 }

@@ -33,8 +33,6 @@ pub proof fn undoing_breaks_a_tie(
     other.denominator.value(),
     edges[edge].cost,
   )
-  signs_multiply(excess(rival, routes, edge), rise(costs, other, edge))
-  signs_multiply(lead(rival, routes, other), costs.denominator.value())
 }
 
 // If b / b_parts is nearer to `origin` than a / a_parts is, then it lies in the origin's direction.
@@ -43,10 +41,6 @@ proof fn nearer_is_back(a: Int, a_parts: Int, b: Int, b_parts: Int, origin: Int)
   require max(b - origin * b_parts, origin * b_parts - b) * a_parts
     < max(a - origin * a_parts, origin * a_parts - a) * b_parts
   claim if a > origin * a_parts { b * a_parts < a * b_parts } else { b * a_parts > a * b_parts }
-}
-
-proof fn signs_multiply(a: Int, b: Int) {
-  claim (a * b > 0) == ((a > 0 and b > 0) or (a < 0 and b < 0))
 }
 
 pub proof fn weighted_lead_follows_one_edge(

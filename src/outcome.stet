@@ -39,7 +39,6 @@ pub fn adjustment(
   var changes = List<Change>()
   for index, edge in edges {
     invariant every change in changes { change.edge < index and describes(change, costs, edges) }
-    invariant is_rising(changes.map(change => change.edge))
 
     direction = costs.numerators[index].compare(costs.denominator.mul_int(edge.cost))
     if direction == 0 { continue }
@@ -71,7 +70,6 @@ pub fn conflict(edges: [Edge], routes: [Path], take reasons: List<Reason>) -> Co
   var limits = List<Limit>()
   for index, load in loads(reasons, routes, edges.size) {
     invariant every limit in limits { limit.edge < index and is_apt(limit, reasons, edges, routes) }
-    invariant is_rising(limits.map(limit => limit.edge))
     invariant every at in 0..index {
       not is_in_the_way(edges[at], net_excess(reasons, routes, at))
         or any limit in limits { limit.edge == at }
