@@ -10,6 +10,9 @@
   use those too.
 - **What if a current cost is outside its own range?** "All costs stay in range" and "nothing is
   changed" could then disagree, so that input is refused.
+- **Should a conflict name as few limits as possible?** It names every limit that holds the routes
+  back from its rivals, even where fewer would be a conflict already. If a route's two edges can't
+  cost less than 5 each and its rival is locked at 2, both are named, since both would have to fall.
 
 ## What must always hold
 1. With the new costs, no path between the ends of one of my routes is cheaper than that route.
@@ -18,7 +21,9 @@
 4. No costs that favor my routes are a smaller total change than the ones that I'm given.
 5. I'm told that it's impossible only when no allowed costs favor all of my routes.
 6. Every change names at least one rival path, and each would beat its route if that change were
-   undone.
+   undone, even in part.
+7. Loosening limits that a conflict doesn't name never ends it. Loosening one that it names, in the
+   direction that it names, brings my routes nearer to its rivals.
 
 ## Other rules
 - The total change is the sum of how far each edge's cost moves, up or down.
@@ -27,4 +32,5 @@
 - A route that visits a node twice is refused. A route of one node and no edges is accepted.
 - An edge is one-way unless it's marked two-way, and then both directions share one cost.
 - A rival follows its route except for one detour, and needn't be the cheapest such path.
-- A conflict doesn't name a limit that only keeps a cost from going below 0, since I can't loosen it.
+- A conflict doesn't name a limit that only keeps a cost from going below 0, since I can't loosen
+  that.

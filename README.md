@@ -39,26 +39,40 @@ Edges and routes are known by their positions in your lists. demo/main.stet is a
 
 An **Adjustment** has the new `costs`, the `total_change`, and the `changes`. Each change has its `edge`, `old_cost` and `new_cost`, and the `rivals` that made it necessary: with the other costs as given, each of those would beat its route if this change were undone, even in part. Where several answers tie for the smallest change, you get one of them, and always the same one.
 
-A **Conflict** has `reasons`, which are rivals of which one always wins, and `limits`, which are the locks and ends of ranges that stand in the way. It may not be the smallest such set, or the only one.
+A **Conflict** has `reasons`, which are rivals of which one always wins, each with a `weight`, and `limits`, which are the locks and ends of ranges that stand in the way. It may not be the smallest such set, or the only one. To keep all your routes, you have to loosen at least one of those limits, and one may not be enough.
 
 - **New costs can be fractions,** and in large problems they often are. `costs.of_edge(i)` and `costs.of_path(path)` give a `Fraction`, and `costs.to_ints()` gives whole numbers if they all are. Don't round them, since a rival could then win. If only the ratios matter to your system, `costs.numerators` are whole numbers that favor the same routes, but they're `costs.denominator` times as large, locked edges included.
 - **A route may tie with its rivals.** It's a shortest path, and may not be the only one.
 
 ## What's proved, and what isn't
-`solve` checks its answer on every call, and panics rather than return one that fails the check. It's proved that any answer which it returns has these properties:
+The search for an answer isn't proved. `solve` checks the answer on every call, and panics rather than return one that fails. The checks are proved, so any answer that it returns has the properties below.
+
+For an adjustment:
 - No path between a route's ends is cheaper than the route, under the new costs.
 - Locked edges keep their costs, and the others are in range.
 - No allowed costs that favor the routes are a smaller total change, whether whole or fractional.
 - If the routes are already shortest, the answer is an adjustment that changes nothing.
-- `changes` has every edge whose cost moved and no others, with the right costs, and `total_change` is right.
-- If the answer is `:impossible`, no allowed costs favor all the routes. Its rivals are real paths, and under any allowed costs, one of them wins.
+- `changes` has every edge whose cost moved and no others, once each and in order, with the right costs, and `total_change` is right.
+- Every change names at least one rival. Each is a real path that ties with its route, and would beat it if any part of that one change were undone.
 
-src/rules.stet defines the terms, and the claims are in routeweights.stet and proved.stet.
+For a conflict:
+- No allowed costs favor all the routes. Its rivals are real paths, and under any allowed costs, one of them wins.
+- Every weight is positive. Counting each reason by its weight, the routes cost more in all than their rivals, under any costs that keep just the listed limits and aren't negative.
+- No limit is missing: whatever you do to the costs, locks and ranges of edges that it doesn't name, you won't get an adjustment.
+- No limit is idle or points the wrong way. Each is its edge's own lock or end of range, and moving that cost the way that it can't go would narrow that weighted gap. For a lock, one of the two ways would. None only keeps a cost from going below 0. They're listed once each, in order.
+
+These are proved outright, for calls that don't panic:
+- `solve` refuses just the input that's described above, and its error names an edge or route that has that fault.
+- `Path.through` succeeds just when it's given a node, and exactly one edge leads from each node to the next. Its path follows those nodes.
+- `of_edge`, `of_path` and `to_ints` give the right values, and `to_ints` gives none only if a cost isn't a whole number that fits in an Int.
+
+src/rules.stet defines the terms, without calling the code that they judge. The claims on `solve` are in routeweights.stet, and the laws that follow from them are in proved.stet.
 
 These are only tested:
-- That the search always ends, with an answer that passes the check. It's compared with trying every cost on tiny networks, and run on larger ones that are full of ties or have huge costs.
-- The rivals that are listed for each change, the limits that are listed for a conflict, and the report's words.
-- Which input is refused. It's proved that nothing but the input's validation makes `solve` fail.
+- That the search always ends, with an answer that passes the checks. It's compared with trying every cost on tiny networks, and with trying every path on small ones. It's also run on larger ones that are full of ties or have huge costs, where test/audit.stet goes over the rivals and limits with arithmetic of its own.
+- That a rival takes just one detour from its route, and isn't named twice for one change or conflict.
+- That fractions are in lowest terms.
+- The words of the report and of the errors, and which `PathError` is given.
 
 ## Speed
 The time depends mostly on how many costs have to change, and on how many paths nearly tie. There's no limit on size. These are grids of two-way streets from test/large.stet, on one core:
