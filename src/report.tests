@@ -58,3 +58,19 @@ test "a rival on a parallel edge can be told from its route" {
   text = report(solve(edges, routes), edges, routes)
   expect text.ends_with("A > B by edges [1] beats route 0 (A > B)")
 }
+
+test "rivals that visit the same nodes can be told from each other" {
+  edges = [
+    road("A", "B", 9, :locked),
+    road("A", "X", 2),
+    road("A", "X", 3),
+    road("X", "B", 2, :locked),
+  ]
+  expect report_on(edges, "A B") == """
+    Change 2 costs, by 9 in all.
+    Set edge 1 (A > X) from 2 to 7, or else:
+      A > X > B by edges [1, 3] beats route 0 (A > B)
+    Set edge 2 (A > X) from 3 to 7, or else:
+      A > X > B by edges [2, 3] beats route 0 (A > B)
+    """
+}
