@@ -1,5 +1,5 @@
 import ../routeweights { solve }
-import ./samples { road, routes_through, street }
+import ./samples { alternatives, road, routes_through, sample, street }
 
 fn report_on(edges: [Edge], route: Str) -> Text {
   routes = routes_through(edges, [route])
@@ -73,4 +73,28 @@ test "rivals that visit the same nodes can be told from each other" {
     Set edge 2 (A > X) from 3 to 7, or else:
       A > X > B by edges [2, 3] beats route 0 (A > B)
     """
+}
+
+// The paths that a reader could take these words to mean.
+fn readings(words: Str, candidates: [Path]) -> List<Path> {
+  candidates.filter(path => words == "{path}" or words == "{path} by edges {path.edges}")
+}
+
+test "a report's words for a rival fit that path and no other" (seed: Int) {
+  problem = sample(seed, 5, 14, 30)
+  outcome = solve(problem.edges, problem.routes)
+  rivals = match outcome {
+    :adjusted(adjustment) => adjustment.changes.flat_map(change => change.rivals)
+    :impossible(conflict) => conflict.reasons.map(reason => reason.rival)
+  }
+
+  text = report(outcome, problem.edges, problem.routes)
+  defeats = text.lines().filter(line => line.contains(" beats "))
+  expect defeats.size == rivals.size
+  for at, rival in rivals {
+    route = problem.routes[rival.route]
+    (words, beaten) = defeats[at].trim().cut_text(" beats ")
+    expect readings(words, alternatives(problem.edges, route)) == [rival.path]
+    expect beaten == "route {rival.route} ({route})"
+  }
 }
