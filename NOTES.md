@@ -32,5 +32,7 @@
 - A route that visits a node twice is refused. A route of one node and no edges is accepted.
 - An edge is one-way unless it's marked two-way, and then both directions share one cost.
 - A rival follows its route except for one detour, and needn't be the cheapest such path.
+- A report gives a rival by its nodes, and by its edges too if another path visits the same nodes.
+  It prints the nodes' names as they are, even if they hold " > " or a line break.
 - A conflict doesn't name a limit that only keeps a cost from going below 0, since I can't loosen
   that.

@@ -17,20 +17,22 @@ pub fn report(outcome: Outcome, edges: [Edge], routes: [Path]) -> Text {
 fn adjustment_lines(adjustment: Adjustment, edges: [Edge], routes: [Path]) -> List<Text> {
   if adjustment.changes.is_empty() { return ["Every route is already a shortest one."] }
   count = adjustment.changes.size.with_noun("cost", "costs")
+  parallel = parallel_steps(edges)
   var lines: List<Text> = ["Change {count}, by {adjustment.total_change} in all."]
   for change in adjustment.changes {
     lines.push(
       "Set {edge_name(edges, change.edge)} from {change.old_cost} to {change.new_cost}, or else:"
     )
-    for rival in change.rivals { lines.push("  {defeat(rival, routes)}") }
+    for rival in change.rivals { lines.push("  {defeat(rival, routes, parallel)}") }
   }
 
   lines
 }
 
 fn conflict_lines(conflict: Conflict, edges: [Edge], routes: [Path]) -> List<Text> {
+  parallel = parallel_steps(edges)
   var lines: List<Text> = ["No allowed costs favor every route. One of these always happens:"]
-  for reason in conflict.reasons { lines.push("  {defeat(reason.rival, routes)}") }
+  for reason in conflict.reasons { lines.push("  {defeat(reason.rival, routes, parallel)}") }
   lines.push("That's because:")
   for limit in conflict.limits {
     lines.push("  {edge_name(edges, limit.edge)} {obstacle(limit, edges)}")
@@ -39,12 +41,26 @@ fn conflict_lines(conflict: Conflict, edges: [Edge], routes: [Path]) -> List<Tex
   lines
 }
 
-fn defeat(rival: Rival, routes: [Path]) -> Text {
-  route = routes[rival.route]
+// A rival is given by its nodes, and by its edges too if another path visits the same nodes.
+fn defeat(rival: Rival, routes: [Path], parallel: Set<Step>) -> Text {
+  path = rival.path
+  is_ambiguous = any i in 0..path.edges.size { parallel.has((path.nodes[i], path.nodes[i + 1])) }
+  way = if is_ambiguous { " by edges {path.edges}" } else { "" }
+  "{path}{way} beats route {rival.route} ({routes[rival.route]})"
+}
 
-  // A rival that takes a parallel edge would otherwise look just like its route.
-  way = if rival.path.nodes == route.nodes { " by edges {rival.path.edges}" } else { "" }
-  "{rival.path}{way} beats route {rival.route} ({route})"
+// From one node to another.
+type Step = (Text, Text)
+
+// Returns the steps that can be taken by more than one edge.
+fn parallel_steps(edges: [Edge]) -> Set<Step> {
+  var counts = Map<Step, Int>()
+  for edge in edges {
+    counts.increment((edge.from, edge.to))
+    if edge.is_two_way and edge.from != edge.to { counts.increment((edge.to, edge.from)) }
+  }
+
+  Set.of(counts.filter_map((step, count) => if count > 1 { step } else { none }))
 }
 
 fn obstacle(limit: Limit, edges: [Edge]) -> Text {
