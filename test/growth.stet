@@ -1,5 +1,5 @@
-// Solves networks of awkward shapes, where time could grow much faster than size, and gives each a
-// limit on CPU time. The limit is over ten times what any of them needs.
+// Solves networks of awkward shapes, where time could grow much faster than size, and gives each
+// shape a limit on CPU time. A limit is about ten times what's needed, or more.
 
 import random
 import routeweights { Edge, Path, solve }
@@ -9,25 +9,25 @@ import ./audit { audit }
 data Problem { edges: List<Edge>, routes: List<Path> }
 
 fn main() {
-  solve_in_time("a bypass of 40 bundles", bypassed_bundles(40))
+  solve_in_time("a bypass of 40 bundles", [bypassed_bundles(40)], 10s)
+  solve_in_time("bypasses of 100 corridors", List.filled_by(100, bypassed_corridor), 40s)
 }
 
-fn solve_in_time(name: Str, problem: Problem) {
-  (edges, routes) = (problem.edges, problem.routes)
+// The limit is for all of the problems together.
+fn solve_in_time(name: Str, problems: [Problem], limit: Duration) {
   started = Clock.monotonic()
-  limits = tasks.Limits { cpu: :total(10s) }
-  outcome = tasks.isolated(
-    limits: limits,
-    () => solve(edges, routes),
+  outcomes = tasks.isolated(
+    limits: tasks.Limits { cpu: :total(limit) },
+    () => problems.map(problem => solve(problem.edges, problem.routes)),
   ) catch tasks.StopReport(stop) {
-    panic("{name} is solved in time: {stop}")
+    panic("{name}: {stop}")
   }
 
-  Console.print(
-    "{name}: {edges.size} edges, {routes.size} routes, in {Clock.monotonic() - started}"
-  )
-  audit(outcome, edges, routes)
-  if outcome is not :adjusted(_) { panic("{name} has an answer") }
+  Console.print("{name}: {Clock.monotonic() - started}")
+  for at, outcome in outcomes {
+    audit(outcome, problems[at].edges, problems[at].routes)
+    if outcome is not :adjusted(_) { panic("each problem has an answer") }
+  }
 }
 
 fn link(from: Str, to: Str, cost: Int) -> Edge {
@@ -44,4 +44,27 @@ fn bypassed_bundles(length: Size) -> Problem {
   }
 
   Problem { edges, routes: [Path { nodes: ["0", "{length}"], edges: [0] }] }
+}
+
+// The route is one dear, locked edge. It bypasses a few lanes, with links drawn at random from each
+// stage to the next, so it has millions of rivals.
+fn bypassed_corridor(seed: Int) -> Problem {
+  var rng = random.new(seed)
+  (length, lanes) = (rng.between(20, 40), rng.between(1, 3))
+  top_cost = if rng.chance(0.3) { 1 } else { 20 }
+  var edges: List<Edge> = [
+    Edge { from: "0.0", to: "{length}.0", cost: 5 * top_cost * length, allowed: :locked },
+  ]
+  for stage in 0..length {
+    for lane in 0..lanes {
+      edges.push(link("{stage}.{lane}", "{stage + 1}.{lane}", rng.between(1, top_cost)))
+    }
+
+    for _ in 0..rng.between(2, 4) {
+      (from, to) = ("{stage}.{rng.below(lanes)}", "{stage + 1}.{rng.below(lanes)}")
+      edges.push(Edge { ..link(from, to, rng.between(1, top_cost)), is_two_way: rng.chance(0.3) })
+    }
+  }
+
+  Problem { edges, routes: [Path { nodes: ["0.0", "{length}.0"], edges: [0] }] }
 }
