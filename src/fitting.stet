@@ -10,6 +10,7 @@ import ./rivals { Rival, find_rivals }
 import ./row { Term }
 import ./search { Atlas }
 import ./simplex { Multiplier, Optimum, Solver }
+import ./trend { Trend }
 
 // Fitted costs come with reasons that show, when each counts for weight / scale, that no smaller
 // change would do.
@@ -22,7 +23,7 @@ pub fn propose(edges: [Edge], routes: [Path]) -> Proposal {
   atlas = Atlas(edges)
   var solver =
     Solver(edges.flat_map(edge => [edge.highest() - edge.cost, edge.cost - edge.lowest()]))
-  var known = List<Rival>()
+  var known = List<Rival>(), trend = Trend(edges)
   loop {
     optimum = match solver.solve() {
       :optimal(found) => found
@@ -30,7 +31,8 @@ pub fn propose(edges: [Edge], routes: [Path]) -> Proposal {
     }
 
     costs = costs_at(optimum, edges)
-    winners = find_rivals(atlas, costs, routes)
+    trend.follow(costs)
+    winners = find_winners(atlas, costs, trend, routes)
     if winners.is_empty() {
       reasons = reasons_for(optimum.multipliers, known)
       return :fitted(Fit { costs, reasons, scale: optimum.scale })
@@ -40,6 +42,18 @@ pub fn propose(edges: [Edge], routes: [Path]) -> Proposal {
     for rival in winners { forbid(edit solver, rival, edges, routes) }
     known.append(winners)
   }
+}
+
+// Returns rivals that win under these costs, at least one for each route that's beaten. Where it
+// can, it takes those that are also the cheapest under the trend, since far fewer rounds are then
+// needed.
+fn find_winners(atlas: Atlas, costs: Costs, trend: Trend, routes: [Path]) -> List<Rival> {
+  winners = find_rivals(atlas, costs, routes)
+  if winners.is_empty() { return winners }
+  var steady = find_rivals(atlas, trend.costs, routes)
+  steady.retain(rival => costs.is_cheaper(rival.path.edges, routes[rival.route].edges))
+  served = Set.of(steady.map(rival => rival.route))
+  steady + winners.filter(rival => not served.has(rival.route))
 }
 
 // The solver has two variables for each edge, which say how far its cost rises and falls.
