@@ -11,6 +11,7 @@ data Problem { edges: List<Edge>, routes: List<Path> }
 fn main() {
   solve_in_time("a bypass of 40 bundles", [bypassed_bundles(40)], 10s)
   solve_in_time("bypasses of 100 corridors", List.filled_by(100, bypassed_corridor), 40s)
+  solve_in_time("a route from a hub to every node", [good_routes_from_corner(120)], 20s)
 }
 
 // The limit is for all of the problems together.
@@ -67,4 +68,37 @@ fn bypassed_corridor(seed: Int) -> Problem {
   }
 
   Problem { edges, routes: [Path { nodes: ["0.0", "{length}.0"], edges: [0] }] }
+}
+
+// Every street of a grid costs 1, and a route that's already shortest leads from one corner to each
+// node.
+fn good_routes_from_corner(width: Size) -> Problem {
+  Problem {
+    edges: grid(width),
+    routes: List.filled_by(width * width, node => across_and_down(width, 0, node)),
+  }
+}
+
+// The streets of each row come first, and then those that lead down from one row to the next.
+fn grid(width: Size) -> List<Edge> {
+  var edges = List<Edge>()
+  for node in 0..width * width {
+    if node % width < width - 1 { edges.push(link("{node}", "{node + 1}", 1)) }
+  }
+
+  for node in 0..width * (width - 1) { edges.push(link("{node}", "{node + width}", 1)) }
+  edges
+}
+
+// The end can't be above the start, or to its left.
+fn across_and_down(width: Size, start: Int, end: Int) -> Path {
+  var nodes: List<Text> = ["{start}"], edges = List<Size>(), node = start
+  while node != end {
+    is_across = node % width < end % width
+    edges.push(if is_across { node - node / width } else { width * (width - 1) + node })
+    node += if is_across { 1 } else { width }
+    nodes.push("{node}")
+  }
+
+  Path { nodes, edges }
 }
