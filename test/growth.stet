@@ -12,6 +12,7 @@ fn main() {
   solve_in_time("a bypass of 40 bundles", [bypassed_bundles(40)], 10s)
   solve_in_time("bypasses of 100 corridors", List.filled_by(100, bypassed_corridor), 40s)
   solve_in_time("a route from a hub to every node", [good_routes_from_corner(120)], 20s)
+  solve_in_time("routes from a few starts", List.filled_by(4, good_routes_from_few_starts), 20s)
 }
 
 // The limit is for all of the problems together.
@@ -77,6 +78,19 @@ fn good_routes_from_corner(width: Size) -> Problem {
     edges: grid(width),
     routes: List.filled_by(width * width, node => across_and_down(width, 0, node)),
   }
+}
+
+// Thousands of routes that are already shortest have a few starts among them, in no order.
+fn good_routes_from_few_starts(seed: Int) -> Problem {
+  var rng = random.new(seed)
+  width = rng.between(60, 80)
+  starts = List.filled_by(rng.between(2, 20), _ => rng.below(10) * width + rng.below(10))
+  routes = List.filled_by(10_000, _ => {
+    end = rng.between(10, width - 1) * width + rng.between(10, width - 1)
+    across_and_down(width, starts[rng.below(starts.size)], end)
+  })
+
+  Problem { edges: grid(width), routes }
 }
 
 // The streets of each row come first, and then those that lead down from one row to the next.
