@@ -11,9 +11,9 @@ pub fn confirms_favor(costs: Costs, edges: [Edge], routes: [Path]) -> Bool {
 
   if not keeps_to_limits(costs, edges) { return false }
   atlas = Atlas(edges)
-  for route in routes {
-    distances = atlas.distances_by_name(costs, route.start())
-    if not confirms_shortest(route, edges, costs, distances) { return false }
+  for start, group in routes.group_by(route => route.nodes[0]) {
+    distances = atlas.distances_by_name(costs, start)
+    if not confirms_shortest(group, edges, costs, distances) { return false }
   }
 
   true
@@ -35,15 +35,29 @@ fn keeps_to_limits(costs: Costs, edges: [Edge]) -> Bool {
 // If no edge adds more to the distance than it costs, then no walk does either. So a route that
 // costs just what it adds to the distance is a shortest one.
 fn confirms_shortest(
-  route: Path,
+  routes: [Path],
   edges: [Edge],
   costs: Costs,
   distances: Map<Text, Integer>,
 ) -> Bool {
   proved require costs.numerators.size == edges.size
+  claim if result {
+    every route in routes { is_shortest(route, edges, costs) }
+  }
+
+  has_no_shortcut(edges, costs, distances)
+    and routes.all(route => costs_its_distance(route, edges, costs, distances))
+}
+
+fn costs_its_distance(
+  route: Path,
+  edges: [Edge],
+  costs: Costs,
+  distances: Map<Text, Integer>,
+) -> Bool {
+  proved require are_consistent(edges, costs, distances)
   claim if result { is_shortest(route, edges, costs) }
 
-  if not has_no_shortcut(edges, costs, distances) { return false }
   at_start = distances.get(route.start()) else return false
   at_end = distances.get(route.end()) else return false
   prove every other: Path {

@@ -24,10 +24,17 @@ test "costs that break a range or a lock, or leave out an edge, are rejected" {
 }
 
 test "wrong distances can't vouch for a beaten route" {
-  route = routes_through(triangle, ["A B C"])[0]
+  routes = routes_through(triangle, ["A B C"])
   distances = Map<Text, Integer>.of(
     [("A", 0), ("B", 4), ("C", each(9, 10))],
     ((name, n)) => (name, Integer.from_int(n)),
   )
-  expect not confirms_shortest(route, triangle, thirds([4, 6, 9]), distances)
+  expect not confirms_shortest(routes, triangle, thirds([4, 6, 9]), distances)
+}
+
+test "a beaten route is noticed wherever it is among good ones" {
+  var routes = routes_through(triangle, ["A B", "B C", "A C", "C A"])
+  expect confirms_favor(thirds([4, 6, 9]), triangle, routes)
+  routes.insert(each(0..=4), Path.through(triangle, ["A", "B", "C"]))
+  expect not confirms_favor(thirds([4, 6, 9]), triangle, routes)
 }
