@@ -5,6 +5,11 @@
   solver, and that answer can have fractions, even though the input is whole. So new costs are exact
   fractions, and are never rounded, since rounding could let a rival win. A system that only takes
   whole numbers would need an integer search on top of this one, which is a much harder problem.
+  Without one, I may get fractions where whole numbers would be just as small a change, or where no
+  whole numbers would do at all, and I'm not told which.
+- **Should a change name every rival that it holds off?** SPEC.md says "the rival paths that made it
+  necessary". It names those that show that the total is the smallest. If two locked paths tie, and
+  my route has to fall to meet them, only one is named. Naming all could take millions of paths.
 - **Is a tie good enough?** SPEC.md says "a shortest one", so it is. The smallest change leaves a
   route tied with the rivals that forced it, and a system that splits traffic among equal paths will
   use those too.

@@ -37,11 +37,11 @@ Edges and routes are known by their positions in your lists. demo/main.stet is a
 | `solve(edges, routes)` | Returns `:adjusted(Adjustment)` or `:impossible(Conflict)`. It fails with an `InputError` if a range is negative, a current cost is outside its range, or a route is broken or visits a node twice. |
 | `report(outcome, edges, routes)` | Puts either outcome into words. |
 
-An **Adjustment** has the new `costs`, the `total_change`, and the `changes`. Each change has its `edge`, `old_cost` and `new_cost`, and the `rivals` that made it necessary: with the other costs as given, each of those would beat its route if this change were undone, even in part. Where several answers tie for the smallest change, you get one of them, and always the same one.
+An **Adjustment** has the new `costs`, the `total_change`, and the `changes`. Each change has its `edge`, `old_cost` and `new_cost`, and `rivals` that made it necessary: with the other costs as given, each of those would beat its route if this change were undone, even in part. Other paths might too, so closing off those rivals may not save the change. Where several answers tie for the smallest change, you get one of them, and always the same one.
 
 A **Conflict** has `reasons`, which are rivals of which one always wins, each with a `weight`, and `limits`, which are the locks and ends of ranges that stand in the way. It may not be the smallest such set, or the only one. To keep all your routes, you have to loosen at least one of those limits, and one may not be enough.
 
-- **New costs can be fractions,** and in large problems they often are. `costs.of_edge(i)` and `costs.of_path(path)` give a `Fraction`, and `costs.to_ints()` gives whole numbers if they all are. Don't round them, since a rival could then win. If only the ratios matter to your system, `costs.numerators` are whole numbers that favor the same routes, but they're `costs.denominator` times as large, locked edges included.
+- **New costs can be fractions,** and in large problems they often are, even where whole numbers would do as well. `costs.of_edge(i)` and `costs.of_path(path)` give a `Fraction`, and `costs.to_ints()` gives whole numbers if they all are. Don't round them, since a rival could then win. If only the ratios matter to your system, `costs.numerators` are whole numbers that favor the same routes, but they're `costs.denominator` times as large, locked edges included.
 - **A route may tie with its rivals.** It's a shortest path, and may not be the only one.
 
 ## What's proved, and what isn't
@@ -72,15 +72,21 @@ These are only tested:
 - That the search always ends, with an answer that passes the checks. It's compared with trying every cost on tiny networks, and with trying every path on small ones. It's also run on larger ones that are full of ties or have huge costs, where test/audit.stet goes over the rivals and limits with arithmetic of its own.
 - That a rival takes just one detour from its route, and isn't named twice for one change or conflict.
 - That fractions are in lowest terms.
-- The words of the report and of the errors, and which `PathError` is given.
+- That the report's words for a rival fit just that path. Its other words are tested by example, as are those of the errors, and which `PathError` is given.
 
 ## Speed
 The time depends mostly on how many costs have to change, and on how many paths nearly tie. There's no limit on size. These are grids of two-way streets from test/large.stet, on one core:
 
-| Edges | Routes | Current costs | Costs changed | Time |
-|-:|-:|-|-:|-:|
-| 1,012 | 100 | 1 to 100 | 173 | 0.7 s |
-| 1,984 | 200 | 1 to 100 | 345 | 8 s |
-| 9,940 | 200 | 1 to 100 | 115 | 2 s |
-| 1,012 | 100 | all 1 | 178 | 4 s |
-| 1,984 | 200 | all 1 | 392 | 86 s |
+| Edges | Routes | Current costs | Costs changed | Time | Arguments |
+|-:|-:|-|-:|-:|-|
+| 1,012 | 100 | 1 to 100 | 173 | 2 s | `23 100 100 50` |
+| 1,984 | 200 | 1 to 100 | 345 | 18 s | `32 200 100 50` |
+| 9,940 | 200 | 1 to 100 | 256 | 10 s | `71 200 100 10` |
+| 1,012 | 100 | all 1 | 225 | 13 s | `23 100 1 9` |
+| 1,984 | 200 | all 1 | 511 | 72 s | `32 200 1 9` |
+
+Routes that are already shortest take a few searches for each start, so thousands of them are confirmed in under a second. But a single route can be slow:
+- **If it's far from shortest, and very many paths tie.** A route round three sides of a grid whose edges all cost 1 takes 0.2 s with 364 edges, 21 s with 760 and 68 s with 1,104.
+- **If it's very long, and beaten all along its length.** Each rival is a whole path, so a route of 2,000 edges with a shortcut beside each takes 8 s and 400 MB. Twice the length takes four times the memory, and about eight times as long.
+
+To put a limit on the time, call `solve` inside `tasks.isolated`, as test/growth.stet does.
