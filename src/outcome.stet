@@ -70,6 +70,8 @@ pub fn conflict(edges: [Edge], routes: [Path], take reasons: List<Reason>) -> Co
   var limits = List<Limit>()
   for index, load in loads(reasons, routes, edges.size) {
     invariant every limit in limits { limit.edge < index and is_apt(limit, reasons, edges, routes) }
+
+    // No edge so far that's in the way has been left out.
     invariant every at in 0..index {
       not is_in_the_way(edges[at], net_excess(reasons, routes, at))
         or any limit in limits { limit.edge == at }
