@@ -1,43 +1,44 @@
 # Notes
 
 ## Open questions
-- **Must new costs be whole numbers?** SPEC.md asks for the smallest change from an exact linear
-  solver, and that answer can have fractions, even though the input is whole. So new costs are exact
-  fractions, and are never rounded, since rounding could let a rival win. A system that only takes
-  whole numbers would need an integer search on top of this one, which is a much harder problem.
-  Without one, I may get fractions where whole numbers would be just as small a change, or where no
-  whole numbers would do at all, and I'm not told which.
-- **Should a change name every rival that it holds off?** SPEC.md says "the rival paths that made it
-  necessary". It names those that show that the total is the smallest. If two locked paths tie, and
-  my route has to fall to meet them, only one is named. Naming all could take millions of paths.
-- **Is a tie good enough?** SPEC.md says "a shortest one", so it is. The smallest change leaves a
-  route tied with the rivals that forced it, and a system that splits traffic among equal paths will
-  use those too.
-- **What if a current cost is outside its own range?** "All costs stay in range" and "nothing is
-  changed" could then disagree, so that input is refused.
-- **Should a conflict name as few limits as possible?** It names every limit that holds the routes
-  back from its rivals, even where fewer would be a conflict already. If a route's two edges can't
-  cost less than 5 each and its rival is locked at 2, both are named, since both would have to fall.
+None.
 
 ## What must always hold
-1. With the new costs, no path between the ends of one of my routes is cheaper than that route.
+1. With the new costs, no other path between the ends of one of my routes comes within that route's
+   lead of it, and none is cheaper. A path that visits a node twice can't break a lead.
 2. My locked edges never change, and every cost stays in its range.
-3. If my routes are already shortest, nothing is changed.
-4. No costs that favor my routes are a smaller total change than the ones that I'm given.
-5. I'm told that it's impossible only when no allowed costs favor all of my routes.
-6. Every change names at least one rival path, and each would beat its route if that change were
-   undone, even in part.
+3. If every lead is already met, nothing is changed.
+4. No costs that meet my leads are a smaller total change than the ones that I'm given, unless I ask
+   for whole costs.
+5. I'm told of a conflict only when no allowed costs meet all of my leads, and whatever the effort.
+6. Every change names at least one rival path, and each would break its route's lead if that change
+   were undone, even in part. For whole costs, each would if the change were taken back by 1.
 7. Loosening limits that a conflict doesn't name never ends it. Loosening one that it names, in the
-   direction that it names, brings my routes nearer to its rivals.
+   direction that it names, brings my routes nearer to their leads over its rivals.
+8. If I ask for whole costs and get them, they're all whole, and no whole costs that meet the leads
+   change less than the floor. The floor is never below the smallest fractional total.
+9. I'm told that no whole costs would do only when that's true.
+10. If the best fractional costs that are found are already whole, I get them at any effort.
+11. The same call always gives the same answer. More effort never gives a larger total, a lower
+    floor, or "undecided" in place of an answer. Enough effort gives the smallest total, or shows
+    that no whole costs would do.
 
 ## Other rules
 - The total change is the sum of how far each edge's cost moves, up or down.
 - Costs and ranges can't be negative, since a loop that paid its travelers would leave no path
-  shortest.
-- A route that visits a node twice is refused. A route of one node and no edges is accepted.
+  shortest. A current cost that's outside its own range is refused, and so is a negative lead.
+- A route that visits a node twice is refused. A route of one node and no edges is accepted, and has
+  any lead.
+- A path that takes a parallel edge is another path, even though it visits the route's nodes.
 - An edge is one-way unless it's marked two-way, and then both directions share one cost.
 - A rival follows its route except for one detour, and needn't be the cheapest such path.
+- A change needn't name every rival, nor a conflict the fewest limits.
 - A report gives a rival by its nodes, and by its edges too if another path visits the same nodes.
   It prints the nodes' names as they are, even if they hold " > " or a line break.
+- A report gives the lead that a rival would break, and says "beats" only where the lead is 0.
+- A report calls a whole total the smallest when it equals the floor, and otherwise gives the floor.
+  When I asked for whole costs and got none, it doesn't tell me to set the fractional ones.
 - A conflict doesn't name a limit that only keeps a cost from going below 0, since I can't loosen
-  that.
+  that. If leads contradict each other, it may name no limits at all.
+- At the default effort, a dozen edges with costs up to 20 are settled exactly. A backbone of 150
+  sites and 150 routes gets whole costs within 2% of the floor, in under a minute.
