@@ -2,10 +2,10 @@
 // is only here for its proofs, and the package's users can't import it.
 
 import ./routeweights { Costs, Edge, Limit, Path, solve }
-import ./src/leads { weighted_lead_follows_one_edge }
+import ./src/shortfalls { weighted_shortfall_follows_one_edge }
 import ./src/rules {
   differ_only_at, favors, holds_off, is_real, is_shortest, movement, net_excess, obeys_all, price,
-  rise, total_change, weighted_lead,
+  rise, total_change, weighted_shortfall,
 }
 
 // If the routes are already shortest, nothing is changed, and they're never called impossible.
@@ -58,7 +58,7 @@ pub fn unnamed_edges_never_help(edges: [Edge], routes: [Path], altered: [Edge]) 
   prove holds_off(adjustment.costs, conflict.reasons, routes)
 
   // The conflict says that this is positive, so there can't have been an adjustment.
-  prove weighted_lead(conflict.reasons, routes, adjustment.costs) <= 0
+  prove weighted_shortfall(conflict.reasons, routes, adjustment.costs) <= 0
   false
 }
 
@@ -77,12 +77,12 @@ pub fn named_edges_always_help(
   limit = conflict.limits.get(at) else return proof_only(true)
   spec is_pushed =
     differ_only_at(before, after, limit.edge) and pushes_on(limit, rise(before, after, limit.edge))
-  spec gain = weighted_lead(conflict.reasons, routes, before) * after.denominator.value()
-    - weighted_lead(conflict.reasons, routes, after) * before.denominator.value()
+  spec gain = weighted_shortfall(conflict.reasons, routes, before) * after.denominator.value()
+    - weighted_shortfall(conflict.reasons, routes, after) * before.denominator.value()
   prove if is_pushed {
     gain == -net_excess(conflict.reasons, routes, limit.edge) * rise(before, after, limit.edge)
   } by {
-    weighted_lead_follows_one_edge(conflict.reasons, routes, before, after, limit.edge)
+    weighted_shortfall_follows_one_edge(conflict.reasons, routes, before, after, limit.edge)
   }
 
   proof_only(not is_pushed or gain > 0 or (limit.obstacle is :locked and gain < 0))

@@ -3,11 +3,11 @@
 
 import ./check_reasons { is_rival }
 import ./costs { Costs }
-import ./leads { undoing_breaks_a_tie }
+import ./shortfalls { undoing_breaks_a_tie }
 import ./network { Edge, Path }
 import ./outcome { Adjustment }
 import ./rivals { Rival }
-import ./rules { forces, is_explained, lead, undoes }
+import ./rules { forces, is_explained, shortfall, undoes }
 
 pub fn confirms_rivals(adjustment: Adjustment, edges: [Edge], routes: [Path]) -> Bool {
   claim if result { is_explained(adjustment, edges, routes) }
@@ -35,7 +35,7 @@ fn confirms_force(rival: Rival, edge: Size, costs: Costs, edges: [Edge], routes:
   if not ((direction > 0 and surplus < 0) or (direction < 0 and surplus > 0)) { return false }
 
   prove every other: Costs {
-    if undoes(other, costs, edges, edge) { lead(rival, routes, other) > 0 }
+    if undoes(other, costs, edges, edge) { shortfall(rival, routes, other) > 0 }
   } by {
     undoing_breaks_a_tie(rival, routes, costs, other, edges, edge)
   }

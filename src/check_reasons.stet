@@ -13,8 +13,8 @@ import ./reasons { Reason, loaded_price, loaded_sum, loads }
 import ./rivals { Rival }
 import ./rules {
   favors, holds_off, is_allowed, is_conflict, is_least_change, is_real, is_walk, movement, permits,
-  price, total_change, weighted_lead, ceiling, floor, net_excess, is_decisive, lists_its_limits,
-  obeys_all,
+  price, total_change, weighted_shortfall, ceiling, floor, net_excess, is_decisive,
+  lists_its_limits, obeys_all,
 }
 
 pub fn confirms_least_change(
@@ -88,7 +88,7 @@ fn lower_bound(reasons: [Reason], scale: Integer, edges: [Edge], routes: [Path])
 
   claim every costs: Costs {
     if scale.value() == 0 and is_held_back(costs, reasons, edges, routes) {
-      result.value() * costs.denominator.value() <= weighted_lead(reasons, routes, costs)
+      result.value() * costs.denominator.value() <= weighted_shortfall(reasons, routes, costs)
     }
   }
 
@@ -138,7 +138,7 @@ fn lower_bound(reasons: [Reason], scale: Integer, edges: [Edge], routes: [Path])
   }
 
   prove every costs: Costs {
-    if holds_off(costs, reasons, routes) { weighted_lead(reasons, routes, costs) <= 0 }
+    if holds_off(costs, reasons, routes) { weighted_shortfall(reasons, routes, costs) <= 0 }
   }
 
   bound

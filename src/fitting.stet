@@ -63,11 +63,11 @@ fn fall(edge: Size) -> Size { 2 * edge + 1 }
 
 // Adds the constraint that the rival costs at least as much as its route.
 fn forbid(edit solver: Solver, rival: Rival, edges: [Edge], routes: [Path]) {
-  var terms = List<Term>(), lead = Integer.from_int(0)
+  var terms = List<Term>(), room = Integer.from_int(0)
   for imbalance in rival.imbalances(routes) {
     (index, excess) = (imbalance.edge, Integer.from_int(imbalance.excess))
     edge = edges[index]
-    lead = lead.sub(excess.mul_int(edge.cost))
+    room = room.sub(excess.mul_int(edge.cost))
     if edge.cost < edge.highest() {
       terms.push(Term { variable: rise(index), coefficient: excess })
     }
@@ -77,7 +77,7 @@ fn forbid(edit solver: Solver, rival: Rival, edges: [Edge], routes: [Path]) {
     }
   }
 
-  solver.constrain(terms, lead)
+  solver.constrain(terms, room)
 }
 
 fn costs_at(optimum: Optimum, edges: [Edge]) -> Costs {

@@ -4,7 +4,7 @@ import big { Integer }
 import ./costs { Costs }
 import ./network { Path }
 import ./rivals { Rival }
-import ./rules { length, net_excess, price, times_taken, weighted_lead }
+import ./rules { length, net_excess, price, times_taken, weighted_shortfall }
 
 // The demand that a route cost no more than this rival, and how many times it's counted when such
 // demands are added up.
@@ -16,14 +16,14 @@ pub fn loads(reasons: [Reason], routes: [Path], edge_count: Size) -> List<Intege
   claim result.size == edge_count
   claim every edge, load in result { load.value() == net_excess(reasons, routes, edge) }
   claim every costs: Costs {
-    loaded_sum(result, costs) == weighted_lead(reasons, routes, costs)
+    loaded_sum(result, costs) == weighted_shortfall(reasons, routes, costs)
   }
 
   var totals = List.filled(edge_count, Integer.from_int(0))
   for at, reason in reasons {
     invariant every edge, load in totals { load.value() == net_excess(reasons[..at], routes, edge) }
     invariant every costs: Costs {
-      loaded_sum(totals, costs) == weighted_lead(reasons[..at], routes, costs)
+      loaded_sum(totals, costs) == weighted_shortfall(reasons[..at], routes, costs)
     }
 
     add_along(edit totals, routes[reason.rival.route].edges, reason.weight)

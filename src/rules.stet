@@ -110,7 +110,7 @@ pub spec fn is_real(rival: Rival, edges: [Edge], routes: [Path]) -> Bool {
 }
 
 // How much cheaper a rival is than its route. It wins if this is positive.
-pub spec fn lead(rival: Rival, routes: [Path], costs: Costs) -> Int {
+pub spec fn shortfall(rival: Rival, routes: [Path], costs: Costs) -> Int {
   if rival.route >= routes.size { return 0 }
   length(costs, routes[rival.route].edges) - length(costs, rival.path.edges)
 }
@@ -124,7 +124,7 @@ pub spec fn excess(rival: Rival, routes: [Path], edge: Int) -> Int {
 }
 
 pub spec fn holds_off(costs: Costs, reasons: [Reason], routes: [Path]) -> Bool {
-  every reason in reasons { lead(reason.rival, routes, costs) <= 0 }
+  every reason in reasons { shortfall(reason.rival, routes, costs) <= 0 }
 }
 
 // These are real rivals, and under any allowed costs, one of them wins.
@@ -182,8 +182,8 @@ pub spec fn undoes(other: Costs, costs: Costs, edges: [Edge], edge: Int) -> Bool
 
 // The rival ties with its route, and would win if any part of this edge's change were undone.
 pub spec fn forces(rival: Rival, edge: Int, costs: Costs, edges: [Edge], routes: [Path]) -> Bool {
-  is_real(rival, edges, routes) and lead(rival, routes, costs) == 0 and every other: Costs {
-    if undoes(other, costs, edges, edge) { lead(rival, routes, other) > 0 }
+  is_real(rival, edges, routes) and shortfall(rival, routes, costs) == 0 and every other: Costs {
+    if undoes(other, costs, edges, edge) { shortfall(rival, routes, other) > 0 }
   }
 }
 
@@ -196,8 +196,8 @@ pub spec fn is_explained(adjustment: Adjustment, edges: [Edge], routes: [Path]) 
 }
 
 // How much more the routes cost than their rivals do, counting each reason by its weight.
-pub spec fn weighted_lead(reasons: [Reason], routes: [Path], costs: Costs) -> Int {
-  reasons.sum(reason => reason.weight.value() * lead(reason.rival, routes, costs))
+pub spec fn weighted_shortfall(reasons: [Reason], routes: [Path], costs: Costs) -> Int {
+  reasons.sum(reason => reason.weight.value() * shortfall(reason.rival, routes, costs))
 }
 
 // How many more times the routes take an edge than their rivals do, counting each reason by its
@@ -261,7 +261,7 @@ pub spec fn obeys_all(costs: Costs, limits: [Limit], edges: [Edge]) -> Bool {
 pub spec fn is_decisive(conflict: Conflict, edges: [Edge], routes: [Path]) -> Bool {
   (every reason in conflict.reasons { reason.weight.value() > 0 }) and every costs: Costs {
     if obeys_all(costs, conflict.limits, edges) {
-      weighted_lead(conflict.reasons, routes, costs) > 0
+      weighted_shortfall(conflict.reasons, routes, costs) > 0
     }
   }
 }

@@ -18,14 +18,14 @@ fn audit_changes(adjustment: Adjustment, edges: [Edge], routes: [Path]) {
     insist(is_reduced(change.new_cost), "a new cost is in lowest terms")
     insist(not change.rivals.is_empty(), "a change names a rival")
     audit_rivals(change.rivals, edges, routes)
-    insist(change.rivals.all(rival => lead(rival, routes, costs).is_zero()), "a rival ties")
+    insist(change.rivals.all(rival => shortfall(rival, routes, costs).is_zero()), "a rival ties")
 
     new_cost = copy costs[change.edge]
     old_cost = adjustment.costs.denominator.mul_int(edges[change.edge].cost)
     for undone in [new_cost.add_int(old_cost.sub(new_cost).sign()), old_cost] {
       costs[change.edge] = undone
       insist(
-        change.rivals.all(rival => lead(rival, routes, costs).sign() > 0),
+        change.rivals.all(rival => shortfall(rival, routes, costs).sign() > 0),
         "a rival wins if its change is undone, in part or in full",
       )
     }
@@ -102,7 +102,7 @@ fn shared(a: [Size], b: [Size]) -> Size {
   count
 }
 
-fn lead(rival: Rival, routes: [Path], costs: [Integer]) -> Integer {
+fn shortfall(rival: Rival, routes: [Path], costs: [Integer]) -> Integer {
   var sum = Integer.from_int(0)
   for edge in routes[rival.route].edges { sum = sum.add(costs[edge]) }
   for edge in rival.path.edges { sum = sum.sub(costs[edge]) }

@@ -1,11 +1,12 @@
-// Lemmas on how a rival's lead over its route follows the cost of one edge.
+// Lemmas on how a route's shortfall against a rival follows the cost of one edge.
 
 import ./costs { Costs }
 import ./network { Edge, Path }
 import ./reasons { Reason }
 import ./rivals { Rival }
 import ./rules {
-  differ_only_at, excess, lead, length, price, net_excess, rise, times_taken, undoes, weighted_lead,
+  differ_only_at, excess, shortfall, length, price, net_excess, rise, times_taken, undoes,
+  weighted_shortfall,
 }
 
 pub proof fn undoing_breaks_a_tie(
@@ -16,16 +17,18 @@ pub proof fn undoing_breaks_a_tie(
   edges: [Edge],
   edge: Int,
 ) {
-  require 0 <= edge < edges.size, undoes(other, costs, edges, edge), lead(rival, routes, costs) == 0
+  require 0 <= edge < edges.size,
+    undoes(other, costs, edges, edge),
+    shortfall(rival, routes, costs) == 0
   require if price(costs, edge) > edges[edge].cost * costs.denominator.value() {
     excess(rival, routes, edge) < 0
   } else {
     excess(rival, routes, edge) > 0
   }
 
-  claim lead(rival, routes, other) > 0
+  claim shortfall(rival, routes, other) > 0
 
-  lead_follows_one_edge(rival, routes, costs, other, edge)
+  shortfall_follows_one_edge(rival, routes, costs, other, edge)
   nearer_is_back(
     price(costs, edge),
     costs.denominator.value(),
@@ -43,7 +46,7 @@ proof fn nearer_is_back(a: Int, a_parts: Int, b: Int, b_parts: Int, origin: Int)
   claim if a > origin * a_parts { b * a_parts < a * b_parts } else { b * a_parts > a * b_parts }
 }
 
-pub proof fn weighted_lead_follows_one_edge(
+pub proof fn weighted_shortfall_follows_one_edge(
   reasons: [Reason],
   routes: [Path],
   a: Costs,
@@ -51,21 +54,21 @@ pub proof fn weighted_lead_follows_one_edge(
   edge: Int,
 ) {
   require differ_only_at(a, b, edge)
-  claim weighted_lead(reasons, routes, b) * a.denominator.value()
-    == weighted_lead(reasons, routes, a) * b.denominator.value()
+  claim weighted_shortfall(reasons, routes, b) * a.denominator.value()
+    == weighted_shortfall(reasons, routes, a) * b.denominator.value()
       + net_excess(reasons, routes, edge) * rise(a, b, edge)
   decreases reasons.size
 
   if reasons.last() is some(last) {
-    weighted_lead_follows_one_edge(reasons[..reasons.size - 1], routes, a, b, edge)
-    lead_follows_one_edge(last.rival, routes, a, b, edge)
+    weighted_shortfall_follows_one_edge(reasons[..reasons.size - 1], routes, a, b, edge)
+    shortfall_follows_one_edge(last.rival, routes, a, b, edge)
   }
 }
 
-proof fn lead_follows_one_edge(rival: Rival, routes: [Path], a: Costs, b: Costs, edge: Int) {
+proof fn shortfall_follows_one_edge(rival: Rival, routes: [Path], a: Costs, b: Costs, edge: Int) {
   require differ_only_at(a, b, edge)
-  claim lead(rival, routes, b) * a.denominator.value()
-    == lead(rival, routes, a) * b.denominator.value()
+  claim shortfall(rival, routes, b) * a.denominator.value()
+    == shortfall(rival, routes, a) * b.denominator.value()
       + excess(rival, routes, edge) * rise(a, b, edge)
 
   if rival.route < routes.size {
