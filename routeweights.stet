@@ -37,7 +37,8 @@ pub type Conflict = outcome.Conflict
 pub type Limit = outcome.Limit
 pub type Obstacle = outcome.Obstacle
 
-// Finds the smallest total change of costs that makes every route a shortest path between its ends.
+// Finds the smallest total change of costs that makes every route a shortest path between its ends,
+// with at least its lead over the others.
 pub fn solve(edges: [Edge], routes: [Path]) -> Outcome fails InputError {
   claim succeeds == is_valid_input(edges, routes)
   claim if fails InputError(error) { is_to_blame(error, edges, routes) }

@@ -1,14 +1,17 @@
 import ./src/samples {
-  Sample, alternatives, hub_sample, length, road, routes_through, sample, street,
+  Sample, breaks_lead, bypass, hub, hub_sample, others, rim, road, routes_through, sample, street,
+  with_leads,
 }
 
-fn adjust(edges: [Edge], routes: [Str]) -> Adjustment {
-  :adjusted(adjustment) = solve(edges, routes_through(edges, routes)) else panic("it's possible")
+fn adjust(edges: [Edge], routes: [Str], lead: Int = 0) -> Adjustment {
+  :adjusted(adjustment) =
+    solve(edges, routes_through(edges, routes, lead)) else panic("it's possible")
   adjustment
 }
 
-fn refute(edges: [Edge], routes: [Str]) -> Conflict {
-  :impossible(conflict) = solve(edges, routes_through(edges, routes)) else panic("it's impossible")
+fn refute(edges: [Edge], routes: [Str], lead: Int = 0) -> Conflict {
+  :impossible(conflict) =
+    solve(edges, routes_through(edges, routes, lead)) else panic("it's impossible")
   conflict
 }
 
@@ -120,15 +123,57 @@ test "bad input is refused" {
   expect solve([road("A", "B", 100)], []) fails :cost_out_of_range(0)
 }
 
+test "a rival is pushed back by just the lead" {
+  expect adjust(bypass(), ["A B"], 0).changes.is_empty()
+  lead = each(3, 7)
+  adjustment = adjust(bypass(), ["A B"], lead)
+  expect adjustment.costs.to_ints() == [4, 2, 2 + lead] and adjustment.total_change.to_int() == lead
+  expect adjustment.changes[0].rivals.map(rival => "{rival.path}") == ["A > X > B"]
+}
+
+test "a lead that's out of reach is a conflict, and a negative one is refused" {
+  expect refute(bypass(), ["A B"], each(8, Int.max_value())).limits
+      .map(limit => (limit.edge, limit.obstacle))
+    == [(0, :locked), (1, :locked), (2, :cannot_rise)]
+  expect solve(bypass(), routes_through(bypass(), ["A B"], -1)) fails :negative_lead(0)
+}
+
+test "two routes between the same ends may tie, but neither can lead the other" {
+  expect adjust(bypass(), ["A B", "A X B"]).changes.is_empty()
+  var routes = routes_through(bypass(), ["A B", "A X B"])
+  routes[each(0, 1)].lead = 1
+  expect solve(bypass(), routes) is :impossible(conflict) and conflict.limits.is_empty()
+}
+
+test "a route that's given twice gets the larger of its leads" {
+  routes = routes_through(bypass(), ["A B"], 1) + routes_through(bypass(), ["A B"], 3)
+  expect solve(bypass(), each(routes, routes.reversed())) is :adjusted(adjustment)
+    and adjustment.costs.to_ints() == [4, 2, 5]
+}
+
+test "going somewhere and back makes no rival" {
+  edges = bypass() + [street("A", "S", 0, :locked)]
+  routes = routes_through(edges, ["A B"], 3) + routes_through(edges, ["A"], 5)
+  expect solve(edges, routes) is :adjusted(adjustment)
+    and adjustment.costs.to_ints() == [4, 2, 5, 0]
+}
+
+test "leads round a hub are shared among its spokes" {
+  (lead, spoke, total) = each((0, "3/2", "3/2"), (1, "2", "3"), (2, "5/2", "9/2"))
+  adjustment = adjust(hub(), rim, lead)
+  expect adjustment.changes.map(change => "{change.new_cost}") == [spoke, spoke, spoke]
+  expect "{adjustment.total_change}" == total
+}
+
 // The model tries every way to give each edge a multiple of 1 / parts, and returns the least total
 // change that favors the routes, in those parts.
 fn least_change(problem: Sample, parts: Int) -> Int? {
   contests =
-    problem.routes.flat_map(route => alternatives(problem.edges, route).map(path => (route, path)))
+    problem.routes.flat_map(route => others(problem.edges, route).map(path => (route, path)))
   ranges = problem.edges.map(edge => range_of(edge))
   var costs = ranges.map(range => range.0 * parts), least: Int? = none
   loop {
-    if contests.all(((route, path)) => length(route, costs) <= length(path, costs)) {
+    if contests.all(((route, path)) => not breaks_lead(path, route, costs, parts)) {
       var change = 0
       for index, edge in problem.edges { change += (costs[index] - edge.cost * parts).abs() }
       least = min(least else change, change)
@@ -159,7 +204,8 @@ fn scaled(given: Costs) -> (List<Int>, Int) {
 }
 
 test "the answer is the one that trying all costs gives" {
-  problem = sample(each(0..300), 4, 6, 2)
+  seed = each(0..300)
+  problem = with_leads(sample(seed, 4, 6, 2), seed, each(0, 2))
   match solve(problem.edges, problem.routes) {
     :impossible(_) => expect least_change(problem, 2) is none
     :adjusted(adjustment) => {
@@ -172,8 +218,12 @@ test "the answer is the one that trying all costs gives" {
 }
 
 // Only about three of the first thousand have fractions in their answers, so the rest are made to.
-fn mixed_sample(index: Int) -> Sample {
-  if index < 1000 { sample(index, 7, 18, 30) } else { hub_sample(index) }
+fn mixed_sample(index: Int, top_lead: Int = 0) -> Sample {
+  with_leads(
+    if index < 1000 { sample(index, 7, 18, 30) } else { hub_sample(index) },
+    index,
+    top_lead,
+  )
 }
 
 test "many of the samples have fractions in their answers" {
@@ -187,8 +237,8 @@ test "many of the samples have fractions in their answers" {
   expect fractional >= 50
 }
 
-test "new costs are allowed, and no path beats a route" {
-  problem = mixed_sample(each(0..1200))
+test "new costs are allowed, and no path breaks a lead" {
+  problem = mixed_sample(each(0..1200), each(0, 5))
   :adjusted(adjustment) = solve(problem.edges, problem.routes) else return
   (costs, parts) = scaled(adjustment.costs)
   for index, edge in problem.edges {
@@ -196,13 +246,12 @@ test "new costs are allowed, and no path beats a route" {
   }
 
   for route in problem.routes {
-    expect alternatives(problem.edges, route)
-      .all(path => length(route, costs) <= length(path, costs))
+    expect others(problem.edges, route).all(path => not breaks_lead(path, route, costs, parts))
   }
 }
 
 test "every change is listed, with rivals that win if it's undone by the least amount" {
-  problem = mixed_sample(each(0..1200))
+  problem = mixed_sample(each(0..1200), each(0, 5))
   :adjusted(adjustment) = solve(problem.edges, problem.routes) else return
   (costs, parts) = scaled(adjustment.costs)
   for index, edge in problem.edges {
@@ -217,14 +266,14 @@ test "every change is listed, with rivals that win if it's undone by the least a
     undone[index] += (edge.cost * parts - costs[index]).sign()
     for rival in change.rivals {
       route = problem.routes[rival.route]
-      expect alternatives(problem.edges, route).has(rival.path)
-      expect length(rival.path, undone) < length(route, undone)
+      expect others(problem.edges, route).has(rival.path)
+      expect breaks_lead(rival.path, route, undone, parts)
     }
   }
 }
 
 test "a conflict remains when all that it doesn't name is lifted" {
-  problem = sample(each(0..1000), 7, 18, 30)
+  problem = mixed_sample(each(0..1000), each(0, 5))
   :impossible(conflict) = solve(problem.edges, problem.routes) else return
   var edges = problem.edges.map(edge => Edge { ..edge, allowed: :between(0, 1_000_000) })
   for limit in conflict.limits {

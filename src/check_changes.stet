@@ -22,13 +22,14 @@ pub fn confirms_rivals(adjustment: Adjustment, edges: [Edge], routes: [Path]) ->
   true
 }
 
-// A rival that ties with its route wins as soon as the edge's cost moves at all in its favor.
+// A rival that's just its route's lead behind wins as soon as the edge's cost moves at all in its
+// favor.
 fn confirms_force(rival: Rival, edge: Size, costs: Costs, edges: [Edge], routes: [Path]) -> Bool {
   claim if result { forces(rival, edge, costs, edges, routes) }
 
   if not is_rival(rival, edges, routes) { return false }
   (ours, theirs) = (routes[rival.route].edges, rival.path.edges)
-  if costs.scaled_sum(ours).compare(costs.scaled_sum(theirs)) != 0 { return false }
+  if not rival.shortfall(routes, costs).is_zero() { return false }
 
   surplus = ours.count(step => step == edge) - theirs.count(step => step == edge)
   direction = costs.numerators[edge].compare(costs.denominator.mul_int(edges[edge].cost))

@@ -1,15 +1,16 @@
 // Checks that a change is the smallest, or that none would do, from the reasons that the solver
 // gave. This is proved, and doesn't trust the solver.
 //
-// Both checks rest on one bound. Under costs that hold off every rival, the sum of load × cost
-// isn't positive. So scale × their total change is at least the sum, over the edges, of the term
-// scale × change + load × cost, and each edge's term has a least value within its range.
+// Both checks rest on one bound. Under costs that hold off every rival, the total lead plus the
+// sum of load × cost isn't positive. So scale × their total change is at least the total lead plus
+// the sum, over the edges, of the term scale × change + load × cost, and each edge's term has a
+// least value within its range.
 
 import big { Integer }
 import ./costs { Costs }
 import ./network { Edge, Path }
 import ./outcome { Conflict }
-import ./reasons { Reason, loaded_price, loaded_sum, loads }
+import ./reasons { Reason, loaded_price, loaded_sum, loads, total_lead }
 import ./rivals { Rival }
 import ./rules {
   favors, holds_off, is_allowed, is_conflict, is_least_change, is_real, is_walk, movement, permits,
@@ -75,6 +76,8 @@ pub fn is_rival(rival: Rival, edges: [Edge], routes: [Path]) -> Bool {
   rival.path.runs_along(edges)
     and rival.path.start() == route.start()
     and rival.path.end() == route.end()
+    and rival.path.edges != route.edges
+    and not rival.path.has_loop()
 }
 
 // Returns a number that scale × the total change can't be less than.
@@ -141,7 +144,7 @@ fn lower_bound(reasons: [Reason], scale: Integer, edges: [Edge], routes: [Path])
     if holds_off(costs, reasons, routes) { weighted_shortfall(reasons, routes, costs) <= 0 }
   }
 
-  bound
+  bound.add(total_lead(reasons, routes))
 }
 
 // Returns the least that scale × the edge's change + load × its cost can be. That's found at its

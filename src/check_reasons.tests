@@ -56,3 +56,16 @@ test "a conflict can't be padded with a rival that doesn't count" {
   reasons = [reason(edges, "A X B", 2), reason(edges, "A X B", weight)]
   expect confirms_conflict(reasons, edges, routes_through(edges, ["A B"])) == (weight == 1)
 }
+
+test "a lead counts toward a conflict, but not over the route itself or a path with a loop" {
+  edges = [road("A", "B", 4, :locked), road("A", "B", 6, :locked), road("B", "B", 0, :locked)]
+  lead = each(2, 3)
+  routes = [Path { nodes: ["A", "B"], edges: [0], lead }]
+  path = each(
+    Path { nodes: ["A", "B"], edges: [1] },
+    Path { nodes: ["A", "B"], edges: [0] },
+    Path { nodes: ["A", "B", "B"], edges: [0, 2] },
+  )
+  reasons = [Reason { rival: Rival { route: 0, path }, weight: Integer.from_int(5) }]
+  expect confirms_conflict(reasons, edges, routes) == (lead == 3 and path.edges == [1])
+}

@@ -1,6 +1,8 @@
 // Fits costs to the routes: finds the rivals that win under the costs so far, forbids each to win,
 // and solves again. That ends, since there are only so many rivals, and the solver only forgets one
 // after it has moved on to a new optimum, which it never goes back from.
+//
+// Here and in the checks, a rival wins if it breaks its route's lead.
 
 import big { Integer }
 import ./costs { Costs }
@@ -51,7 +53,7 @@ fn find_winners(atlas: Atlas, costs: Costs, trend: Trend, routes: [Path]) -> Lis
   winners = find_rivals(atlas, costs, routes)
   if winners.is_empty() { return winners }
   var steady = find_rivals(atlas, trend.costs, routes)
-  steady.retain(rival => costs.is_cheaper(rival.path.edges, routes[rival.route].edges))
+  steady.retain(rival => rival.shortfall(routes, costs).sign() > 0)
   served = Set.of(steady.map(rival => rival.route))
   steady + winners.filter(rival => not served.has(rival.route))
 }
@@ -61,9 +63,9 @@ fn rise(edge: Size) -> Size { 2 * edge }
 
 fn fall(edge: Size) -> Size { 2 * edge + 1 }
 
-// Adds the constraint that the rival costs at least as much as its route.
+// Adds the constraint that the rival costs at least as much as its route and its lead together.
 fn forbid(edit solver: Solver, rival: Rival, edges: [Edge], routes: [Path]) {
-  var terms = List<Term>(), room = Integer.from_int(0)
+  var terms = List<Term>(), room = Integer.from_int(-routes[rival.route].lead)
   for imbalance in rival.imbalances(routes) {
     (index, excess) = (imbalance.edge, Integer.from_int(imbalance.excess))
     edge = edges[index]

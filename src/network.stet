@@ -9,7 +9,11 @@ pub type Allowed = locked | between(Int, Int)
 pub data Edge { from: Text, to: Text, cost: Int, allowed: Allowed, is_two_way: Bool = false }
 
 // edges[i] leads from nodes[i] to nodes[i + 1], and is a position in the network's list of edges.
-pub data Path { nodes: List<Text>, edges: List<Size> } where nodes.size == edges.size + 1
+//
+// A route's lead is how much more every other path between its ends has to cost, unless that path
+// visits a node twice. A rival's own lead is always 0.
+pub data Path { nodes: List<Text>, edges: List<Size>, lead: Int = 0 }
+  where nodes.size == edges.size + 1
 
 // Each number is a position in the list of edges or of routes.
 pub type InputError =
@@ -17,6 +21,7 @@ pub type InputError =
   | cost_out_of_range(Size)
   | broken_route(Size)
   | looping_route(Size)
+  | negative_lead(Size)
 
 InputError is Shown {
   fn text(self) -> Text {
@@ -25,6 +30,7 @@ InputError is Shown {
       :cost_out_of_range(edge) => "the current cost of edge {edge} is outside its range"
       :broken_route(route) => "the edges of route {route} don't join its nodes"
       :looping_route(route) => "route {route} visits a node twice"
+      :negative_lead(route) => "route {route} has a negative lead"
     }
   }
 }
@@ -61,11 +67,12 @@ pub fn Edge.leads(self, from: Str, to: Str) -> Bool {
 
 // Returns the path that visits these nodes in order. Where parallel edges join two of them it fails
 // rather than guess, and the caller can build the Path from its fields.
-pub fn Path.through(edges: [Edge], nodes: [Str]) -> Path fails PathError {
+pub fn Path.through(edges: [Edge], nodes: [Str], lead: Int = 0) -> Path fails PathError {
   claim succeeds
     == (nodes.size > 0
       and every i in 0..nodes.size - 1 { has_one_edge(edges, nodes[i], nodes[i + 1]) })
   claim if succeeds { is_walk(result, edges) and result.nodes.size == nodes.size }
+  claim if succeeds { result.lead == lead }
   claim if succeeds {
     every i, node in nodes { result.nodes[i] == node }
   }
@@ -73,7 +80,7 @@ pub fn Path.through(edges: [Edge], nodes: [Str]) -> Path fails PathError {
   if nodes.is_empty() { fail :no_nodes }
   var steps = List<Size>()
   for i in 0..nodes.size - 1 { steps.push(only_edge(edges, nodes[i], nodes[i + 1])) }
-  Path { nodes: nodes.map(node => copy node), edges: steps }
+  Path { nodes: nodes.map(node => copy node), edges: steps, lead }
 }
 
 fn only_edge(edges: [Edge], from: Str, to: Str) -> Size fails PathError {
@@ -116,5 +123,6 @@ pub fn validate(edges: [Edge], routes: [Path]) fails InputError {
   for index, route in routes {
     if not route.runs_along(edges) { fail :broken_route(index) }
     if route.has_loop() { fail :looping_route(index) }
+    if route.lead < 0 { fail :negative_lead(index) }
   }
 }

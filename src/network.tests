@@ -54,10 +54,19 @@ test "a route that ends where it began is refused, even if it's one edge" {
   expect validate(edges, [route]) fails :looping_route(0)
 }
 
+test "a lead is 0 unless it's given, and can't be negative" {
+  plain = Path.through(roads, ["A", "B"])
+  expect plain.lead == 0
+  validate(roads, [plain, Path.through(roads, ["A", "B"], lead: Int.max_value())])
+  negative = Path.through(roads, each<List<Str>>(["A", "B"], ["A"]), lead: -1)
+  expect validate(roads, [plain, negative]) fails :negative_lead(1)
+}
+
 expect "{InputError.negative_range(2)}" == "edge 2 is allowed a negative cost"
 expect "{InputError.cost_out_of_range(2)}" == "the current cost of edge 2 is outside its range"
 expect "{InputError.broken_route(2)}" == "the edges of route 2 don't join its nodes"
 expect "{InputError.looping_route(2)}" == "route 2 visits a node twice"
+expect "{InputError.negative_lead(2)}" == "route 2 has a negative lead"
 expect "{PathError.no_nodes}" == "a path needs at least one node"
 expect "{PathError.no_edge("A", "B")}" == "no edge leads from A to B"
 expect "{PathError.several_edges("A", "B")}" == "several edges lead from A to B"

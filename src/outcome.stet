@@ -14,14 +14,14 @@ pub type Outcome = adjusted(Adjustment) | impossible(Conflict)
 // The new costs of all the edges, the sum of how far each has moved, and those that did, in order.
 pub data Adjustment { costs: Costs, total_change: Fraction, changes: List<Change> }
 
-// Each rival ties with its route under the new costs, and would win if this edge's cost went any of
-// the way back.
+// Under the new costs, each rival costs just its route's lead more than that route, and would break
+// the lead if this edge's cost went any of the way back.
 pub data Change { edge: Size, old_cost: Int, new_cost: Fraction, rivals: List<Rival> }
 
-// Count each reason as many times as its weight. The routes then cost more in all than their rivals
-// do, even with each edge in `limits` as far in the routes' favor as it's allowed to go. The other
-// edges cancel out, or would only help the routes by costing less than nothing. So whatever the
-// costs are, one of these rivals wins.
+// Count each reason as many times as its weight. The routes and their leads then come to more in
+// all than their rivals do, even with each edge in `limits` as far in the routes' favor as it's
+// allowed to go. The other edges cancel out, or would only help the routes by costing less than
+// nothing. So whatever the costs are, one of these rivals breaks its route's lead.
 pub data Conflict { reasons: List<Reason>, limits: List<Limit> }
 
 pub data Limit { edge: Size, obstacle: Obstacle }

@@ -4,26 +4,40 @@ import big { Integer }
 import ./costs { Costs }
 import ./network { Path }
 import ./rivals { Rival }
-import ./rules { length, net_excess, price, times_taken, weighted_shortfall }
+import ./rules { length, net_excess, price, times_taken, weighted_leads, weighted_shortfall }
 
-// The demand that a route cost no more than this rival, and how many times it's counted when such
+// The demand that a route have its lead over this rival, and how many times it's counted when such
 // demands are added up.
 pub data Reason { rival: Rival, weight: Integer }
 
-// Adds up the demands into one: the sum of each edge's load times its cost can't be more than 0. So
-// a positive load pushes a cost down, and a negative one pushes it up.
+// Adds up the leads that are demanded, counting each by its weight.
+pub fn total_lead(reasons: [Reason], routes: [Path]) -> Integer {
+  claim result.value() == weighted_leads(reasons, routes)
+
+  var total = Integer.from_int(0)
+  for reason in reasons {
+    total = total.add(reason.weight.mul_int(routes[reason.rival.route].lead))
+  }
+
+  total
+}
+
+// Adds up the demands into one: the total lead, plus the sum of each edge's load times its cost,
+// can't be more than 0. So a positive load pushes a cost down, and a negative one pushes it up.
 pub fn loads(reasons: [Reason], routes: [Path], edge_count: Size) -> List<Integer> {
   claim result.size == edge_count
   claim every edge, load in result { load.value() == net_excess(reasons, routes, edge) }
   claim every costs: Costs {
-    loaded_sum(result, costs) == weighted_shortfall(reasons, routes, costs)
+    loaded_sum(result, costs) + weighted_leads(reasons, routes) * costs.denominator.value()
+      == weighted_shortfall(reasons, routes, costs)
   }
 
   var totals = List.filled(edge_count, Integer.from_int(0))
   for at, reason in reasons {
     invariant every edge, load in totals { load.value() == net_excess(reasons[..at], routes, edge) }
     invariant every costs: Costs {
-      loaded_sum(totals, costs) == weighted_shortfall(reasons[..at], routes, costs)
+      loaded_sum(totals, costs) + weighted_leads(reasons[..at], routes) * costs.denominator.value()
+        == weighted_shortfall(reasons[..at], routes, costs)
     }
 
     add_along(edit totals, routes[reason.rival.route].edges, reason.weight)

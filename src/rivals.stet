@@ -1,13 +1,15 @@
-// Finds the paths that beat the desired routes.
+// Finds the paths that beat the desired routes, or come within their leads.
 
+import big { Integer }
 import ./costs { Costs }
 import ./network { Path }
+import ./rules { shortfall }
 import ./search { Atlas }
 
 // Another path between the ends of routes[route].
 pub data Rival { route: Size, path: Path }
 
-// Returns rivals that are cheaper than their routes, at least one for each route that's beaten.
+// Returns rivals that break their routes' leads, at least one for each route whose lead isn't met.
 pub fn find_rivals(atlas: Atlas, costs: Costs, routes: [Path]) -> List<Rival> {
   var by_start = Map<Text, List<Size>>()
   for index, route in routes {
@@ -20,7 +22,14 @@ pub fn find_rivals(atlas: Atlas, costs: Costs, routes: [Path]) -> List<Rival> {
     for index in indexes {
       route = routes[index]
       shortest = atlas.shortest_path(tree, route.end()) else panic("the route reaches its end")
-      for path in shortcuts(route, shortest, costs) { rivals.push(Rival { route: index, path }) }
+      var paths = shortcuts(route, shortest, costs)
+      if paths.is_empty() and route.lead > 0 {
+        for approach in atlas.approaches(costs, tree, route) {
+          if approach is :close(path) { paths.push(path) }
+        }
+      }
+
+      for path in take paths { rivals.push(Rival { route: index, path }) }
     }
   }
 
@@ -52,6 +61,15 @@ fn shortcuts(route: Path, shortest: Path, costs: Costs) -> List<Path> {
   }
 
   paths
+}
+
+// How far the route is from having its lead over this rival, times the costs' denominator.
+internal fn Rival.shortfall(self, routes: [Path], costs: Costs) -> Integer {
+  claim result.value() == shortfall(self, routes, costs)
+
+  route = routes[@route]
+  needed = costs.scaled_sum(route.edges).add(costs.denominator.mul_int(route.lead))
+  needed.sub(costs.scaled_sum(@path.edges))
 }
 
 // An edge, and how many more times a route takes it than a rival does.

@@ -1,8 +1,10 @@
 import ./network { Edge }
-import ./samples { alternatives, length, road, routes_through, sample, street }
+import ./samples {
+  alternatives, breaks_lead, length, others, road, routes_through, sample, street, with_leads,
+}
 
-fn rivals_of(edges: [Edge], route: Str) -> List<Text> {
-  rivals = find_rivals(Atlas(edges), Costs.current(edges), routes_through(edges, [route]))
+fn rivals_of(edges: [Edge], route: Str, lead: Int = 0) -> List<Text> {
+  rivals = find_rivals(Atlas(edges), Costs.current(edges), routes_through(edges, [route], lead))
   rivals.map(rival => "{rival.path}")
 }
 
@@ -50,5 +52,32 @@ test "just the routes that are beaten get rivals, which are real and cheaper" (s
       alternatives(network.edges, route).filter(path => length(path, costs) < length(route, costs))
     found = rivals.filter(rival => rival.route == index)
     expect found.is_empty() == cheaper.is_empty() and found.all(rival => cheaper.has(rival.path))
+  }
+}
+
+test "a path breaks a lead if it ties or comes close, and not if it costs just that much more" {
+  edges = [road("A", "B", 4), road("A", "X", 2), road("X", "B", each(2, 4))]
+  expect rivals_of(edges, "A B", 3) == ["A > X > B"]
+  expect rivals_of(edges, "A B", edges[2].cost - 2).is_empty()
+}
+
+test "a path that visits a node twice is no rival, and doesn't hide one" {
+  loops = [road("A", "B", 1), road("B", "C", 1), street(each("A", "B", "C"), "S", 0)]
+  expect rivals_of(loops + [road("B", "B", 0), road("C", "A", 0)], "A B C", 9).is_empty()
+
+  // The cheapest way to X is through B, which can't be used to get back to B.
+  edges = [road("A", "B", 1), street("B", "X", 1), road("A", "X", 5)]
+  expect rivals_of(edges, "A B", 5).is_empty() and rivals_of(edges, "A B", 6) == ["A > X > B"]
+}
+
+test "just the routes whose leads are broken get rivals, which break them" {
+  seed = each(0..2000)
+  network = with_leads(sample(seed, 6, 12, 4), seed, 8)
+  costs = network.edges.map(edge => edge.cost)
+  rivals = find_rivals(Atlas(network.edges), Costs.current(network.edges), network.routes)
+  for index, route in network.routes {
+    close = others(network.edges, route).filter(path => breaks_lead(path, route, costs))
+    found = rivals.filter(rival => rival.route == index)
+    expect found.is_empty() == close.is_empty() and found.all(rival => close.has(rival.path))
   }
 }

@@ -43,6 +43,20 @@ pub spec fn is_shortest(route: Path, edges: [Edge], costs: Costs) -> Bool {
   }
 }
 
+// A route's lead is over the other paths between its ends that don't visit a node twice.
+pub spec fn is_alternative(other: Path, route: Path, edges: [Edge]) -> Bool {
+  competes(other, route, edges) and other.edges != route.edges and not revisits_a_node(other)
+}
+
+pub spec fn has_its_lead(route: Path, edges: [Edge], costs: Costs) -> Bool {
+  every other: Path {
+    if is_alternative(other, route, edges) {
+      length(costs, route.edges) + route.lead * costs.denominator.value()
+        <= length(costs, other.edges)
+    }
+  }
+}
+
 pub spec fn permits(edge: Edge, amount: Int, denominator: Int) -> Bool {
   match edge.allowed {
     :locked => amount == edge.cost * denominator
@@ -61,7 +75,9 @@ pub spec fn revisits_a_node(path: Path) -> Bool { not path.nodes.all_distinct(no
 
 pub spec fn is_valid_input(edges: [Edge], routes: [Path]) -> Bool {
   (every edge in edges { not may_be_negative(edge) and permits(edge, edge.cost, 1) })
-    and every route in routes { is_walk(route, edges) and not revisits_a_node(route) }
+    and every route in routes {
+      is_walk(route, edges) and not revisits_a_node(route) and route.lead >= 0
+    }
 }
 
 // The edge or route that the error names exists, and has the fault that it names.
@@ -71,6 +87,7 @@ pub spec fn is_to_blame(error: InputError, edges: [Edge], routes: [Path]) -> Boo
     :cost_out_of_range(at) => at < edges.size and not permits(edges[at], edges[at].cost, 1)
     :broken_route(at) => at < routes.size and not is_walk(routes[at], edges)
     :looping_route(at) => at < routes.size and revisits_a_node(routes[at])
+    :negative_lead(at) => at < routes.size and routes[at].lead < 0
   }
 }
 
@@ -80,9 +97,9 @@ pub spec fn is_allowed(costs: Costs, edges: [Edge]) -> Bool {
   }
 }
 
-// The costs keep to the locks and ranges, and make every route a shortest one.
+// The costs keep to the locks and ranges, and give every route its lead.
 pub spec fn favors(costs: Costs, edges: [Edge], routes: [Path]) -> Bool {
-  is_allowed(costs, edges) and every route in routes { is_shortest(route, edges, costs) }
+  is_allowed(costs, edges) and every route in routes { has_its_lead(route, edges, costs) }
 }
 
 pub spec fn movement(costs: Costs, edges: [Edge], index: Int) -> Int {
@@ -106,13 +123,19 @@ pub spec fn is_least_change(costs: Costs, edges: [Edge], routes: [Path]) -> Bool
 }
 
 pub spec fn is_real(rival: Rival, edges: [Edge], routes: [Path]) -> Bool {
-  rival.route < routes.size and competes(rival.path, routes[rival.route], edges)
+  rival.route < routes.size and is_alternative(rival.path, routes[rival.route], edges)
 }
 
-// How much cheaper a rival is than its route. It wins if this is positive.
+pub spec fn lead_over(rival: Rival, routes: [Path]) -> Int {
+  if rival.route < routes.size { routes[rival.route].lead } else { 0 }
+}
+
+// How far a route is from having its lead over a rival. The rival wins if this is positive.
 pub spec fn shortfall(rival: Rival, routes: [Path], costs: Costs) -> Int {
   if rival.route >= routes.size { return 0 }
-  length(costs, routes[rival.route].edges) - length(costs, rival.path.edges)
+  length(costs, routes[rival.route].edges)
+    - length(costs, rival.path.edges)
+    + lead_over(rival, routes) * costs.denominator.value()
 }
 
 pub spec fn times_taken(steps: [Size], edge: Int) -> Int { steps.count(step => step == edge) }
@@ -180,7 +203,8 @@ pub spec fn undoes(other: Costs, costs: Costs, edges: [Edge], edge: Int) -> Bool
       < movement(costs, edges, edge) * other.denominator.value()
 }
 
-// The rival ties with its route, and would win if any part of this edge's change were undone.
+// The route has just its lead over the rival, which would win if any part of this edge's change
+// were undone.
 pub spec fn forces(rival: Rival, edge: Int, costs: Costs, edges: [Edge], routes: [Path]) -> Bool {
   is_real(rival, edges, routes) and shortfall(rival, routes, costs) == 0 and every other: Costs {
     if undoes(other, costs, edges, edge) { shortfall(rival, routes, other) > 0 }
@@ -195,9 +219,13 @@ pub spec fn is_explained(adjustment: Adjustment, edges: [Edge], routes: [Path]) 
   }
 }
 
-// How much more the routes cost than their rivals do, counting each reason by its weight.
+// How far the routes are from their leads over their rivals, counting each reason by its weight.
 pub spec fn weighted_shortfall(reasons: [Reason], routes: [Path], costs: Costs) -> Int {
   reasons.sum(reason => reason.weight.value() * shortfall(reason.rival, routes, costs))
+}
+
+pub spec fn weighted_leads(reasons: [Reason], routes: [Path]) -> Int {
+  reasons.sum(reason => reason.weight.value() * lead_over(reason.rival, routes))
 }
 
 // How many more times the routes take an edge than their rivals do, counting each reason by its
@@ -257,7 +285,7 @@ pub spec fn obeys_all(costs: Costs, limits: [Limit], edges: [Edge]) -> Bool {
     and every limit in limits { obeys(costs, limit, edges) }
 }
 
-// Every rival counts, and the listed limits alone make the routes cost more than the rivals in all.
+// Every rival counts, and the listed limits alone keep the routes short of their leads in all.
 pub spec fn is_decisive(conflict: Conflict, edges: [Edge], routes: [Path]) -> Bool {
   (every reason in conflict.reasons { reason.weight.value() > 0 }) and every costs: Costs {
     if obeys_all(costs, conflict.limits, edges) {

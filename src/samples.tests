@@ -12,8 +12,8 @@ pub fn street(from: Str, to: Str, cost: Int, allowed: Allowed = :between(0, 99))
 }
 
 // Returns a route for each text, which is a list of nodes such as "A B C".
-pub fn routes_through(edges: [Edge], texts: [Str]) -> List<Path> {
-  texts.map(text => Path.through(edges, text.words().list()))
+pub fn routes_through(edges: [Edge], texts: [Str], lead: Int = 0) -> List<Path> {
+  texts.map(text => Path.through(edges, text.words().list(), lead))
 }
 
 // Returns every path from a node that has no loop, including the one that goes nowhere.
@@ -43,7 +43,23 @@ pub fn alternatives(edges: [Edge], route: Path) -> List<Path> {
 
 pub fn length(path: Path, costs: [Int]) -> Int { path.edges.sum(edge => costs[edge]) }
 
+// Returns the paths that a route's lead is over.
+pub fn others(edges: [Edge], route: Path) -> List<Path> {
+  alternatives(edges, route).filter(path => path.edges != route.edges)
+}
+
+// The costs are in parts of a whole.
+pub fn breaks_lead(path: Path, route: Path, costs: [Int], parts: Int = 1) -> Bool {
+  length(path, costs) < length(route, costs) + route.lead * parts
+}
+
 pub data Sample { edges: List<Edge>, routes: List<Path> }
+
+pub fn with_leads(take problem: Sample, seed: Int, top_lead: Int) -> Sample {
+  var rng = random.stream(seed, 1)
+  for edit route in problem.routes { route.lead = rng.between(0, top_lead) }
+  problem
+}
 
 // Makes a crowded little network, with parallel edges, loops, ties, locks and costs of 0.
 pub fn sample(seed: Int, node_count: Int, edge_count: Size, top_cost: Int) -> Sample {
@@ -89,3 +105,17 @@ pub fn hub_sample(seed: Int) -> Sample {
 
   Sample { edges, routes }
 }
+
+// The ticket's two networks. A to B is locked at 4, and going by X ties with it.
+pub fn bypass() -> List<Edge> {
+  [road("A", "B", 4, :locked), road("A", "X", 2, :locked), road("X", "B", 2, :between(1, 9))]
+}
+
+// Three spokes from H come first, and then the locked rim. The suffix is added to each name.
+pub fn hub(suffix: Str = "") -> List<Edge> {
+  [h, a, b, c] = ["H", "A", "B", "C"].map(name => name + suffix) else panic("there are four")
+  [a, b, c].map(node => street(h, node, 1, :between(1, 9)))
+    + [street(a, b, 3, :locked), street(b, c, 3, :locked), street(c, a, 3, :locked)]
+}
+
+pub const rim: [Str] = ["A B", "B C", "C A"]

@@ -1,5 +1,5 @@
-// Shortest paths, by Dijkstra's algorithm. The library's version takes 32-bit costs, and ours are
-// exact numbers of any size.
+// Shortest paths, and those that come close, by Dijkstra's algorithm. The library's version takes
+// 32-bit costs, and ours are exact numbers of any size.
 
 import big { Integer }
 import ./costs { Costs }
@@ -10,6 +10,7 @@ pub type Atlas {
   names: List<Text> = [],
   numbers: Map<Text, Size> = Map(),
   exits: List<List<Link>> = [],
+  entrances: List<List<Link>> = [],
 }
 
 // An edge, and the node at its other end.
@@ -24,11 +25,16 @@ pub fn Atlas.new(edges: [Edge]) -> Atlas {
   var atlas = Atlas {}
   for index, edge in edges {
     (from, to) = (atlas.add_node(edge.from), atlas.add_node(edge.to))
-    atlas.exits[from].push(Link { edge: index, node: to })
-    if edge.is_two_way { atlas.exits[to].push(Link { edge: index, node: from }) }
+    atlas.add_link(index, from, to)
+    if edge.is_two_way { atlas.add_link(index, to, from) }
   }
 
   atlas
+}
+
+fn Atlas.add_link(edit self, edge: Size, from: Size, to: Size) {
+  @exits[from].push(Link { edge, node: to })
+  @entrances[to].push(Link { edge, node: from })
 }
 
 fn Atlas.add_node(edit self, name: Str) -> Size {
@@ -37,6 +43,7 @@ fn Atlas.add_node(edit self, name: Str) -> Size {
   @names.push(name)
   @numbers[name] = number
   @exits.push([])
+  @entrances.push([])
   number
 }
 
@@ -98,4 +105,74 @@ pub fn Atlas.distances_by_name(self, costs: Costs, start: Str) -> Map<Text, Inte
   }
 
   by_name
+}
+
+// What's found of the paths that join a route for good at one of its nodes. Either one breaks the
+// route's lead, or none does, and then each of the nodes named is at least that far from the start
+// by any way that avoids the rest of the route.
+pub type Approach = close(Path) | clear(Map<Text, Integer>)
+
+// How much more than the route a path costs, at the least, if it goes from some node by this link.
+data Detour { extra: Integer, onward: Link }
+
+// Returns an approach for each node of the route after its first. The route has to be a shortest
+// one, and the tree has to be from its start.
+pub fn Atlas.approaches(self, costs: Costs, tree: Tree, route: Path) -> List<Approach> {
+  var positions = Map<Size, Size>()
+  for position, name in route.nodes { positions[@number(name)] = position }
+  List.filled_by(route.edges.size, step => @approach(costs, tree, route, positions, step + 1))
+}
+
+// Searches backward from route.nodes[join], in order of what a path would cost beyond the route. It
+// goes no further than the lead, so it seldom looks at more than a few edges.
+fn Atlas.approach(
+  self,
+  costs: Costs,
+  tree: Tree,
+  route: Path,
+  positions: Map<Size, Size>,
+  join: Size,
+) -> Approach {
+  lead = costs.denominator.mul_int(route.lead)
+  var detours = Map<Size, Detour>(), least = Map<Text, Integer>(), queue = Heap<Visit>()
+  queue.push(Visit { distance: Integer.from_int(0), node: @number(route.nodes[join]) }, is_nearer)
+  while queue.pop(is_nearer) is some(visit) {
+    if least.has(@names[visit.node]) { continue }
+    if positions.get(visit.node) is some(fork) and fork < join {
+      return :close(@take_detour(route, fork, join, detours))
+    }
+
+    here = tree.distances[visit.node] else panic("the start reaches every node that's queued")
+    least[@names[visit.node]] = here.add(lead).sub(visit.distance)
+    for entrance in @entrances[visit.node] {
+      there = tree.distances[entrance.node] else continue
+      extra = visit.distance.add(there).add(costs.numerators[entrance.edge]).sub(here)
+      if extra.compare(lead) >= 0 or entrance.edge == route.edges[join - 1] { continue }
+      if positions.get(entrance.node) is some(position) and position >= join { continue }
+      if detours.get(entrance.node) is some(known) and known.extra.compare(extra) <= 0 { continue }
+      onward = Link { edge: entrance.edge, node: visit.node }
+      detours[entrance.node] = Detour { extra, onward }
+      queue.push(Visit { distance: extra, node: entrance.node }, is_nearer)
+    }
+  }
+
+  :clear(least)
+}
+
+fn Atlas.take_detour(
+  self,
+  route: Path,
+  fork: Size,
+  join: Size,
+  detours: Map<Size, Detour>,
+) -> Path {
+  var nodes = copy route.nodes[..fork], edges = copy route.edges[..fork]
+  var node = @number(route.nodes[fork])
+  while detours.get(node) is some(detour) {
+    nodes.push(@names[node])
+    edges.push(detour.onward.edge)
+    node = detour.onward.node
+  }
+
+  Path { nodes: nodes + route.nodes[join..], edges: edges + route.edges[join..] }
 }

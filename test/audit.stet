@@ -2,7 +2,7 @@
 // checks. It panics, naming the rule, if the outcome breaks one. The scripts and tests share it.
 
 import big { Integer }
-import routeweights { Adjustment, Conflict, Edge, Fraction, Obstacle, Outcome, Path, Rival }
+import routeweights { Adjustment, Conflict, Costs, Edge, Fraction, Obstacle, Outcome, Path, Rival }
 
 pub fn audit(outcome: Outcome, edges: [Edge], routes: [Path]) {
   match outcome {
@@ -13,33 +13,37 @@ pub fn audit(outcome: Outcome, edges: [Edge], routes: [Path]) {
 
 fn audit_changes(adjustment: Adjustment, edges: [Edge], routes: [Path]) {
   insist(is_reduced(adjustment.total_change), "the total is in lowest terms")
-  var costs = copy adjustment.costs.numerators
+  var costs = copy adjustment.costs
   for change in adjustment.changes {
     insist(is_reduced(change.new_cost), "a new cost is in lowest terms")
     insist(not change.rivals.is_empty(), "a change names a rival")
     audit_rivals(change.rivals, edges, routes)
-    insist(change.rivals.all(rival => shortfall(rival, routes, costs).is_zero()), "a rival ties")
+    insist(
+      change.rivals.all(rival => shortfall(rival, routes, costs).is_zero()),
+      "a rival is just the lead behind",
+    )
 
-    new_cost = copy costs[change.edge]
+    new_cost = copy costs.numerators[change.edge]
     old_cost = adjustment.costs.denominator.mul_int(edges[change.edge].cost)
     for undone in [new_cost.add_int(old_cost.sub(new_cost).sign()), old_cost] {
-      costs[change.edge] = undone
+      costs.numerators[change.edge] = undone
       insist(
         change.rivals.all(rival => shortfall(rival, routes, costs).sign() > 0),
         "a rival wins if its change is undone, in part or in full",
       )
     }
 
-    costs[change.edge] = new_cost
+    costs.numerators[change.edge] = new_cost
   }
 }
 
 // Gives each edge the cost that suits the routes best, and sees that they still lose.
 fn audit_conflict(conflict: Conflict, edges: [Edge], routes: [Path]) {
   audit_rivals(conflict.reasons.map(reason => reason.rival), edges, routes)
-  var excesses = List.filled(edges.size, Integer.from_int(0))
+  var excesses = List.filled(edges.size, Integer.from_int(0)), gap = Integer.from_int(0)
   for reason in conflict.reasons {
     insist(reason.weight.sign() > 0, "a rival counts")
+    gap = gap.add(reason.weight.mul_int(routes[reason.rival.route].lead))
     for edge in routes[reason.rival.route].edges {
       excesses[edge] = excesses[edge].add(reason.weight)
     }
@@ -47,7 +51,7 @@ fn audit_conflict(conflict: Conflict, edges: [Edge], routes: [Path]) {
     for edge in reason.rival.path.edges { excesses[edge] = excesses[edge].sub(reason.weight) }
   }
 
-  var gap = Integer.from_int(0), needed = List<(Size, Obstacle)>()
+  var needed = List<(Size, Obstacle)>()
   for index, edge in edges {
     excess = excesses[index]
     (best_cost, obstacle) = match edge.allowed {
@@ -60,7 +64,7 @@ fn audit_conflict(conflict: Conflict, edges: [Edge], routes: [Path]) {
     if excess.negative or excess.mul_int(best_cost).sign() > 0 { needed.push((index, obstacle)) }
   }
 
-  insist(gap.sign() > 0, "the routes cost more than their rivals")
+  insist(gap.sign() > 0, "the routes fall short of their leads")
   insist(
     conflict.limits.map(limit => (limit.edge, limit.obstacle)) == needed,
     "the limits are those that hold the routes back",
@@ -102,10 +106,10 @@ fn shared(a: [Size], b: [Size]) -> Size {
   count
 }
 
-fn shortfall(rival: Rival, routes: [Path], costs: [Integer]) -> Integer {
-  var sum = Integer.from_int(0)
-  for edge in routes[rival.route].edges { sum = sum.add(costs[edge]) }
-  for edge in rival.path.edges { sum = sum.sub(costs[edge]) }
+fn shortfall(rival: Rival, routes: [Path], costs: Costs) -> Integer {
+  var sum = costs.denominator.mul_int(routes[rival.route].lead)
+  for edge in routes[rival.route].edges { sum = sum.add(costs.numerators[edge]) }
+  for edge in rival.path.edges { sum = sum.sub(costs.numerators[edge]) }
   sum
 }
 
