@@ -4,17 +4,17 @@
 import ./routeweights { Costs, Edge, Limit, Path, solve }
 import ./src/shortfalls { weighted_shortfall_follows_one_edge }
 import ./src/rules {
-  differ_only_at, favors, holds_off, is_real, is_shortest, movement, net_excess, obeys_all, price,
+  differ_only_at, favors, has_its_lead, holds_off, is_real, movement, net_excess, obeys_all, price,
   rise, total_change, weighted_shortfall,
 }
 
-// If the routes are already shortest, nothing is changed, and they're never called impossible.
+// If the routes already have their leads, nothing is changed, and they're never called impossible.
 pub fn leaves_good_costs_alone(edges: [Edge], routes: [Path]) -> ProofOnly<Bool> {
   claim if succeeds { result }
 
   current = Costs.current(edges)
   outcome = solve(edges, routes)
-  spec is_good = every route in routes { is_shortest(route, edges, current) }
+  spec is_good = every route in routes { has_its_lead(route, edges, current) }
   prove total_change(current, edges) == 0
   :adjusted(adjustment) = outcome else return proof_only(not is_good)
   prove if is_good { total_change(adjustment.costs, edges) <= 0 }

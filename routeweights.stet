@@ -15,8 +15,8 @@ import ./src/reasons
 import ./src/report as wording
 import ./src/rivals
 import ./src/rules {
-  favors, is_conflict, is_consistent, is_decisive, is_explained, is_least_change, is_to_blame,
-  is_valid_input, lists_its_limits,
+  favors, is_conflict, is_consistent, is_decisive, is_explained, is_least_change, is_shortest,
+  is_to_blame, is_valid_input, lists_its_limits,
 }
 
 pub type Positive = fraction.Positive
@@ -44,6 +44,7 @@ pub fn solve(edges: [Edge], routes: [Path]) -> Outcome fails InputError {
   claim if fails InputError(error) { is_to_blame(error, edges, routes) }
   claim if succeeds and result is :adjusted(adjustment) {
     favors(adjustment.costs, edges, routes)
+      and (every route in routes { is_shortest(route, edges, adjustment.costs) })
       and is_least_change(adjustment.costs, edges, routes)
       and is_consistent(adjustment, edges)
       and is_explained(adjustment, edges, routes)

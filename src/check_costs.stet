@@ -1,6 +1,7 @@
 // Checks that costs favor the routes. This is proved, and trusts neither the solver nor the search.
 
 import big { Integer }
+import ./check_leads { confirms_leads }
 import ./costs { Costs }
 import ./network { Edge, Path }
 import ./rules { competes, favors, is_allowed, is_shortest, is_walk, length, price }
@@ -8,6 +9,9 @@ import ./search { Atlas }
 
 pub fn confirms_favor(costs: Costs, edges: [Edge], routes: [Path]) -> Bool {
   claim if result { favors(costs, edges, routes) }
+  claim if result {
+    every route in routes { is_shortest(route, edges, costs) }
+  }
 
   if not keeps_to_limits(costs, edges) { return false }
   atlas = Atlas(edges)
@@ -16,7 +20,7 @@ pub fn confirms_favor(costs: Costs, edges: [Edge], routes: [Path]) -> Bool {
     if not confirms_shortest(group, edges, costs, distances) { return false }
   }
 
-  true
+  confirms_leads(costs, edges, routes)
 }
 
 fn keeps_to_limits(costs: Costs, edges: [Edge]) -> Bool {
@@ -71,7 +75,7 @@ fn costs_its_distance(
   costs.scaled_sum(route.edges).compare(at_end.sub(at_start)) <= 0
 }
 
-fn has_no_shortcut(edges: [Edge], costs: Costs, distances: Map<Text, Integer>) -> Bool {
+pub fn has_no_shortcut(edges: [Edge], costs: Costs, distances: Map<Text, Integer>) -> Bool {
   proved require costs.numerators.size == edges.size
   claim if result { are_consistent(edges, costs, distances) }
 
@@ -96,14 +100,14 @@ spec fn is_within(from: Text, to: Text, amount: Int, distances: Map<Text, Intege
   distances.get(to) is some(after) and after.value() <= before.value() + amount
 }
 
-spec fn are_consistent(edges: [Edge], costs: Costs, distances: Map<Text, Integer>) -> Bool {
+pub spec fn are_consistent(edges: [Edge], costs: Costs, distances: Map<Text, Integer>) -> Bool {
   every index, edge in edges {
     is_within(edge.from, edge.to, price(costs, index), distances)
       and (not edge.is_two_way or is_within(edge.to, edge.from, price(costs, index), distances))
   }
 }
 
-proof fn no_walk_is_a_shortcut(
+pub proof fn no_walk_is_a_shortcut(
   walk: Path,
   steps: Int,
   edges: [Edge],

@@ -107,10 +107,13 @@ pub fn Atlas.distances_by_name(self, costs: Costs, start: Str) -> Map<Text, Inte
   by_name
 }
 
-// What's found of the paths that join a route for good at one of its nodes. Either one breaks the
-// route's lead, or none does, and then each of the nodes named is at least that far from the start
-// by any way that avoids the rest of the route.
-pub type Approach = close(Path) | clear(Map<Text, Integer>)
+// What's found of the paths that join a route for good at one of its nodes: one that breaks the
+// route's lead, or a fence that shows that none does.
+pub type Approach = close(Path) | clear(Fence)
+
+// That node and some around it, each with the least that it can cost to get there from the route's
+// start, without the route's own edge to that node or any of its later nodes.
+pub type Fence = Map<Text, Integer>
 
 // How much more than the route a path costs, at the least, if it goes from some node by this link.
 data Detour { extra: Integer, onward: Link }
@@ -134,16 +137,16 @@ fn Atlas.approach(
   join: Size,
 ) -> Approach {
   lead = costs.denominator.mul_int(route.lead)
-  var detours = Map<Size, Detour>(), least = Map<Text, Integer>(), queue = Heap<Visit>()
+  var detours = Map<Size, Detour>(), fence = Map<Text, Integer>(), queue = Heap<Visit>()
   queue.push(Visit { distance: Integer.from_int(0), node: @number(route.nodes[join]) }, is_nearer)
   while queue.pop(is_nearer) is some(visit) {
-    if least.has(@names[visit.node]) { continue }
+    if fence.has(@names[visit.node]) { continue }
     if positions.get(visit.node) is some(fork) and fork < join {
       return :close(@take_detour(route, fork, join, detours))
     }
 
     here = tree.distances[visit.node] else panic("the start reaches every node that's queued")
-    least[@names[visit.node]] = here.add(lead).sub(visit.distance)
+    fence[@names[visit.node]] = here.add(lead).sub(visit.distance)
     for entrance in @entrances[visit.node] {
       there = tree.distances[entrance.node] else continue
       extra = visit.distance.add(there).add(costs.numerators[entrance.edge]).sub(here)
@@ -156,7 +159,7 @@ fn Atlas.approach(
     }
   }
 
-  :clear(least)
+  :clear(fence)
 }
 
 fn Atlas.take_detour(

@@ -1,0 +1,333 @@
+// Checks that routes have their leads. This is proved, and trusts neither the solver nor the
+// search.
+//
+// Any other path joins its route for good at some node, by an edge that isn't the route's. If it
+// has no loop, it avoids the rest of the route until then. So it's enough to show, for each node of
+// the route, that getting there in that way costs the lead more than the route does.
+
+import big { Integer }
+import ./check_costs { are_consistent, has_no_shortcut, no_walk_is_a_shortcut }
+import ./costs { Costs }
+import ./network { Edge, Path }
+import ./rules { has_its_lead, is_alternative, is_walk, length, price, revisits_a_node }
+import ./search { Approach, Atlas, Fence }
+
+// The routes have to be shortest ones. It leaves out those whose lead is 0, which need no more.
+pub fn confirms_leads(costs: Costs, edges: [Edge], routes: [Path]) -> Bool {
+  proved require costs.numerators.size == edges.size
+  claim if result {
+    every route in routes { route.lead <= 0 or has_its_lead(route, edges, costs) }
+  }
+
+  prove every route in routes { route.edges.size > 0 or has_its_lead(route, edges, costs) }
+  leading = routes.filter(route => route.lead > 0 and route.edges.size > 0)
+  if leading.is_empty() { return true }
+  (atlas, touching) = (Atlas(edges), edges_by_node(edges))
+  for start, group in leading.group_by(route => route.nodes[0]) {
+    if not confirms_leads_from(start, group, edges, atlas, touching, costs) { return false }
+  }
+
+  prove every route in leading { has_its_lead(route, edges, costs) }
+  true
+}
+
+fn confirms_leads_from(
+  start: Str,
+  routes: [Path],
+  edges: [Edge],
+  atlas: Atlas,
+  touching: Map<Text, List<Size>>,
+  costs: Costs,
+) -> Bool {
+  proved require costs.numerators.size == edges.size, lists_every_edge(touching, edges)
+  claim if result {
+    every route in routes { has_its_lead(route, edges, costs) }
+  }
+
+  (tree, distances) = (atlas.search(costs, start), atlas.distances_by_name(costs, start))
+  if not has_no_shortcut(edges, costs, distances) { return false }
+  for route in routes {
+    approaches = atlas.approaches(costs, tree, route)
+    if not confirms_lead(route, approaches, edges, touching, costs, distances) { return false }
+  }
+
+  true
+}
+
+fn edges_by_node(edges: [Edge]) -> Map<Text, List<Size>> {
+  claim lists_every_edge(result, edges)
+
+  var touching = Map<Text, List<Size>>()
+  for index, edge in edges {
+    invariant every at in 0..index {
+      is_listed(touching, edges[at].from, at) and is_listed(touching, edges[at].to, at)
+    }
+
+    touching.get_or_insert(edge.from, []).push(index)
+    touching.get_or_insert(edge.to, []).push(index)
+  }
+
+  touching
+}
+
+spec fn is_listed(touching: Map<Text, List<Size>>, node: Text, edge: Int) -> Bool {
+  touching.get(node) is some(listed) and any index in listed { index == edge }
+}
+
+spec fn lists_every_edge(touching: Map<Text, List<Size>>, edges: [Edge]) -> Bool {
+  every index, edge in edges {
+    is_listed(touching, edge.from, index) and is_listed(touching, edge.to, index)
+  }
+}
+
+// There's an approach for each step of the route.
+fn confirms_lead(
+  route: Path,
+  approaches: [Approach],
+  edges: [Edge],
+  touching: Map<Text, List<Size>>,
+  costs: Costs,
+  distances: Map<Text, Integer>,
+) -> Bool {
+  proved require are_consistent(edges, costs, distances), lists_every_edge(touching, edges)
+  claim if result { has_its_lead(route, edges, costs) }
+
+  if not route.runs_along(edges) or route.has_loop() { return false }
+  if not (distances.get(route.start()) is some(origin) and origin.is_zero()) { return false }
+
+  var needed = costs.denominator.mul_int(route.lead)
+  for step, edge in route.edges {
+    invariant needed.value()
+      == length(costs, route.edges[..step]) + route.lead * costs.denominator.value()
+    invariant every earlier in 0..step { is_dear_to_join(route, earlier, edges, costs) }
+
+    needed = needed.add(costs.numerators[edge])
+    :clear(fence) = approaches[step] else return false
+    least = fence.get(route.nodes[step + 1]) else return false
+    if least.compare(needed) < 0 or fence.has(route.start()) { return false }
+    if not confirms_fence(fence, route, step, edges, touching, costs, distances) { return false }
+    prove every walk: Path {
+      every count in 0..=walk.edges.size {
+        if keeps_off(walk, count, route, step, edges)
+            and walk.nodes[count] == route.nodes[step + 1] {
+          least.value() <= length(costs, walk.edges[..count])
+        }
+      }
+    } by {
+      fence_holds(walk, count, fence, route, step, edges, costs, distances)
+    }
+
+    prove is_dear_to_join(route, step, edges, costs)
+  }
+
+  prove every other: Path {
+    if is_alternative(other, route, edges) {
+      length(costs, route.edges) + route.lead * costs.denominator.value()
+        <= length(costs, other.edges)
+    }
+  } by {
+    loses_where_it_joins(other, other.edges.size, route, route.edges.size, edges, costs)
+  }
+
+  true
+}
+
+fn confirms_fence(
+  fence: Fence,
+  route: Path,
+  step: Size,
+  edges: [Edge],
+  touching: Map<Text, List<Size>>,
+  costs: Costs,
+  distances: Map<Text, Integer>,
+) -> Bool {
+  proved require step < route.edges.size, lists_every_edge(touching, edges)
+  claim if result { has_no_gap(fence, route, step, edges, costs, distances) }
+
+  rest = route.nodes[step + 1..]
+  for node, least in fence {
+    invariant every done, bound in fence {
+      _rest.has(done) or every index in 0..edges.size {
+        guards(done, bound.value(), index, fence, route, step, edges, costs, distances)
+      }
+    }
+
+    listed = touching.get(node) else return false
+    for at, index in listed {
+      invariant every earlier in listed[..at] {
+        guards(node, least.value(), earlier, fence, route, step, edges, costs, distances)
+      }
+
+      if index == route.edges[step] and node == route.nodes[step + 1] { continue }
+      (edge, needed) = (edges[index], least.sub(costs.numerators[index]))
+      if edge.to == node and is_too_near(edge.from, needed, rest, fence, distances) { return false }
+      if edge.is_two_way
+          and edge.from == node
+          and is_too_near(edge.to, needed, rest, fence, distances) {
+        return false
+      }
+    }
+  }
+
+  true
+}
+
+fn is_too_near(
+  node: Text,
+  needed: Integer,
+  rest: [Text],
+  fence: Fence,
+  distances: Map<Text, Integer>,
+) -> Bool {
+  claim result != is_far(node, needed.value(), rest, fence, distances)
+
+  distance = distances.get(node) else return false
+  if distance.compare(needed) >= 0 { return false }
+  if fence.get(node) is some(least) and least.compare(needed) >= 0 { return false }
+  not rest.has(node)
+}
+
+// A path that avoids the rest of the route can't reach this node for less than is needed.
+spec fn is_far(
+  node: Text,
+  needed: Int,
+  rest: [Text],
+  fence: Fence,
+  distances: Map<Text, Integer>,
+) -> Bool {
+  distance = distances.get(node) else return true
+  distance.value() >= needed
+    or (fence.get(node) is some(least) and least.value() >= needed)
+    or rest.has(node)
+}
+
+spec fn guards(
+  node: Text,
+  least: Int,
+  index: Int,
+  fence: Fence,
+  route: Path,
+  step: Int,
+  edges: [Edge],
+  costs: Costs,
+  distances: Map<Text, Integer>,
+) -> Bool {
+  if not (0 <= step < route.edges.size and 0 <= index < edges.size) { return true }
+  if index == route.edges[step] and node == route.nodes[step + 1] { return true }
+  (edge, rest, needed) = (edges[index], route.nodes[step + 1..], least - price(costs, index))
+  (edge.to != node or is_far(edge.from, needed, rest, fence, distances))
+    and (not edge.is_two_way
+      or edge.from != node
+      or is_far(edge.to, needed, rest, fence, distances))
+}
+
+// Every edge into the fence, but for the route's own, comes from a node that's far enough away.
+spec fn has_no_gap(
+  fence: Fence,
+  route: Path,
+  step: Int,
+  edges: [Edge],
+  costs: Costs,
+  distances: Map<Text, Integer>,
+) -> Bool {
+  every node, least in fence {
+    every index in 0..edges.size {
+      guards(node, least.value(), index, fence, route, step, edges, costs, distances)
+    }
+  }
+}
+
+// The walk starts where the route does. For `count` steps it keeps off the part of the route that
+// follows this step, and doesn't end by taking this step.
+spec fn keeps_off(walk: Path, count: Int, route: Path, step: Int, edges: [Edge]) -> Bool {
+  is_walk(walk, edges)
+    and walk.nodes[0] == route.nodes[0]
+    and 0 <= count <= walk.edges.size
+    and 0 <= step < route.edges.size
+    and (every i in 0..count { not route.nodes[step + 1..].has(walk.nodes[i]) })
+    and (count == 0
+      or walk.nodes[count] != route.nodes[step + 1]
+      or walk.edges[count - 1] != route.edges[step])
+}
+
+spec fn is_dear_to_join(route: Path, step: Int, edges: [Edge], costs: Costs) -> Bool {
+  every walk: Path {
+    every count in 0..=walk.edges.size {
+      if keeps_off(walk, count, route, step, edges) and walk.nodes[count] == route.nodes[step + 1] {
+        length(costs, route.edges[..step + 1]) + route.lead * costs.denominator.value()
+          <= length(costs, walk.edges[..count])
+      }
+    }
+  }
+}
+
+proof fn fence_holds(
+  walk: Path,
+  count: Int,
+  fence: Fence,
+  route: Path,
+  step: Int,
+  edges: [Edge],
+  costs: Costs,
+  distances: Map<Text, Integer>,
+) {
+  require keeps_off(walk, count, route, step, edges), not fence.has(route.nodes[0])
+  require are_consistent(edges, costs, distances),
+    has_no_gap(fence, route, step, edges, costs, distances)
+  require distances.get(route.nodes[0]) is some(origin) and origin.value() == 0
+  claim if fence.get(walk.nodes[count]) is some(least) {
+    least.value() <= length(costs, walk.edges[..count])
+  }
+
+  decreases count
+
+  if count > 0 and fence.get(walk.nodes[count]) is some(least) {
+    prove guards(
+      walk.nodes[count],
+      least.value(),
+      walk.edges[count - 1],
+      fence,
+      route,
+      step,
+      edges,
+      costs,
+      distances,
+    )
+    no_walk_is_a_shortcut(walk, count - 1, edges, costs, distances)
+    fence_holds(walk, count - 1, fence, route, step, edges, costs, distances)
+  }
+}
+
+// The other path is at the same node after `count` steps as the route is after `join`, and has so
+// far kept off the route's later nodes.
+proof fn loses_where_it_joins(
+  other: Path,
+  count: Int,
+  route: Path,
+  join: Int,
+  edges: [Edge],
+  costs: Costs,
+) {
+  require is_walk(route, edges),
+    not revisits_a_node(route),
+    is_walk(other, edges),
+    not revisits_a_node(other)
+  require 0 <= count <= other.edges.size, 0 <= join <= route.edges.size
+  require other.nodes[0] == route.nodes[0], other.nodes[count] == route.nodes[join]
+  require every i in 0..count { not route.nodes[join..].has(other.nodes[i]) }
+  require other.edges[..count] != route.edges[..join]
+  require every step in 0..route.edges.size { is_dear_to_join(route, step, edges, costs) }
+  claim length(costs, route.edges[..join]) + route.lead * costs.denominator.value()
+    <= length(costs, other.edges[..count])
+  decreases join
+
+  prove count > 0 and join > 0
+
+  if other.edges[count - 1] == route.edges[join - 1] {
+    prove other.nodes[count - 1] == route.nodes[join - 1]
+    loses_where_it_joins(other, count - 1, route, join - 1, edges, costs)
+  } else {
+    prove keeps_off(other, count, route, join - 1, edges)
+    prove is_dear_to_join(route, join - 1, edges, costs)
+  }
+}
