@@ -15,7 +15,17 @@ pub fn report(outcome: Outcome, edges: [Edge], routes: [Path]) -> Text {
 }
 
 fn adjustment_lines(adjustment: Adjustment, edges: [Edge], routes: [Path]) -> List<Text> {
-  if adjustment.changes.is_empty() { return ["Every route is already a shortest one."] }
+  if adjustment.changes.is_empty() {
+    has_leads = routes.any(route => route.lead > 0)
+    return [
+      if has_leads {
+        "Every route already has its lead."
+      } else {
+        "Every route is already a shortest one."
+      },
+    ]
+  }
+
   count = adjustment.changes.size.with_noun("cost", "costs")
   parallel = parallel_steps(edges)
   var lines: List<Text> = ["Change {count}, by {adjustment.total_change} in all."]
@@ -33,7 +43,9 @@ fn conflict_lines(conflict: Conflict, edges: [Edge], routes: [Path]) -> List<Tex
   parallel = parallel_steps(edges)
   var lines: List<Text> = ["No allowed costs favor every route. One of these always happens:"]
   for reason in conflict.reasons { lines.push("  {defeat(reason.rival, routes, parallel)}") }
-  lines.push("That's because:")
+  lines.push(
+    if conflict.limits.is_empty() { "No lock or range is to blame." } else { "That's because:" }
+  )
   for limit in conflict.limits {
     lines.push("  {edge_name(edges, limit.edge)} {obstacle(limit, edges)}")
   }
@@ -46,7 +58,9 @@ fn defeat(rival: Rival, routes: [Path], parallel: Set<Step>) -> Text {
   path = rival.path
   is_ambiguous = any i in 0..path.edges.size { parallel.has((path.nodes[i], path.nodes[i + 1])) }
   way = if is_ambiguous { " by edges {path.edges}" } else { "" }
-  "{path}{way} beats route {rival.route} ({routes[rival.route]})"
+  route = routes[rival.route]
+  verb = if route.lead > 0 { "breaks the lead of {route.lead} for" } else { "beats" }
+  "{path}{way} {verb} route {rival.route} ({route})"
 }
 
 // From one node to another.

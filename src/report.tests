@@ -1,8 +1,8 @@
 import ../routeweights { solve }
-import ./samples { alternatives, road, routes_through, sample, street }
+import ./samples { alternatives, bypass, road, routes_through, sample, street }
 
-fn report_on(edges: [Edge], route: Str) -> Text {
-  routes = routes_through(edges, [route])
+fn report_on(edges: [Edge], route: Str, lead: Int = 0) -> Text {
+  routes = routes_through(edges, [route], lead)
   report(solve(edges, routes), edges, routes)
 }
 
@@ -72,6 +72,26 @@ test "rivals that visit the same nodes can be told from each other" {
       A > X > B by edges [1, 3] beats route 0 (A > B)
     Set edge 2 (A > X) from 3 to 7, or else:
       A > X > B by edges [2, 3] beats route 0 (A > B)
+    """
+}
+
+expect report_on([road("A", "B", 1)], "A B", 2) == "Every route already has its lead."
+
+test "a rival that would only tie or come close is said to break the lead" {
+  expect report_on(bypass(), "A B", 3) == """
+    Change 1 cost, by 3 in all.
+    Set edge 2 (X > B) from 2 to 5, or else:
+      A > X > B breaks the lead of 3 for route 0 (A > B)
+    """
+}
+
+test "a conflict among leads has no limits to list" {
+  routes = routes_through(bypass(), ["A B"], 1) + routes_through(bypass(), ["A X B"])
+  expect report(solve(bypass(), routes), bypass(), routes) == """
+    No allowed costs favor every route. One of these always happens:
+      A > X > B breaks the lead of 1 for route 0 (A > B)
+      A > B beats route 1 (A > X > B)
+    No lock or range is to blame.
     """
 }
 

@@ -16,12 +16,22 @@ fn main() {
     else => panic("give one argument, or none")
   }
 
-  for top_cost in [1, 3, 1000, Int.max_value() - 1] {
+  huge = Int.max_value() - 1
+  for (top_cost, top_lead) in [
+    (1, 0),
+    (3, 0),
+    (1000, 0),
+    (huge, 0),
+    (1, 1),
+    (3, 9),
+    (huge, huge / 9),
+  ] {
     var whole = 0, fractional = 0, impossible = 0
     for seed in 0..count {
       var rng = random.new(seed)
       edges = random_edges(edit rng, top_cost)
-      routes = List.filled_by(rng.between(1, 20), _ => wander(edit rng, edges))
+      var routes = List.filled_by(rng.between(1, 20), _ => wander(edit rng, edges))
+      for edit route in routes { route.lead = rng.between(0, top_lead) }
       outcome = solve(edges, routes)
       audit(outcome, edges, routes)
       match outcome {
@@ -32,7 +42,8 @@ fn main() {
     }
 
     Console.print(
-      "costs to {top_cost}: {whole} whole, {fractional} fractional, {impossible} impossible"
+      "costs to {top_cost}, leads to {top_lead}: {whole} whole, "
+        + "{fractional} fractional, {impossible} impossible"
     )
 
     // Otherwise a change to the generator could leave one kind of answer untried.
