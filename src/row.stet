@@ -36,19 +36,30 @@ pub fn Row.reflect(edit self, bound: Int) {
   @negate_all_but_scale()
 }
 
+// Replaces a variable x with x + amount.
+pub fn Row.shift(edit self, variable: Size, amount: Int) {
+  if variable == @basic {
+    @constant = @constant.sub(@scale.mul_int(amount))
+  } else if @find(variable) is some(at) {
+    @constant = @constant.sub(@terms[at].coefficient.mul_int(amount))
+  }
+}
+
 fn Row.negate_all_but_scale(edit self) {
   for edit term in @terms { term.coefficient = term.coefficient.neg() }
   @constant = @constant.neg()
 }
 
-// Removes the other row's basic variable from this one, by adding a multiple of that row.
-pub fn Row.eliminate(edit self, other: Row) {
-  at = @find(other.basic) else return
+// Removes the other row's basic variable from this one, by adding a multiple of that row. Returns
+// a measure of the work that this took.
+pub fn Row.eliminate(edit self, other: Row) -> ignorable Int {
+  at = @find(other.basic) else return 1
   factor = @terms.remove(at).coefficient.neg()
   @multiply(other.scale)
   @terms = add_multiple(replace(edit @terms, []), factor, other.terms)
   @constant = @constant.add(other.constant.mul(factor))
   @reduce()
+  1 + @terms.size
 }
 
 fn Row.multiply(edit self, factor: Integer) {

@@ -1,5 +1,6 @@
 // A small exact linear solver. It finds the least sum of some variables, each between 0 and a bound
-// of its own, under constraints that may be added between one solve and the next.
+// of its own, under constraints that may be added between one solve and the next. A
+// variable's range may be changed then too.
 //
 // It uses the dual simplex method. That starts with every variable at 0, where the sum is least,
 // and mends one broken constraint at a time, so each solve carries on from the last one's answer.
@@ -12,6 +13,8 @@ import ./row { Row, Term }
 // The caller's variables are numbered from 0. The next number stands for the negated sum, and is
 // followed by a slack variable for each constraint. Every variable that isn't basic is 0.
 pub type Solver {
+  // The rows measure each variable from its base, which it may exceed by as much as its bound.
+  bases: List<Int>,
   bounds: List<Int>,
 
   // The rows hold bound - x in place of a reflected variable x.
@@ -29,6 +32,9 @@ pub type Solver {
 
   constraint_count: Size = 0,
   progress_when_forgetting: (Fraction, Fraction)? = none,
+
+  // About how many rows and terms have been gone over.
+  pub readonly work: Int = 0,
 }
 
 // How much a constraint counts in the solver's reasoning. Constraints are numbered in the order
@@ -53,7 +59,13 @@ pub fn Solver.new(take bounds: List<Int>) -> Solver {
   var rng = random.new(0)  // The seed is fixed, so that the same input gets the same answer.
   objective = negated_sum(List.filled(bounds.size, 1))
   tie_breaker = negated_sum(List.filled_by(bounds.size, _ => rng.between(1, 1 << 30)))
-  Solver { is_reflected: List.filled(bounds.size, false), bounds, objective, tie_breaker }
+  Solver {
+    bases: List.filled(bounds.size, 0),
+    is_reflected: List.filled(bounds.size, false),
+    bounds,
+    objective,
+    tie_breaker,
+  }
 }
 
 fn negated_sum(weights: [Int]) -> Row {
@@ -70,6 +82,10 @@ pub fn Solver.constrain(edit self, take terms: List<Term>, take limit: Integer) 
   terms.retain(term => not term.coefficient.is_zero())
   terms.sort_by(term => term.variable)
   for edit term in terms {
+    if @bases[term.variable] != 0 {
+      limit = limit.sub(term.coefficient.mul_int(@bases[term.variable]))
+    }
+
     if @is_reflected[term.variable] {
       limit = limit.sub(term.coefficient.mul_int(@bounds[term.variable]))
       term.coefficient = term.coefficient.neg()
@@ -78,9 +94,24 @@ pub fn Solver.constrain(edit self, take terms: List<Term>, take limit: Integer) 
 
   slack = @first_slack() + @constraint_count
   var added = Row { basic: slack, scale: Integer.from_int(1), terms, constant: limit }
-  for row in @rows { added.eliminate(row) }
+  for row in @rows { @work += added.eliminate(row) }
   @rows.push(added)
   @constraint_count += 1
+}
+
+// Gives a variable a new range, which may be narrower or wider. That leaves the rates as they are,
+// so the next solve can carry on from here.
+pub fn Solver.confine(edit self, variable: Size, lowest: Int, highest: Int) {
+  require 0 <= lowest <= highest
+
+  base = @bases[variable]
+  amount = if @is_reflected[variable] { base + @bounds[variable] - highest } else { lowest - base }
+  (@bases[variable], @bounds[variable]) = (lowest, highest - lowest)
+  if amount == 0 { return }
+  for edit row in @rows { row.shift(variable, amount) }
+  @objective.shift(variable, amount)
+  @tie_breaker.shift(variable, amount)
+  @work += @rows.size
 }
 
 // Pivots that raise neither sum could go round in circles. So after `patience` of them in a row,
@@ -185,9 +216,8 @@ fn rate(rates: Row, variable: Size) -> Integer {
 fn Solver.pivot(edit self, index: Size, at: Size) {
   var row = @rows.swap_remove(index)
   row.solve_for(at)
-  for edit other in @rows { other.eliminate(row) }
-  @objective.eliminate(row)
-  @tie_breaker.eliminate(row)
+  for edit other in @rows { @work += other.eliminate(row) }
+  @work += @objective.eliminate(row) + @tie_breaker.eliminate(row)
   @rows.push(row)
 }
 
@@ -215,6 +245,10 @@ fn Solver.optimum(self) -> Optimum {
   for variable, bound in @bounds {
     if @is_reflected[variable] {
       numerators[variable] = denominator.mul_int(bound).sub(numerators[variable])
+    }
+
+    if @bases[variable] != 0 {
+      numerators[variable] = numerators[variable].add(denominator.mul_int(@bases[variable]))
     }
   }
 

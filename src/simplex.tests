@@ -56,6 +56,23 @@ test "a loose constraint is forgotten, but only once the sum has risen" {
   expect values(solver.solve()) == "infeasible"
 }
 
+test "a variable's range can be narrowed, and widened again" {
+  var solver = Solver([9, 9])
+  solver.at_most([-2, -1], -5)
+  expect values(solver.solve()) == "5/2 0"
+  solver.confine(0, 0, 2)
+  expect values(solver.solve()) == "2 1"
+  solver.confine(0, 3, 9)
+  expect values(solver.solve()) == "3 0"
+  solver.at_most([1, -1], 2)
+  expect values(solver.solve()) == "3 1"
+  solver.confine(1, 0, 0)
+  expect values(solver.solve()) == "infeasible"
+  solver.confine(1, 0, 9)
+  solver.confine(0, 0, 9)
+  expect values(solver.solve()) == "7/3 1/3"
+}
+
 type Coefficient = Int where -3 <= it <= 3
 type Bound = Int where 0 <= it <= 6
 type Limit = Int where -8 <= it <= 12
@@ -81,6 +98,39 @@ test "every verdict comes with multipliers that bear it out" (
           == least_sum(bounds, system, optimum.multipliers, scale) * denominator
       }
     }
+  }
+}
+
+type Variable = Int where 0 <= it < 4
+type Step = constrain(Inequality) | confine(Variable, Bound, Bound)
+
+test "a solver whose ranges change agrees with a new one that's given them as constraints" (
+  steps: List<Step>,
+) {
+  var solver = Solver([6; 4]), ranges = [(0, 6); 4], system = List<Inequality>()
+  for step in steps {
+    match step {
+      :constrain(inequality) => {
+        solver.at_most(inequality.coefficients.map(n => Int(n)), inequality.limit)
+        system.push(inequality)
+      }
+      :confine(variable, a, b) => {
+        ranges[variable] = (min(a, b), max(a, b))
+        solver.confine(variable, min(a, b), max(a, b))
+      }
+    }
+
+    var fresh = Solver([6; 4])
+    for added in system {
+      fresh.at_most(added.coefficients.map(n => Int(n)), added.limit)
+    }
+
+    for variable, (lowest, highest) in ranges {
+      fresh.at_most(List.filled_by(4, i => if i == variable { -1 } else { 0 }), -lowest)
+      fresh.at_most(List.filled_by(4, i => if i == variable { 1 } else { 0 }), highest)
+    }
+
+    expect values(solver.solve()) == values(fresh.solve())
   }
 }
 
