@@ -60,7 +60,8 @@ pub fn solve(edges: [Edge], routes: [Path]) -> Outcome fails InputError {
   // The search only proposes an answer. The claims rest on the checks, so a bug in the search would
   // cause a panic, and not a wrong answer.
   network.validate(edges, routes)
-  match fitting.propose(edges, routes) {
+  var fitter = fitting.Fitter(edges, routes)
+  match fitter.propose(edges, routes) {
     :fitted(fit) => {
       if not confirms_favor(fit.costs, edges, routes) {
         panic("the solver's costs favor the routes")

@@ -20,39 +20,72 @@ pub data Fit { costs: Costs, reasons: List<Reason>, scale: Integer }
 
 pub type Proposal = fitted(Fit) | impossible(List<Reason>)
 
-// The input has to be valid.
-pub fn propose(edges: [Edge], routes: [Path]) -> Proposal {
-  atlas = Atlas(edges)
-  var solver =
-    Solver(edges.flat_map(edge => [edge.highest() - edge.cost, edge.cost - edge.lowest()]))
-  var known = List<Rival>(), trend = Trend(edges)
-  loop {
-    optimum = match solver.solve() {
-      :optimal(found) => found
-      :infeasible(multipliers) => return :impossible(reasons_for(multipliers, known))
-    }
+// What's been learned so far, so that one fit can carry on from the last.
+pub type Fitter {
+  atlas: Atlas,
+  solver: Solver,
+  known: List<Rival> = [],
+  trend: Trend,
+  steps_per_search: Int,
+  searches: Int = 0,
+}
 
-    costs = costs_at(optimum, edges)
-    trend.follow(costs)
-    winners = find_winners(atlas, costs, trend, routes)
-    if winners.is_empty() {
-      reasons = reasons_for(optimum.multipliers, known)
-      return :fitted(Fit { costs, reasons, scale: optimum.scale })
-    }
+// The input has to be valid, and every later call has to be given the same edges and routes.
+pub fn Fitter.new(edges: [Edge], routes: [Path]) -> Fitter {
+  solver = Solver(edges.flat_map(edge => [edge.highest() - edge.cost, edge.cost - edge.lowest()]))
+  starts = Set.of(routes.map(route => route.nodes[0]))
 
-    solver.forget_loose_constraints()
-    for rival in winners { forbid(edit solver, rival, edges, routes) }
-    known.append(winners)
+  // A search goes over the network once from each start, and the rest of a round a few times more.
+  steps_per_search = (starts.size + 4) * edges.size + 8 * routes.sum(route => route.nodes.size)
+  Fitter { atlas: Atlas(edges), solver, trend: Trend(edges), steps_per_search }
+}
+
+// Keeps each cost in later fits to the range that it has in `narrowed`.
+pub fn Fitter.confine(edit self, edges: [Edge], narrowed: [Edge]) {
+  for index, edge in edges {
+    (lowest, highest) =
+      (narrowed[index].lowest() - edge.cost, narrowed[index].highest() - edge.cost)
+    @solver.confine(rise(index), max(lowest, 0), max(highest, 0))
+    @solver.confine(fall(index), max(-highest, 0), max(-lowest, 0))
   }
 }
 
-// Returns rivals that win under these costs, at least one for each route that's beaten. Where it
-// can, it takes those that are also the cheapest under the trend, since far fewer rounds are then
-// needed.
-fn find_winners(atlas: Atlas, costs: Costs, trend: Trend, routes: [Path]) -> List<Rival> {
-  winners = find_rivals(atlas, costs, routes)
+pub fn Fitter.propose(edit self, edges: [Edge], routes: [Path]) -> Proposal {
+  loop {
+    optimum = match @solver.solve() {
+      :optimal(found) => found
+      :infeasible(multipliers) => return :impossible(reasons_for(multipliers, @known))
+    }
+
+    costs = costs_at(optimum, edges)
+    @trend.follow(costs)
+    winners = @steady_winners(costs, routes)
+    if winners.is_empty() {
+      reasons = reasons_for(optimum.multipliers, @known)
+      return :fitted(Fit { costs, reasons, scale: optimum.scale })
+    }
+
+    @solver.forget_loose_constraints()
+    for rival in winners { forbid(edit @solver, rival, edges, routes) }
+    @known.append(winners)
+  }
+}
+
+// Returns rivals that win under these costs, at least one for each route whose lead isn't met.
+pub fn Fitter.winners(edit self, costs: Costs, routes: [Path]) -> List<Rival> {
+  @searches += 1
+  find_rivals(@atlas, costs, routes)
+}
+
+// Counts the work so far, in steps that each take about as long whatever the problem is.
+pub fn Fitter.work(self) -> Int { @solver.work + @searches * @steps_per_search }
+
+// Like `winners`, but where it can, it takes those that are also the cheapest under the trend,
+// since far fewer rounds are then needed.
+fn Fitter.steady_winners(edit self, costs: Costs, routes: [Path]) -> List<Rival> {
+  winners = @winners(costs, routes)
   if winners.is_empty() { return winners }
-  var steady = find_rivals(atlas, trend.costs, routes)
+  var steady = @winners(@trend.costs, routes)
   steady.retain(rival => rival.shortfall(routes, costs).sign() > 0)
   served = Set.of(steady.map(rival => rival.route))
   steady + winners.filter(rival => not served.has(rival.route))

@@ -1,0 +1,25 @@
+import ./samples { hub, rim, routes_through }
+
+fn Fitter.spokes_with(edit self, first_spoke: (Int, Int)) -> Text {
+  var narrowed = hub()
+  narrowed[0].allowed = :between(first_spoke.0, first_spoke.1)
+  @confine(hub(), narrowed)
+  :fitted(fit) = @propose(hub(), routes_through(hub(), rim)) else return "impossible"
+  [0, 1, 2].map(edge => "{fit.costs.of_edge(edge)}").join(" ")
+}
+
+test "a fit keeps to the ranges that were given last" {
+  var fitter = Fitter(hub(), routes_through(hub(), rim))
+  expect fitter.spokes_with((1, 9)) == "3/2 3/2 3/2"
+  expect fitter.spokes_with((1, 1)) == "1 2 2"
+  expect fitter.spokes_with((5, 9)) is "5 1 2" | "5 2 1"
+  expect fitter.spokes_with((1, 9)) == "3/2 3/2 3/2"
+}
+
+test "every fit counts as work, even one that changes nothing" {
+  var fitter = Fitter(hub(), routes_through(hub(), rim))
+  _ = fitter.spokes_with((1, 9))
+  before = fitter.work()
+  _ = fitter.spokes_with((1, 9))
+  expect fitter.work() > before > 0
+}
