@@ -59,7 +59,7 @@ pub fn confirms_conflict(reasons: [Reason], edges: [Edge], routes: [Path]) -> Bo
     and lower_bound(reasons, Integer.from_int(0), edges, routes).sign() > 0
 }
 
-fn are_sound(reasons: [Reason], edges: [Edge], routes: [Path]) -> Bool {
+pub fn are_sound(reasons: [Reason], edges: [Edge], routes: [Path]) -> Bool {
   claim if result {
     every reason in reasons {
       reason.weight.value() > 0 and is_real(reason.rival, edges, routes)
@@ -81,7 +81,7 @@ pub fn is_rival(rival: Rival, edges: [Edge], routes: [Path]) -> Bool {
 }
 
 // Returns a number that scale × the total change can't be less than.
-fn lower_bound(reasons: [Reason], scale: Integer, edges: [Edge], routes: [Path]) -> Integer {
+pub fn lower_bound(reasons: [Reason], scale: Integer, edges: [Edge], routes: [Path]) -> Integer {
   proved require every reason in reasons { reason.weight.value() >= 0 }
   claim every costs: Costs {
     if is_allowed(costs, edges) and holds_off(costs, reasons, routes) {

@@ -29,6 +29,24 @@ pub fn Fraction.to_int(self) -> Int? {
   if division.remainder.is_zero() { division.quotient.to_int() } else { none }
 }
 
+// Returns the least whole number that isn't below the fraction.
+internal fn Fraction.ceiling(self) -> Integer {
+  claim (result.value() - 1) * @denominator.value()
+    < @numerator.value()
+    <= result.value() * @denominator.value()
+
+  division = @numerator.div_rem_floor(@denominator) else panic("a denominator is positive")
+  if division.remainder.is_zero() { division.quotient } else { division.quotient.add_int(1) }
+}
+
+// The difference isn't put in lowest terms.
+internal fn Fraction.minus(self, other: Fraction) -> Fraction {
+  Fraction {
+    numerator: @numerator.mul(other.denominator).sub(other.numerator.mul(@denominator)),
+    denominator: @denominator.mul(other.denominator),
+  }
+}
+
 Fraction is Shown {
   fn text(self) -> Text {
     if @denominator.to_int() == 1 { "{@numerator}" } else { "{@numerator}/{@denominator}" }

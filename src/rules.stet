@@ -122,6 +122,15 @@ pub spec fn is_least_change(costs: Costs, edges: [Edge], routes: [Path]) -> Bool
   }
 }
 
+pub spec fn is_whole(costs: Costs) -> Bool { costs.denominator.value() == 1 }
+
+// No whole costs that favor the routes are a smaller total change than this.
+pub spec fn is_floor(amount: Int, edges: [Edge], routes: [Path]) -> Bool {
+  every costs: Costs {
+    if is_whole(costs) and favors(costs, edges, routes) { amount <= total_change(costs, edges) }
+  }
+}
+
 pub spec fn is_real(rival: Rival, edges: [Edge], routes: [Path]) -> Bool {
   rival.route < routes.size and is_alternative(rival.path, routes[rival.route], edges)
 }

@@ -1,0 +1,232 @@
+// Keeps the books of the search for whole costs: the regions in which they could still lie, and the
+// least change in each. This is proved, and trusts neither the solver nor the search. Whatever the
+// search does, it can't lose any whole costs that favor the routes, or overstate their change.
+
+import big { Integer }
+import ./check_reasons { are_sound, lower_bound }
+import ./costs { Costs }
+import ./fraction { Fraction }
+import ./network { Edge, Path }
+import ./reasons { Reason }
+import ./rules {
+  favors, holds_off, is_allowed, is_floor, is_whole, movement, permits, price, total_change,
+}
+
+// An edge's cost is at least this value, or else at most this value.
+pub data Cut { edge: Size, is_at_least: Bool, value: Int }
+
+// The allowed costs that keep to the cuts, the latest of which is last. None that favor the routes
+// are a smaller change than the bound.
+pub data Region { cuts: List<Cut>, bound: Fraction }
+
+// The search works on the current region.
+pub type Frontier {
+  pub readonly edges: List<Edge>,
+  pub readonly routes: List<Path>,
+  pub readonly current: Region?,
+  waiting: Heap<Region>,
+}
+  claim every costs: Costs {
+    if is_whole(costs) and favors(costs, @edges, @routes) {
+      (@current is some(region) and holds(region, costs, @edges))
+        or any other in @waiting.items() { holds(other, costs, @edges) }
+    }
+  }
+
+// Starts with all of the allowed costs as the current region.
+pub fn Frontier.new(edges: [Edge], routes: [Path]) -> Frontier {
+  claim identical(result.edges[..], edges) and identical(result.routes[..], routes)
+
+  bound = Fraction { numerator: Integer.from_int(0), denominator: Integer.from_int(1) }
+  Frontier { edges, routes, current: Region { cuts: [], bound }, waiting: Heap() }
+}
+
+// Makes the region with the lowest bound the current one. There's none if all are ruled out.
+pub fn Frontier.turn_to_lowest(edit self) {
+  if @current.take() is some(region) { @waiting.push(region, is_lower) }
+  @current = @waiting.pop(is_lower)
+}
+
+fn is_lower(a: Region, b: Region) -> Bool { a.bound.minus(b.bound).numerator.negative }
+
+// Splits the current region at the cut. The side that keeps to it stays current, and the other
+// waits. Only fractions lie between them.
+pub fn Frontier.split(edit self, cut: Cut) {
+  region = @current.take() else panic("there's a current region")
+  value = if cut.is_at_least { cut.value - 1 } else { cut.value + 1 }
+  other_side = region.with_cut(Cut { edge: cut.edge, is_at_least: not cut.is_at_least, value })
+  @current = region.with_cut(cut)
+  prove every costs: Costs {
+    if holds(region, costs, @edges) {
+      (@current is some(side) and holds(side, costs, @edges)) or holds(other_side, costs, @edges)
+    }
+  }
+
+  @waiting.push(other_side, is_lower)
+}
+
+// The cut replaces any like it, so that a region stays small however often it's split.
+fn Region.with_cut(self, cut: Cut) -> Region {
+  claim identical(result.bound, @bound)
+  claim every costs: Costs {
+    if keeps_to(costs, @cuts) and is_inside(costs, cut) { keeps_to(costs, result.cuts) }
+  }
+
+  kept = @cuts.filter(other => other.edge != cut.edge or other.is_at_least != cut.is_at_least)
+  Region { cuts: kept + [cut], bound: @bound }
+}
+
+// Gives the current region the bound that the reasons show, when each counts for weight / scale.
+pub fn Frontier.bound_by(edit self, reasons: [Reason], scale: Integer) {
+  region = @current.take() else panic("there's a current region")
+  numerator = scaled_bound(region, reasons, scale, @edges, @routes)
+  @current = Region { ..region, bound: Fraction { numerator, denominator: scale } }
+}
+
+// Drops the current region. The reasons have to show that no costs in it favor the routes.
+pub fn Frontier.rule_out(edit self, reasons: [Reason]) {
+  region = @current.take() else panic("there's a current region")
+  if scaled_bound(region, reasons, Integer.from_int(0), @edges, @routes).sign() <= 0 {
+    panic("the solver's conflict is real")
+  }
+}
+
+// Returns the least total change that whole costs could have, or none if there are no such costs.
+pub fn Frontier.floor(self) -> Integer? {
+  claim if result is some(floor) { is_floor(floor.value(), @edges, @routes) }
+  claim if result is none {
+    every costs: Costs { not (is_whole(costs) and favors(costs, @edges, @routes)) }
+  }
+
+  var lowest = @current.map(region => region.floor())
+  for at, region in @waiting.unordered() {
+    invariant every costs: Costs {
+      if (@current is some(first) and holds(first, costs, @edges))
+          or (any other in @waiting.items()[..at] { holds(other, costs, @edges) }) {
+        lowest is some(least) and least.value() <= total_change(costs, @edges)
+      }
+    }
+
+    floor = region.floor()
+    if lowest is some(known) and known.compare(floor) <= 0 { continue }
+    lowest = floor
+  }
+
+  lowest
+}
+
+// The total change of whole costs is whole, so the bound can be rounded up.
+pub fn Region.floor(self) -> Integer {
+  claim every total: Int {
+    if is_within_bound(self, total) { result.value() <= total }
+  }
+
+  @bound.ceiling()
+}
+
+// Returns a number that scale × the total change of whole costs in the region can't be less than.
+fn scaled_bound(
+  region: Region,
+  reasons: [Reason],
+  scale: Integer,
+  edges: [Edge],
+  routes: [Path],
+) -> Integer {
+  claim every costs: Costs {
+    if is_whole(costs) and favors(costs, edges, routes) and keeps_to(costs, region.cuts) {
+      result.value() <= scale.value() * total_change(costs, edges)
+    }
+  }
+
+  if not are_sound(reasons, edges, routes) { panic("the solver's rivals are real") }
+  narrowed = region.narrow(edges)
+  moved = Costs.current(narrowed)
+  (forced, further) = (moved.scaled_change(edges), lower_bound(reasons, scale, narrowed, routes))
+  prove every costs: Costs {
+    if is_whole(costs) and favors(costs, edges, routes) and keeps_to(costs, region.cuts) {
+      further.value() + forced.value() * scale.value() <= scale.value() * total_change(costs, edges)
+    }
+  } by {
+    changes_add_up(costs, moved, narrowed, edges, edges.size)
+    prove is_allowed(costs, narrowed) and holds_off(costs, reasons, routes)
+    prove further.value() <= scale.value() * total_change(costs, narrowed)
+    prove total_change(costs, edges) == total_change(costs, narrowed) + forced.value()
+  }
+
+  further.add(forced.mul(scale))
+}
+
+// Returns the edges with the region's ranges, and each cost moved as far as it must to be in range.
+pub fn Region.narrow(self, edges: [Edge]) -> List<Edge> {
+  claim result.size == edges.size
+  claim every costs: Costs {
+    if is_whole(costs) and is_allowed(costs, edges) and keeps_to(costs, @cuts) {
+      lies_beyond(costs, result, edges)
+    }
+  }
+
+  var narrowed = copy edges
+  for cut in @cuts {
+    invariant narrowed.size == edges.size
+    invariant every costs: Costs {
+      if is_whole(costs) and is_allowed(costs, edges) and keeps_to(costs, @cuts) {
+        lies_beyond(costs, narrowed, edges)
+      }
+    }
+
+    edit edge = narrowed[cut.edge]
+    if cut.is_at_least {
+      edge.allowed = :between(cut.value, edge.highest())
+      edge.cost = max(edge.cost, cut.value)
+    } else {
+      edge.allowed = :between(edge.lowest(), cut.value)
+      edge.cost = min(edge.cost, cut.value)
+    }
+  }
+
+  narrowed
+}
+
+// The costs are in the narrowed ranges, and the way to each passes through its narrowed edge's
+// cost.
+spec fn lies_beyond(costs: Costs, narrowed: [Edge], edges: [Edge]) -> Bool {
+  narrowed.size == edges.size and every index, edge in narrowed {
+    permits(edge, price(costs, index), 1)
+      and (edges[index].cost <= edge.cost <= price(costs, index)
+        or price(costs, index) <= edge.cost <= edges[index].cost)
+  }
+}
+
+spec fn is_inside(costs: Costs, cut: Cut) -> Bool {
+  if cut.is_at_least {
+    price(costs, cut.edge) >= cut.value
+  } else {
+    price(costs, cut.edge) <= cut.value
+  }
+}
+
+spec fn keeps_to(costs: Costs, cuts: [Cut]) -> Bool {
+  every cut in cuts { is_inside(costs, cut) }
+}
+
+spec fn is_within_bound(region: Region, total: Int) -> Bool {
+  region.bound.numerator.value() <= region.bound.denominator.value() * total
+}
+
+spec fn holds(region: Region, costs: Costs, edges: [Edge]) -> Bool {
+  keeps_to(costs, region.cuts) and is_within_bound(region, total_change(costs, edges))
+}
+
+proof fn changes_add_up(costs: Costs, moved: Costs, narrowed: [Edge], edges: [Edge], count: Int) {
+  require is_whole(costs),
+    is_whole(moved),
+    lies_beyond(costs, narrowed, edges),
+    0 <= count <= edges.size
+  require every index, edge in narrowed { price(moved, index) == edge.cost }
+  claim range_list(0, count).sum(at => movement(costs, edges, at))
+    == range_list(0, count).sum(at => movement(costs, narrowed, at))
+      + range_list(0, count).sum(at => movement(moved, edges, at))
+  decreases count
+
+  if count > 0 { changes_add_up(costs, moved, narrowed, edges, count - 1) }
+}
