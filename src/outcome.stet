@@ -56,7 +56,12 @@ pub fn adjustment(
 }
 
 // A rival pushes up the edges that only it takes, and pushes down those that only its route takes.
-fn rivals_pushing(edge: Size, direction: Int, routes: [Path], reasons: [Reason]) -> List<Rival> {
+pub fn rivals_pushing(
+  edge: Size,
+  direction: Int,
+  routes: [Path],
+  reasons: [Reason],
+) -> List<Rival> {
   reasons.filter_map(reason => {
     (on_route, on_rival) =
       (routes[reason.rival.route].edges.has(edge), reason.rival.path.edges.has(edge))

@@ -1,0 +1,70 @@
+// Takes back whatever part of a whole change no rival calls for. The search for whole costs makes
+// changes just to be rid of fractions, and later ones can leave those with no purpose.
+
+import big { Integer }
+import ./costs { Costs }
+import ./fitting { Fit, Fitter }
+import ./network { Edge, Path }
+import ./outcome { Adjustment, adjustment, rivals_pushing }
+import ./reasons { Reason }
+import ./rivals { Rival }
+
+// The fit's costs have to be whole, and favor the routes. Two costs could take turns to go back by
+// 1 for a very long time, so it returns none if the fitter's work reaches the limit first.
+pub fn trim(
+  edit fitter: Fitter,
+  take fit: Fit,
+  edges: [Edge],
+  routes: [Path],
+  work_limit: Int,
+) -> Adjustment? {
+  // Each of the reasons is a rival that's just its route's lead behind.
+  var costs = take fit.costs, reasons = take fit.reasons
+  loop {
+    var has_moved = false
+    for index, edge in edges {
+      before = copy costs.numerators[index]
+      direction = before.sub_int(edge.cost).sign()
+      if direction == 0 or not rivals_pushing(index, direction, routes, reasons).is_empty() {
+        continue
+      }
+
+      if fitter.work() >= work_limit { return none }
+
+      costs.numerators[index] = Integer.from_int(edge.cost)
+      if push_until_met(edit fitter, edit costs, index, direction, routes) is some(rival) {
+        reasons.push(Reason { rival, weight: Integer.from_int(1) })
+      }
+
+      if costs.numerators[index] != before {
+        reasons.retain(reason => reason.rival.shortfall(routes, costs).is_zero())
+        has_moved = true
+      }
+    }
+
+    // One cost that goes back may free another.
+    if not has_moved { return adjustment(edges, routes, costs, reasons) }
+  }
+}
+
+// Moves one cost just far enough to meet every lead, which some move in that direction has to do.
+// Returns the rival that called for the most, or none if the cost needn't move.
+fn push_until_met(
+  edit fitter: Fitter,
+  edit costs: Costs,
+  edge: Size,
+  direction: Int,
+  routes: [Path],
+) -> Rival? {
+  var last: Rival? = none
+  loop {
+    winners = fitter.winners(costs, routes)
+    if winners.is_empty() { return last }
+    for rival in take winners {
+      shortfall = rival.shortfall(routes, costs)
+      if shortfall.sign() <= 0 { continue }
+      costs.numerators[edge] = costs.numerators[edge].add(shortfall.mul_int(direction))
+      last = rival
+    }
+  }
+}
