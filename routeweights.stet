@@ -9,15 +9,17 @@ import ./src/check_reasons { confirms_conflict, confirms_least_change }
 import ./src/costs
 import ./src/fraction
 import ./src/fitting
+import ./src/frontier
 import ./src/network
 import ./src/outcome
 import ./src/reasons
 import ./src/report as wording
 import ./src/rivals
 import ./src/rules {
-  favors, is_conflict, is_consistent, is_decisive, is_explained, is_least_change, is_shortest,
-  is_to_blame, is_valid_input, lists_its_limits,
+  favors, is_best_adjustment, is_consistent, is_floor, is_sound_adjustment, is_sound_conflict,
+  is_to_blame, is_valid_input, is_whole, is_within_reach,
 }
+import ./src/whole
 
 pub type Positive = fraction.Positive
 
@@ -36,6 +38,13 @@ pub type Change = outcome.Change
 pub type Conflict = outcome.Conflict
 pub type Limit = outcome.Limit
 pub type Obstacle = outcome.Obstacle
+pub type WholeOutcome = outcome.WholeOutcome
+pub type WholeAdjustment = outcome.WholeAdjustment
+
+// How many steps of work the search for whole costs may take, beyond finding the fractional ones.
+pub type Effort = Int where it >= 0
+
+pub const default_effort = 400_000_000
 
 // Finds the smallest total change of costs that makes every route a shortest path between its ends,
 // with at least its lead over the others.
@@ -43,45 +52,100 @@ pub fn solve(edges: [Edge], routes: [Path]) -> Outcome fails InputError {
   claim succeeds == is_valid_input(edges, routes)
   claim if fails InputError(error) { is_to_blame(error, edges, routes) }
   claim if succeeds and result is :adjusted(adjustment) {
-    favors(adjustment.costs, edges, routes)
-      and (every route in routes { is_shortest(route, edges, adjustment.costs) })
-      and is_least_change(adjustment.costs, edges, routes)
-      and is_consistent(adjustment, edges)
-      and is_explained(adjustment, edges, routes)
+    is_best_adjustment(adjustment, edges, routes)
   }
 
   claim if succeeds and result is :impossible(conflict) {
-    is_conflict(conflict.reasons, edges, routes)
-      and lists_its_limits(conflict, edges, routes)
-      and is_decisive(conflict, edges, routes)
-      and every other: Costs { not favors(other, edges, routes) }
+    is_sound_conflict(conflict, edges, routes)
   }
 
-  // The search only proposes an answer. The claims rest on the checks, so a bug in the search would
-  // cause a panic, and not a wrong answer.
   network.validate(edges, routes)
   var fitter = fitting.Fitter(edges, routes)
-  match fitter.propose(edges, routes) {
-    :fitted(fit) => {
-      if not confirms_favor(fit.costs, edges, routes) {
-        panic("the solver's costs favor the routes")
-      }
+  confirmed(fitter.propose(edges, routes), edges, routes)
+}
 
+// Like `solve`, but every new cost has to be whole. If the best costs have fractions, it searches
+// on until the question is settled or the effort runs out.
+pub fn solve_whole(edges: [Edge], routes: [Path], effort: Effort = default_effort) -> WholeOutcome
+    fails InputError {
+  claim succeeds == is_valid_input(edges, routes)
+  claim if fails InputError(error) { is_to_blame(error, edges, routes) }
+  claim if succeeds and result is :whole(found) {
+    is_whole(found.adjustment.costs)
+      and is_sound_adjustment(found.adjustment, edges, routes)
+      and is_floor(found.floor.value(), edges, routes)
+      and is_within_reach(found.floor.value(), edges, routes)
+  }
+
+  claim if succeeds and result is :impossible(conflict) {
+    is_sound_conflict(conflict, edges, routes)
+  }
+
+  claim if succeeds and result is :needs_fractions(adjustment) {
+    is_best_adjustment(adjustment, edges, routes)
+      and every other: Costs { not (is_whole(other) and favors(other, edges, routes)) }
+  }
+
+  claim if succeeds and result is :undecided(adjustment) {
+    is_best_adjustment(adjustment, edges, routes) and not is_whole(adjustment.costs)
+  }
+
+  network.validate(edges, routes)
+  var fitter = fitting.Fitter(edges, routes)
+  fractional = match confirmed(fitter.propose(edges, routes), edges, routes) {
+    :adjusted(adjustment) => adjustment
+    :impossible(conflict) => return :impossible(conflict)
+  }
+
+  least = fraction.round_up(fractional.total_change)
+  if fractional.costs.denominator.to_int() == 1 {
+    return :whole(WholeAdjustment { adjustment: fractional, floor: least })
+  }
+
+  var regions = frontier.Frontier(edges, routes)
+  best = whole.search(edit regions, edit fitter, effort)
+  floor = regions.floor() else return :needs_fractions(fractional)
+  adjustment = best else return :undecided(fractional)
+  if adjustment.costs.denominator.to_int() != 1 { panic("the search's costs are whole") }
+  if floor.compare(least) < 0 { panic("the floor is at least the fractional total") }
+
+  confirm(adjustment, edges, routes)
+  :whole(WholeAdjustment { adjustment, floor })
+}
+
+// A search only proposes an answer. The claims rest on the checks, so a bug in a search would cause
+// a panic, and not a wrong answer.
+fn confirmed(take proposal: fitting.Proposal, edges: [Edge], routes: [Path]) -> Outcome {
+  claim if result is :adjusted(adjustment) { is_best_adjustment(adjustment, edges, routes) }
+  claim if result is :impossible(conflict) { is_sound_conflict(conflict, edges, routes) }
+
+  match take proposal {
+    :fitted(fit) => {
       if not confirms_least_change(fit.costs, fit.reasons, fit.scale, edges, routes) {
         panic("the solver's change is the smallest")
       }
 
       adjustment = outcome.adjustment(edges, routes, fit.costs, fit.reasons)
-      if not confirms_rivals(adjustment, edges, routes) {
-        panic("each change names rivals that forced it")
-      }
-
+      confirm(adjustment, edges, routes)
       :adjusted(adjustment)
     }
     :impossible(found) => {
       if not confirms_conflict(found, edges, routes) { panic("the solver's conflict is real") }
       :impossible(outcome.conflict(edges, routes, found))
     }
+  }
+}
+
+fn confirm(adjustment: Adjustment, edges: [Edge], routes: [Path]) {
+  proved require is_consistent(adjustment, edges)
+  claim is_sound_adjustment(adjustment, edges, routes)
+
+  if not confirms_favor(adjustment.costs, edges, routes) {
+    panic("the solver's costs favor the routes")
+  }
+
+  if not confirms_rivals(adjustment, edges, routes) {
+    panic("each change names rivals that forced it")
   }
 }
 

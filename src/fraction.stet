@@ -29,16 +29,6 @@ pub fn Fraction.to_int(self) -> Int? {
   if division.remainder.is_zero() { division.quotient.to_int() } else { none }
 }
 
-// Returns the least whole number that isn't below the fraction.
-internal fn Fraction.ceiling(self) -> Integer {
-  claim (result.value() - 1) * @denominator.value()
-    < @numerator.value()
-    <= result.value() * @denominator.value()
-
-  division = @numerator.div_rem_floor(@denominator) else panic("a denominator is positive")
-  if division.remainder.is_zero() { division.quotient } else { division.quotient.add_int(1) }
-}
-
 // The difference isn't put in lowest terms.
 internal fn Fraction.minus(self, other: Fraction) -> Fraction {
   Fraction {
@@ -61,4 +51,15 @@ pub fn divide_exactly(number: Integer, divisor: Integer) -> Integer {
   division = number.div_rem_truncated(divisor) else panic("the divisor isn't 0")
   if not division.remainder.is_zero() { panic("the divisor is a factor of the number") }
   division.quotient
+}
+
+// Returns the least whole number that isn't below the fraction.
+pub fn round_up(fraction: Fraction) -> Integer {
+  claim (result.value() - 1) * fraction.denominator.value()
+    < fraction.numerator.value()
+    <= result.value() * fraction.denominator.value()
+
+  division =
+    fraction.numerator.div_rem_floor(fraction.denominator) else panic("a denominator is positive")
+  if division.remainder.is_zero() { division.quotient } else { division.quotient.add_int(1) }
 }

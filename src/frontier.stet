@@ -5,7 +5,7 @@
 import big { Integer }
 import ./check_reasons { are_sound, lower_bound }
 import ./costs { Costs }
-import ./fraction { Fraction }
+import ./fraction { Fraction, round_up }
 import ./network { Edge, Path }
 import ./reasons { Reason }
 import ./rules {
@@ -121,7 +121,7 @@ pub fn Region.floor(self) -> Integer {
     if is_within_bound(self, total) { result.value() <= total }
   }
 
-  @bound.ceiling()
+  round_up(@bound)
 }
 
 // Returns a number that scale × the total change of whole costs in the region can't be less than.

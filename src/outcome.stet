@@ -1,5 +1,6 @@
 // What the caller is told: the changes and why each was needed, or why none would do.
 
+import big { Integer }
 import ./costs { Costs }
 import ./fraction { Fraction }
 import ./network { Edge, Path }
@@ -10,6 +11,23 @@ import ./rules {
 }
 
 pub type Outcome = adjusted(Adjustment) | impossible(Conflict)
+
+// What comes of asking for whole costs. In the last two cases there are none to set, and the
+// adjustment is the one with fractions.
+pub type WholeOutcome =
+  | whole(WholeAdjustment)
+  | impossible(Conflict)
+  | needs_fractions(Adjustment)
+  | undecided(Adjustment)
+
+// No whole costs that meet the leads are a smaller total change than the floor.
+pub data WholeAdjustment { adjustment: Adjustment, floor: Integer }
+
+// Whether the total is known to be the smallest that whole costs can have.
+pub fn WholeAdjustment.is_smallest(self) -> Bool {
+  total = @adjustment.total_change
+  total.numerator.compare(total.denominator.mul(@floor)) == 0
+}
 
 // The new costs of all the edges, the sum of how far each has moved, and those that did, in order.
 pub data Adjustment { costs: Costs, total_change: Fraction, changes: List<Change> }

@@ -302,3 +302,31 @@ pub spec fn is_decisive(conflict: Conflict, edges: [Edge], routes: [Path]) -> Bo
     }
   }
 }
+
+// All that's promised of any adjustment, whether or not it's the smallest.
+pub spec fn is_sound_adjustment(adjustment: Adjustment, edges: [Edge], routes: [Path]) -> Bool {
+  favors(adjustment.costs, edges, routes)
+    and (every route in routes { is_shortest(route, edges, adjustment.costs) })
+    and is_consistent(adjustment, edges)
+    and is_explained(adjustment, edges, routes)
+}
+
+pub spec fn is_best_adjustment(adjustment: Adjustment, edges: [Edge], routes: [Path]) -> Bool {
+  is_sound_adjustment(adjustment, edges, routes)
+    and is_least_change(adjustment.costs, edges, routes)
+}
+
+pub spec fn is_sound_conflict(conflict: Conflict, edges: [Edge], routes: [Path]) -> Bool {
+  is_conflict(conflict.reasons, edges, routes)
+    and lists_its_limits(conflict, edges, routes)
+    and is_decisive(conflict, edges, routes)
+    and every other: Costs { not favors(other, edges, routes) }
+}
+
+// Some costs that favor the routes, with fractions if need be, change no more than this.
+pub spec fn is_within_reach(amount: Int, edges: [Edge], routes: [Path]) -> Bool {
+  any costs: Costs {
+    favors(costs, edges, routes)
+      and total_change(costs, edges) <= amount * costs.denominator.value()
+  }
+}

@@ -8,6 +8,7 @@ import ./network { Edge, Path }
 import ./outcome { Adjustment, adjustment, rivals_pushing }
 import ./reasons { Reason }
 import ./rivals { Rival }
+import ./rules { is_consistent }
 
 // The fit's costs have to be whole, and favor the routes. Two costs could take turns to go back by
 // 1 for a very long time, so it returns none if the fitter's work reaches the limit first.
@@ -18,6 +19,8 @@ pub fn trim(
   routes: [Path],
   work_limit: Int,
 ) -> Adjustment? {
+  claim if result is some(trimmed) { is_consistent(trimmed, edges) }
+
   // Each of the reasons is a rival that's just its route's lead behind.
   var costs = take fit.costs, reasons = take fit.reasons
   loop {

@@ -1,0 +1,65 @@
+// Searches for whole costs by branch and bound. It fits costs within a region, splits that region
+// at one of their fractions, and dives into the nearer side. When a dive can't better the best
+// whole costs so far, the next starts from the region with the lowest bound, which raises the
+// floor.
+//
+// The effort only decides when to stop, and never what to try next. That's why more of it can't
+// give a worse answer.
+
+import ./branching { History }
+import ./fitting { Fitter }
+import ./frontier { Frontier, Region }
+import ./outcome { Adjustment }
+import ./rules { is_consistent }
+import ./trimming { trim }
+
+// Returns the best whole costs that it finds. A fit that's been begun is always finished.
+pub fn search(edit frontier: Frontier, edit fitter: Fitter, effort: Int) -> Adjustment? {
+  claim identical(frontier.edges, old frontier.edges)
+    and identical(frontier.routes, old frontier.routes)
+  claim if result is some(adjustment) { is_consistent(adjustment, frontier.edges) }
+
+  (edges, routes) = (copy frontier.edges, copy frontier.routes)
+  work_limit = fitter.work().saturating_add(effort)
+  var best: Adjustment? = none, history = History(edges.size), depth = 0
+  while fitter.work() < work_limit {
+    // A dive could otherwise go on shifting one half from edge to edge, across their whole ranges.
+    if not is_promising(frontier.current, best) or depth > edges.size {
+      frontier.turn_to_lowest()
+      depth = 0
+      if not is_promising(frontier.current, best) { break }
+    }
+
+    region = copy frontier.current else panic("a region that's promising exists")
+    fitter.confine(edges, region.narrow(edges))
+    fit = match fitter.propose(edges, routes) {
+      :fitted(found) => found
+      :impossible(reasons) => {
+        frontier.rule_out(reasons)
+        continue
+      }
+    }
+
+    frontier.bound_by(fit.reasons, fit.scale)
+    if region.cuts.last() is some(cut) and frontier.current is some(bounded) {
+      history.record(cut, bounded.bound.minus(region.bound))
+    }
+
+    if not is_promising(frontier.current, best) { continue }
+    if history.choose_cut(fit.costs, edges) is some(cut) {
+      frontier.split(cut)
+      depth += 1
+    } else {
+      best = trim(edit fitter, fit, edges, routes, work_limit) else break
+    }
+  }
+
+  best
+}
+
+// Whether the region might hold whole costs that are a smaller change than the best.
+fn is_promising(current: Region?, best: Adjustment?) -> Bool {
+  region = current else return false
+  found = best else return true
+  region.floor().compare(found.total_change.numerator) < 0
+}
