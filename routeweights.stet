@@ -44,7 +44,7 @@ pub type WholeAdjustment = outcome.WholeAdjustment
 // How many steps of work the search for whole costs may take, beyond finding the fractional ones.
 pub type Effort = Int where it >= 0
 
-pub const default_effort = 400_000_000
+pub const default_effort = 250_000_000
 
 // Finds the smallest total change of costs that makes every route a shortest path between its ends,
 // with at least its lead over the others.

@@ -23,13 +23,16 @@ pub fn History.record(edit self, cut: Cut, rise: Fraction) {
 }
 
 // Returns a cut that rounds one cost to the nearest whole number, or none if they're all whole.
-pub fn History.choose_cut(self, costs: Costs, edges: [Edge]) -> Cut? {
-  var best: Cut? = none, best_score = 0.0
+// Edges with no cut yet come first, or a few could pass a half among themselves and starve the
+// rest.
+pub fn History.choose_cut(self, costs: Costs, edges: [Edge], cuts: [Cut]) -> Cut? {
+  var best: Cut? = none, best_score = (false, 0.0)
   for edge, numerator in costs.numerators {
     division = numerator.div_rem_floor(costs.denominator) else panic("a denominator is positive")
     if division.remainder.is_zero() { continue }
-    part = rough(Fraction { numerator: division.remainder, denominator: costs.denominator })
-    score = part * (1.0 - part) * @at_most[edge].value() * @at_least[edge].value()
+    part = rough(Fraction { numerator: division.remainder, denominator: copy costs.denominator })
+    promise = part * (1.0 - part) * @at_most[edge].value() * @at_least[edge].value()
+    score = (not cuts.any(cut => cut.edge == edge), promise)
     if best is not none and score <= best_score { continue }
 
     // A half is rounded away from the current cost, which is the way that its rivals push it.

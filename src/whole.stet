@@ -35,6 +35,8 @@ pub fn search(edit frontier: Frontier, edit fitter: Fitter, effort: Int) -> Adju
     fit = match fitter.propose(edges, routes) {
       :fitted(found) => found
       :impossible(reasons) => {
+        // A dead end is worth as much as a cut that doubles the bound.
+        if region.cuts.last() is some(cut) { history.record(cut, region.bound) }
         frontier.rule_out(reasons)
         continue
       }
@@ -46,7 +48,7 @@ pub fn search(edit frontier: Frontier, edit fitter: Fitter, effort: Int) -> Adju
     }
 
     if not is_promising(frontier.current, best) { continue }
-    if history.choose_cut(fit.costs, edges) is some(cut) {
+    if history.choose_cut(fit.costs, edges, region.cuts) is some(cut) {
       frontier.split(cut)
       depth += 1
     } else {

@@ -1,7 +1,8 @@
 import big { Integer }
+import random
 import ../routeweights { WholeAdjustment, default_effort, solve, solve_whole }
-import ./network { Edge }
-import ./samples { bypass, hub, rim, routes_through }
+import ./network { Allowed, Edge, Path }
+import ./samples { bypass, hub, rim, road, routes_through, street }
 
 fn whole(
   edges: [Edge],
@@ -77,4 +78,36 @@ test "whole costs may be as large as an Int holds" {
   found = whole(edges, rim, top - 1)
   expect spokes_of(found) == [top - 1, top, top] and found.is_smallest()
   expect found.floor == Integer.from_int(top).mul_int(3).sub_int(4)
+}
+
+// Two spokes have to be 3/2 each. The third can be made whole, but that only shifts a half to the
+// two rim edges beside it, and from there back to the spoke, all the way across their ranges.
+test "a half that can be shifted forever doesn't hide one that can't" {
+  wide: Allowed = :between(0, each(20, Int.max_value()))
+  var edges = ["C", "A", "B"].map(node => street("H", node, 1, wide))
+    + ["A", "B"].map(node => street(node, "C", 2, wide))
+  edges.append([
+    street("A", "B", 3, :locked),
+    road("S", "A", 0, :locked),
+    road("S", "B", 0, :locked),
+  ])
+  var rng = random.new(each(0..20))
+  rng.shuffle(edit edges)
+  routes = routes_through(edges, ["A B", "A H B", "A C", "A H C", "B C", "B H C", "S A C", "S B C"])
+  expect solve_whole(edges, routes, 100_000) is :needs_fractions(_)
+}
+
+test "a hub that needs fractions is found among many that don't" {
+  at = each(0, 6, 12)
+  var edges = List<Edge>(), texts = List<Text>()
+  for n in 0..13 {
+    edges.append(hub("{n}"))
+    for (from, to) in [("A", "B"), ("B", "C"), ("C", "A")] {
+      texts.push("{from}{n} {to}{n}")
+      if n == at { texts.push("{from}{n} H{n} {to}{n}") }
+    }
+  }
+
+  routes = texts.map(text => Path.through(edges, text.words().list()))
+  expect solve_whole(edges, routes, 1_000_000) is :needs_fractions(_)
 }
