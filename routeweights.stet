@@ -153,3 +153,8 @@ fn confirm(adjustment: Adjustment, edges: [Edge], routes: [Path]) {
 pub fn report(solved: Outcome, edges: [Edge], routes: [Path]) -> Text {
   wording.report(solved, edges, routes)
 }
+
+// Like `report`, for an outcome of `solve_whole`.
+pub fn report_whole(solved: WholeOutcome, edges: [Edge], routes: [Path]) -> Text {
+  wording.report_whole(solved, edges, routes)
+}

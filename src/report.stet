@@ -1,7 +1,7 @@
 // An outcome in words, for the operator.
 
 import ./network { Edge, Path }
-import ./outcome { Adjustment, Conflict, Limit, Outcome }
+import ./outcome { Adjustment, Conflict, Limit, Outcome, WholeAdjustment, WholeOutcome }
 import ./rivals { Rival }
 
 // The edges and routes have to be those that were solved. The text has no final newline.
@@ -12,6 +12,61 @@ pub fn report(outcome: Outcome, edges: [Edge], routes: [Path]) -> Text {
   }
 
   lines.join("\n")
+}
+
+pub fn report_whole(outcome: WholeOutcome, edges: [Edge], routes: [Path]) -> Text {
+  lines = match outcome {
+    :whole(found) => whole_lines(found, edges, routes)
+    :impossible(conflict) => conflict_lines(conflict, edges, routes)
+    :needs_fractions(adjustment) => fraction_lines(
+      "No whole costs favor every route, though fractions would.",
+      adjustment,
+      edges,
+      routes,
+    )
+    :undecided(adjustment) => fraction_lines(
+      "Undecided: the effort ran out before whole costs were found or ruled out.",
+      adjustment,
+      edges,
+      routes,
+    )
+  }
+
+  lines.join("\n")
+}
+
+fn whole_lines(found: WholeAdjustment, edges: [Edge], routes: [Path]) -> List<Text> {
+  standing = if found.is_smallest() {
+    "That's the smallest change that whole costs allow."
+  } else {
+    "That may not be the least. The floor for whole costs is a change of {found.floor}."
+  }
+
+  var lines = adjustment_lines(found.adjustment, edges, routes)
+  lines.insert(1, standing)
+  lines
+}
+
+// These costs are no use to the operator's routers, so nothing here tells her to set them.
+fn fraction_lines(
+  verdict: Str,
+  adjustment: Adjustment,
+  edges: [Edge],
+  routes: [Path],
+) -> List<Text> {
+  (parallel, total) = (parallel_steps(edges), adjustment.total_change)
+  var lines: List<Text> = [
+    verdict,
+    "There's nothing to apply. With fractions, the costs would change by {total} in all:",
+  ]
+  for change in adjustment.changes {
+    remark = if change.new_cost.to_int() is none { " (not whole)" } else { "" }
+    move = "from {change.old_cost} to {change.new_cost}{remark}"
+    lines.push("  {edge_name(edges, change.edge)} would go {move}, or else:")
+    for rival in change.rivals { lines.push("    {defeat(rival, routes, parallel)}") }
+  }
+
+  lines
 }
 
 fn adjustment_lines(adjustment: Adjustment, edges: [Edge], routes: [Path]) -> List<Text> {

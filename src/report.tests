@@ -1,5 +1,6 @@
-import ../routeweights { solve }
-import ./samples { alternatives, bypass, road, routes_through, sample, street }
+import big { Integer }
+import ../routeweights { solve, solve_whole }
+import ./samples { alternatives, bypass, hub, rim, road, routes_through, sample, street }
 
 fn report_on(edges: [Edge], route: Str, lead: Int = 0) -> Text {
   routes = routes_through(edges, [route], lead)
@@ -92,6 +93,55 @@ test "a conflict among leads has no limits to list" {
       A > X > B breaks the lead of 1 for route 0 (A > B)
       A > B beats route 1 (A > X > B)
     No lock or range is to blame.
+    """
+}
+
+test "a report on whole costs says that they're the smallest, or else gives the floor" {
+  routes = routes_through(bypass(), ["A B"], 3)
+  :whole(found) = solve_whole(bypass(), routes) else panic("it's possible")
+  (floor, words) = each(
+    (3, "That's the smallest change that whole costs allow."),
+    (2, "That may not be the least. The floor for whole costs is a change of 2."),
+  )
+
+  outcome: WholeOutcome = :whole(WholeAdjustment { ..found, floor: Integer.from_int(floor) })
+  expect report_whole(outcome, bypass(), routes) == """
+    Change 1 cost, by 3 in all.
+    {words}
+    Set edge 2 (X > B) from 2 to 5, or else:
+      A > X > B breaks the lead of 3 for route 0 (A > B)
+    """
+}
+
+test "a conflict reads the same with whole costs" {
+  routes = routes_through(bypass(), ["A B"], 8)
+  expect report_whole(solve_whole(bypass(), routes), bypass(), routes)
+    == report(solve(bypass(), routes), bypass(), routes)
+}
+
+test "a report with no whole costs shows the fractions, and doesn't say to set them" {
+  edges = hub() + [road("Y", "Z", 1, :locked), road("Y", "Z", 1)]
+  routes = routes_through(edges, rim + ["A H B", "B H C", "C H A"])
+    + [Path { nodes: ["Y", "Z"], edges: [6], lead: 1 }]
+  (effort, verdict) = each(
+    (1_000_000, "No whole costs favor every route, though fractions would."),
+    (0, "Undecided: the effort ran out before whole costs were found or ruled out."),
+  )
+
+  expect report_whole(solve_whole(edges, routes, effort), edges, routes) == """
+    {verdict}
+    There's nothing to apply. With fractions, the costs would change by 5/2 in all:
+      edge 0 (H <> A) would go from 1 to 3/2 (not whole), or else:
+        A > H > B beats route 0 (A > B)
+        C > H > A beats route 2 (C > A)
+      edge 1 (H <> B) would go from 1 to 3/2 (not whole), or else:
+        A > H > B beats route 0 (A > B)
+        B > H > C beats route 1 (B > C)
+      edge 2 (H <> C) would go from 1 to 3/2 (not whole), or else:
+        B > H > C beats route 1 (B > C)
+        C > H > A beats route 2 (C > A)
+      edge 7 (Y > Z) would go from 1 to 2, or else:
+        Y > Z by edges [7] breaks the lead of 1 for route 6 (Y > Z)
     """
 }
 
