@@ -1,6 +1,7 @@
+import big { Integer }
 import ./src/samples {
-  Sample, breaks_lead, bypass, hub, hub_sample, others, rim, road, routes_through, sample, street,
-  with_leads,
+  Sample, breaks_lead, bypass, hub, hub_sample, knot, others, rim, road, routes_through, sample,
+  side_by_side, street, with_leads,
 }
 
 fn adjust(edges: [Edge], routes: [Str], lead: Int = 0) -> Adjustment {
@@ -287,4 +288,106 @@ test "a conflict remains when all that it doesn't name is lifted" {
 
   routes = conflict.reasons.map(reason => problem.routes[reason.rival.route])
   expect solve(edges, routes) is :impossible(_)
+}
+
+// Knots often need fractions, and the others have parallel edges, loops and conflicts.
+fn tiny_sample(index: Int) -> Sample {
+  if index < 300 { knot(index, 6, 4) } else { with_leads(sample(index, 4, 6, 3), index, 2) }
+}
+
+fn small(number: Integer) -> Int { number.to_int() else panic("it's small") }
+
+test "whole costs are the smallest change that trying them all gives" {
+  problem = tiny_sample(each(0..400))
+  least = least_change(problem, 1)
+  match solve_whole(problem.edges, problem.routes) {
+    :whole(found) =>
+      expect found.adjustment.total_change.to_int() == least and found.floor.to_int() == least
+    :impossible(conflict) =>
+      expect least is none and solve(problem.edges, problem.routes) == :impossible(conflict)
+    :needs_fractions(adjustment) =>
+      expect least is none and solve(problem.edges, problem.routes) == :adjusted(adjustment)
+    :undecided(_) => panic("the default effort is enough")
+  }
+}
+
+test "many of the tiny samples take a search, with either result" {
+  var whole = 0, hopeless = 0
+  for index in 0..400 {
+    problem = tiny_sample(index)
+    if solve_whole(problem.edges, problem.routes, 0) is not :undecided(_) { continue }
+    if solve_whole(problem.edges, problem.routes) is :whole(_) { whole += 1 } else { hopeless += 1 }
+  }
+
+  expect min(whole, hopeless) >= 30
+}
+
+test "a dozen edges with costs up to 20 are settled at the default effort" {
+  problem = knot(each(0..500), 12, 20)
+  outcome = solve_whole(problem.edges, problem.routes)
+  expect outcome is :needs_fractions(_) or (outcome is :whole(found) and found.is_smallest())
+}
+
+// Whole costs that needn't be the best are still allowed, meet the leads, and name their rivals.
+fn expect_usable(adjustment: Adjustment, problem: Sample) {
+  costs = adjustment.costs.to_ints() else panic("the costs are whole")
+  for route in problem.routes {
+    expect others(problem.edges, route).all(path => not breaks_lead(path, route, costs))
+  }
+
+  for index, edge in problem.edges {
+    expect range_of(edge).0 <= costs[index] <= range_of(edge).1
+    if costs[index] == edge.cost { continue }
+    change =
+      adjustment.changes.first_where(listed => listed.edge == index) else panic("it's listed")
+    var undone = copy costs
+    undone[index] += (edge.cost - costs[index]).sign()
+    expect not change.rivals.is_empty() and change.rivals.all(rival => {
+      route = problem.routes[rival.route]
+      others(problem.edges, route).has(rival.path) and breaks_lead(rival.path, route, undone)
+    })
+  }
+}
+
+// Raises the effort a little at a time until the problem is settled, and returns each new total and
+// floor on the way.
+fn progress(problem: Sample) -> List<(Int, Int)> {
+  :adjusted(fractional) = solve(problem.edges, problem.routes) else return []
+  var seen = List<(Int, Int)>(), effort = 0
+  loop {
+    match solve_whole(problem.edges, problem.routes, effort) {
+      :whole(found) => {
+        expect_usable(found.adjustment, problem)
+        (total, floor) = (small(found.adjustment.total_change.numerator), small(found.floor))
+        least = fractional.total_change
+        expect small(least.numerator) <= floor * small(least.denominator) and floor <= total
+        expect found.is_smallest() == (floor == total)
+        if seen.last() is some(last) { expect total <= last.0 and floor >= last.1 }
+        seen.push_unique((total, floor))
+        if total == floor { return seen }
+      }
+      :undecided(adjustment) =>
+        expect seen.is_empty() and adjustment == fractional and fractional.costs.to_ints() is none
+      :needs_fractions(_) => {
+        expect seen.is_empty()
+        return seen
+      }
+      :impossible(_) => panic("fractions would do")
+    }
+
+    effort += 200 + effort / 4
+  }
+}
+
+test "more effort never gives a worse answer, and enough gives the best" {
+  set_time_limit(120s)
+  var unsettled = 0, improved = 0
+  for seed in 0..250 {
+    seen = progress(side_by_side([knot(seed, 14, 20), hub_sample(seed)]))
+    if seen.size > 1 { unsettled += 1 }
+    if seen.size > 1 and seen[0].0 > seen[seen.size - 1].0 { improved += 1 }
+  }
+
+  // Otherwise a change to the samples could leave nothing to compare.
+  expect unsettled >= 20 and improved >= 5
 }

@@ -119,3 +119,65 @@ pub fn hub(suffix: Str = "") -> List<Edge> {
 }
 
 pub const rim: [Str] = ["A B", "B C", "C A"]
+
+// Makes a dense network whose routes are the shortest under hidden costs, many of which are halves.
+// Routes that tie are all wanted, and the others get all the lead that they have, so fractions are
+// hard to avoid, and sometimes can't be.
+pub fn knot(seed: Int, edge_count: Size, top_cost: Int) -> Sample {
+  var rng = random.new(seed)
+  node_count = rng.between(4, max(4, edge_count / 2 + 1))
+  spoke_count = node_count - 1
+  var edges = List<Edge>(), halves = List<Int>()
+  for index in 0..edge_count {
+    var from = index, to = spoke_count, hidden = 2 * rng.below(top_cost / 2) + 1
+    if index >= spoke_count {
+      from = rng.below(spoke_count)
+      to = (from + rng.between(1, spoke_count - 1)) % spoke_count
+      hidden = halves[from] + halves[to] - if rng.chance(0.6) { 0 } else { rng.below(3) }
+    }
+
+    halves.push(hidden)
+    edges.push(
+      if hidden % 2 == 0 and rng.chance(0.6) {
+        street("{from}", "{to}", hidden / 2, :locked)
+      } else {
+        street("{from}", "{to}", rng.between(0, top_cost), :between(0, top_cost))
+      }
+    )
+  }
+
+  var routes = List<Path>()
+  for start in 0..node_count {
+    paths = paths_from(edges, "{start}")
+    for end in 0..start {
+      ranked = paths.filter(path => path.end() == "{end}").sorted_by(path => length(path, halves))
+      for at, path in ranked {
+        if length(path, halves) > length(ranked[0], halves) or rng.chance(0.2) { continue }
+        next = ranked.get(if at == 0 { 1 } else { 0 }) else continue
+        routes.push(Path { ..path, lead: (length(next, halves) - length(path, halves)) / 2 })
+      }
+    }
+  }
+
+  Sample { edges, routes }
+}
+
+// Makes one problem of several, which share no nodes.
+pub fn side_by_side(parts: [Sample]) -> Sample {
+  var edges = List<Edge>(), routes = List<Path>()
+  for at, part in parts {
+    for route in part.routes {
+      routes.push(Path {
+        nodes: route.nodes.map(node => "{at}.{node}"),
+        edges: route.edges.map(edge => Size(edges.size + edge)),
+        lead: route.lead,
+      })
+    }
+
+    for edge in part.edges {
+      edges.push(Edge { ..edge, from: "{at}.{edge.from}", to: "{at}.{edge.to}" })
+    }
+  }
+
+  Sample { edges, routes }
+}
