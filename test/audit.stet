@@ -2,12 +2,41 @@
 // checks. It panics, naming the rule, if the outcome breaks one. The scripts and tests share it.
 
 import big { Integer }
-import routeweights { Adjustment, Conflict, Costs, Edge, Fraction, Obstacle, Outcome, Path, Rival }
+import routeweights {
+  Adjustment, Conflict, Costs, Edge, Fraction, Obstacle, Outcome, Path, Rival, WholeOutcome,
+}
 
 pub fn audit(outcome: Outcome, edges: [Edge], routes: [Path]) {
   match outcome {
     :adjusted(adjustment) => audit_changes(adjustment, edges, routes)
     :impossible(conflict) => audit_conflict(conflict, edges, routes)
+  }
+}
+
+// The fractional outcome is what `solve` gave for the same edges and routes.
+pub fn audit_whole(outcome: WholeOutcome, fractional: Outcome, edges: [Edge], routes: [Path]) {
+  match outcome {
+    :whole(found) => {
+      audit_changes(found.adjustment, edges, routes)
+      insist(found.adjustment.costs.to_ints() is not none, "whole costs are whole")
+      :adjusted(best) = fractional else panic("where whole costs would do, so would fractions")
+      (least, total) = (best.total_change, found.adjustment.total_change.numerator)
+      insist(
+        least.numerator.compare(found.floor.mul(least.denominator)) <= 0
+          and found.floor.compare(total) <= 0,
+        "the floor is between the fractional total and the whole one",
+      )
+
+      insist(
+        best.costs.to_ints() is none or found.adjustment == best,
+        "the best costs are kept if they're whole",
+      )
+    }
+    :impossible(conflict) => insist(fractional == :impossible(conflict), "a conflict is the same")
+    :needs_fractions(adjustment) | :undecided(adjustment) => insist(
+      fractional == :adjusted(adjustment) and adjustment.costs.to_ints() is none,
+      "the costs that come in place of whole ones are the best, and have fractions",
+    )
   }
 }
 

@@ -6,8 +6,8 @@
 // Its argument is the number of problems of each kind.
 
 import random
-import routeweights { Edge, Path, solve }
-import ./audit { audit }
+import routeweights { Edge, Path, solve, solve_whole }
+import ./audit { audit, audit_whole }
 
 fn main() {
   count = match Env.args() {
@@ -34,6 +34,7 @@ fn main() {
       for edit route in routes { route.lead = rng.between(0, top_lead) }
       outcome = solve(edges, routes)
       audit(outcome, edges, routes)
+      audit_whole(solve_whole(edges, routes, 1_000_000), outcome, edges, routes)
       match outcome {
         :adjusted(adjustment) if adjustment.costs.to_ints() is none => fractional += 1
         :adjusted(_) => whole += 1

@@ -1,0 +1,167 @@
+// Asks for whole costs on backbones like an operator's, and prints the times and gaps. Some hidden
+// whole costs give every route a lead of 1, so there's an answer, and the floor can't be above
+// them.
+//
+// Its arguments are the number of sites, a current cost for every link (or 0 for costs that follow
+// the links' lengths), how many backbones to draw, and optionally the effort.
+
+import graph
+import random
+import routeweights { Edge, Effort, Path, default_effort, solve, solve_whole }
+import tasks
+import ./audit { audit, audit_whole }
+
+data Backbone { edges: List<Edge>, routes: List<Path>, hidden_change: Int }
+
+data Site { x: F64, y: F64 }
+
+data Standing { total: Int, floor: Int }
+
+fn main() {
+  numbers = Env.args().map(argument => argument.to_int() else panic("each argument is a number"))
+  match numbers {
+    [sites, cost, count] => survey(sites, cost, count, default_effort)
+    [sites, cost, count, effort] => survey(sites, cost, count, effort)
+    [] => {
+      for seed in 0..5 {
+        for cost in [0, 10] { settle_closely(backbone(seed, 150, cost)) }
+      }
+
+      // This is the first that the default effort doesn't settle, so all of that effort is spent.
+      hard = backbone(22, 150, 10)
+      never_worsens([tried(hard, 3_000_000), tried(hard, 10_000_000), settle_closely(hard)])
+    }
+    else => panic("give three or four arguments, or none")
+  }
+}
+
+fn survey(sites: Size, cost: Int, count: Int, effort: Effort) {
+  for seed in 0..count { _ = tried(backbone(seed, sites, cost), effort) }
+}
+
+// The default effort has to come within 2% of the floor, in under a minute.
+fn settle_closely(problem: Backbone) -> ignorable Standing? {
+  found = tasks.isolated(
+    limits: tasks.Limits { cpu: :total(60s) },
+    () => tried(problem, default_effort),
+  ) catch tasks.StopReport(stop) {
+    panic("{stop}")
+  }
+
+  if not (found is some(standing) and 100 * standing.total <= 102 * standing.floor) {
+    panic("the total is within 2% of the floor")
+  }
+
+  found
+}
+
+fn never_worsens(steps: [Standing?]) {
+  for at in 1..steps.size {
+    before = steps[at - 1] else continue
+    if not (steps[at] is some(after)
+        and after.total <= before.total
+        and after.floor >= before.floor) {
+      panic("more effort never gives a worse answer")
+    }
+  }
+}
+
+// Returns none if the effort leaves it undecided.
+fn tried(problem: Backbone, effort: Effort) -> Standing? {
+  (edges, routes) = (problem.edges, problem.routes)
+  started = Clock.monotonic()
+  outcome = solve_whole(edges, routes, effort)
+  elapsed = Clock.monotonic() - started
+  fractional = solve(edges, routes)
+  audit(fractional, edges, routes)
+  audit_whole(outcome, fractional, edges, routes)
+  found = match outcome {
+    :whole(adjusted) => adjusted
+    :undecided(_) => {
+      Console.print("{edges.size} links: undecided in {elapsed}")
+      return none
+    }
+    :impossible(_) | :needs_fractions(_) => panic("the hidden costs meet every lead")
+  }
+
+  total = found.adjustment.total_change.to_int() else panic("the total is small")
+  floor = found.floor.to_int() else panic("the floor is small")
+  if floor > problem.hidden_change { panic("the hidden costs don't change less than the floor") }
+  Console.print("{edges.size} links: total {total}, floor {floor}, in {elapsed}")
+  Standing { total, floor }
+}
+
+// It has as many routes as sites. A link's current cost follows its length, unless a flat one is
+// given.
+fn backbone(seed: Int, site_count: Size, flat_cost: Int) -> Backbone {
+  var rng = random.new(seed)
+  sites = List.filled_by(site_count, _ => Site { x: rng.float(), y: rng.float() })
+  ends = links(sites)
+  var edges = List<Edge>(), hidden = List<u32>(), hidden_change = 0
+  for (from, to) in ends {
+    length = (100.0 * distance(sites[from], sites[to])).floor().to_int() else panic("it's small")
+    cost = if flat_cost > 0 { flat_cost } else { 1 + length }
+    is_locked = rng.chance(0.1)
+    hidden_cost = if is_locked { cost } else { rng.between((3 * cost).ceil_div(10), 5 * cost / 2) }
+    hidden.push(u32(hidden_cost))
+    hidden_change += (hidden_cost - cost).abs()
+    edges.push(Edge {
+      from: "{from}",
+      to: "{to}",
+      cost,
+      allowed: if is_locked { :locked } else { :between(1, 65_535) },
+      is_two_way: true,
+    })
+  }
+
+  network = graph.Network.undirected(site_count, ends) else panic("the links join the sites")
+  var routes = List<Path>()
+  while routes.size < site_count {
+    (from, to) = (rng.below(site_count), rng.below(site_count))
+    paths = network.shortest_paths([from], hidden)
+    found = paths.path(to) else panic("the ring joins every site")
+    if from == to or has_a_tie(found, paths, ends, hidden) { continue }
+    routes.push(Path {
+      nodes: found.nodes.map(node => "{node}"),
+      edges: found.edges.map(edge => Size(edge)),
+      lead: 1,
+    })
+  }
+
+  Backbone { edges, routes, hidden_change }
+}
+
+// Joins each site to its three nearest, and to its neighbors on a ring round the middle.
+fn links(sites: [Site]) -> List<(Int, Int)> {
+  numbers = List.filled_by(sites.size, number => number)
+  ring = numbers.sorted_by(number => (sites[number].y - 0.5).atan2(sites[number].x - 0.5))
+  var ends = Set<(Int, Int)>()
+  for at, from in ring {
+    nearest = numbers.sorted_by(to => distance(sites[from], sites[to]))
+    for to in nearest[1..4] + [ring[(at + 1) % ring.size]] {
+      ends.add((min(from, to), max(from, to)))
+    }
+  }
+
+  ends.keys()
+}
+
+fn distance(a: Site, b: Site) -> F64 { ((a.x - b.x).powi(2) + (a.y - b.y).powi(2)).sqrt() }
+
+// Whether some other link leads to one of the path's nodes just as cheaply.
+fn has_a_tie(
+  path: graph.ShortestPath,
+  paths: graph.ShortestPaths,
+  ends: [(Int, Int)],
+  costs: [u32],
+) -> Bool {
+  for link, (a, b) in ends {
+    if path.edges.has(u32(link)) { continue }
+    for (from, to) in [(a, b), (b, a)] {
+      reach = paths.cost(from) else continue
+      if path.nodes.has(u32(to)) and paths.cost(to) == reach + costs[link] { return true }
+    }
+  }
+
+  false
+}
