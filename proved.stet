@@ -1,11 +1,11 @@
-// Laws that follow from the claims of `solve`, each about a harm that must never happen. This file
-// is only here for its proofs, and the package's users can't import it.
+// Laws that follow from the claims of `solve` and `solve_whole`, each about a harm that must never
+// happen. This file is only here for its proofs, and the package's users can't import it.
 
-import ./routeweights { Costs, Edge, Limit, Path, solve }
+import ./routeweights { Costs, Edge, Effort, Limit, Path, solve, solve_whole }
 import ./src/shortfalls { weighted_shortfall_follows_one_edge }
 import ./src/rules {
-  differ_only_at, favors, has_its_lead, holds_off, is_real, movement, net_excess, obeys_all, price,
-  rise, total_change, weighted_shortfall,
+  differ_only_at, favors, has_its_lead, holds_off, is_real, is_whole, movement, net_excess,
+  obeys_all, price, rise, total_change, weighted_shortfall,
 }
 
 // If the routes already have their leads, nothing is changed, and they're never called impossible.
@@ -86,6 +86,48 @@ pub fn named_edges_always_help(
   }
 
   proof_only(not is_pushed or gain > 0 or (limit.obstacle is :locked and gain < 0))
+}
+
+// An operator who asks for whole costs is told of a conflict just when she would be without them,
+// whatever the effort.
+pub fn effort_never_decides_a_conflict(edges: [Edge], routes: [Path], effort: Effort) -> Bool {
+  claim if succeeds { result }
+
+  (solve(edges, routes) is :impossible(_)) == (solve_whole(edges, routes, effort) is :impossible(_))
+}
+
+// Whole costs that one effort finds are never ruled out by another, or found to be below its floor.
+pub fn efforts_never_disagree(
+  edges: [Edge],
+  routes: [Path],
+  one: Effort,
+  another: Effort,
+) -> ProofOnly<Bool> {
+  claim if succeeds { result }
+
+  :whole(found) = solve_whole(edges, routes, one) else return proof_only(true)
+  match solve_whole(edges, routes, another) {
+    :whole(other) => proof_only(other.floor.value() <= total_change(found.adjustment.costs, edges))
+    :undecided(_) => proof_only(true)
+    :impossible(_) | :needs_fractions(_) => proof_only(false)
+  }
+}
+
+// When a total is called the smallest, no whole costs that meet the leads change less.
+pub fn smallest_is_never_bettered(
+  edges: [Edge],
+  routes: [Path],
+  effort: Effort,
+  other: Costs,
+) -> ProofOnly<Bool> {
+  claim if succeeds { result }
+
+  :whole(found) = solve_whole(edges, routes, effort) else return proof_only(true)
+  if not found.is_smallest() { return proof_only(true) }
+  proof_only(
+    not (is_whole(other) and favors(other, edges, routes))
+      or total_change(found.adjustment.costs, edges) <= total_change(other, edges)
+  )
 }
 
 spec fn pushes_on(limit: Limit, distance: Int) -> Bool {

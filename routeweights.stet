@@ -17,7 +17,7 @@ import ./src/report as wording
 import ./src/rivals
 import ./src/rules {
   favors, is_best_adjustment, is_consistent, is_floor, is_sound_adjustment, is_sound_conflict,
-  is_to_blame, is_valid_input, is_whole, is_within_reach,
+  is_to_blame, is_valid_input, is_whole, is_within_reach, total_change,
 }
 import ./src/whole
 
@@ -97,7 +97,7 @@ pub fn solve_whole(edges: [Edge], routes: [Path], effort: Effort = default_effor
     :impossible(conflict) => return :impossible(conflict)
   }
 
-  least = fraction.round_up(fractional.total_change)
+  least = outcome.rounded_change(fractional.costs, edges)
   if fractional.costs.denominator.to_int() == 1 {
     return :whole(WholeAdjustment { adjustment: fractional, floor: least })
   }
@@ -109,6 +109,9 @@ pub fn solve_whole(edges: [Edge], routes: [Path], effort: Effort = default_effor
   if adjustment.costs.denominator.to_int() != 1 { panic("the search's costs are whole") }
   if floor.compare(least) < 0 { panic("the floor is at least the fractional total") }
 
+  prove total_change(fractional.costs, edges)
+    <= floor.value() * fractional.costs.denominator.value()
+  prove is_within_reach(floor.value(), edges, routes)
   confirm(adjustment, edges, routes)
   :whole(WholeAdjustment { adjustment, floor })
 }

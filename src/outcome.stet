@@ -2,12 +2,13 @@
 
 import big { Integer }
 import ./costs { Costs }
-import ./fraction { Fraction }
+import ./fraction { Fraction, round_up }
 import ./network { Edge, Path }
 import ./reasons { Reason, loads }
 import ./rivals { Rival }
 import ./rules {
   describes, is_apt, is_consistent, is_in_the_way, is_rising, lists_its_limits, net_excess,
+  total_change,
 }
 
 pub type Outcome = adjusted(Adjustment) | impossible(Conflict)
@@ -69,8 +70,17 @@ pub fn adjustment(
     })
   }
 
-  total_change = Fraction(costs.scaled_change(edges), costs.denominator)
-  Adjustment { costs, total_change, changes }
+  total = Fraction(costs.scaled_change(edges), costs.denominator)
+  Adjustment { costs, total_change: total, changes }
+}
+
+// Returns the total change, rounded up to a whole number.
+pub fn rounded_change(costs: Costs, edges: [Edge]) -> Integer {
+  claim (result.value() - 1) * costs.denominator.value()
+    < total_change(costs, edges)
+    <= result.value() * costs.denominator.value()
+
+  round_up(Fraction { numerator: costs.scaled_change(edges), denominator: costs.denominator })
 }
 
 // A rival pushes up the edges that only it takes, and pushes down those that only its route takes.
