@@ -2,7 +2,7 @@ import big { Integer }
 import random
 import ../routeweights { WholeAdjustment, default_effort, solve, solve_whole }
 import ./network { Allowed, Edge, Path }
-import ./samples { bypass, hub, rim, road, routes_through, street }
+import ./samples { Sample, bypass, hub, rim, road, routes_through, street }
 
 fn whole(
   edges: [Edge],
@@ -110,4 +110,32 @@ test "a hub that needs fractions is found among many that don't" {
 
   routes = texts.map(text => Path.through(edges, text.words().list()))
   expect solve_whole(edges, routes, 1_000_000) is :needs_fractions(_)
+}
+
+// Each two spokes of hub H have to cost as much as the same two of hub G, and an edge that costs 1.
+// So their costs differ by a half, wherever they are in their ranges, unless one such edge changes.
+fn twin_hubs(seed: Int, top_cost: Int, first_offset: Allowed) -> Sample {
+  var rng = random.new(seed), edges = List<Edge>(), texts = List<Text>()
+  for (name, offset) in [("H", 0), ("G", 1)] {
+    for n in 0..3 {
+      (from, to) = ("{name}{n}", "{name}{(n + 1) % 3}")
+      edges.push(street(name, from, rng.between(1, 9), :between(0, top_cost)))
+      edges.push(road("S{n}", from, offset, if from == "G0" { first_offset } else { :locked }))
+      edges.push(road(to, "T{n}", 0, :locked))
+      texts.push("S{n} {from} {name} {to} T{n}")
+    }
+  }
+
+  Sample { routes: texts.map(text => Path.through(edges, text.words().list())), edges }
+}
+
+test "halves that no one edge is to blame for are ruled out across their ranges" {
+  problem = twin_hubs(each(0..5), 20, :locked)
+  expect solve_whole(problem.edges, problem.routes) is :needs_fractions(_)
+}
+
+test "a dive that could go on across the ranges is left for one that ends" {
+  problem = twin_hubs(each(0..50), 65_535, :between(each(0, 1), 3))
+  expect solve_whole(problem.edges, problem.routes, 1_000_000) is :whole(found)
+    and found.is_smallest()
 }
