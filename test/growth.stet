@@ -13,6 +13,12 @@ fn main() {
   solve_in_time("bypasses of 100 corridors", List.filled_by(100, bypassed_corridor), 40s)
   solve_in_time("a route from a hub to every node", [good_routes_from_corner(120)], 20s)
   solve_in_time("routes from a few starts", List.filled_by(4, good_routes_from_few_starts), 20s)
+  solve_in_time(
+    "bypasses with leads",
+    List.filled_by(30, seed => with_lead(bypassed_corridor(seed), 50)),
+    20s,
+  )
+  solve_in_time("leads from a hub to every node", [leading_routes_from_corner(80)], 20s)
 }
 
 // The limit is for all of the problems together.
@@ -78,6 +84,18 @@ fn good_routes_from_corner(width: Size) -> Problem {
     edges: grid(width),
     routes: List.filled_by(width * width, node => across_and_down(width, 0, node)),
   }
+}
+
+fn with_lead(take problem: Problem, lead: Int) -> Problem {
+  for edit route in problem.routes { route.lead = lead }
+  problem
+}
+
+// Streets across cost more below the first row, so each route already has its lead.
+fn leading_routes_from_corner(width: Size) -> Problem {
+  var problem = with_lead(good_routes_from_corner(width), 3)
+  for edit edge in problem.edges[width - 1..width * (width - 1)] { edge.cost = 4 }
+  problem
 }
 
 // Thousands of routes that are already shortest have a few starts among them, in no order.
