@@ -1,7 +1,12 @@
 # Notes
 
 ## Open questions
-None.
+- **Does "a dozen edges with costs up to 20" limit the ranges too?** I took it to. Drawn networks of
+  that size are settled with ranges up to 65,535 as well, but one that's built to defeat the search
+  might not be.
+- **Which ring does case 8 mean?** I joined the sites in order of their angle from the middle, which
+  gives about 375 links. Joining them from left to right (about 405) or in no order (about 425) is
+  harder, but met the ticket's 2% and its minute in every trial.
 
 ## What must always hold
 1. With the new costs, no other path between the ends of one of my routes comes within that route's
@@ -40,5 +45,6 @@ None.
   When I asked for whole costs and got none, it doesn't tell me to set the fractional ones.
 - A conflict doesn't name a limit that only keeps a cost from going below 0, since I can't loosen
   that. If leads contradict each other, it may name no limits at all.
+- The effort can't be negative. At 0, I get whole costs only if the best fractional ones are whole.
 - At the default effort, a dozen edges with costs up to 20 are settled exactly. A backbone of 150
   sites and 150 routes gets whole costs within 2% of the floor, in under a minute.

@@ -1,7 +1,7 @@
 # routeweights
 Adjusts edge costs as little as possible so that given routes become the shortest, or shows that no costs could favor them all.
 
-You supply the current costs, the range that each may take, and the paths that you want. The package finds rival paths that beat yours, forbids them to win, and solves again for the smallest total change, until no rival wins. All of its arithmetic is exact.
+You supply the current costs, the range that each may take, and the paths that you want. The package finds rival paths that beat yours, forbids them to win, and solves again for the smallest total change, until no rival wins. All of its arithmetic is exact. You can also ask that a route win by a margin, so that routers don't split its traffic, and that the new costs be whole.
 
 ## Using it
 Add it to your project with `stet add PATH/TO/THIS/FOLDER net/routeweights`.
@@ -33,43 +33,103 @@ Edges and routes are known by their positions in your lists. demo/main.stet is a
 
 | Call | What it does |
 |-|-|
-| `Path.through(edges, nodes)` | Makes a path from its nodes. To choose among parallel edges, write `Path { nodes, edges }` instead. |
-| `solve(edges, routes)` | Returns `:adjusted(Adjustment)` or `:impossible(Conflict)`. It fails with an `InputError` if a range is negative, a current cost is outside its range, or a route is broken or visits a node twice. |
+| `Path.through(edges, nodes, lead = 0)` | Makes a path from its nodes. To choose among parallel edges, write `Path { nodes, edges, lead }` instead, where `lead` is optional too. |
+| `solve(edges, routes)` | Returns `:adjusted(Adjustment)` or `:impossible(Conflict)`. It fails with an `InputError` if a range is negative, a current cost is outside its range, or a route is broken, visits a node twice or has a negative lead. |
 | `report(outcome, edges, routes)` | Puts either outcome into words. |
+| `solve_whole(edges, routes, effort = default_effort)` | Like `solve`, but for whole costs. Its four outcomes are listed below. |
+| `report_whole(outcome, edges, routes)` | Puts any of those into words. |
 
-An **Adjustment** has the new `costs`, the `total_change`, and the `changes`. Each change has its `edge`, `old_cost` and `new_cost`, and `rivals` that made it necessary: with the other costs as given, each of those would beat its route if this change were undone, even in part. Other paths might too, so closing off those rivals may not save the change. Where several answers tie for the smallest change, you get one of them, and always the same one.
+A route's **lead** is how much more every other path between its ends has to cost. A path that visits a node twice doesn't count. A rival *wins* if it breaks that lead, and costs *favor* the routes if they're allowed and no rival wins.
 
-A **Conflict** has `reasons`, which are rivals of which one always wins, each with a `weight`, and `limits`, which are the locks and ends of ranges that stand in the way. It may not be the smallest such set, or the only one. To keep all your routes, you have to loosen at least one of those limits, and one may not be enough.
+An **Adjustment** has the new `costs`, the `total_change`, and the `changes`. Each change has its `edge`, `old_cost` and `new_cost`, and `rivals` that made it necessary: with the other costs as given, each of those would win if this change were undone, even in part. Other paths might too, so closing off those rivals may not save the change. Where several answers tie for the smallest change, you get one of them, and always the same one.
 
-- **New costs can be fractions,** and in large problems they often are, even where whole numbers would do as well. `costs.of_edge(i)` and `costs.of_path(path)` give a `Fraction`, and `costs.to_ints()` gives whole numbers if they all are. Don't round them, since a rival could then win. If only the ratios matter to your system, `costs.numerators` are whole numbers that favor the same routes, but they're `costs.denominator` times as large, locked edges included.
-- **A route may tie with its rivals.** It's a shortest path, and may not be the only one.
+A **Conflict** has `reasons`, which are rivals of which one always wins, each with a `weight`, and `limits`, which are the locks and ends of ranges that stand in the way. It may not be the smallest such set, or the only one. To keep all your routes, you have to loosen at least one of those limits, and one may not be enough. If it names none, the leads contradict each other.
+
+- **New costs can be fractions,** and in large problems they often are, even where whole numbers would do as well. `costs.of_edge(i)` and `costs.of_path(path)` give a `Fraction`, and `costs.to_ints()` gives whole numbers if they all are. Don't round them, since a rival could then win, but call `solve_whole`. If only the ratios matter to your system, `costs.numerators` are whole numbers that favor the same routes, but they're `costs.denominator` times as large, locked edges included.
+- **A route with no lead may tie with its rivals.** It's a shortest path, and may not be the only one.
+
+## Leads and whole costs
+Either can be used without the other. Here, `solve` would meet the leads by setting each spoke to 5/2.
+
+```stet
+import net/routeweights { Allowed, Edge, Path, report_whole, solve_whole }
+
+fn link(from: Str, to: Str, cost: Int, allowed: Allowed) -> Edge {
+  Edge { from, to, cost, allowed, is_two_way: true }
+}
+
+fn main() {
+  spokes = ["A", "B", "C"].map(site => link("H", site, 1, :between(1, 9)))
+  rim = [link("A", "B", 3, :locked), link("B", "C", 3, :locked), link("C", "A", 3, :locked)]
+  edges = spokes + rim
+  routes = rim.map(edge => Path.through(edges, [edge.from, edge.to], lead: 2))
+
+  outcome = solve_whole(edges, routes)
+  Console.print(report_whole(outcome, edges, routes))
+  if outcome is :whole(found) and found.adjustment.costs.to_ints() is some(costs) {
+    Console.print("The routers get {costs}.")
+  }
+}
+```
+```
+Change 3 costs, by 5 in all.
+That's the smallest change that whole costs allow.
+Set edge 0 (H <> A) from 1 to 3, or else:
+  C > H > A breaks the lead of 2 for route 2 (C > A)
+Set edge 1 (H <> B) from 1 to 3, or else:
+  B > H > C breaks the lead of 2 for route 1 (B > C)
+Set edge 2 (H <> C) from 1 to 2, or else:
+  B > H > C breaks the lead of 2 for route 1 (B > C)
+  C > H > A breaks the lead of 2 for route 2 (C > A)
+The routers get [3, 3, 2, 3, 3, 3].
+```
+
+| Outcome | What it means |
+|-|-|
+| `:whole(WholeAdjustment)` | Its `adjustment` has whole costs, and no whole costs could change less than its `floor`. `is_smallest()` says whether the total equals the floor. |
+| `:impossible(Conflict)` | Not even fractions would do. It's the conflict that `solve` gives, whatever the effort. |
+| `:needs_fractions(Adjustment)` | No whole costs would do. The adjustment is the one that `solve` gives, to show which costs are the trouble. |
+| `:undecided(Adjustment)` | The effort ran out before whole costs were found or ruled out. The adjustment is again the one with fractions. |
+
+The **effort** counts steps of work, and not time, so the same call always gives the same answer. It's any Int from 0 up, and `default_effort` is 250,000,000, which takes 10 to 15 s on a backbone if it's all needed. The best fractional costs are found first, at no cost in effort, and if they're whole you get them. More effort never gives a larger total, a lower floor, or `:undecided` in place of an answer, and enough of it settles any problem.
 
 ## What's proved, and what isn't
-The search for an answer isn't proved. `solve` checks the answer on every call, and panics rather than return one that fails. The checks are proved, so any answer that it returns has the properties below.
+The search for an answer isn't proved. `solve` and `solve_whole` check the answer on every call, and panic rather than return one that fails. The checks are proved, so any answer that they return has the properties below.
 
-For an adjustment:
-- No path between a route's ends is cheaper than the route, under the new costs.
+For every adjustment, whole or not:
+- Under the new costs, no path between a route's ends is cheaper than the route, and no other path without a loop comes within its lead.
 - Locked edges keep their costs, and the others are in range.
-- No allowed costs that favor the routes are a smaller total change, whether whole or fractional.
-- If the routes are already shortest, the answer is an adjustment that changes nothing.
 - `changes` has every edge whose cost moved and no others, once each and in order, with the right costs, and `total_change` is right.
-- Every change names at least one rival. Each is a real path that ties with its route, and would beat it if any part of that one change were undone.
+- Every change names at least one rival. Each is another path without a loop, which costs just the lead more than its route. It would win if any part of that one change were undone, such as 1 of a whole change.
+
+For an adjustment from `solve`, or one that comes in place of whole costs:
+- No allowed costs that favor the routes are a smaller total change, whether whole or fractional.
+- If every lead is already met, `solve` gives an adjustment that changes nothing.
+
+For `solve_whole`, at any effort:
+- The costs in `:whole` are whole, and no whole costs that favor the routes change less than its floor. So when `is_smallest()` is true, none change less than its total.
+- That floor is never below the smallest fractional total.
+- It says `:needs_fractions` only if no whole costs favor the routes.
+- It gives a conflict just when `solve` does.
 
 For a conflict:
-- No allowed costs favor all the routes. Its rivals are real paths, and under any allowed costs, one of them wins.
-- Every weight is positive. Counting each reason by its weight, the routes cost more in all than their rivals, under any costs that keep just the listed limits and aren't negative.
+- No allowed costs favor all the routes. Its rivals are other paths without loops, and under any allowed costs, one of them wins.
+- Every weight is positive. Counting each reason by its weight, the routes and their leads come to more in all than their rivals, under any costs that keep just the listed limits and aren't negative.
 - No limit is missing: whatever you do to the costs, locks and ranges of edges that it doesn't name, you won't get an adjustment.
 - No limit is idle or points the wrong way. Each is its edge's own lock or end of range, and moving that cost the way that it can't go would narrow that weighted gap. For a lock, one of the two ways would. None only keeps a cost from going below 0. They're listed once each, in order.
 
 These are proved outright, for calls that don't panic:
-- `solve` refuses just the input that's described above, and its error names an edge or route that has that fault.
-- `Path.through` succeeds just when it's given a node, and exactly one edge leads from each node to the next. Its path follows those nodes.
+- `solve` and `solve_whole` refuse just the input that's described above, and the error names an edge or route that has that fault.
+- `Path.through` succeeds just when it's given a node, and exactly one edge leads from each node to the next. Its path follows those nodes, and has the lead that was given.
 - `of_edge`, `of_path` and `to_ints` give the right values, and `to_ints` gives none only if a cost isn't a whole number that fits in an Int.
 
-src/rules.stet defines the terms, without calling the code that they judge. The claims on `solve` are in routeweights.stet, and the laws that follow from them are in proved.stet.
+src/rules.stet defines the terms, without calling the code that they judge. The claims on `solve` and `solve_whole` are in routeweights.stet, and the laws that follow from them are in proved.stet.
 
 These are only tested:
 - That the search always ends, with an answer that passes the checks. It's compared with trying every cost on tiny networks, and with trying every path on small ones. It's also run on larger ones that are full of ties or have huge costs, where test/audit.stet goes over the rivals and limits with arithmetic of its own.
+- That more effort never gives a worse answer, and that enough settles the problem. Whole costs are compared with trying every cost on tiny networks, and followed from an effort of 0 until they're settled on small ones.
+- That the default effort settles a dozen edges with costs up to 20, and comes within 2% on a backbone of 150 sites.
+- That `solve_whole` passes on the very conflict or fractions that `solve` gives, and returns its costs if they're whole. So it too changes nothing if every lead is met.
 - That a rival takes just one detour from its route, and isn't named twice for one change or conflict.
 - That fractions are in lowest terms.
 - That the report's words for a rival fit just that path. Its other words are tested by example, as are those of the errors, and which `PathError` is given.
@@ -90,3 +150,18 @@ Routes that are already shortest take a few searches for each start, so thousand
 - **If it's very long, and beaten all along its length.** Each rival is a whole path, so a route of 2,000 edges with a shortcut beside each takes 8 s and 400 MB. Twice the length takes four times the memory, and about eight times as long.
 
 To put a limit on the time, call `solve` inside `tasks.isolated`, as test/growth.stet does.
+
+### Whole costs
+These are backbones from test/backbones.stet, on one core. Each has as many routes as sites, all with a lead of 1. The gap is how far the total is above the floor, and it's 0 for those that are settled. Every one got whole costs, and those of 150 sites took under 20 MB.
+
+| Sites | Links | Current costs | Effort | Settled | Worst gap | Median time | Worst time | Arguments |
+|-:|-:|-|-|-:|-:|-:|-:|-|
+| 60 | 140 | by length | default | 100 of 100 | 0 | 0.01 s | 4 s | `60 0 100` |
+| 150 | 374 | by length | default | 95 of 100 | 0.3% | 0.4 s | 15 s | `150 0 100` |
+| 150 | 374 | all 10 | default | 97 of 100 | 0.2% | 0.3 s | 13 s | `150 10 100` |
+| 150 | 374 | all 10 | 10,000,000 | 61 of 100 | 1.6% | 0.3 s | 0.7 s | `150 10 100 10000000` |
+| 300 | 779 | all 10 | default | 4 of 10 | 0.7% | 14 s | 16 s | `300 10 10` |
+
+The effort is looked at between one solve and the next, so the search can run over by one. Its memory grows with the effort that's spent. The default may leave you with `:undecided`:
+- **If the network is much larger.** It does so on the grid above with 1,984 edges and costs of 1 to 100.
+- **If routes that have to tie force a half that no one edge is to blame for.** Ruling out whole costs then takes effort in proportion to the ranges. A network of 18 edges that's built that way takes 10 ms with costs up to 20. With costs up to 65,535, it's undecided after 5 s and 90 MB.
