@@ -6,7 +6,7 @@
   might not be.
 - **Which ring does case 8 mean?** I joined the sites in order of their angle from the middle, which
   gives about 375 links. Joining them from left to right (about 405) or in no order (about 425) is
-  harder, but met the ticket's 2% and its minute in every trial.
+  harder, but met the ticket's 2% and its minute in all 63 trials, where every cost was 10.
 
 ## What must always hold
 1. With the new costs, no other path between the ends of one of my routes comes within that route's

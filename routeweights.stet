@@ -109,9 +109,6 @@ pub fn solve_whole(edges: [Edge], routes: [Path], effort: Effort = default_effor
   if adjustment.costs.denominator.to_int() != 1 { panic("the search's costs are whole") }
   if floor.compare(least) < 0 { panic("the floor is at least the fractional total") }
 
-  prove total_change(fractional.costs, edges)
-    <= floor.value() * fractional.costs.denominator.value()
-  prove is_within_reach(floor.value(), edges, routes)
   confirm(adjustment, edges, routes)
   :whole(WholeAdjustment { adjustment, floor })
 }

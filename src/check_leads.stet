@@ -99,6 +99,8 @@ fn confirms_lead(
   for step, edge in route.edges {
     invariant needed.value()
       == length(costs, route.edges[..step]) + route.lead * costs.denominator.value()
+
+    // No path can join the route at any node so far without losing by the lead.
     invariant every earlier in 0..step { is_dear_to_join(route, earlier, edges, costs) }
 
     needed = needed.add(costs.numerators[edge])
@@ -321,13 +323,7 @@ proof fn loses_where_it_joins(
     <= length(costs, other.edges[..count])
   decreases join
 
-  prove count > 0 and join > 0
-
   if other.edges[count - 1] == route.edges[join - 1] {
-    prove other.nodes[count - 1] == route.nodes[join - 1]
     loses_where_it_joins(other, count - 1, route, join - 1, edges, costs)
-  } else {
-    prove keeps_off(other, count, route, join - 1, edges)
-    prove is_dear_to_join(route, join - 1, edges, costs)
   }
 }

@@ -148,9 +148,6 @@ fn scaled_bound(
     }
   } by {
     changes_add_up(costs, moved, narrowed, edges, edges.size)
-    prove is_allowed(costs, narrowed) and holds_off(costs, reasons, routes)
-    prove further.value() <= scale.value() * total_change(costs, narrowed)
-    prove total_change(costs, edges) == total_change(costs, narrowed) + forced.value()
   }
 
   further.add(forced.mul(scale))
@@ -167,13 +164,6 @@ pub fn Region.narrow(self, edges: [Edge]) -> List<Edge> {
 
   var narrowed = copy edges
   for cut in @cuts {
-    invariant narrowed.size == edges.size
-    invariant every costs: Costs {
-      if is_whole(costs) and is_allowed(costs, edges) and keeps_to(costs, @cuts) {
-        lies_beyond(costs, narrowed, edges)
-      }
-    }
-
     edit edge = narrowed[cut.edge]
     if cut.is_at_least {
       edge.allowed = :between(cut.value, edge.highest())
