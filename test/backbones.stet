@@ -11,11 +11,11 @@ import routeweights { Edge, Effort, Path, default_effort, solve, solve_whole }
 import tasks
 import ./audit { audit, audit_whole }
 
-data Backbone { edges: List<Edge>, routes: List<Path>, hidden_change: Int }
+pub data Backbone { edges: List<Edge>, routes: List<Path>, hidden_change: Int }
 
 data Site { x: F64, y: F64 }
 
-data Standing { total: Int, floor: Int }
+pub data Standing { total: Int, floor: Int }
 
 fn main() {
   numbers = Env.args().map(argument => argument.to_int() else panic("each argument is a number"))
@@ -27,20 +27,23 @@ fn main() {
         for cost in [0, 10] { settle_closely(backbone(seed, 150, cost)) }
       }
 
-      // This is the first that the default effort doesn't settle, so all of that effort is spent.
-      hard = backbone(22, 150, 10)
-      never_worsens([tried(hard, 3_000_000), tried(hard, 10_000_000), settle_closely(hard)])
+      // slow/full_effort.stet takes this one on to the default effort.
+      hard = hard_backbone()
+      never_worsens([3_000_000, 10_000_000, 30_000_000].map(effort => tried(hard, effort)))
     }
     else => panic("give three or four arguments, or none")
   }
 }
+
+// This is the first that the default effort doesn't settle, so all of that effort is spent.
+pub fn hard_backbone() -> Backbone { backbone(22, 150, 10) }
 
 fn survey(sites: Size, cost: Int, count: Int, effort: Effort) {
   for seed in 0..count { _ = tried(backbone(seed, sites, cost), effort) }
 }
 
 // The default effort has to come within 2% of the floor, in under a minute.
-fn settle_closely(problem: Backbone) -> ignorable Standing? {
+pub fn settle_closely(problem: Backbone) -> ignorable Standing? {
   found = tasks.isolated(
     limits: tasks.Limits { cpu: :total(60s) },
     () => tried(problem, default_effort),
@@ -55,7 +58,7 @@ fn settle_closely(problem: Backbone) -> ignorable Standing? {
   found
 }
 
-fn never_worsens(steps: [Standing?]) {
+pub fn never_worsens(steps: [Standing?]) {
   for at in 1..steps.size {
     before = steps[at - 1] else continue
     if not (steps[at] is some(after)
@@ -67,7 +70,7 @@ fn never_worsens(steps: [Standing?]) {
 }
 
 // Returns none if the effort leaves it undecided.
-fn tried(problem: Backbone, effort: Effort) -> Standing? {
+pub fn tried(problem: Backbone, effort: Effort) -> Standing? {
   (edges, routes) = (problem.edges, problem.routes)
   started = Clock.monotonic()
   outcome = solve_whole(edges, routes, effort)
