@@ -128,7 +128,7 @@ src/rules.stet defines the terms, without calling the code that they judge. The 
 These are only tested:
 - That the search always ends, with an answer that passes the checks. It's compared with trying every cost on tiny networks, and with trying every path on small ones. It's also run on larger ones that are full of ties or have huge costs, where test/audit.stet goes over the rivals and limits with arithmetic of its own.
 - That more effort never gives a worse answer, and that enough settles the problem. Whole costs are compared with trying every cost on tiny networks, and followed from an effort of 0 until they're settled on small ones.
-- That the default effort settles a dozen edges with costs up to 20, and comes within 2% on a backbone of 150 sites.
+- That the default effort settles a dozen edges with costs up to 20, and comes within 2% on a backbone of 150 sites. The one that spends all of that effort is in slow/full_effort.stet, which is run by hand.
 - That `solve_whole` passes on the very conflict or fractions that `solve` gives, and returns its costs if they're whole. So it too changes nothing if every lead is met.
 - That a rival takes just one detour from its route, and isn't named twice for one change or conflict.
 - That fractions are in lowest terms.
@@ -152,7 +152,7 @@ Routes that are already shortest take a few searches for each start, so thousand
 To put a limit on the time, call `solve` inside `tasks.isolated`, as test/growth.stet does.
 
 ### Whole costs
-These are backbones from test/backbones.stet, on one core. Each has as many routes as sites, all with a lead of 1. The gap is how far the total is above the floor, and it's 0 for those that are settled. Every one got whole costs, and those of 150 sites took under 20 MB.
+These are backbones from test/backbones.stet, on one core. Each has as many routes as sites, all with a lead of 1. The gap is how far the total is above the floor, and it's 0 for those that are settled. Every one got whole costs, and those of 150 sites took under 25 MB.
 
 | Sites | Links | Current costs | Effort | Settled | Worst gap | Median time | Worst time | Arguments |
 |-:|-:|-|-|-:|-:|-:|-:|-|
