@@ -1,14 +1,15 @@
 # Notes
 
 ## Open questions
-- **Does "a dozen edges with costs up to 20" limit the ranges too?** I took it to. Drawn networks of
-  that size are settled with ranges up to 65,535 as well, but one that's built to defeat the search
-  might not be.
-- **Which ring does case 8 mean?** I joined the sites in order of their angle from the middle, which
-  gives about 375 links. Joining them from left to right (about 405) or in no order (about 425) is
-  harder, but met the ticket's 2% and its minute in all 63 trials, where every cost was 10.
+- **May a cost that misses the step stay as it is?** I took "every new cost" to mean every cost that
+  changes. So with a step of 5, an edge at 7 stays at 7 or moves to a multiple of 5, and one that's
+  locked at 7 is no obstacle. Rounding it for its own sake would break rules 2, 3 and 6 below. To
+  have every cost in steps, round the current costs before you ask.
 
 ## What must always hold
+Costs are *in steps* if each is a multiple of my step, or is its edge's current cost. The step is 1
+unless I give one, and then they're just whole costs.
+
 1. With the new costs, no other path between the ends of one of my routes comes within that route's
    lead of it, and none is cheaper. A path that visits a node twice can't break a lead.
 2. My locked edges never change, and every cost stays in its range.
@@ -17,16 +18,18 @@
    for whole costs.
 5. I'm told of a conflict only when no allowed costs meet all of my leads, and whatever the effort.
 6. Every change names at least one rival path, and each would break its route's lead if that change
-   were undone, even in part. For whole costs, each would if the change were taken back by 1.
+   were undone, even in part. For costs in steps, each would if the change were taken back by one
+   step, or in full.
 7. Loosening limits that a conflict doesn't name never ends it. Loosening one that it names, in the
    direction that it names, brings my routes nearer to their leads over its rivals.
-8. If I ask for whole costs and get them, they're all whole, and no whole costs that meet the leads
-   change less than the floor. The floor is never below the smallest fractional total.
-9. I'm told that no whole costs would do only when that's true.
-10. If the best fractional costs that are found are already whole, I get them at any effort.
+8. If I ask for whole costs and get them, they're all whole, and every new cost is a multiple of my
+   step. No costs in steps that meet the leads change less than the floor. The floor is never below
+   the smallest fractional total.
+9. I'm told that no costs in steps would do only when that's true.
+10. If the best fractional costs that are found are already in steps, I get them at any effort.
 11. The same call always gives the same answer. More effort never gives a larger total, a lower
     floor, or "undecided" in place of an answer. Enough effort gives the smallest total, or shows
-    that no whole costs would do.
+    that no costs in steps would do.
 
 ## Other rules
 - The total change is the sum of how far each edge's cost moves, up or down.
@@ -43,8 +46,13 @@
 - A report gives the lead that a rival would break, and says "beats" only where the lead is 0.
 - A report calls a whole total the smallest when it equals the floor, and otherwise gives the floor.
   When I asked for whole costs and got none, it doesn't tell me to set the fractional ones.
+- With a step above 1, a report gives the step wherever it would speak of whole costs. If I get no
+  costs to set, it marks each change that misses the step.
 - A conflict doesn't name a limit that only keeps a cost from going below 0, since I can't loosen
   that. If leads contradict each other, it may name no limits at all.
-- The effort can't be negative. At 0, I get whole costs only if the best fractional ones are whole.
-- At the default effort, a dozen edges with costs up to 20 are settled exactly. A backbone of 150
-  sites and 150 routes gets whole costs within 2% of the floor, in under a minute.
+- The effort can't be negative. At 0, I get costs only if the best fractional ones are in steps.
+- A step below 1 isn't accepted. Ranges and leads needn't be multiples of the step.
+- At the default effort, a dozen edges with costs and ranges up to 20 are settled exactly. A
+  backbone of 150 sites and 150 routes gets whole costs within 2% of the floor, in under a minute.
+  So does one of 60 sites and 60 routes, with every cost at 10, and a step and leads of 5.
+- A backbone's ring joins its sites in order of their angle from the middle.
