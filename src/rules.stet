@@ -124,6 +124,15 @@ pub spec fn is_least_change(costs: Costs, edges: [Edge], routes: [Path]) -> Bool
 
 pub spec fn is_whole(costs: Costs) -> Bool { costs.denominator.value() == 1 }
 
+pub spec fn is_rung(cost: Int, edge: Edge, step: Int) -> Bool {
+  cost == edge.cost or (step > 0 and cost % step == 0)
+}
+
+// The costs are whole, and each one that has moved is a multiple of the step.
+pub spec fn is_in_steps(costs: Costs, edges: [Edge], step: Int) -> Bool {
+  is_whole(costs) and every index, edge in edges { is_rung(price(costs, index), edge, step) }
+}
+
 // No whole costs that favor the routes are a smaller total change than this.
 pub spec fn is_floor(amount: Int, edges: [Edge], routes: [Path]) -> Bool {
   every costs: Costs {
