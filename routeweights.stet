@@ -19,6 +19,7 @@ import ./src/rules {
   favors, is_best_adjustment, is_consistent, is_floor, is_sound_adjustment, is_sound_conflict,
   is_to_blame, is_valid_input, is_whole, is_within_reach, total_change,
 }
+import ./src/rungs
 import ./src/whole
 
 pub type Positive = fraction.Positive
@@ -72,7 +73,7 @@ pub fn solve_whole(edges: [Edge], routes: [Path], effort: Effort = default_effor
   claim if fails InputError(error) { is_to_blame(error, edges, routes) }
   claim if succeeds and result is :whole(found) {
     is_whole(found.adjustment.costs)
-      and is_sound_adjustment(found.adjustment, edges, routes)
+      and is_sound_adjustment(found.adjustment, edges, routes, 1)
       and is_floor(found.floor.value(), edges, routes)
       and is_within_reach(found.floor.value(), edges, routes)
   }
@@ -109,7 +110,7 @@ pub fn solve_whole(edges: [Edge], routes: [Path], effort: Effort = default_effor
   if adjustment.costs.denominator.to_int() != 1 { panic("the search's costs are whole") }
   if floor.compare(least) < 0 { panic("the floor is at least the fractional total") }
 
-  confirm(adjustment, edges, routes)
+  confirm(adjustment, edges, routes, 1)
   :whole(WholeAdjustment { adjustment, floor })
 }
 
@@ -125,8 +126,8 @@ fn confirmed(take proposal: fitting.Proposal, edges: [Edge], routes: [Path]) -> 
         panic("the solver's change is the smallest")
       }
 
-      adjustment = outcome.adjustment(edges, routes, fit.costs, fit.reasons)
-      confirm(adjustment, edges, routes)
+      adjustment = outcome.adjustment(edges, routes, fit.costs, fit.reasons, 1)
+      confirm(adjustment, edges, routes, 1)
       :adjusted(adjustment)
     }
     :impossible(found) => {
@@ -136,15 +137,15 @@ fn confirmed(take proposal: fitting.Proposal, edges: [Edge], routes: [Path]) -> 
   }
 }
 
-fn confirm(adjustment: Adjustment, edges: [Edge], routes: [Path]) {
+fn confirm(adjustment: Adjustment, edges: [Edge], routes: [Path], step: rungs.Step) {
   proved require is_consistent(adjustment, edges)
-  claim is_sound_adjustment(adjustment, edges, routes)
+  claim is_sound_adjustment(adjustment, edges, routes, step)
 
   if not confirms_favor(adjustment.costs, edges, routes) {
     panic("the solver's costs favor the routes")
   }
 
-  if not confirms_rivals(adjustment, edges, routes) {
+  if not confirms_rivals(adjustment, edges, routes, step) {
     panic("each change names rivals that forced it")
   }
 }

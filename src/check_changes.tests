@@ -13,7 +13,7 @@ const forks: List<Edge> = [
   road("Y", "B", 4),
 ]
 
-fn accepts(new_costs: [Int], edge: Size, rivals: [Str], route: Size = 0) -> Bool {
+fn accepts(new_costs: [Int], edge: Size, rivals: [Str], route: Size = 0, step: Step = 1) -> Bool {
   one = Integer.from_int(1)
   costs = Costs { numerators: new_costs.map(n => Integer.from_int(n)), denominator: one }
   change = Change {
@@ -25,7 +25,7 @@ fn accepts(new_costs: [Int], edge: Size, rivals: [Str], route: Size = 0) -> Bool
 
   total_change = Fraction(costs.scaled_change(forks), one)
   adjustment = Adjustment { costs, total_change, changes: [change] }
-  confirms_rivals(adjustment, forks, routes_through(forks, ["S A B"]))
+  confirms_rivals(adjustment, forks, routes_through(forks, ["S A B"]), step)
 }
 
 test "a rival that ties accounts for a rise on its path, or a fall on the route" {
@@ -54,4 +54,15 @@ test "a rival is rejected if the change helped it, or nothing changed" {
 test "a rival has to join the ends of a route that exists" {
   expect not accepts([1, 8, 7, 2, 4, 4], 2, ["A X B"])
   expect not accepts([1, 8, 6, 2, 4, 4], 2, ["S A X B"], route: 1)
+}
+
+test "with a step, a rival may lose by less than that step" {
+  expect accepts([1, 9, 10, 2, 4, 5], 2, ["S A X B"], step: each(4, 5, 10))
+  expect not accepts([1, 9, 10, 2, 4, 5], 2, ["S A X B"], step: each(1, 3))
+}
+
+test "with a step, a rival is still rejected if it wins, or would lose without the change" {
+  expect not accepts([1, 9, 5, 2, 4, 5], 2, ["S A X B"], step: 5)
+  expect accepts([1, 9, 5, 6, 4, 5], 2, ["S A X B"], step: 5)
+  expect not accepts([1, 9, 5, 7, 4, 5], 2, ["S A X B"], step: 5)
 }

@@ -6,6 +6,7 @@ import ./fraction { Fraction, round_up }
 import ./network { Edge, Path }
 import ./reasons { Reason, loads }
 import ./rivals { Rival }
+import ./rungs { Step }
 import ./rules {
   describes, is_apt, is_consistent, is_in_the_way, is_rising, lists_its_limits, net_excess,
   total_change,
@@ -34,7 +35,8 @@ pub fn WholeAdjustment.is_smallest(self) -> Bool {
 pub data Adjustment { costs: Costs, total_change: Fraction, changes: List<Change> }
 
 // Under the new costs, each rival costs just its route's lead more than that route, and would break
-// the lead if this edge's cost went any of the way back.
+// the lead if this edge's cost went any of the way back. With a step above 1, it may cost a little
+// more, and would break the lead if the cost went back by one step, or all the way.
 pub data Change { edge: Size, old_cost: Int, new_cost: Fraction, rivals: List<Rival> }
 
 // Count each reason as many times as its weight. The routes and their leads then come to more in
@@ -52,6 +54,7 @@ pub fn adjustment(
   routes: [Path],
   take costs: Costs,
   reasons: [Reason],
+  step: Step,
 ) -> Adjustment {
   claim identical(result.costs, old costs) and is_consistent(result, edges)
 
@@ -59,9 +62,8 @@ pub fn adjustment(
   for index, edge in edges {
     invariant every change in changes { change.edge < index and describes(change, costs, edges) }
 
-    direction = costs.numerators[index].compare(costs.denominator.mul_int(edge.cost))
-    if direction == 0 { continue }
-    rivals = rivals_pushing(index, direction, routes, reasons)
+    if costs.numerators[index].compare(costs.denominator.mul_int(edge.cost)) == 0 { continue }
+    rivals = rivals_forcing(index, costs, edges, routes, reasons, step)
     changes.push(Change {
       edge: index,
       old_cost: edge.cost,
@@ -83,17 +85,26 @@ pub fn rounded_change(costs: Costs, edges: [Edge]) -> Integer {
   round_up(Fraction { numerator: costs.scaled_change(edges), denominator: costs.denominator })
 }
 
-// A rival pushes up the edges that only it takes, and pushes down those that only its route takes.
-pub fn rivals_pushing(
+// Returns the rivals that would win if the edge's cost went back by a step, or by all of a change
+// that's less than one. A rival pushes up the edges that only it takes, and pushes down those that
+// only its route takes.
+pub fn rivals_forcing(
   edge: Size,
-  direction: Int,
+  costs: Costs,
+  edges: [Edge],
   routes: [Path],
   reasons: [Reason],
+  step: Step,
 ) -> List<Rival> {
+  change = costs.numerators[edge].sub(costs.denominator.mul_int(edges[edge].cost))
   reasons.filter_map(reason => {
     (on_route, on_rival) =
       (routes[reason.rival.route].edges.has(edge), reason.rival.path.edges.has(edge))
-    if on_rival != on_route and on_rival == (direction > 0) { reason.rival } else { none }
+    if on_rival == on_route or on_rival == change.negative { return none }
+    spare = reason.rival.shortfall(routes, costs).neg()
+    is_close =
+      spare.compare(costs.denominator.mul_int(step)) < 0 and spare.compare(change.abs()) < 0
+    if is_close { reason.rival } else { none }
   })
 }
 

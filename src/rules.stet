@@ -214,25 +214,39 @@ pub spec fn differ_only_at(a: Costs, b: Costs, edge: Int) -> Bool {
   every other: Size { other == edge or rise(a, b, other) == 0 }
 }
 
-// The other costs take back some or all of this edge's change, and are otherwise the same.
-pub spec fn undoes(other: Costs, costs: Costs, edges: [Edge], edge: Int) -> Bool {
+// The other costs take back all of this edge's change, or more of it than step - 1, and are
+// otherwise the same. So a whole step counts, and with a step of 1, any part does.
+pub spec fn undoes(other: Costs, costs: Costs, edges: [Edge], edge: Int, step: Int) -> Bool {
+  if not 0 <= edge < edges.size { return false }
+  (parts, other_parts) = (costs.denominator.value(), other.denominator.value())
+  has_risen = price(costs, edge) > edges[edge].cost * parts
+  back = if has_risen { -rise(costs, other, edge) } else { rise(costs, other, edge) }
   differ_only_at(costs, other, edge)
-    and movement(other, edges, edge) * costs.denominator.value()
-      < movement(costs, edges, edge) * other.denominator.value()
+    and (back > (step - 1) * parts * other_parts
+      or back >= movement(costs, edges, edge) * other_parts)
 }
 
-// The route has just its lead over the rival, which would win if any part of this edge's change
-// were undone.
-pub spec fn forces(rival: Rival, edge: Int, costs: Costs, edges: [Edge], routes: [Path]) -> Bool {
-  is_real(rival, edges, routes) and shortfall(rival, routes, costs) == 0 and every other: Costs {
-    if undoes(other, costs, edges, edge) { shortfall(rival, routes, other) > 0 }
-  }
+// The route has its lead over the rival with no more than step - 1 to spare, and would lose it if
+// this edge's change were undone.
+pub spec fn forces(
+  rival: Rival,
+  edge: Int,
+  costs: Costs,
+  edges: [Edge],
+  routes: [Path],
+  step: Int,
+) -> Bool {
+  is_real(rival, edges, routes)
+    and 0 <= -shortfall(rival, routes, costs) <= (step - 1) * costs.denominator.value()
+    and every other: Costs {
+      if undoes(other, costs, edges, edge, step) { shortfall(rival, routes, other) > 0 }
+    }
 }
 
-pub spec fn is_explained(adjustment: Adjustment, edges: [Edge], routes: [Path]) -> Bool {
+pub spec fn is_explained(adjustment: Adjustment, edges: [Edge], routes: [Path], step: Int) -> Bool {
   every change in adjustment.changes {
     change.rivals.size > 0 and every rival in change.rivals {
-      forces(rival, change.edge, adjustment.costs, edges, routes)
+      forces(rival, change.edge, adjustment.costs, edges, routes, step)
     }
   }
 }
@@ -313,15 +327,20 @@ pub spec fn is_decisive(conflict: Conflict, edges: [Edge], routes: [Path]) -> Bo
 }
 
 // All that's promised of any adjustment, whether or not it's the smallest.
-pub spec fn is_sound_adjustment(adjustment: Adjustment, edges: [Edge], routes: [Path]) -> Bool {
+pub spec fn is_sound_adjustment(
+  adjustment: Adjustment,
+  edges: [Edge],
+  routes: [Path],
+  step: Int,
+) -> Bool {
   favors(adjustment.costs, edges, routes)
     and (every route in routes { is_shortest(route, edges, adjustment.costs) })
     and is_consistent(adjustment, edges)
-    and is_explained(adjustment, edges, routes)
+    and is_explained(adjustment, edges, routes, step)
 }
 
 pub spec fn is_best_adjustment(adjustment: Adjustment, edges: [Edge], routes: [Path]) -> Bool {
-  is_sound_adjustment(adjustment, edges, routes)
+  is_sound_adjustment(adjustment, edges, routes, 1)
     and is_least_change(adjustment.costs, edges, routes)
 }
 

@@ -5,21 +5,22 @@ import ./network { Edge, Path }
 import ./reasons { Reason }
 import ./rivals { Rival }
 import ./rules {
-  differ_only_at, excess, shortfall, length, price, net_excess, rise, times_taken, undoes,
+  differ_only_at, excess, shortfall, length, movement, price, net_excess, rise, times_taken, undoes,
   weighted_shortfall,
 }
 
-pub proof fn undoing_breaks_a_tie(
+pub proof fn undoing_uses_up_the_spare(
   rival: Rival,
   routes: [Path],
   costs: Costs,
   other: Costs,
   edges: [Edge],
   edge: Int,
+  step: Int,
 ) {
-  require 0 <= edge < edges.size,
-    undoes(other, costs, edges, edge),
-    shortfall(rival, routes, costs) == 0
+  require 0 <= edge < edges.size, undoes(other, costs, edges, edge, step)
+  require 0 <= -shortfall(rival, routes, costs) <= (step - 1) * costs.denominator.value(),
+    -shortfall(rival, routes, costs) < movement(costs, edges, edge)
   require if price(costs, edge) > edges[edge].cost * costs.denominator.value() {
     excess(rival, routes, edge) < 0
   } else {
@@ -29,21 +30,6 @@ pub proof fn undoing_breaks_a_tie(
   claim shortfall(rival, routes, other) > 0
 
   shortfall_follows_one_edge(rival, routes, costs, other, edge)
-  nearer_is_back(
-    price(costs, edge),
-    costs.denominator.value(),
-    price(other, edge),
-    other.denominator.value(),
-    edges[edge].cost,
-  )
-}
-
-// If b / b_parts is nearer to `origin` than a / a_parts is, then it lies in the origin's direction.
-proof fn nearer_is_back(a: Int, a_parts: Int, b: Int, b_parts: Int, origin: Int) {
-  require a_parts > 0, b_parts > 0
-  require max(b - origin * b_parts, origin * b_parts - b) * a_parts
-    < max(a - origin * a_parts, origin * a_parts - a) * b_parts
-  claim if a > origin * a_parts { b * a_parts < a * b_parts } else { b * a_parts > a * b_parts }
 }
 
 pub proof fn weighted_shortfall_follows_one_edge(

@@ -5,59 +5,64 @@ import big { Integer }
 import ./costs { Costs }
 import ./fitting { Fit, Fitter }
 import ./network { Edge, Path }
-import ./outcome { Adjustment, adjustment, rivals_pushing }
+import ./outcome { Adjustment, adjustment, rivals_forcing }
 import ./reasons { Reason }
 import ./rivals { Rival }
+import ./rungs { Step, rung_at_least, rung_at_most }
 import ./rules { is_consistent }
 
-// The fit's costs have to be whole, and favor the routes. Two costs could take turns to go back by
-// 1 for a very long time, so it returns none if the fitter's work reaches the limit first.
+// The fit's costs have to be in steps, and favor the routes. Two costs could take turns to go back
+// a step for a very long time, so it returns none if the fitter's work reaches the limit first.
 pub fn trim(
   edit fitter: Fitter,
   take fit: Fit,
   edges: [Edge],
   routes: [Path],
+  step: Step,
   work_limit: Int,
 ) -> Adjustment? {
   claim if result is some(trimmed) { is_consistent(trimmed, edges) }
 
-  // Each of the reasons is a rival that's just its route's lead behind.
   var costs = take fit.costs, reasons = take fit.reasons
   loop {
     var has_moved = false
     for index, edge in edges {
       before = copy costs.numerators[index]
       direction = before.sub_int(edge.cost).sign()
-      if direction == 0 or not rivals_pushing(index, direction, routes, reasons).is_empty() {
+      if direction == 0
+          or not rivals_forcing(index, costs, edges, routes, reasons, step).is_empty() {
         continue
       }
 
       if fitter.work() >= work_limit { return none }
 
       costs.numerators[index] = Integer.from_int(edge.cost)
-      if push_until_met(edit fitter, edit costs, index, direction, routes) is some(rival) {
+      if push_until_met(edit fitter, edit costs, index, direction, edges, routes, step)
+          is some(rival) {
         reasons.push(Reason { rival, weight: Integer.from_int(1) })
       }
 
       if costs.numerators[index] != before {
-        reasons.retain(reason => reason.rival.shortfall(routes, costs).is_zero())
+        reasons.retain(reason => reason.rival.shortfall(routes, costs).add_int(step).sign() > 0)
         has_moved = true
       }
     }
 
     // One cost that goes back may free another.
-    if not has_moved { return adjustment(edges, routes, costs, reasons) }
+    if not has_moved { return adjustment(edges, routes, costs, reasons, step) }
   }
 }
 
-// Moves one cost just far enough to meet every lead, which some move in that direction has to do.
+// Moves one cost to the first rung that meets every lead, which one in that direction has to do.
 // Returns the rival that called for the most, or none if the cost needn't move.
 fn push_until_met(
   edit fitter: Fitter,
   edit costs: Costs,
   edge: Size,
   direction: Int,
+  edges: [Edge],
   routes: [Path],
+  step: Step,
 ) -> Rival? {
   var last: Rival? = none
   loop {
@@ -66,7 +71,16 @@ fn push_until_met(
     for rival in take winners {
       shortfall = rival.shortfall(routes, costs)
       if shortfall.sign() <= 0 { continue }
-      costs.numerators[edge] = costs.numerators[edge].add(shortfall.mul_int(direction))
+      pushed = costs.numerators[edge].add(shortfall.mul_int(direction))
+      needed = pushed.to_int() else panic("a cost is within its range")
+      costs.numerators[edge] = Integer.from_int(
+        if direction > 0 {
+          rung_at_least(needed, edges[edge], step)
+        } else {
+          rung_at_most(needed, edges[edge], step)
+        }
+      )
+
       last = rival
     }
   }

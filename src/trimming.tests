@@ -3,17 +3,23 @@ import ./check_costs { confirms_favor }
 import ./network { Allowed }
 import ./samples { bypass, length, others, road, routes_through, sample, street }
 
-fn trimmed(edges: [Edge], routes: [Path], ints: [Int], work_limit: Int = 1_000_000) -> Adjustment? {
+fn trimmed(edges: [Edge], routes: [Path], ints: [Int], step: Step = 1) -> Adjustment? {
   one = Integer.from_int(1)
   costs = Costs { numerators: ints.map(n => Integer.from_int(n)), denominator: one }
   var fitter = Fitter(edges, routes)
-  trim(edit fitter, Fit { costs, reasons: [], scale: one }, edges, routes, work_limit)
+  trim(edit fitter, Fit { costs, reasons: [], scale: one }, edges, routes, step, 1_000_000)
 }
 
 test "a change goes back as far as the lead allows, which may be all the way" {
   lead = each(0, 3)
   found = trimmed(bypass(), routes_through(bypass(), ["A B"], lead), [4, 2, 9])
   expect found?.costs.to_ints() == [4, 2, 2 + lead]
+}
+
+test "a change goes back only as far as a rung, which may be its current cost" {
+  (lead, cost) = each((0, 2), (1, 4), (2, 4), (3, 8))
+  found = trimmed(bypass(), routes_through(bypass(), ["A B"], lead), [4, 2, 8], step: 4)
+  expect found?.costs.to_ints() == [4, 2, cost]
 }
 
 test "a change that goes back may free an earlier one" {
@@ -32,10 +38,10 @@ test "costs that can only take turns to go back are given up on at the limit" {
 }
 
 test "trimmed costs still favor the routes, are no further off, and have their rivals" {
-  seed = each(0..500)
+  (seed, step) = (each(0..500), each(1, 2, 5))
   (network, drawn) = (sample(seed, 5, 12, 9), sample(seed + 500, 5, 12, 9))
   edges = network.edges.map(edge => Edge { ..edge, allowed: :between(0, 9) })
-  ints = drawn.edges.map(edge => edge.cost)
+  ints = drawn.edges.map(edge => edge.cost - edge.cost % step)
 
   // Each route is given the largest lead that it has under the drawn costs, less 0, 1 or 2.
   routes = network.routes.filter_map(route => {
@@ -44,9 +50,10 @@ test "trimmed costs still favor the routes, are no further off, and have their r
     if lead >= 0 { Path { ..route, lead } } else { none }
   })
 
-  found = trimmed(edges, routes, ints) else panic("the limit is ample")
-  expect confirms_favor(found.costs, edges, routes) and confirms_rivals(found, edges, routes)
+  found = trimmed(edges, routes, ints, step) else panic("the limit is ample")
+  expect confirms_favor(found.costs, edges, routes) and confirms_rivals(found, edges, routes, step)
   expect found.costs.to_ints() is some(costs) and every index, edge in edges {
     min(edge.cost, ints[index]) <= costs[index] <= max(edge.cost, ints[index])
+      and (costs[index] == edge.cost or costs[index] % step == 0)
   }
 }

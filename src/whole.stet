@@ -52,7 +52,7 @@ pub fn search(edit frontier: Frontier, edit fitter: Fitter, effort: Int) -> Adju
       frontier.split(cut)
       depth += 1
     } else {
-      best = trim(edit fitter, fit, edges, routes, work_limit) else break
+      best = trim(edit fitter, fit, edges, routes, 1, work_limit) else break
     }
   }
 
