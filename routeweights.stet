@@ -17,7 +17,7 @@ import ./src/report as wording
 import ./src/rivals
 import ./src/rules {
   favors, is_best_adjustment, is_consistent, is_floor, is_sound_adjustment, is_sound_conflict,
-  is_to_blame, is_valid_input, is_whole, is_within_reach, total_change,
+  is_to_blame, is_valid_input, is_in_steps, is_within_reach, total_change,
 }
 import ./src/rungs
 import ./src/whole
@@ -42,6 +42,9 @@ pub type Obstacle = outcome.Obstacle
 pub type WholeOutcome = outcome.WholeOutcome
 pub type WholeAdjustment = outcome.WholeAdjustment
 
+// Every cost that `solve_whole` changes becomes a multiple of this.
+pub type Step = rungs.Step
+
 // How many steps of work the search for whole costs may take, beyond finding the fractional ones.
 pub type Effort = Int where it >= 0
 
@@ -65,16 +68,20 @@ pub fn solve(edges: [Edge], routes: [Path]) -> Outcome fails InputError {
   confirmed(fitter.propose(edges, routes), edges, routes)
 }
 
-// Like `solve`, but every new cost has to be whole. If the best costs have fractions, it searches
-// on until the question is settled or the effort runs out.
-pub fn solve_whole(edges: [Edge], routes: [Path], effort: Effort = default_effort) -> WholeOutcome
-    fails InputError {
+// Like `solve`, but every cost that changes has to become a multiple of the step. If the best costs
+// miss it, it searches on until the question is settled or the effort runs out.
+pub fn solve_whole(
+  edges: [Edge],
+  routes: [Path],
+  effort: Effort = default_effort,
+  step: Step = 1,
+) -> WholeOutcome fails InputError {
   claim succeeds == is_valid_input(edges, routes)
   claim if fails InputError(error) { is_to_blame(error, edges, routes) }
   claim if succeeds and result is :whole(found) {
-    is_whole(found.adjustment.costs)
-      and is_sound_adjustment(found.adjustment, edges, routes, 1)
-      and is_floor(found.floor.value(), edges, routes)
+    is_in_steps(found.adjustment.costs, edges, step)
+      and is_sound_adjustment(found.adjustment, edges, routes, step)
+      and is_floor(found.floor.value(), edges, routes, step)
       and is_within_reach(found.floor.value(), edges, routes)
   }
 
@@ -83,12 +90,13 @@ pub fn solve_whole(edges: [Edge], routes: [Path], effort: Effort = default_effor
   }
 
   claim if succeeds and result is :needs_fractions(adjustment) {
-    is_best_adjustment(adjustment, edges, routes)
-      and every other: Costs { not (is_whole(other) and favors(other, edges, routes)) }
+    is_best_adjustment(adjustment, edges, routes) and every other: Costs {
+      not (is_in_steps(other, edges, step) and favors(other, edges, routes))
+    }
   }
 
   claim if succeeds and result is :undecided(adjustment) {
-    is_best_adjustment(adjustment, edges, routes) and not is_whole(adjustment.costs)
+    is_best_adjustment(adjustment, edges, routes) and not is_in_steps(adjustment.costs, edges, step)
   }
 
   network.validate(edges, routes)
@@ -99,18 +107,21 @@ pub fn solve_whole(edges: [Edge], routes: [Path], effort: Effort = default_effor
   }
 
   least = outcome.rounded_change(fractional.costs, edges)
-  if fractional.costs.denominator.to_int() == 1 {
+  if rungs.are_in_steps(fractional.costs, edges, step) {
     return :whole(WholeAdjustment { adjustment: fractional, floor: least })
   }
 
-  var regions = frontier.Frontier(edges, routes)
+  var regions = frontier.Frontier(edges, routes, step)
   best = whole.search(edit regions, edit fitter, effort)
   floor = regions.floor() else return :needs_fractions(fractional)
   adjustment = best else return :undecided(fractional)
-  if adjustment.costs.denominator.to_int() != 1 { panic("the search's costs are whole") }
+  if not rungs.are_in_steps(adjustment.costs, edges, step) {
+    panic("the search's costs are in steps")
+  }
+
   if floor.compare(least) < 0 { panic("the floor is at least the fractional total") }
 
-  confirm(adjustment, edges, routes, 1)
+  confirm(adjustment, edges, routes, step)
   :whole(WholeAdjustment { adjustment, floor })
 }
 
@@ -137,7 +148,7 @@ fn confirmed(take proposal: fitting.Proposal, edges: [Edge], routes: [Path]) -> 
   }
 }
 
-fn confirm(adjustment: Adjustment, edges: [Edge], routes: [Path], step: rungs.Step) {
+fn confirm(adjustment: Adjustment, edges: [Edge], routes: [Path], step: Step) {
   proved require is_consistent(adjustment, edges)
   claim is_sound_adjustment(adjustment, edges, routes, step)
 

@@ -1,44 +1,55 @@
-// Chooses where to split a region. Splitting first at the costs that are dear to make whole raises
+// Chooses where to split a region. Splitting first at the costs that are dear to round raises
 // the floor sooner, and leaves the cheap ones to absorb what's left. This only guides the search.
 
 import ./costs { Costs }
 import ./fraction { Fraction }
 import ./frontier { Cut }
 import ./network { Edge }
+import ./rungs { Step, rung_at_least, rung_at_most }
 
-// For each edge, how much its cuts have raised the bound so far, on either side.
-pub type History { at_most: List<Mean>, at_least: List<Mean> }
+// For each edge, by how many steps its cuts have raised the bound so far, on either side.
+pub type History { step: Step, at_most: List<Mean>, at_least: List<Mean> }
 
 // It starts with a guess, which counts for half of one cut.
 data Mean { sum: F64 = 0.25, count: F64 = 0.5 }
 
-pub fn History.new(edge_count: Size) -> History {
-  History { at_most: List.filled(edge_count, Mean {}), at_least: List.filled(edge_count, Mean {}) }
+pub fn History.new(edge_count: Size, step: Step) -> History {
+  History {
+    step,
+    at_most: List.filled(edge_count, Mean {}),
+    at_least: List.filled(edge_count, Mean {}),
+  }
 }
 
 pub fn History.record(edit self, cut: Cut, rise: Fraction) {
   edit mean = if cut.is_at_least { @at_least[cut.edge] } else { @at_most[cut.edge] }
-  mean.sum += rough(rise)
+  mean.sum += rough(rise) / F64(@step)
   mean.count += 1.0
 }
 
-// Returns a cut that rounds one cost to the nearest whole number, or none if they're all whole.
+// Returns a cut that rounds one cost to its nearest rung, or none if they're all in steps.
 // Edges with no cut yet come first, or a few could pass a half among themselves and starve the
 // rest.
 pub fn History.choose_cut(self, costs: Costs, edges: [Edge], cuts: [Cut]) -> Cut? {
   var best: Cut? = none, best_score = (false, 0.0)
   for edge, numerator in costs.numerators {
     division = numerator.div_rem_floor(costs.denominator) else panic("a denominator is positive")
-    if division.remainder.is_zero() { continue }
-    part = rough(Fraction { numerator: division.remainder, denominator: copy costs.denominator })
+    whole = division.quotient.to_int() else panic("a cost is within its range")
+    below = rung_at_most(whole, edges[edge], @step)
+    if below == whole and division.remainder.is_zero() { continue }
+    above = rung_at_least(whole + 1, edges[edge], @step)
+    part = rough(Fraction {
+      numerator: numerator.sub(costs.denominator.mul_int(below)),
+      denominator: costs.denominator.mul_int(above - below),
+    })
+
     promise = part * (1.0 - part) * @at_most[edge].value() * @at_least[edge].value()
     score = (not cuts.any(cut => cut.edge == edge), promise)
     if best is not none and score <= best_score { continue }
 
     // A half is rounded away from the current cost, which is the way that its rivals push it.
-    below = division.quotient.to_int() else panic("a cost is within its range")
     is_at_least = part > 0.5 or (part == 0.5 and below >= edges[edge].cost)
-    best = Cut { edge, is_at_least, value: if is_at_least { below + 1 } else { below } }
+    best = Cut { edge, is_at_least, value: if is_at_least { above } else { below } }
     best_score = score
   }
 

@@ -1,15 +1,17 @@
-// Keeps the books of the search for whole costs: the regions in which they could still lie, and the
-// least change in each. This is proved, and trusts neither the solver nor the search. Whatever the
-// search does, it can't lose any whole costs that favor the routes, or overstate their change.
+// Keeps the books of the search for costs in steps: the regions in which they could still lie, and
+// the least change in each. This is proved, and trusts neither the solver nor the search. Whatever
+// the search does, it can't lose any such costs that favor the routes, or overstate their change.
 
 import big { Integer }
 import ./check_reasons { are_sound, lower_bound }
 import ./costs { Costs }
 import ./fraction { Fraction, round_up }
-import ./network { Edge, Path }
+import ./network { Allowed, Edge, Path }
 import ./reasons { Reason }
+import ./rungs { Step, rung_at_least, rung_at_most }
 import ./rules {
-  favors, holds_off, is_allowed, is_floor, is_whole, movement, permits, price, total_change,
+  favors, holds_off, is_allowed, is_floor, is_in_steps, is_whole, movement, permits, price,
+  total_change,
 }
 
 // An edge's cost is at least this value, or else at most this value.
@@ -23,22 +25,24 @@ pub data Region { cuts: List<Cut>, bound: Fraction }
 pub type Frontier {
   pub readonly edges: List<Edge>,
   pub readonly routes: List<Path>,
+  pub readonly step: Step,
   pub readonly current: Region?,
   waiting: Heap<Region>,
 }
   claim every costs: Costs {
-    if is_whole(costs) and favors(costs, @edges, @routes) {
+    if is_in_steps(costs, @edges, @step) and favors(costs, @edges, @routes) {
       (@current is some(region) and holds(region, costs, @edges))
         or any other in @waiting.items() { holds(other, costs, @edges) }
     }
   }
 
 // Starts with all of the allowed costs as the current region.
-pub fn Frontier.new(edges: [Edge], routes: [Path]) -> Frontier {
+pub fn Frontier.new(edges: [Edge], routes: [Path], step: Step) -> Frontier {
   claim identical(result.edges[..], edges) and identical(result.routes[..], routes)
+  claim result.step == step
 
   bound = Fraction { numerator: Integer.from_int(0), denominator: Integer.from_int(1) }
-  Frontier { edges, routes, current: Region { cuts: [], bound }, waiting: Heap() }
+  Frontier { edges, routes, step, current: Region { cuts: [], bound }, waiting: Heap() }
 }
 
 // Makes the region with the lowest bound the current one. There's none if all are ruled out.
@@ -50,14 +54,19 @@ pub fn Frontier.turn_to_lowest(edit self) {
 fn is_lower(a: Region, b: Region) -> Bool { a.bound.minus(b.bound).numerator.negative }
 
 // Splits the current region at the cut. The side that keeps to it stays current, and the other
-// waits. Only fractions lie between them.
+// waits. No rung lies between them.
 pub fn Frontier.split(edit self, cut: Cut) {
   region = @current.take() else panic("there's a current region")
-  value = if cut.is_at_least { cut.value - 1 } else { cut.value + 1 }
+  value = if cut.is_at_least {
+    rung_at_most(cut.value - 1, @edges[cut.edge], @step)
+  } else {
+    rung_at_least(cut.value + 1, @edges[cut.edge], @step)
+  }
+
   other_side = region.with_cut(Cut { edge: cut.edge, is_at_least: not cut.is_at_least, value })
   @current = region.with_cut(cut)
   prove every costs: Costs {
-    if holds(region, costs, @edges) {
+    if is_in_steps(costs, @edges, @step) and holds(region, costs, @edges) {
       (@current is some(side) and holds(side, costs, @edges)) or holds(other_side, costs, @edges)
     }
   }
@@ -79,23 +88,26 @@ fn Region.with_cut(self, cut: Cut) -> Region {
 // Gives the current region the bound that the reasons show, when each counts for weight / scale.
 pub fn Frontier.bound_by(edit self, reasons: [Reason], scale: Integer) {
   region = @current.take() else panic("there's a current region")
-  numerator = scaled_bound(region, reasons, scale, @edges, @routes)
+  numerator = scaled_bound(region, reasons, scale, @edges, @routes, @step)
   @current = Region { ..region, bound: Fraction { numerator, denominator: scale } }
 }
 
 // Drops the current region. The reasons have to show that no costs in it favor the routes.
 pub fn Frontier.rule_out(edit self, reasons: [Reason]) {
   region = @current.take() else panic("there's a current region")
-  if scaled_bound(region, reasons, Integer.from_int(0), @edges, @routes).sign() <= 0 {
+  if scaled_bound(region, reasons, Integer.from_int(0), @edges, @routes, @step).sign() <= 0 {
     panic("the solver's conflict is real")
   }
 }
 
-// Returns the least total change that whole costs could have, or none if there are no such costs.
+// Returns the least total change that costs in steps could have, or none if there are no such
+// costs.
 pub fn Frontier.floor(self) -> Integer? {
-  claim if result is some(floor) { is_floor(floor.value(), @edges, @routes) }
+  claim if result is some(floor) { is_floor(floor.value(), @edges, @routes, @step) }
   claim if result is none {
-    every costs: Costs { not (is_whole(costs) and favors(costs, @edges, @routes)) }
+    every costs: Costs {
+      not (is_in_steps(costs, @edges, @step) and favors(costs, @edges, @routes))
+    }
   }
 
   var lowest = @current.map(region => region.floor())
@@ -124,26 +136,31 @@ pub fn Region.floor(self) -> Integer {
   round_up(@bound)
 }
 
-// Returns a number that scale × the total change of whole costs in the region can't be less than.
+// Returns a number that scale × the total change of the region's costs in steps can't be less than.
 fn scaled_bound(
   region: Region,
   reasons: [Reason],
   scale: Integer,
   edges: [Edge],
   routes: [Path],
+  step: Step,
 ) -> Integer {
   claim every costs: Costs {
-    if is_whole(costs) and favors(costs, edges, routes) and keeps_to(costs, region.cuts) {
+    if is_in_steps(costs, edges, step)
+        and favors(costs, edges, routes)
+        and keeps_to(costs, region.cuts) {
       result.value() <= scale.value() * total_change(costs, edges)
     }
   }
 
   if not are_sound(reasons, edges, routes) { panic("the solver's rivals are real") }
-  narrowed = region.narrow(edges)
+  narrowed = region.narrow(edges, step)
   moved = Costs.current(narrowed)
   (forced, further) = (moved.scaled_change(edges), lower_bound(reasons, scale, narrowed, routes))
   prove every costs: Costs {
-    if is_whole(costs) and favors(costs, edges, routes) and keeps_to(costs, region.cuts) {
+    if is_in_steps(costs, edges, step)
+        and favors(costs, edges, routes)
+        and keeps_to(costs, region.cuts) {
       further.value() + forced.value() * scale.value() <= scale.value() * total_change(costs, edges)
     }
   } by {
@@ -154,15 +171,16 @@ fn scaled_bound(
 }
 
 // Returns the edges with the region's ranges, and each cost moved as far as it must to be in range.
-pub fn Region.narrow(self, edges: [Edge]) -> List<Edge> {
+// Each range starts and ends on a rung, so a cost that's between rungs has one on either side.
+pub fn Region.narrow(self, edges: [Edge], step: Step) -> List<Edge> {
   claim result.size == edges.size
   claim every costs: Costs {
-    if is_whole(costs) and is_allowed(costs, edges) and keeps_to(costs, @cuts) {
+    if is_in_steps(costs, edges, step) and is_allowed(costs, edges) and keeps_to(costs, @cuts) {
       lies_beyond(costs, result, edges)
     }
   }
 
-  var narrowed = copy edges
+  var narrowed = edges.map(edge => from_rung_to_rung(edge, step))
   for cut in @cuts {
     edit edge = narrowed[cut.edge]
     if cut.is_at_least {
@@ -175,6 +193,12 @@ pub fn Region.narrow(self, edges: [Edge]) -> List<Edge> {
   }
 
   narrowed
+}
+
+fn from_rung_to_rung(edge: Edge, step: Step) -> Edge {
+  :between(lowest, highest) = edge.allowed else return edge
+  allowed: Allowed = :between(rung_at_least(lowest, edge, step), rung_at_most(highest, edge, step))
+  Edge { ..edge, allowed }
 }
 
 // The costs are in the narrowed ranges, and the way to each passes through its narrowed edge's

@@ -4,7 +4,9 @@ import ./rivals { Rival }
 import ./samples { bypass, routes_through }
 
 // X to B has to rise from 2 to 5.
-fn started() -> Frontier { Frontier(bypass(), routes_through(bypass(), ["A B"], 3)) }
+fn started(step: Step = 1) -> Frontier {
+  Frontier(bypass(), routes_through(bypass(), ["A B"], 3), step)
+}
 
 fn by_x(weight: Int) -> List<Reason> {
   rival = Rival { route: 0, path: routes_through(bypass(), ["A X B"])[0] }
@@ -38,6 +40,14 @@ test "a side that waits holds the floor down until it's ruled out" {
   expect frontier.floor_is(3)
 }
 
+test "the side that waits starts at the next rung, which may be the current cost" {
+  var frontier = started(step: 4)
+  (is_at_least, value, next) = each((true, 8, 4), (true, 4, 2), (false, 0, 2), (false, 2, 4))
+  frontier.split(Cut { edge: 2, is_at_least, value })
+  expect frontier.waiting.peek()?.cuts
+    == [Cut { edge: 2, is_at_least: not is_at_least, value: next }]
+}
+
 test "a region that holds an answer can't be ruled out" {
   var frontier = started()
   frontier.split(Cut { edge: 2, is_at_least: false, value: 5 })
@@ -49,7 +59,7 @@ test "a region that holds an answer can't be ruled out" {
 }
 
 test "there's no floor once every region is ruled out" {
-  var frontier = Frontier(bypass(), routes_through(bypass(), ["A B"], 8))
+  var frontier = Frontier(bypass(), routes_through(bypass(), ["A B"], 8), 1)
   frontier.rule_out(by_x(1))
   frontier.turn_to_lowest()
   expect frontier.current is none and frontier.floor() is none

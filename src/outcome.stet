@@ -14,18 +14,18 @@ import ./rules {
 
 pub type Outcome = adjusted(Adjustment) | impossible(Conflict)
 
-// What comes of asking for whole costs. In the last two cases there are none to set, and the
-// adjustment is the one with fractions.
+// What comes of asking for whole costs, in steps of 1 or more. In the last two cases there are none
+// to set, and the adjustment is the one that may have fractions, and takes no heed of the step.
 pub type WholeOutcome =
   | whole(WholeAdjustment)
   | impossible(Conflict)
   | needs_fractions(Adjustment)
   | undecided(Adjustment)
 
-// No whole costs that meet the leads are a smaller total change than the floor.
+// No costs in steps that meet the leads are a smaller total change than the floor.
 pub data WholeAdjustment { adjustment: Adjustment, floor: Integer }
 
-// Whether the total is known to be the smallest that whole costs can have.
+// Whether the total is known to be the smallest that costs in steps can have.
 pub fn WholeAdjustment.is_smallest(self) -> Bool {
   total = @adjustment.total_change
   total.numerator.compare(total.denominator.mul(@floor)) == 0

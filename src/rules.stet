@@ -133,10 +133,12 @@ pub spec fn is_in_steps(costs: Costs, edges: [Edge], step: Int) -> Bool {
   is_whole(costs) and every index, edge in edges { is_rung(price(costs, index), edge, step) }
 }
 
-// No whole costs that favor the routes are a smaller total change than this.
-pub spec fn is_floor(amount: Int, edges: [Edge], routes: [Path]) -> Bool {
+// No costs in steps that favor the routes are a smaller total change than this.
+pub spec fn is_floor(amount: Int, edges: [Edge], routes: [Path], step: Int) -> Bool {
   every costs: Costs {
-    if is_whole(costs) and favors(costs, edges, routes) { amount <= total_change(costs, edges) }
+    if is_in_steps(costs, edges, step) and favors(costs, edges, routes) {
+      amount <= total_change(costs, edges)
+    }
   }
 }
 

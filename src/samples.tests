@@ -120,6 +120,18 @@ pub fn hub(suffix: Str = "") -> List<Edge> {
 
 pub const rim: [Str] = ["A B", "B C", "C A"]
 
+// The networks of the ticket on steps.
+pub fn wide_bypass() -> List<Edge> {
+  [road("A", "B", 20, :locked), road("A", "X", 10, :locked), road("X", "B", 10, :between(1, 42))]
+}
+
+pub fn wide_hub() -> List<Edge> {
+  hub().map(edge => match edge.allowed {
+    :locked => Edge { ..edge, cost: 30 }
+    :between(_, _) => Edge { ..edge, cost: 10, allowed: :between(1, 99) }
+  })
+}
+
 // Makes a dense network whose routes are the shortest under hidden costs, many of which are halves.
 // Routes that tie are all wanted, and the others get all the lead that they have, so fractions are
 // hard to avoid, and sometimes can't be.

@@ -1,7 +1,6 @@
-// Searches for whole costs by branch and bound. It fits costs within a region, splits that region
-// at one of their fractions, and dives into the nearer side. When a dive can't better the best
-// whole costs so far, the next starts from the region with the lowest bound, which raises the
-// floor.
+// Searches for costs in steps by branch and bound. It fits costs within a region, splits that
+// region at one that's between rungs, and dives into the nearer side. When a dive can't better the
+// best costs so far, the next starts from the region with the lowest bound, which raises the floor.
 //
 // The effort only decides when to stop, and never what to try next. That's why more of it can't
 // give a worse answer.
@@ -13,15 +12,16 @@ import ./outcome { Adjustment }
 import ./rules { is_consistent }
 import ./trimming { trim }
 
-// Returns the best whole costs that it finds. A fit that's been begun is always finished.
+// Returns the best costs in steps that it finds. A fit that's been begun is always finished.
 pub fn search(edit frontier: Frontier, edit fitter: Fitter, effort: Int) -> Adjustment? {
   claim identical(frontier.edges, old frontier.edges)
     and identical(frontier.routes, old frontier.routes)
+    and frontier.step == old frontier.step
   claim if result is some(adjustment) { is_consistent(adjustment, frontier.edges) }
 
-  (edges, routes) = (copy frontier.edges, copy frontier.routes)
+  (edges, routes, step) = (copy frontier.edges, copy frontier.routes, frontier.step)
   work_limit = fitter.work().saturating_add(effort)
-  var best: Adjustment? = none, history = History(edges.size), depth = 0
+  var best: Adjustment? = none, history = History(edges.size, step), depth = 0
   while fitter.work() < work_limit {
     // A dive could otherwise go on shifting one half from edge to edge, across their whole ranges.
     if not is_promising(frontier.current, best) or depth > edges.size {
@@ -31,7 +31,7 @@ pub fn search(edit frontier: Frontier, edit fitter: Fitter, effort: Int) -> Adju
     }
 
     region = copy frontier.current else panic("a region that's promising exists")
-    fitter.confine(edges, region.narrow(edges))
+    fitter.confine(edges, region.narrow(edges, step))
     fit = match fitter.propose(edges, routes) {
       :fitted(found) => found
       :impossible(reasons) => {
@@ -52,14 +52,14 @@ pub fn search(edit frontier: Frontier, edit fitter: Fitter, effort: Int) -> Adju
       frontier.split(cut)
       depth += 1
     } else {
-      best = trim(edit fitter, fit, edges, routes, 1, work_limit) else break
+      best = trim(edit fitter, fit, edges, routes, step, work_limit) else break
     }
   }
 
   best
 }
 
-// Whether the region might hold whole costs that are a smaller change than the best.
+// Whether the region might hold costs in steps that are a smaller change than the best.
 fn is_promising(current: Region?, best: Adjustment?) -> Bool {
   region = current else return false
   found = best else return true

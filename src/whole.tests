@@ -1,17 +1,20 @@
 import big { Integer }
 import random
+import sim
+import tasks
 import ../routeweights { WholeAdjustment, default_effort, solve, solve_whole }
 import ./network { Allowed, Edge, Path }
-import ./samples { Sample, bypass, hub, rim, road, routes_through, street }
+import ./samples { Sample, bypass, hub, rim, road, routes_through, street, wide_bypass, wide_hub }
 
 fn whole(
   edges: [Edge],
   routes: [Str],
   lead: Int = 0,
   effort: Int = default_effort,
+  step: Int = 1,
 ) -> WholeAdjustment {
-  :whole(found) =
-    solve_whole(edges, routes_through(edges, routes, lead), effort) else panic("it's possible")
+  :whole(found) = solve_whole(edges, routes_through(edges, routes, lead), effort, step)
+    else panic("it's possible")
   found
 }
 
@@ -138,4 +141,95 @@ test "a dive that could go on across the ranges is left for one that ends" {
   problem = twin_hubs(each(0..50), 65_535, :between(each(0, 1), 3))
   expect solve_whole(problem.edges, problem.routes, 1_000_000) is :whole(found)
     and found.is_smallest()
+}
+
+test "a cost rises to the first multiple of the step that meets the lead" {
+  (step, lead, cost) = each((5, 1, 15), (10, 1, 20), (1, 1, 11), (5, 6, 20), (5, 30, 40))
+  found = whole(wide_bypass(), ["A B"], lead, step: step)
+  expect found.adjustment.costs.to_ints() == [20, 10, cost]
+  expect total_and_floor(found) == (cost - 10, cost - 10)
+  expect found.adjustment.changes[0].rivals.map(rival => "{rival.path}") == ["A > X > B"]
+}
+
+test "a step below 1 isn't accepted" {
+  step = each(0, -5)
+  sim.allow_panics(1)
+  expect tasks.isolated(() => whole(wide_bypass(), ["A B"], 1, step: step)) fails tasks.StopReport(
+    _
+  )
+}
+
+test "costs that are in steps already take no effort" {
+  found = whole(wide_bypass(), ["A B"], 5, each(0, 1, default_effort), step: 5)
+  expect found.adjustment.costs.to_ints() == [20, 10, 15] and total_and_floor(found) == (5, 5)
+}
+
+test "a range that ends short of the next multiple is no conflict" {
+  (edges, routes) = (wide_bypass(), routes_through(wide_bypass(), ["A B"], 31))
+  :needs_fractions(adjustment) = solve_whole(edges, routes, step: 5) else panic("45 is too high")
+  expect adjustment.costs.to_ints() == [20, 10, 41]
+  expect solve_whole(edges, routes, 0, step: 5) == :undecided(adjustment)
+}
+
+test "a conflict is the same with a step, at any effort" {
+  (edges, routes) = (wide_bypass(), routes_through(wide_bypass(), ["A B"], 33))
+  expect solve_whole(edges, routes) is :impossible(conflict)
+    and solve_whole(edges, routes, each(0, 1, default_effort), step: 5) == :impossible(conflict)
+}
+
+test "a cost falls by steps, but not out of its range" {
+  edges = [
+    road("A", "B", 40, :between(1, 99)),
+    road("A", "X", 10, :locked),
+    road("X", "B", 10, :locked),
+  ]
+  (step, cost, total) = each((5, 15, 25), (10, 10, 30))
+  found = whole(edges, ["A B"], 1, step: step)
+  expect found.adjustment.costs.to_ints() == [cost, 10, 10]
+  expect total_and_floor(found) == (total, total)
+  expect solve_whole(edges, routes_through(edges, ["A B"], 11), step: 10) is :needs_fractions(_)
+}
+
+test "a hub's spokes share the change in steps" {
+  (lead, step, spokes, total) = each(
+    (0, 5, [15, 15, 15], 15),
+    (0, 10, [10, 20, 20], 20),
+    (1, 5, [15, 20, 20], 25),
+    (1, 10, [20, 20, 20], 30),
+  )
+
+  found = whole(wide_hub(), rim, lead, step: step)
+  expect spokes_of(found) == spokes and total_and_floor(found) == (total, total)
+}
+
+test "routes that have to tie may do in fives, and not in tens" {
+  texts = rim + ["A H B", "B H C", "C H A"]
+  expect spokes_of(whole(wide_hub(), texts, step: 5)) == [15, 15, 15]
+  expect solve_whole(wide_hub(), routes_through(wide_hub(), texts), step: 10) is :needs_fractions(_)
+}
+
+test "a cost that misses the step stays, unless a rival makes it move" {
+  edges = [
+    road("A", "B", 21, :locked),
+    road("A", "X", 13, :between(11, 14)),
+    road("X", "B", 9),
+    road("B", "C", 7),
+  ]
+  (lead, cost) = each((1, 9), (2, 10), (3, 15))
+  found = whole(edges, ["A B"], lead, step: 5)
+  expect found.adjustment.costs.to_ints() == [21, 13, cost, 7] and found.is_smallest()
+}
+
+test "a step may be as large as an Int holds" {
+  top = Int.max_value()
+  edges = [road("A", "B", 0, :locked), road("A", "B", each(0, 7), :between(0, top))]
+  step = each(top, top - 1, top / 2 + 1)
+  expect solve_whole(edges, [Path { nodes: ["A", "B"], edges: [0], lead: 9 }], step: step)
+      is :whole(found)
+    and found.adjustment.costs.to_ints() == [0, step]
+    and found.is_smallest()
+
+  // The next multiple is past the largest Int.
+  expect solve_whole(edges, [Path { nodes: ["A", "B"], edges: [0], lead: top }], step: 10)
+    is :needs_fractions(_)
 }
