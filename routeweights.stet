@@ -166,7 +166,7 @@ pub fn report(solved: Outcome, edges: [Edge], routes: [Path]) -> Text {
   wording.report(solved, edges, routes)
 }
 
-// Like `report`, for an outcome of `solve_whole`.
-pub fn report_whole(solved: WholeOutcome, edges: [Edge], routes: [Path]) -> Text {
-  wording.report_whole(solved, edges, routes)
+// Like `report`, for an outcome of `solve_whole`. If you gave that a step, pass the same one here.
+pub fn report_whole(solved: WholeOutcome, edges: [Edge], routes: [Path], step: Step = 1) -> Text {
+  wording.report_whole(solved, edges, routes, step)
 }

@@ -3,6 +3,7 @@
 import ./network { Edge, Path }
 import ./outcome { Adjustment, Conflict, Limit, Outcome, WholeAdjustment, WholeOutcome }
 import ./rivals { Rival }
+import ./rungs { Step, are_in_steps }
 
 // The edges and routes have to be those that were solved. The text has no final newline.
 pub fn report(outcome: Outcome, edges: [Edge], routes: [Path]) -> Text {
@@ -14,32 +15,51 @@ pub fn report(outcome: Outcome, edges: [Edge], routes: [Path]) -> Text {
   lines.join("\n")
 }
 
-pub fn report_whole(outcome: WholeOutcome, edges: [Edge], routes: [Path]) -> Text {
+// The step has to be the one that was solved with, too.
+pub fn report_whole(outcome: WholeOutcome, edges: [Edge], routes: [Path], step: Step = 1) -> Text {
+  terms = terms_for(step)
   lines = match outcome {
-    :whole(found) => whole_lines(found, edges, routes)
+    :whole(found) => whole_lines(found, edges, routes, terms)
     :impossible(conflict) => conflict_lines(conflict, edges, routes)
     :needs_fractions(adjustment) => fraction_lines(
-      "No whole costs favor every route, though fractions would.",
+      "No {terms.wanted} favor every route, though {terms.finer} would.",
       adjustment,
       edges,
       routes,
+      step,
     )
     :undecided(adjustment) => fraction_lines(
-      "Undecided: the effort ran out before whole costs were found or ruled out.",
+      "Undecided: the effort ran out before {terms.wanted} were found or ruled out.",
       adjustment,
       edges,
       routes,
+      step,
     )
   }
 
   lines.join("\n")
 }
 
-fn whole_lines(found: WholeAdjustment, edges: [Edge], routes: [Path]) -> List<Text> {
+// The words for the costs that were asked for, for all the others, and for one of those others.
+data Terms { wanted: Text, finer: Text, miss: Text }
+
+fn terms_for(step: Step) -> Terms {
+  if step == 1 {
+    return Terms { wanted: "whole costs", finer: "fractions", miss: "not whole" }
+  }
+
+  Terms {
+    wanted: "costs in steps of {step}",
+    finer: "finer values",
+    miss: "not a multiple of {step}",
+  }
+}
+
+fn whole_lines(found: WholeAdjustment, edges: [Edge], routes: [Path], terms: Terms) -> List<Text> {
   standing = if found.is_smallest() {
-    "That's the smallest change that whole costs allow."
+    "That's the smallest change that {terms.wanted} allow."
   } else {
-    "That may not be the least. The floor for whole costs is a change of {found.floor}."
+    "That may not be the least. The floor for {terms.wanted} is a change of {found.floor}."
   }
 
   var lines = adjustment_lines(found.adjustment, edges, routes)
@@ -53,14 +73,21 @@ fn fraction_lines(
   adjustment: Adjustment,
   edges: [Edge],
   routes: [Path],
+  step: Step,
 ) -> List<Text> {
-  (parallel, total) = (parallel_steps(edges), adjustment.total_change)
+  // The verdict would otherwise rule out the very costs that follow it.
+  if are_in_steps(adjustment.costs, edges, step) {
+    panic("the report is given the step that was solved with")
+  }
+
+  (parallel, total, terms) = (parallel_hops(edges), adjustment.total_change, terms_for(step))
   var lines: List<Text> = [
     verdict,
-    "There's nothing to apply. With fractions, the costs would change by {total} in all:",
+    "There's nothing to apply. With {terms.finer}, the costs would change by {total} in all:",
   ]
   for change in adjustment.changes {
-    remark = if change.new_cost.to_int() is none { " (not whole)" } else { "" }
+    is_multiple = change.new_cost.to_int() is some(cost) and cost % step == 0
+    remark = if is_multiple { "" } else { " ({terms.miss})" }
     move = "from {change.old_cost} to {change.new_cost}{remark}"
     lines.push("  {edge_name(edges, change.edge)} would go {move}, or else:")
     for rival in change.rivals { lines.push("    {defeat(rival, routes, parallel)}") }
@@ -82,7 +109,7 @@ fn adjustment_lines(adjustment: Adjustment, edges: [Edge], routes: [Path]) -> Li
   }
 
   count = adjustment.changes.size.with_noun("cost", "costs")
-  parallel = parallel_steps(edges)
+  parallel = parallel_hops(edges)
   var lines: List<Text> = ["Change {count}, by {adjustment.total_change} in all."]
   for change in adjustment.changes {
     lines.push(
@@ -95,7 +122,7 @@ fn adjustment_lines(adjustment: Adjustment, edges: [Edge], routes: [Path]) -> Li
 }
 
 fn conflict_lines(conflict: Conflict, edges: [Edge], routes: [Path]) -> List<Text> {
-  parallel = parallel_steps(edges)
+  parallel = parallel_hops(edges)
   var lines: List<Text> = ["No allowed costs favor every route. One of these always happens:"]
   for reason in conflict.reasons { lines.push("  {defeat(reason.rival, routes, parallel)}") }
   lines.push(
@@ -109,7 +136,7 @@ fn conflict_lines(conflict: Conflict, edges: [Edge], routes: [Path]) -> List<Tex
 }
 
 // A rival is given by its nodes, and by its edges too if another path visits the same nodes.
-fn defeat(rival: Rival, routes: [Path], parallel: Set<Step>) -> Text {
+fn defeat(rival: Rival, routes: [Path], parallel: Set<Hop>) -> Text {
   path = rival.path
   is_ambiguous = any i in 0..path.edges.size { parallel.has((path.nodes[i], path.nodes[i + 1])) }
   way = if is_ambiguous { " by edges {path.edges}" } else { "" }
@@ -119,17 +146,17 @@ fn defeat(rival: Rival, routes: [Path], parallel: Set<Step>) -> Text {
 }
 
 // From one node to another.
-type Step = (Text, Text)
+type Hop = (Text, Text)
 
-// Returns the steps that can be taken by more than one edge.
-fn parallel_steps(edges: [Edge]) -> Set<Step> {
-  var counts = Map<Step, Int>()
+// Returns the hops that can be taken by more than one edge.
+fn parallel_hops(edges: [Edge]) -> Set<Hop> {
+  var counts = Map<Hop, Int>()
   for edge in edges {
     counts.increment((edge.from, edge.to))
     if edge.is_two_way and edge.from != edge.to { counts.increment((edge.to, edge.from)) }
   }
 
-  Set.of(counts.filter_map((step, count) => if count > 1 { step } else { none }))
+  Set.of(counts.filter_map((hop, count) => if count > 1 { hop } else { none }))
 }
 
 fn obstacle(limit: Limit, edges: [Edge]) -> Text {

@@ -1,6 +1,10 @@
 import big { Integer }
+import sim
+import tasks
 import ../routeweights { solve, solve_whole }
-import ./samples { alternatives, bypass, hub, rim, road, routes_through, sample, street }
+import ./samples {
+  alternatives, bypass, hub, rim, road, routes_through, sample, street, wide_bypass, wide_hub,
+}
 
 fn report_on(edges: [Edge], route: Str, lead: Int = 0) -> Text {
   routes = routes_through(edges, [route], lead)
@@ -143,6 +147,60 @@ test "a report with no whole costs shows the fractions, and doesn't say to set t
       edge 7 (Y > Z) would go from 1 to 2, or else:
         Y > Z by edges [7] breaks the lead of 1 for route 6 (Y > Z)
     """
+}
+
+test "a report on costs in steps gives the step" {
+  (edges, routes) = (wide_bypass(), routes_through(wide_bypass(), ["A B"], 1))
+  :whole(found) = solve_whole(edges, routes, step: 5) else panic("it's possible")
+  (floor, words) = each(
+    (5, "That's the smallest change that costs in steps of 5 allow."),
+    (2, "That may not be the least. The floor for costs in steps of 5 is a change of 2."),
+  )
+
+  outcome: WholeOutcome = :whole(WholeAdjustment { ..found, floor: Integer.from_int(floor) })
+  expect report_whole(outcome, edges, routes, step: 5) == """
+    Change 1 cost, by 5 in all.
+    {words}
+    Set edge 2 (X > B) from 10 to 15, or else:
+      A > X > B breaks the lead of 1 for route 0 (A > B)
+    """
+}
+
+test "a step of 1 reads the same as none, and so does a conflict with any step" {
+  (lead, step) = each((1, 1), (33, 5))
+  (edges, routes) = (wide_bypass(), routes_through(wide_bypass(), ["A B"], lead))
+  expect report_whole(solve_whole(edges, routes, step: step), edges, routes, step)
+    == report_whole(solve_whole(edges, routes), edges, routes)
+}
+
+test "a report with no costs in steps marks a whole cost that misses the step" {
+  (edges, routes) = (wide_bypass(), routes_through(wide_bypass(), ["A B"], 31))
+  (effort, verdict) = each(
+    (1_000_000, "No costs in steps of 5 favor every route, though finer values would."),
+    (0, "Undecided: the effort ran out before costs in steps of 5 were found or ruled out."),
+  )
+
+  expect report_whole(solve_whole(edges, routes, effort, step: 5), edges, routes, step: 5) == """
+    {verdict}
+    There's nothing to apply. With finer values, the costs would change by 31 in all:
+      edge 2 (X > B) would go from 10 to 41 (not a multiple of 5), or else:
+        A > X > B breaks the lead of 31 for route 0 (A > B)
+    """
+}
+
+test "a fraction misses the step too, and a multiple isn't marked" {
+  edges = wide_hub() + [road("Y", "Z", 9, :locked), road("Y", "Z", 1)]
+  routes = routes_through(edges, rim, 1) + [Path { nodes: ["Y", "Z"], edges: [6], lead: 1 }]
+  text = report_whole(solve_whole(edges, routes, 0, step: 5), edges, routes, step: 5)
+  expect text.count("from 10 to 31/2 (not a multiple of 5), or else:") == 3
+  expect text.contains("from 1 to 10, or else:")
+}
+
+test "a report that isn't given the step won't rule out the whole costs that it would list" {
+  (edges, routes) = (wide_bypass(), routes_through(wide_bypass(), ["A B"], 31))
+  outcome = solve_whole(edges, routes, step: 5)
+  sim.allow_panics(1)
+  expect tasks.isolated(() => report_whole(outcome, edges, routes)) fails tasks.StopReport(_)
 }
 
 // The paths that a reader could take these words to mean.
