@@ -1,7 +1,7 @@
 import big { Integer }
 import ./src/samples {
   Sample, breaks_lead, bypass, hub, hub_sample, knot, others, rim, road, routes_through, sample,
-  side_by_side, street, with_leads,
+  side_by_side, street, stretched, with_leads,
 }
 
 fn adjust(edges: [Edge], routes: [Str], lead: Int = 0) -> Adjustment {
@@ -166,14 +166,21 @@ test "leads round a hub are shared among its spokes" {
   expect "{adjustment.total_change}" == total
 }
 
-// The model tries every way to give each edge a multiple of 1 / parts, and returns the least total
-// change that favors the routes, in those parts.
-fn least_change(problem: Sample, parts: Int) -> Int? {
+// The model tries every way to give each edge a multiple of step / parts or leave it as it is, and
+// returns the least total change that favors the routes, in those parts.
+fn least_change(problem: Sample, parts: Int, step: Int = 1) -> Int? {
   contests =
     problem.routes.flat_map(route => others(problem.edges, route).map(path => (route, path)))
-  ranges = problem.edges.map(edge => range_of(edge))
-  var costs = ranges.map(range => range.0 * parts), least: Int? = none
+  choices = problem.edges.map(edge => {
+    (lowest, highest) = range_of(edge)
+    List
+      .filled_by((highest - lowest) * parts + 1, n => lowest * parts + n)
+      .filter(cost => cost % step == 0 or cost == edge.cost * parts)
+  })
+
+  var chosen = List.filled(choices.size, 0), least: Int? = none
   loop {
+    costs = List.filled_by(choices.size, edge => choices[edge][chosen[edge]])
     if contests.all(((route, path)) => not breaks_lead(path, route, costs, parts)) {
       var change = 0
       for index, edge in problem.edges { change += (costs[index] - edge.cost * parts).abs() }
@@ -181,13 +188,13 @@ fn least_change(problem: Sample, parts: Int) -> Int? {
     }
 
     var carry = 0
-    while carry < costs.size and costs[carry] == ranges[carry].1 * parts {
-      costs[carry] = ranges[carry].0 * parts
+    while carry < chosen.size and chosen[carry] == choices[carry].size - 1 {
+      chosen[carry] = 0
       carry += 1
     }
 
-    if carry == costs.size { return least }
-    costs[carry] += 1
+    if carry == chosen.size { return least }
+    chosen[carry] += 1
   }
 }
 
@@ -298,11 +305,26 @@ fn tiny_sample(index: Int) -> Sample {
 fn small(number: Integer) -> Int { number.to_int() else panic("it's small") }
 
 test "whole costs are the smallest change that trying them all gives" {
-  problem = tiny_sample(each(0..400))
-  least = least_change(problem, 1)
-  match solve_whole(problem.edges, problem.routes) {
-    :whole(found) =>
+  expect_least(tiny_sample(each(0..400)), 1)
+}
+
+test "costs in steps are the smallest change that trying them all gives" {
+  set_time_limit(120s)
+  (index, step, stray) = (each(0..400), each(2, 5), each(0.0, 0.3, 1.0))
+  expect_least(stretched(tiny_sample(index), index, step, stray), step)
+}
+
+test "so are costs in steps that are wide for the ranges" {
+  expect_least(tiny_sample(each(0..400)), each(2, 3, 5))
+}
+
+fn expect_least(problem: Sample, step: Int) {
+  least = least_change(problem, 1, step)
+  match solve_whole(problem.edges, problem.routes, step: step) {
+    :whole(found) => {
       expect found.adjustment.total_change.to_int() == least and found.floor.to_int() == least
+      expect_usable(found.adjustment, problem, step)
+    }
     :impossible(conflict) =>
       expect least is none and solve(problem.edges, problem.routes) == :impossible(conflict)
     :needs_fractions(adjustment) =>
@@ -312,11 +334,16 @@ test "whole costs are the smallest change that trying them all gives" {
 }
 
 test "many of the tiny samples take a search, with either result" {
+  (step, stray) = each((1, 0.0), (5, 0.0), (5, 0.3), (5, 1.0))
   var whole = 0, hopeless = 0
   for index in 0..400 {
-    problem = tiny_sample(index)
-    if solve_whole(problem.edges, problem.routes, 0) is not :undecided(_) { continue }
-    if solve_whole(problem.edges, problem.routes) is :whole(_) { whole += 1 } else { hopeless += 1 }
+    problem = stretched(tiny_sample(index), index, step, stray)
+    if solve_whole(problem.edges, problem.routes, 0, step) is not :undecided(_) { continue }
+    if solve_whole(problem.edges, problem.routes, step: step) is :whole(_) {
+      whole += 1
+    } else {
+      hopeless += 1
+    }
   }
 
   expect min(whole, hopeless) >= 30
@@ -324,12 +351,13 @@ test "many of the tiny samples take a search, with either result" {
 
 test "a dozen edges with costs up to 20 are settled at the default effort" {
   problem = knot(each(0..500), 12, 20)
-  outcome = solve_whole(problem.edges, problem.routes)
+  outcome = solve_whole(problem.edges, problem.routes, step: each(1, 2, 5))
   expect outcome is :needs_fractions(_) or (outcome is :whole(found) and found.is_smallest())
 }
 
-// Whole costs that needn't be the best are still allowed, meet the leads, and name their rivals.
-fn expect_usable(adjustment: Adjustment, problem: Sample) {
+// Costs that needn't be the best are still in steps and allowed, meet the leads, and name their
+// rivals.
+fn expect_usable(adjustment: Adjustment, problem: Sample, step: Int) {
   costs = adjustment.costs.to_ints() else panic("the costs are whole")
   for route in problem.routes {
     expect others(problem.edges, route).all(path => not breaks_lead(path, route, costs))
@@ -338,10 +366,11 @@ fn expect_usable(adjustment: Adjustment, problem: Sample) {
   for index, edge in problem.edges {
     expect range_of(edge).0 <= costs[index] <= range_of(edge).1
     if costs[index] == edge.cost { continue }
+    expect costs[index] % step == 0
     change =
       adjustment.changes.first_where(listed => listed.edge == index) else panic("it's listed")
     var undone = copy costs
-    undone[index] += (edge.cost - costs[index]).sign()
+    undone[index] += (edge.cost - costs[index]).clamp(-step, step)
     expect not change.rivals.is_empty() and change.rivals.all(rival => {
       route = problem.routes[rival.route]
       others(problem.edges, route).has(rival.path) and breaks_lead(rival.path, route, undone)
@@ -351,13 +380,13 @@ fn expect_usable(adjustment: Adjustment, problem: Sample) {
 
 // Raises the effort a little at a time until the problem is settled, and returns each new total and
 // floor on the way.
-fn progress(problem: Sample) -> List<(Int, Int)> {
+fn progress(problem: Sample, step: Int) -> List<(Int, Int)> {
   :adjusted(fractional) = solve(problem.edges, problem.routes) else return []
   var seen = List<(Int, Int)>(), effort = 0
   loop {
-    match solve_whole(problem.edges, problem.routes, effort) {
+    match solve_whole(problem.edges, problem.routes, effort, step) {
       :whole(found) => {
-        expect_usable(found.adjustment, problem)
+        expect_usable(found.adjustment, problem, step)
         (total, floor) = (small(found.adjustment.total_change.numerator), small(found.floor))
         least = fractional.total_change
         expect small(least.numerator) <= floor * small(least.denominator) and floor <= total
@@ -366,8 +395,12 @@ fn progress(problem: Sample) -> List<(Int, Int)> {
         seen.push_unique((total, floor))
         if total == floor { return seen }
       }
-      :undecided(adjustment) =>
-        expect seen.is_empty() and adjustment == fractional and fractional.costs.to_ints() is none
+      :undecided(adjustment) => {
+        expect seen.is_empty() and adjustment == fractional
+        expect fractional.changes.any(
+          change => not (change.new_cost.to_int() is some(cost) and cost % step == 0)
+        )
+      }
       :needs_fractions(_) => {
         expect seen.is_empty()
         return seen
@@ -381,9 +414,11 @@ fn progress(problem: Sample) -> List<(Int, Int)> {
 
 test "more effort never gives a worse answer, and enough gives the best" {
   set_time_limit(120s)
+  step = each(1, 5)
   var unsettled = 0, improved = 0
   for seed in 0..250 {
-    seen = progress(side_by_side([knot(seed, 14, 20), hub_sample(seed)]))
+    problem = side_by_side([knot(seed, 14, 20), hub_sample(seed)])
+    seen = progress(stretched(problem, seed, step, if seed % 2 == 0 { 0.0 } else { 0.3 }), step)
     if seen.size > 1 { unsettled += 1 }
     if seen.size > 1 and seen[0].0 > seen[seen.size - 1].0 { improved += 1 }
   }

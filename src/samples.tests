@@ -61,6 +61,23 @@ pub fn with_leads(take problem: Sample, seed: Int, top_lead: Int) -> Sample {
   problem
 }
 
+// Multiplies every number by the step, and then shifts the leads and the ends of the ranges by less
+// than a step. It shifts each current cost too, with the chance `stray`.
+pub fn stretched(take problem: Sample, seed: Int, step: Int, stray: F64) -> Sample {
+  var rng = random.stream(seed, 2)
+  for edit route in problem.routes { route.lead = max(0, route.lead * step - rng.below(step)) }
+  for edit edge in problem.edges {
+    edge.cost = edge.cost * step + if rng.chance(stray) { rng.below(step) } else { 0 }
+    :between(lowest, highest) = copy edge.allowed else continue
+    edge.allowed = :between(
+      max(0, lowest * step - rng.below(step)),
+      max(edge.cost, highest * step + rng.below(step)),
+    )
+  }
+
+  problem
+}
+
 // Makes a crowded little network, with parallel edges, loops, ties, locks and costs of 0.
 pub fn sample(seed: Int, node_count: Int, edge_count: Size, top_cost: Int) -> Sample {
   var rng = random.new(seed)

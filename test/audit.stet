@@ -8,17 +8,23 @@ import routeweights {
 
 pub fn audit(outcome: Outcome, edges: [Edge], routes: [Path]) {
   match outcome {
-    :adjusted(adjustment) => audit_changes(adjustment, edges, routes)
+    :adjusted(adjustment) => audit_changes(adjustment, edges, routes, 1)
     :impossible(conflict) => audit_conflict(conflict, edges, routes)
   }
 }
 
 // The fractional outcome is what `solve` gave for the same edges and routes.
-pub fn audit_whole(outcome: WholeOutcome, fractional: Outcome, edges: [Edge], routes: [Path]) {
+pub fn audit_whole(
+  outcome: WholeOutcome,
+  fractional: Outcome,
+  edges: [Edge],
+  routes: [Path],
+  step: Int,
+) {
   match outcome {
     :whole(found) => {
-      audit_changes(found.adjustment, edges, routes)
-      insist(found.adjustment.costs.to_ints() is not none, "whole costs are whole")
+      audit_changes(found.adjustment, edges, routes, step)
+      insist(is_in_steps(found.adjustment, edges, step), "each new cost is a multiple of the step")
       :adjusted(best) = fractional else panic("where whole costs would do, so would fractions")
       (least, total) = (best.total_change, found.adjustment.total_change.numerator)
       insist(
@@ -28,19 +34,24 @@ pub fn audit_whole(outcome: WholeOutcome, fractional: Outcome, edges: [Edge], ro
       )
 
       insist(
-        best.costs.to_ints() is none or found.adjustment == best,
-        "the best costs are kept if they're whole",
+        not is_in_steps(best, edges, step) or found.adjustment == best,
+        "the best costs are kept if they're in steps",
       )
     }
     :impossible(conflict) => insist(fractional == :impossible(conflict), "a conflict is the same")
     :needs_fractions(adjustment) | :undecided(adjustment) => insist(
-      fractional == :adjusted(adjustment) and adjustment.costs.to_ints() is none,
-      "the costs that come in place of whole ones are the best, and have fractions",
+      fractional == :adjusted(adjustment) and not is_in_steps(adjustment, edges, step),
+      "the costs that come in place of whole ones are the best, and miss the step",
     )
   }
 }
 
-fn audit_changes(adjustment: Adjustment, edges: [Edge], routes: [Path]) {
+fn is_in_steps(adjustment: Adjustment, edges: [Edge], step: Int) -> Bool {
+  adjustment.costs.to_ints() is some(costs)
+    and every index, cost in costs { cost == edges[index].cost or cost % step == 0 }
+}
+
+fn audit_changes(adjustment: Adjustment, edges: [Edge], routes: [Path], step: Int) {
   insist(is_reduced(adjustment.total_change), "the total is in lowest terms")
   var costs = copy adjustment.costs
   for change in adjustment.changes {
@@ -48,13 +59,15 @@ fn audit_changes(adjustment: Adjustment, edges: [Edge], routes: [Path]) {
     insist(not change.rivals.is_empty(), "a change names a rival")
     audit_rivals(change.rivals, edges, routes)
     insist(
-      change.rivals.all(rival => shortfall(rival, routes, costs).is_zero()),
-      "a rival is just the lead behind",
+      change.rivals.all(
+        rival => shortfall(rival, routes, costs).to_int() is some(gap) and -step < gap <= 0
+      ),
+      "a rival is just the lead behind, or less than a step more",
     )
 
     new_cost = copy costs.numerators[change.edge]
     old_cost = adjustment.costs.denominator.mul_int(edges[change.edge].cost)
-    for undone in [new_cost.add_int(old_cost.sub(new_cost).sign()), old_cost] {
+    for undone in [new_cost.add_int(step * old_cost.sub(new_cost).sign()), old_cost] {
       costs.numerators[change.edge] = undone
       insist(
         change.rivals.all(rival => shortfall(rival, routes, costs).sign() > 0),

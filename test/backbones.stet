@@ -77,7 +77,7 @@ pub fn tried(problem: Backbone, effort: Effort) -> Standing? {
   elapsed = Clock.monotonic() - started
   fractional = solve(edges, routes)
   audit(fractional, edges, routes)
-  audit_whole(outcome, fractional, edges, routes)
+  audit_whole(outcome, fractional, edges, routes, 1)
   found = match outcome {
     :whole(adjusted) => adjusted
     :undecided(_) => {

@@ -34,7 +34,9 @@ fn main() {
       for edit route in routes { route.lead = rng.between(0, top_lead) }
       outcome = solve(edges, routes)
       audit(outcome, edges, routes)
-      audit_whole(solve_whole(edges, routes, 1_000_000), outcome, edges, routes)
+      audit_whole(solve_whole(edges, routes, 1_000_000), outcome, edges, routes, 1)
+      step = rng.between(2, max(2, top_cost / 3))
+      audit_whole(solve_whole(edges, routes, 100_000, step), outcome, edges, routes, step)
       match outcome {
         :adjusted(adjustment) if adjustment.costs.to_ints() is none => fractional += 1
         :adjusted(_) => whole += 1
