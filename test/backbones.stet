@@ -1,17 +1,21 @@
 // Asks for whole costs on backbones like an operator's, and prints the times and gaps. Some hidden
-// whole costs give every route a lead of 1, so there's an answer, and the floor can't be above
+// costs in steps give every route its lead, so there's an answer, and the floor can't be above
 // them.
 //
 // Its arguments are the number of sites, a current cost for every link (or 0 for costs that follow
-// the links' lengths), how many backbones to draw, and optionally the effort.
+// the links' lengths), how many backbones to draw, and optionally the effort. In place of the
+// effort, give a step, a lead, and how many links in a hundred have a cost that misses the step.
 
 import graph
 import random
-import routeweights { Edge, Effort, Path, default_effort, solve, solve_whole }
+import routeweights { Edge, Effort, Path, Step, default_effort, solve, solve_whole }
 import tasks
 import ./audit { audit, audit_whole }
 
-pub data Backbone { edges: List<Edge>, routes: List<Path>, hidden_change: Int }
+pub data Backbone { edges: List<Edge>, routes: List<Path>, step: Step, hidden_change: Int }
+
+// The lead can't be more than the step. That percentage of the current costs miss the step.
+data Plan { step: Step = 1, lead: Int = 1, stray_percent: Int = 0 }
 
 data Site { x: F64, y: F64 }
 
@@ -22,24 +26,27 @@ fn main() {
   match numbers {
     [sites, cost, count] => survey(sites, cost, count, default_effort)
     [sites, cost, count, effort] => survey(sites, cost, count, effort)
+    [sites, cost, count, step, lead, stray_percent] =>
+      survey(sites, cost, count, default_effort, Plan { step, lead, stray_percent })
     [] => {
       for seed in 0..5 {
         for cost in [0, 10] { settle_closely(backbone(seed, 150, cost)) }
+        settle_closely(backbone(seed, 60, 10, Plan { step: 5, lead: 5 }))
       }
 
       // slow/full_effort.stet takes this one on to the default effort.
       hard = hard_backbone()
       never_worsens([3_000_000, 10_000_000, 30_000_000].map(effort => tried(hard, effort)))
     }
-    else => panic("give three or four arguments, or none")
+    else => panic("give three, four or six arguments, or none")
   }
 }
 
 // This is the first that the default effort doesn't settle, so all of that effort is spent.
 pub fn hard_backbone() -> Backbone { backbone(22, 150, 10) }
 
-fn survey(sites: Size, cost: Int, count: Int, effort: Effort) {
-  for seed in 0..count { _ = tried(backbone(seed, sites, cost), effort) }
+fn survey(sites: Size, cost: Int, count: Int, effort: Effort, plan: Plan = Plan {}) {
+  for seed in 0..count { _ = tried(backbone(seed, sites, cost, plan), effort) }
 }
 
 // The default effort has to come within 2% of the floor, in under a minute.
@@ -73,11 +80,11 @@ pub fn never_worsens(steps: [Standing?]) {
 pub fn tried(problem: Backbone, effort: Effort) -> Standing? {
   (edges, routes) = (problem.edges, problem.routes)
   started = Clock.monotonic()
-  outcome = solve_whole(edges, routes, effort)
+  outcome = solve_whole(edges, routes, effort, problem.step)
   elapsed = Clock.monotonic() - started
   fractional = solve(edges, routes)
   audit(fractional, edges, routes)
-  audit_whole(outcome, fractional, edges, routes, 1)
+  audit_whole(outcome, fractional, edges, routes, problem.step)
   found = match outcome {
     :whole(adjusted) => adjusted
     :undecided(_) => {
@@ -96,23 +103,31 @@ pub fn tried(problem: Backbone, effort: Effort) -> Standing? {
 
 // It has as many routes as sites. A link's current cost follows its length, unless a flat one is
 // given.
-fn backbone(seed: Int, site_count: Size, flat_cost: Int) -> Backbone {
-  var rng = random.new(seed)
+fn backbone(seed: Int, site_count: Size, flat_cost: Int, plan: Plan = Plan {}) -> Backbone {
+  step = plan.step
+  var rng = random.new(seed), strays = random.stream(seed, 1)
   sites = List.filled_by(site_count, _ => Site { x: rng.float(), y: rng.float() })
   ends = links(sites)
   var edges = List<Edge>(), hidden = List<u32>(), hidden_change = 0
   for (from, to) in ends {
     length = (100.0 * distance(sites[from], sites[to])).floor().to_int() else panic("it's small")
-    cost = if flat_cost > 0 { flat_cost } else { 1 + length }
+    steps = (if flat_cost > 0 { flat_cost } else { 1 + length }).ceil_div(step)
+    is_stray = step > 1 and strays.below(100) < plan.stray_percent
+    cost = step * steps + if is_stray { strays.between(1, step - 1) } else { 0 }
     is_locked = rng.chance(0.1)
-    hidden_cost = if is_locked { cost } else { rng.between((3 * cost).ceil_div(10), 5 * cost / 2) }
+    hidden_cost = if is_locked {
+      cost
+    } else {
+      step * rng.between((3 * steps).ceil_div(10), 5 * steps / 2)
+    }
+
     hidden.push(u32(hidden_cost))
     hidden_change += (hidden_cost - cost).abs()
     edges.push(Edge {
       from: "{from}",
       to: "{to}",
       cost,
-      allowed: if is_locked { :locked } else { :between(1, 65_535) },
+      allowed: if is_locked { :locked } else { :between(step, 65_535) },
       is_two_way: true,
     })
   }
@@ -123,15 +138,15 @@ fn backbone(seed: Int, site_count: Size, flat_cost: Int) -> Backbone {
     (from, to) = (rng.below(site_count), rng.below(site_count))
     paths = network.shortest_paths([from], hidden)
     found = paths.path(to) else panic("the ring joins every site")
-    if from == to or has_a_tie(found, paths, ends, hidden) { continue }
+    if from == to or has_a_close_rival(found, paths, ends, hidden, plan.lead) { continue }
     routes.push(Path {
       nodes: found.nodes.map(node => "{node}"),
       edges: found.edges.map(edge => Size(edge)),
-      lead: 1,
+      lead: plan.lead,
     })
   }
 
-  Backbone { edges, routes, hidden_change }
+  Backbone { edges, routes, step, hidden_change }
 }
 
 // Joins each site to its three nearest, and to its neighbors on a ring round the middle.
@@ -151,18 +166,23 @@ fn links(sites: [Site]) -> List<(Int, Int)> {
 
 fn distance(a: Site, b: Site) -> F64 { ((a.x - b.x).powi(2) + (a.y - b.y).powi(2)).sqrt() }
 
-// Whether some other link leads to one of the path's nodes just as cheaply.
-fn has_a_tie(
+// Whether some other link leads to one of the path's nodes for less than the lead more.
+fn has_a_close_rival(
   path: graph.ShortestPath,
   paths: graph.ShortestPaths,
   ends: [(Int, Int)],
   costs: [u32],
+  lead: Int,
 ) -> Bool {
   for link, (a, b) in ends {
     if path.edges.has(u32(link)) { continue }
     for (from, to) in [(a, b), (b, a)] {
       reach = paths.cost(from) else continue
-      if path.nodes.has(u32(to)) and paths.cost(to) == reach + costs[link] { return true }
+      if path.nodes.has(u32(to))
+          and paths.cost(to) is some(best)
+          and Int(reach) + costs[link] < Int(best) + lead {
+        return true
+      }
     }
   }
 
