@@ -80,9 +80,17 @@ pub fn is_rival(rival: Rival, edges: [Edge], routes: [Path]) -> Bool {
     and not rival.path.has_loop()
 }
 
-// Returns a number that scale × the total change can't be less than.
+// Returns a number that scale × the total change can't be less than, if the rivals are held off.
+// The least is higher by as much as the routes then have to spare.
 pub fn lower_bound(reasons: [Reason], scale: Integer, edges: [Edge], routes: [Path]) -> Integer {
   proved require every reason in reasons { reason.weight.value() >= 0 }
+  claim every costs: Costs {
+    if is_allowed(costs, edges) {
+      result.value() * costs.denominator.value() - weighted_shortfall(reasons, routes, costs)
+        <= scale.value() * total_change(costs, edges)
+    }
+  }
+
   claim every costs: Costs {
     if is_allowed(costs, edges) and holds_off(costs, reasons, routes) {
       result.value() * costs.denominator.value() <= scale.value() * total_change(costs, edges)

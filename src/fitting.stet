@@ -9,6 +9,8 @@ import ./costs { Costs }
 import ./network { Edge, Path }
 import ./reasons { Reason }
 import ./rivals { Rival, find_rivals }
+import ./rounding { extra_lead }
+import ./rungs { Step }
 import ./row { Term }
 import ./search { Atlas }
 import ./simplex { Multiplier, Optimum, Solver }
@@ -26,8 +28,9 @@ pub type Fitter {
   solver: Solver,
   known: List<Rival> = [],
   trend: Trend,
-  steps_per_search: Int,
+  work_per_search: Int,
   searches: Int = 0,
+  step: Step = 1,
 }
 
 // The input has to be valid, and every later call has to be given the same edges and routes.
@@ -36,9 +39,12 @@ pub fn Fitter.new(edges: [Edge], routes: [Path]) -> Fitter {
   starts = Set.of(routes.map(route => route.nodes[0]))
 
   // A search goes over the network once from each start, and the rest of a round a few times more.
-  steps_per_search = (starts.size + 4) * edges.size + 8 * routes.sum(route => route.nodes.size)
-  Fitter { atlas: Atlas(edges), solver, trend: Trend(edges), steps_per_search }
+  work_per_search = (starts.size + 4) * edges.size + 8 * routes.sum(route => route.nodes.size)
+  Fitter { atlas: Atlas(edges), solver, trend: Trend(edges), work_per_search }
 }
+
+// Has later fits give each route the extra lead that costs in these steps would need.
+pub fn Fitter.round_leads(edit self, step: Step) { @step = step }
 
 // Keeps each cost in later fits to the range that it has in `narrowed`.
 pub fn Fitter.confine(edit self, edges: [Edge], narrowed: [Edge]) {
@@ -59,14 +65,14 @@ pub fn Fitter.propose(edit self, edges: [Edge], routes: [Path]) -> Proposal {
 
     costs = costs_at(optimum, edges)
     @trend.follow(costs)
-    winners = @steady_winners(costs, routes)
+    winners = @steady_winners(costs, edges, routes)
     if winners.is_empty() {
       reasons = reasons_for(optimum.multipliers, @known)
       return :fitted(Fit { costs, reasons, scale: optimum.scale })
     }
 
     @solver.forget_loose_constraints()
-    for rival in winners { forbid(edit @solver, rival, edges, routes) }
+    for rival in winners { forbid(edit @solver, rival, edges, routes, @step) }
     @known.append(winners)
   }
 }
@@ -78,17 +84,36 @@ pub fn Fitter.winners(edit self, costs: Costs, routes: [Path]) -> List<Rival> {
 }
 
 // Counts the work so far, in steps that each take about as long whatever the problem is.
-pub fn Fitter.work(self) -> Int { @solver.work + @searches * @steps_per_search }
+pub fn Fitter.work(self) -> Int { @solver.work + @searches * @work_per_search }
 
 // Like `winners`, but where it can, it takes those that are also the cheapest under the trend,
 // since far fewer rounds are then needed.
-fn Fitter.steady_winners(edit self, costs: Costs, routes: [Path]) -> List<Rival> {
-  winners = @winners(costs, routes)
+fn Fitter.steady_winners(edit self, costs: Costs, edges: [Edge], routes: [Path]) -> List<Rival> {
+  step = @step
+  var winners = @contenders(costs, routes)
+  winners.retain(rival => wins(rival, costs, edges, routes, step))
   if winners.is_empty() { return winners }
-  var steady = @winners(@trend.costs, routes)
-  steady.retain(rival => rival.shortfall(routes, costs).sign() > 0)
+  var steady = @contenders(@trend.costs, routes)
+  steady.retain(rival => wins(rival, costs, edges, routes, step))
   served = Set.of(steady.map(rival => rival.route))
   steady + winners.filter(rival => not served.has(rival.route))
+}
+
+// Like `winners`, with each lead rounded up to a multiple of the step, or as near as an Int goes.
+// Where a cost misses the step, these may not all win, and may leave out one that only rounding
+// would make a winner.
+fn Fitter.contenders(edit self, costs: Costs, routes: [Path]) -> List<Rival> {
+  step = @step
+  if step == 1 { return @winners(costs, routes) }
+  @winners(costs, routes.map(route => Path {
+    ..route,
+    lead: route.lead.saturating_add((-route.lead).floor_mod(step)),
+  }))
+}
+
+fn wins(rival: Rival, costs: Costs, edges: [Edge], routes: [Path], step: Step) -> Bool {
+  extra = costs.denominator.mul_int(extra_lead(rival, edges, routes, step))
+  rival.shortfall(routes, costs).add(extra).sign() > 0
 }
 
 // The solver has two variables for each edge, which say how far its cost rises and falls.
@@ -96,9 +121,12 @@ fn rise(edge: Size) -> Size { 2 * edge }
 
 fn fall(edge: Size) -> Size { 2 * edge + 1 }
 
-// Adds the constraint that the rival costs at least as much as its route and its lead together.
-fn forbid(edit solver: Solver, rival: Rival, edges: [Edge], routes: [Path]) {
-  var terms = List<Term>(), room = Integer.from_int(-routes[rival.route].lead)
+// Adds the constraint that the rival costs at least as much as its route and its rounded lead
+// together.
+fn forbid(edit solver: Solver, rival: Rival, edges: [Edge], routes: [Path], step: Step) {
+  var terms = List<Term>()
+  var room =
+    Integer.from_int(-routes[rival.route].lead).sub_int(extra_lead(rival, edges, routes, step))
   for imbalance in rival.imbalances(routes) {
     (index, excess) = (imbalance.edge, Integer.from_int(imbalance.excess))
     edge = edges[index]

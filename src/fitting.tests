@@ -1,4 +1,4 @@
-import ./samples { hub, rim, routes_through }
+import ./samples { hub, rim, routes_through, wide_bypass }
 
 fn Fitter.spokes_with(edit self, first_spoke: (Int, Int)) -> Text {
   var narrowed = hub()
@@ -22,4 +22,15 @@ test "every fit counts as work, even one that changes nothing" {
   before = fitter.work()
   _ = fitter.spokes_with((1, 9))
   expect fitter.work() > before > 0
+}
+
+test "a fit with rounded leads pushes back a rival that the true lead would let be" {
+  var edges = wide_bypass()
+  edges[2].cost = 15
+  (lead, cost) = each((5, 15), (6, 20), (10, 20))
+  routes = routes_through(edges, ["A B"], lead)
+  var fitter = Fitter(edges, routes)
+  _ = fitter.propose(edges, routes)
+  fitter.round_leads(5)
+  expect fitter.propose(edges, routes) is :fitted(fit) and fit.costs.to_ints() == [20, 10, cost]
 }

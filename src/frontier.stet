@@ -8,6 +8,7 @@ import ./costs { Costs }
 import ./fraction { Fraction, round_up }
 import ./network { Allowed, Edge, Path }
 import ./reasons { Reason }
+import ./rounding { total_extra_lead }
 import ./rungs { Step, rung_at_least, rung_at_most }
 import ./rules {
   favors, holds_off, is_allowed, is_floor, is_in_steps, is_whole, movement, permits, price,
@@ -86,10 +87,12 @@ fn Region.with_cut(self, cut: Cut) -> Region {
 }
 
 // Gives the current region the bound that the reasons show, when each counts for weight / scale.
+// A later fit may miss a rounded lead that an earlier one met, so a bound is never lowered.
 pub fn Frontier.bound_by(edit self, reasons: [Reason], scale: Integer) {
   region = @current.take() else panic("there's a current region")
   numerator = scaled_bound(region, reasons, scale, @edges, @routes, @step)
-  @current = Region { ..region, bound: Fraction { numerator, denominator: scale } }
+  bounded = Region { ..region, bound: Fraction { numerator, denominator: scale } }
+  @current = if is_lower(bounded, region) { region } else { bounded }
 }
 
 // Drops the current region. The reasons have to show that no costs in it favor the routes.
@@ -156,7 +159,9 @@ fn scaled_bound(
   if not are_sound(reasons, edges, routes) { panic("the solver's rivals are real") }
   narrowed = region.narrow(edges, step)
   moved = Costs.current(narrowed)
-  (forced, further) = (moved.scaled_change(edges), lower_bound(reasons, scale, narrowed, routes))
+  forced = moved.scaled_change(edges)
+  further = lower_bound(reasons, scale, narrowed, routes)
+    .add(total_extra_lead(reasons, edges, routes, step))
   prove every costs: Costs {
     if is_in_steps(costs, edges, step)
         and favors(costs, edges, routes)

@@ -1,7 +1,7 @@
 import sim
 import tasks
 import ./rivals { Rival }
-import ./samples { bypass, routes_through }
+import ./samples { bypass, routes_through, wide_bypass }
 
 // X to B has to rise from 2 to 5.
 fn started(step: Step = 1) -> Frontier {
@@ -21,6 +21,19 @@ test "the floor is the bound that the reasons show, rounded up" {
   (weight, scale, floor) = each((1, 1, 3), (1, 2, 2), (1, 3, 1))
   frontier.bound_by(by_x(weight), Integer.from_int(scale))
   expect frontier.floor_is(floor)
+}
+
+test "the floor counts the lead that the steps round up to" {
+  var frontier = Frontier(wide_bypass(), routes_through(wide_bypass(), ["A B"], 6), 5)
+  frontier.bound_by(by_x(1), Integer.from_int(1))
+  expect frontier.floor_is(10)
+}
+
+test "weaker reasons don't lower the floor" {
+  var frontier = started()
+  frontier.bound_by(by_x(1), Integer.from_int(1))
+  frontier.bound_by([], Integer.from_int(1))
+  expect frontier.floor_is(3)
 }
 
 test "no weights raise the floor past the truth" {

@@ -20,6 +20,7 @@ pub fn search(edit frontier: Frontier, edit fitter: Fitter, effort: Int) -> Adju
   claim if result is some(adjustment) { is_consistent(adjustment, frontier.edges) }
 
   (edges, routes, step) = (copy frontier.edges, copy frontier.routes, frontier.step)
+  fitter.round_leads(step)
   work_limit = fitter.work().saturating_add(effort)
   var best: Adjustment? = none, history = History(edges.size, step), depth = 0
   while fitter.work() < work_limit {

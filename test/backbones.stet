@@ -31,7 +31,9 @@ fn main() {
     [] => {
       for seed in 0..5 {
         for cost in [0, 10] { settle_closely(backbone(seed, 150, cost)) }
-        settle_closely(backbone(seed, 60, 10, Plan { step: 5, lead: 5 }))
+        for lead in [5, 1] {
+          settle_closely(backbone(seed, 60, 10, Plan { step: 5, lead }))
+        }
       }
 
       // slow/full_effort.stet takes this one on to the default effort.
