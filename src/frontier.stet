@@ -8,7 +8,7 @@ import ./costs { Costs }
 import ./fraction { Fraction, round_up }
 import ./network { Allowed, Edge, Path }
 import ./reasons { Reason }
-import ./rounding { total_extra_lead }
+import ./rounding { grain, total_extra_lead }
 import ./rungs { Step, rung_at_least, rung_at_most }
 import ./rules {
   favors, holds_off, is_allowed, is_floor, is_in_steps, is_whole, movement, permits, price,
@@ -27,9 +27,16 @@ pub type Frontier {
   pub readonly edges: List<Edge>,
   pub readonly routes: List<Path>,
   pub readonly step: Step,
+  pub readonly grain: Step,
   pub readonly current: Region?,
   waiting: Heap<Region>,
 }
+  claim every costs: Costs {
+    if is_in_steps(costs, @edges, @step) and is_allowed(costs, @edges) {
+      total_change(costs, @edges) % @grain == 0
+    }
+  }
+
   claim every costs: Costs {
     if is_in_steps(costs, @edges, @step) and favors(costs, @edges, @routes) {
       (@current is some(region) and holds(region, costs, @edges))
@@ -43,7 +50,14 @@ pub fn Frontier.new(edges: [Edge], routes: [Path], step: Step) -> Frontier {
   claim result.step == step
 
   bound = Fraction { numerator: Integer.from_int(0), denominator: Integer.from_int(1) }
-  Frontier { edges, routes, step, current: Region { cuts: [], bound }, waiting: Heap() }
+  Frontier {
+    edges,
+    routes,
+    step,
+    grain: grain(edges, step),
+    current: Region { cuts: [], bound },
+    waiting: Heap(),
+  }
 }
 
 // Makes the region with the lowest bound the current one. There's none if all are ruled out.
@@ -113,16 +127,17 @@ pub fn Frontier.floor(self) -> Integer? {
     }
   }
 
-  var lowest = @current.map(region => region.floor())
+  var lowest = @current.map(region => region.floor(@grain))
   for at, region in @waiting.unordered() {
     invariant every costs: Costs {
-      if (@current is some(first) and holds(first, costs, @edges))
-          or (any other in @waiting.items()[..at] { holds(other, costs, @edges) }) {
+      if total_change(costs, @edges) % @grain == 0
+          and ((@current is some(first) and holds(first, costs, @edges))
+            or (any other in @waiting.items()[..at] { holds(other, costs, @edges) })) {
         lowest is some(least) and least.value() <= total_change(costs, @edges)
       }
     }
 
-    floor = region.floor()
+    floor = region.floor(@grain)
     if lowest is some(known) and known.compare(floor) <= 0 { continue }
     lowest = floor
   }
@@ -130,13 +145,13 @@ pub fn Frontier.floor(self) -> Integer? {
   lowest
 }
 
-// The total change of whole costs is whole, so the bound can be rounded up.
-pub fn Region.floor(self) -> Integer {
+// Every total change is a multiple of the unit, so the bound can be rounded up to one.
+pub fn Region.floor(self, unit: Step) -> Integer {
   claim every total: Int {
-    if is_within_bound(self, total) { result.value() <= total }
+    if total % unit == 0 and is_within_bound(self, total) { result.value() <= total }
   }
 
-  round_up(@bound)
+  round_up(Fraction { ..@bound, denominator: @bound.denominator.mul_int(unit) }).mul_int(unit)
 }
 
 // Returns a number that scale × the total change of the region's costs in steps can't be less than.

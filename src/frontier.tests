@@ -1,7 +1,7 @@
 import sim
 import tasks
 import ./rivals { Rival }
-import ./samples { bypass, routes_through, wide_bypass }
+import ./samples { bypass, road, routes_through, wide_bypass }
 
 // X to B has to rise from 2 to 5.
 fn started(step: Step = 1) -> Frontier {
@@ -27,6 +27,15 @@ test "the floor counts the lead that the steps round up to" {
   var frontier = Frontier(wide_bypass(), routes_through(wide_bypass(), ["A B"], 6), 5)
   frontier.bound_by(by_x(1), Integer.from_int(1))
   expect frontier.floor_is(10)
+}
+
+test "the floor is a multiple of the step, unless a cost that misses it may move" {
+  var edges = wide_bypass()
+  (allowed, floor) = each((Allowed.locked, 5), (Allowed.between(7, 9), 2))
+  edges.push(road("B", "C", 7, allowed))
+  var frontier = Frontier(edges, routes_through(edges, ["A B"], 5), 5)
+  frontier.bound_by(by_x(1), Integer.from_int(3))
+  expect frontier.floor_is(floor)
 }
 
 test "weaker reasons don't lower the floor" {

@@ -7,12 +7,25 @@ import ./costs { Costs }
 import ./network { Edge, Path }
 import ./reasons { Reason }
 import ./rivals { Rival }
-import ./rules { holds_off, is_allowed, is_in_steps, length, shortfall, weighted_shortfall }
+import ./rules {
+  holds_off, is_allowed, is_in_steps, length, shortfall, total_change, weighted_shortfall,
+}
 import ./rungs { Step }
 
 // Whether the edge's cost can move by something other than whole steps.
 pub fn is_stray(edge: Edge, step: Step) -> Bool {
   edge.cost % step != 0 and edge.allowed is not :locked
+}
+
+// Returns a number that the total change of costs in steps is always a multiple of.
+pub fn grain(edges: [Edge], step: Step) -> Step {
+  claim every costs: Costs {
+    if is_in_steps(costs, edges, step) and is_allowed(costs, edges) {
+      total_change(costs, edges) % result == 0
+    }
+  }
+
+  if edges.any(edge => is_stray(edge, step)) { 1 } else { step }
 }
 
 // Returns how much more than its lead a route has to win by, if costs in steps are to meet that

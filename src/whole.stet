@@ -7,7 +7,7 @@
 
 import ./branching { History }
 import ./fitting { Fitter }
-import ./frontier { Frontier, Region }
+import ./frontier { Frontier }
 import ./outcome { Adjustment }
 import ./rules { is_consistent }
 import ./trimming { trim }
@@ -25,10 +25,10 @@ pub fn search(edit frontier: Frontier, edit fitter: Fitter, effort: Int) -> Adju
   var best: Adjustment? = none, history = History(edges.size, step), depth = 0
   while fitter.work() < work_limit {
     // A dive could otherwise go on shifting one half from edge to edge, across their whole ranges.
-    if not is_promising(frontier.current, best) or depth > edges.size {
+    if not is_promising(frontier, best) or depth > edges.size {
       frontier.turn_to_lowest()
       depth = 0
-      if not is_promising(frontier.current, best) { break }
+      if not is_promising(frontier, best) { break }
     }
 
     region = copy frontier.current else panic("a region that's promising exists")
@@ -48,7 +48,7 @@ pub fn search(edit frontier: Frontier, edit fitter: Fitter, effort: Int) -> Adju
       history.record(cut, bounded.bound.minus(region.bound))
     }
 
-    if not is_promising(frontier.current, best) { continue }
+    if not is_promising(frontier, best) { continue }
     if history.choose_cut(fit.costs, edges, region.cuts) is some(cut) {
       frontier.split(cut)
       depth += 1
@@ -60,9 +60,9 @@ pub fn search(edit frontier: Frontier, edit fitter: Fitter, effort: Int) -> Adju
   best
 }
 
-// Whether the region might hold costs in steps that are a smaller change than the best.
-fn is_promising(current: Region?, best: Adjustment?) -> Bool {
-  region = current else return false
+// Whether the current region might hold costs in steps that are a smaller change than the best.
+fn is_promising(frontier: Frontier, best: Adjustment?) -> Bool {
+  region = frontier.current else return false
   found = best else return true
-  region.floor().compare(found.total_change.numerator) < 0
+  region.floor(frontier.grain).compare(found.total_change.numerator) < 0
 }
