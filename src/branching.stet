@@ -5,19 +5,21 @@ import ./costs { Costs }
 import ./fraction { Fraction }
 import ./frontier { Cut }
 import ./network { Edge }
+import ./rounding { is_stray }
 import ./rungs { Step, rung_at_least, rung_at_most }
 
 // For each edge, by how many steps its cuts have raised the bound so far, on either side.
-pub type History { step: Step, at_most: List<Mean>, at_least: List<Mean> }
+pub type History { step: Step, has_strays: Bool, at_most: List<Mean>, at_least: List<Mean> }
 
 // It starts with a guess, which counts for half of one cut.
 data Mean { sum: F64 = 0.25, count: F64 = 0.5 }
 
-pub fn History.new(edge_count: Size, step: Step) -> History {
+pub fn History.new(edges: [Edge], step: Step) -> History {
   History {
     step,
-    at_most: List.filled(edge_count, Mean {}),
-    at_least: List.filled(edge_count, Mean {}),
+    has_strays: edges.any(edge => is_stray(edge, step)),
+    at_most: List.filled(edges.size, Mean {}),
+    at_least: List.filled(edges.size, Mean {}),
   }
 }
 
@@ -27,7 +29,7 @@ pub fn History.record(edit self, cut: Cut, rise: Fraction) {
   mean.count += 1.0
 }
 
-// Returns a cut that rounds one cost to its nearest rung, or none if they're all in steps.
+// Returns a cut that rounds one cost to a rung beside it, or none if they're all in steps.
 // Edges with no cut yet come first, or a few could pass a half among themselves and starve the
 // rest.
 pub fn History.choose_cut(self, costs: Costs, edges: [Edge], cuts: [Cut]) -> Cut? {
@@ -47,8 +49,10 @@ pub fn History.choose_cut(self, costs: Costs, edges: [Edge], cuts: [Cut]) -> Cut
     score = (not cuts.any(cut => cut.edge == edge), promise)
     if best is not none and score <= best_score { continue }
 
-    // A half is rounded away from the current cost, which is the way that its rivals push it.
-    is_at_least = part > 0.5 or (part == 0.5 and below >= edges[edge].cost)
+    // A half is rounded away from the current cost, which is the way that its rivals push it. So is
+    // any part if there are strays. They keep leads from being rounded, and a dive that went to the
+    // nearer rung would pass a small change from edge to edge until it met a dead end.
+    is_at_least = if @has_strays or part == 0.5 { below >= edges[edge].cost } else { part > 0.5 }
     best = Cut { edge, is_at_least, value: if is_at_least { above } else { below } }
     best_score = score
   }

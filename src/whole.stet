@@ -1,5 +1,5 @@
 // Searches for costs in steps by branch and bound. It fits costs within a region, splits that
-// region at one that's between rungs, and dives into the nearer side. When a dive can't better the
+// region at one that's between rungs, and dives into one side. When a dive can't better the
 // best costs so far, the next starts from the region with the lowest bound, which raises the floor.
 //
 // The effort only decides when to stop, and never what to try next. That's why more of it can't
@@ -22,7 +22,7 @@ pub fn search(edit frontier: Frontier, edit fitter: Fitter, effort: Int) -> Adju
   (edges, routes, step) = (copy frontier.edges, copy frontier.routes, frontier.step)
   fitter.round_leads(step)
   work_limit = fitter.work().saturating_add(effort)
-  var best: Adjustment? = none, history = History(edges.size, step), depth = 0
+  var best: Adjustment? = none, history = History(edges, step), depth = 0
   while fitter.work() < work_limit {
     // A dive could otherwise go on shifting one half from edge to edge, across their whole ranges.
     if not is_promising(frontier, best) or depth > edges.size {

@@ -36,6 +36,14 @@ fn main() {
         }
       }
 
+      // Rounding each cost to its nearer rung left these undecided, even at the default effort.
+      for seed in 0..4 {
+        strayed = backbone(seed, 60, 10, Plan { step: 5, lead: 1, stray_percent: 20 })
+        if tried(strayed, default_effort / 10) is none {
+          panic("costs that miss the step are no obstacle")
+        }
+      }
+
       // slow/full_effort.stet takes this one on to the default effort.
       hard = hard_backbone()
       never_worsens([3_000_000, 10_000_000, 30_000_000].map(effort => tried(hard, effort)))
