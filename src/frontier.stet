@@ -138,6 +138,12 @@ pub fn Frontier.floor(self) -> Integer? {
     }
 
     floor = region.floor(@grain)
+    prove every costs: Costs {
+      if total_change(costs, @edges) % @grain == 0 and holds(region, costs, @edges) {
+        floor.value() <= total_change(costs, @edges)
+      }
+    }
+
     if lowest is some(known) and known.compare(floor) <= 0 { continue }
     lowest = floor
   }

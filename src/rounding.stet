@@ -8,7 +8,8 @@ import ./network { Edge, Path }
 import ./reasons { Reason }
 import ./rivals { Rival }
 import ./rules {
-  holds_off, is_allowed, is_in_steps, length, shortfall, total_change, weighted_shortfall,
+  holds_off, is_allowed, is_in_steps, length, movement, price, shortfall, total_change,
+  weighted_shortfall,
 }
 import ./rungs { Step }
 
@@ -25,7 +26,16 @@ pub fn grain(edges: [Edge], step: Step) -> Step {
     }
   }
 
-  if edges.any(edge => is_stray(edge, step)) { 1 } else { step }
+  if edges.any(edge => is_stray(edge, step)) { return 1 }
+  prove every costs: Costs {
+    if is_in_steps(costs, edges, step) and is_allowed(costs, edges) {
+      total_change(costs, edges) % step == 0
+    }
+  } by {
+    changes_are_whole_steps(costs, edges, step, edges.size)
+  }
+
+  step
 }
 
 // Returns how much more than its lead a route has to win by, if costs in steps are to meet that
@@ -48,6 +58,25 @@ pub fn extra_lead(rival: Rival, edges: [Edge], routes: [Path], step: Step) -> In
     .sub(current_length(route.edges, edges))
     .sub_int(route.lead)
   division = spare.div_rem_floor(Integer.from_int(step)) else panic("a step is positive")
+  prove every costs: Costs {
+    if is_in_steps(costs, edges, step)
+        and is_allowed(costs, edges)
+        and shortfall(rival, routes, costs) <= 0 {
+      shortfall(rival, routes, costs) + division.remainder.value() <= 0
+    }
+  } by {
+    lengths_move_by_steps(route.edges, costs, edges, step)
+    lengths_move_by_steps(rival.path.edges, costs, edges, step)
+    remainder_is_least(
+      -shortfall(rival, routes, costs),
+      division.quotient.value()
+        + steps_along(rival.path.edges, costs, edges, step)
+        - steps_along(route.edges, costs, edges, step),
+      division.remainder.value(),
+      step,
+    )
+  }
+
   division.remainder.to_int() else panic("it's less than the step")
 }
 
@@ -71,11 +100,80 @@ pub fn total_extra_lead(reasons: [Reason], edges: [Edge], routes: [Path], step: 
 }
 
 fn strays(taken: [Size], edges: [Edge], step: Step) -> List<Size> {
+  claim result == strays_along(taken, edges, step)
+
   taken.filter(edge => is_stray(edges[edge], step))
 }
 
 fn current_length(taken: [Size], edges: [Edge]) -> Integer {
+  claim result.value() == taken.sum(edge => current(edges, edge))
+
   var sum = Integer.from_int(0)
   for edge in taken { sum = sum.add_int(edges[edge].cost) }
   sum
+}
+
+spec fn current(edges: [Edge], edge: Int) -> Int {
+  if 0 <= edge < edges.size { edges[edge].cost } else { 0 }
+}
+
+spec fn moves_by_steps(edges: [Edge], edge: Int, step: Step) -> Bool {
+  0 <= edge < edges.size and not is_stray(edges[edge], step)
+}
+
+spec fn strays_along(taken: [Size], edges: [Edge], step: Step) -> [Size] {
+  taken.filter(edge => not moves_by_steps(edges, edge, step))
+}
+
+// By how many steps an edge's cost has risen. It's 0 for a stray.
+spec fn steps_at(edge: Int, costs: Costs, edges: [Edge], step: Step) -> Int {
+  if moves_by_steps(edges, edge, step) {
+    price(costs, edge) / step - current(edges, edge) / step
+  } else {
+    0
+  }
+}
+
+spec fn steps_along(taken: [Size], costs: Costs, edges: [Edge], step: Step) -> Int {
+  taken.sum(edge => steps_at(edge, costs, edges, step))
+}
+
+proof fn cost_moves_by_steps(edge: Int, costs: Costs, edges: [Edge], step: Step) {
+  require is_in_steps(costs, edges, step),
+    is_allowed(costs, edges),
+    moves_by_steps(edges, edge, step)
+  claim price(costs, edge) == current(edges, edge) + step * steps_at(edge, costs, edges, step)
+}
+
+proof fn lengths_move_by_steps(taken: [Size], costs: Costs, edges: [Edge], step: Step) {
+  require is_in_steps(costs, edges, step), is_allowed(costs, edges)
+  claim length(costs, taken)
+    == taken.sum(edge => current(edges, edge))
+      + step * steps_along(taken, costs, edges, step)
+      + strays_along(taken, edges, step).sum(edge => price(costs, edge) - current(edges, edge))
+  decreases taken.size
+
+  if taken.last() is some(last) {
+    lengths_move_by_steps(taken[..taken.size - 1], costs, edges, step)
+    if moves_by_steps(edges, last, step) { cost_moves_by_steps(last, costs, edges, step) }
+  }
+}
+
+proof fn changes_are_whole_steps(costs: Costs, edges: [Edge], step: Step, count: Int) {
+  require is_in_steps(costs, edges, step), is_allowed(costs, edges), 0 <= count <= edges.size
+  require every edge in edges { not is_stray(edge, step) }
+  claim range_list(0, count).sum(at => movement(costs, edges, at))
+    == step * range_list(0, count)
+      .sum(at => max(steps_at(at, costs, edges, step), -steps_at(at, costs, edges, step)))
+  decreases count
+
+  if count > 0 {
+    changes_are_whole_steps(costs, edges, step, count - 1)
+    cost_moves_by_steps(count - 1, costs, edges, step)
+  }
+}
+
+proof fn remainder_is_least(amount: Int, quotient: Int, remainder: Int, step: Int) {
+  require amount == quotient * step + remainder, amount >= 0, 0 <= remainder < step
+  claim amount >= remainder
 }
