@@ -1,11 +1,11 @@
 // Laws that follow from the claims of `solve` and `solve_whole`, each about a harm that must never
 // happen. This file is only here for its proofs, and the package's users can't import it.
 
-import ./routeweights { Costs, Edge, Effort, Limit, Path, solve, solve_whole }
+import ./routeweights { Costs, Edge, Effort, Limit, Path, Step, solve, solve_whole }
 import ./src/shortfalls { weighted_shortfall_follows_one_edge }
 import ./src/rules {
-  differ_only_at, favors, has_its_lead, holds_off, is_real, is_whole, movement, net_excess,
-  obeys_all, price, rise, total_change, weighted_shortfall,
+  differ_only_at, favors, has_its_lead, holds_off, is_in_steps, is_real, movement, net_excess,
+  obeys_all, price, rise, shortfall, total_change, undoes, weighted_shortfall,
 }
 
 // If the routes already have their leads, nothing is changed, and they're never called impossible.
@@ -89,44 +89,103 @@ pub fn named_edges_always_help(
 }
 
 // An operator who asks for whole costs is told of a conflict just when she would be without them,
-// whatever the effort.
-pub fn effort_never_decides_a_conflict(edges: [Edge], routes: [Path], effort: Effort) -> Bool {
+// whatever the effort and the step.
+pub fn effort_never_decides_a_conflict(
+  edges: [Edge],
+  routes: [Path],
+  effort: Effort,
+  step: Step,
+) -> Bool {
   claim if succeeds { result }
 
-  (solve(edges, routes) is :impossible(_)) == (solve_whole(edges, routes, effort) is :impossible(_))
+  (solve(edges, routes) is :impossible(_))
+    == (solve_whole(edges, routes, effort, step) is :impossible(_))
 }
 
-// Whole costs that one effort finds are never ruled out by another, or found to be below its floor.
+// Costs that one effort finds are never ruled out by another, or found to be below its floor.
 pub fn efforts_never_disagree(
   edges: [Edge],
   routes: [Path],
   one: Effort,
   another: Effort,
+  step: Step,
 ) -> ProofOnly<Bool> {
   claim if succeeds { result }
 
-  :whole(found) = solve_whole(edges, routes, one) else return proof_only(true)
-  match solve_whole(edges, routes, another) {
+  :whole(found) = solve_whole(edges, routes, one, step) else return proof_only(true)
+  match solve_whole(edges, routes, another, step) {
     :whole(other) => proof_only(other.floor.value() <= total_change(found.adjustment.costs, edges))
     :undecided(_) => proof_only(true)
     :impossible(_) | :needs_fractions(_) => proof_only(false)
   }
 }
 
-// When a total is called the smallest, no whole costs that meet the leads change less.
+// When a total is called the smallest, no costs in steps that meet the leads change less.
 pub fn smallest_is_never_bettered(
   edges: [Edge],
   routes: [Path],
   effort: Effort,
+  step: Step,
   other: Costs,
 ) -> ProofOnly<Bool> {
   claim if succeeds { result }
 
-  :whole(found) = solve_whole(edges, routes, effort) else return proof_only(true)
+  :whole(found) = solve_whole(edges, routes, effort, step) else return proof_only(true)
   if not found.is_smallest() { return proof_only(true) }
   proof_only(
-    not (is_whole(other) and favors(other, edges, routes))
+    not (is_in_steps(other, edges, step) and favors(other, edges, routes))
       or total_change(found.adjustment.costs, edges) <= total_change(other, edges)
+  )
+}
+
+// An operator who applies the list of changes only ever sets a multiple of her step, and never
+// rounds a locked cost.
+pub fn only_lists_multiples(
+  edges: [Edge],
+  routes: [Path],
+  effort: Effort,
+  step: Step,
+  at: Size,
+) -> ProofOnly<Bool> {
+  claim if succeeds { result }
+
+  :whole(found) = solve_whole(edges, routes, effort, step) else return proof_only(true)
+  change = found.adjustment.changes.get(at) else return proof_only(true)
+  spec cost = price(found.adjustment.costs, change.edge)
+  proof_only(
+    change.new_cost.numerator.value() == cost * change.new_cost.denominator.value()
+      and cost % step == 0
+      and edges[change.edge].allowed is not :locked
+  )
+}
+
+// No change is a step larger than it need be. If the operator takes one back by a step, or restores
+// the old cost, each rival that it names wins.
+pub fn no_step_is_idle(
+  edges: [Edge],
+  routes: [Path],
+  effort: Effort,
+  step: Step,
+  at: Size,
+  other: Costs,
+) -> ProofOnly<Bool> {
+  claim if succeeds { result }
+
+  :whole(found) = solve_whole(edges, routes, effort, step) else return proof_only(true)
+  change = found.adjustment.changes.get(at) else return proof_only(true)
+  spec cost = price(found.adjustment.costs, change.edge)
+  spec step_back = if cost > change.old_cost { cost - step } else { cost + step }
+  spec is_taken_back = other.denominator.value() == 1
+    and differ_only_at(found.adjustment.costs, other, change.edge)
+    and (price(other, change.edge) == step_back or price(other, change.edge) == change.old_cost)
+  prove if is_taken_back {
+    undoes(other, found.adjustment.costs, edges, change.edge, step)
+  }
+
+  proof_only(
+    change.rivals.size > 0
+      and (not is_taken_back
+        or every rival in change.rivals { shortfall(rival, routes, other) > 0 })
   )
 }
 

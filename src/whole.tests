@@ -220,6 +220,12 @@ test "a cost that misses the step stays, unless a rival makes it move" {
   expect found.adjustment.costs.to_ints() == [21, 13, cost, 7] and found.is_smallest()
 }
 
+test "costs that meet every lead aren't rounded, at any effort" {
+  edges = [road("A", "B", 7), road("A", "X", 3, :locked), road("X", "B", 6)]
+  found = whole(edges, ["A B"], 2, each(0, default_effort), step: each(5, 10))
+  expect found.adjustment.changes.is_empty() and total_and_floor(found) == (0, 0)
+}
+
 test "a step may be as large as an Int holds" {
   top = Int.max_value()
   edges = [road("A", "B", 0, :locked), road("A", "B", each(0, 7), :between(0, top))]
