@@ -155,7 +155,6 @@ proof fn lengths_move_by_steps(taken: [Size], costs: Costs, edges: [Edge], step:
 
   if taken.last() is some(last) {
     lengths_move_by_steps(taken[..taken.size - 1], costs, edges, step)
-    if moves_by_steps(edges, last, step) { cost_moves_by_steps(last, costs, edges, step) }
   }
 }
 
