@@ -4,7 +4,7 @@
 - **May a cost that misses the step stay as it is?** I took "every new cost" to mean every cost that
   changes. So with a step of 5, an edge at 7 stays at 7 or moves to a multiple of 5, and one that's
   locked at 7 is no obstacle. Rounding it for its own sake would break rules 2, 3 and 6 below. To
-  have every cost in steps, round the current costs before you ask.
+  have every cost be a multiple, round the current costs before you ask.
 
 ## What must always hold
 Costs are *in steps* if each is a multiple of my step, or is its edge's current cost. The step is 1
@@ -47,7 +47,7 @@ unless I give one, and then they're just whole costs.
 - A report calls a whole total the smallest when it equals the floor, and otherwise gives the floor.
   When I asked for whole costs and got none, it doesn't tell me to set the fractional ones.
 - With a step above 1, a report gives the step wherever it would speak of whole costs. If I get no
-  costs to set, it marks each change that misses the step.
+  costs to set, it marks each change that misses the step. I have to give the report that step too.
 - A conflict doesn't name a limit that only keeps a cost from going below 0, since I can't loosen
   that. If leads contradict each other, it may name no limits at all.
 - The effort can't be negative. At 0, I get costs only if the best fractional ones are in steps.

@@ -1,7 +1,7 @@
 # routeweights
 Adjusts edge costs as little as possible so that given routes become the shortest, or shows that no costs could favor them all.
 
-You supply the current costs, the range that each may take, and the paths that you want. The package finds rival paths that beat yours, forbids them to win, and solves again for the smallest total change, until no rival wins. All of its arithmetic is exact. You can also ask that a route win by a margin, so that routers don't split its traffic, and that the new costs be whole.
+You supply the current costs, the range that each may take, and the paths that you want. The package finds rival paths that beat yours, forbids them to win, and solves again for the smallest total change, until no rival wins. All of its arithmetic is exact. You can also ask that a route win by a margin, so that routers don't split its traffic, and that the new costs be whole, or in round numbers such as fives.
 
 ## Using it
 Add it to your project with `stet add PATH/TO/THIS/FOLDER net/routeweights`.
@@ -36,8 +36,8 @@ Edges and routes are known by their positions in your lists. demo/main.stet is a
 | `Path.through(edges, nodes, lead = 0)` | Makes a path from its nodes. To choose among parallel edges, write `Path { nodes, edges, lead }` instead, where `lead` is optional too. |
 | `solve(edges, routes)` | Returns `:adjusted(Adjustment)` or `:impossible(Conflict)`. It fails with an `InputError` if a range is negative, a current cost is outside its range, or a route is broken, visits a node twice or has a negative lead. |
 | `report(outcome, edges, routes)` | Puts either outcome into words. |
-| `solve_whole(edges, routes, effort = default_effort)` | Like `solve`, but for whole costs. Its four outcomes are listed below. |
-| `report_whole(outcome, edges, routes)` | Puts any of those into words. |
+| `solve_whole(edges, routes, effort = default_effort, step = 1)` | Like `solve`, but for whole costs, each new one a multiple of the step. Its four outcomes are listed below. |
+| `report_whole(outcome, edges, routes, step = 1)` | Puts any of those into words. Give it the step that you solved with. |
 
 A route's **lead** is how much more every other path between its ends has to cost. A path that visits a node twice doesn't count. A rival *wins* if it breaks that lead, and costs *favor* the routes if they're allowed and no rival wins.
 
@@ -93,6 +93,36 @@ The routers get [3, 3, 2, 3, 3, 3].
 
 The **effort** counts steps of work, and not time, so the same call always gives the same answer. It's any Int from 0 up, and `default_effort` is 250,000,000, which takes 10 to 15 s on a backbone if it's all needed. The best fractional costs are found first, at no cost in effort, and if they're whole you get them. More effort never gives a larger total, a lower floor, or `:undecided` in place of an answer, and enough of it settles any problem.
 
+## Costs in steps
+Give `solve_whole` a **step** to have every new cost be a multiple of it. It's any Int from 1 up, and one below that panics, as a negative effort does. Ranges and leads needn't be multiples of it. Here, whole costs would set X to B to 11.
+
+```stet
+import net/routeweights { Edge, Path, report_whole, solve_whole }
+
+fn main() {
+  edges = [
+    Edge { from: "A", to: "B", cost: 20, allowed: :locked },
+    Edge { from: "A", to: "X", cost: 10, allowed: :locked },
+    Edge { from: "X", to: "B", cost: 10, allowed: :between(1, 42) },
+  ]
+
+  routes = [Path.through(edges, ["A", "B"], lead: 1)]
+  outcome = solve_whole(edges, routes, step: 5)
+  Console.print(report_whole(outcome, edges, routes, step: 5))
+}
+```
+```
+Change 1 cost, by 5 in all.
+That's the smallest change that costs in steps of 5 allow.
+Set edge 2 (X > B) from 10 to 15, or else:
+  A > X > B breaks the lead of 1 for route 0 (A > B)
+```
+
+The outcomes, the floor and the effort are as above, with "whole costs" read as "costs in steps". So `:needs_fractions` means that no costs in steps would do, and its adjustment may well be whole: with a lead of 31, it sets X to B to 41. Each change names rivals that would win if it were taken back by one step, or in full.
+
+- **A current cost that misses the step may stay as it is.** Costs are *in steps* if each is a multiple of the step or is unchanged. So an edge at 7 only moves if a rival calls for it, and then to a multiple. To have every cost be a multiple, round the current ones before you ask, which makes the search much faster too.
+- **Give `report_whole` the same step.** An outcome doesn't record it, so the report would otherwise speak of whole costs. It panics rather than rule those out above a list of costs that are all whole.
+
 ## What's proved, and what isn't
 The search for an answer isn't proved. `solve` and `solve_whole` check the answer on every call, and panic rather than return one that fails. The checks are proved, so any answer that they return has the properties below.
 
@@ -100,16 +130,17 @@ For every adjustment, whole or not:
 - Under the new costs, no path between a route's ends is cheaper than the route, and no other path without a loop comes within its lead.
 - Locked edges keep their costs, and the others are in range.
 - `changes` has every edge whose cost moved and no others, once each and in order, with the right costs, and `total_change` is right.
-- Every change names at least one rival. Each is another path without a loop, which costs just the lead more than its route. It would win if any part of that one change were undone, such as 1 of a whole change.
+- Every change names at least one rival. Each is another path without a loop, which costs just the lead more than its route. It would win if any part of that one change were undone, such as 1 of a whole change. For costs in steps above 1, it may cost more by less than a step, and would win if that change were taken back by one step, or in full.
 
 For an adjustment from `solve`, or one that comes in place of whole costs:
 - No allowed costs that favor the routes are a smaller total change, whether whole or fractional.
 - If every lead is already met, `solve` gives an adjustment that changes nothing.
 
-For `solve_whole`, at any effort:
-- The costs in `:whole` are whole, and no whole costs that favor the routes change less than its floor. So when `is_smallest()` is true, none change less than its total.
+For `solve_whole`, at any effort and with any step:
+- The costs in `:whole` are whole, and each one that changed is a multiple of the step.
+- No costs in steps that favor the routes change less than its floor. So when `is_smallest()` is true, none change less than its total.
 - That floor is never below the smallest fractional total.
-- It says `:needs_fractions` only if no whole costs favor the routes.
+- It says `:needs_fractions` only if no costs in steps favor the routes.
 - It gives a conflict just when `solve` does.
 
 For a conflict:
@@ -127,9 +158,9 @@ src/rules.stet defines the terms, without calling the code that they judge. The 
 
 These are only tested:
 - That the search always ends, with an answer that passes the checks. It's compared with trying every cost on tiny networks, and with trying every path on small ones. It's also run on larger ones that are full of ties or have huge costs, where test/audit.stet goes over the rivals and limits with arithmetic of its own.
-- That more effort never gives a worse answer, and that enough settles the problem. Whole costs are compared with trying every cost on tiny networks, and followed from an effort of 0 until they're settled on small ones.
-- That the default effort settles a dozen edges with costs up to 20, and comes within 2% on a backbone of 150 sites. The one that spends all of that effort is in slow/full_effort.stet, which is run by hand.
-- That `solve_whole` passes on the very conflict or fractions that `solve` gives, and returns its costs if they're whole. So it too changes nothing if every lead is met.
+- That more effort never gives a worse answer, and that enough settles the problem. Whole costs and costs in steps are compared with trying every cost on tiny networks, and followed from an effort of 0 until they're settled on small ones. Some of those have current costs that miss the step.
+- That the default effort settles a dozen edges with costs and ranges up to 20, and comes within 2% on a backbone of 150 sites, or on one of 60 with a step of 5. The one that spends all of that effort is in slow/full_effort.stet, which is run by hand.
+- That `solve_whole` passes on the very conflict or fractions that `solve` gives, and returns its costs if they're in steps. So it too changes nothing if every lead is met.
 - That a rival takes just one detour from its route, and isn't named twice for one change or conflict.
 - That fractions are in lowest terms.
 - That the report's words for a rival fit just that path. Its other words are tested by example, as are those of the errors, and which `PathError` is given.
@@ -165,3 +196,25 @@ These are backbones from test/backbones.stet, on one core. Each has as many rout
 The effort is looked at between one solve and the next, so the search can run over by one. Its memory grows with the effort that's spent. The default may leave you with `:undecided`:
 - **If the network is much larger.** It does so on the grid above with 1,984 edges and costs of 1 to 100.
 - **If routes that have to tie force a half that no one edge is to blame for.** Ruling out whole costs then takes effort in proportion to the ranges. A network of 18 edges that's built that way takes 10 ms with costs up to 20. With costs up to 65,535, it's undecided after 5 s and 90 MB.
+
+### Costs in steps
+These are backbones of the same kind, at the default effort. Links that aren't locked are allowed from one step to 65,535, and costs by length are rounded up to the step. Every one got costs in steps, and those of 300 sites took 25 MB.
+
+| Sites | Current costs | Step | Lead | Settled | Worst gap | Median time | Worst time | Arguments |
+|-:|-|-:|-:|-:|-:|-:|-:|-|
+| 60 | all 10 | 5 | 5 | 100 of 100 | 0 | 0.01 s | 0.06 s | `60 10 100 5 5 0` |
+| 60 | all 10 | 5 | 1 | 100 of 100 | 0 | 0.01 s | 0.06 s | `60 10 100 5 1 0` |
+| 60 | all 10 | 10 | 1 | 100 of 100 | 0 | 0.01 s | 0.2 s | `60 10 100 10 1 0` |
+| 150 | all 10 | 5 | 5 | 99 of 100 | 0.8% | 0.5 s | 12 s | `150 10 100 5 5 0` |
+| 150 | all 10 | 5 | 1 | 99 of 100 | 0.8% | 0.6 s | 14 s | `150 10 100 5 1 0` |
+| 150 | by length | 10 | 1 | 100 of 100 | 0 | 0.4 s | 7 s | `150 0 100 10 1 0` |
+| 300 | all 10 | 5 | 1 | 4 of 10 | 4.8% | 16 s | 17 s | `300 10 10 5 1 0` |
+
+A lead that's smaller than the step is no harder, since the search rounds it up to what costs in steps would have to give. It can't do that where an unlocked cost misses the step, so those make the gaps much wider. These have a step of 5 and leads of 1, and each cost is 10 or else 11 to 14:
+
+| Sites | Costs that miss the step | Settled | Undecided | Median gap | Worst gap | Worst time | Arguments |
+|-:|-:|-:|-:|-:|-:|-:|-|
+| 60 | 5% | 17 of 20 | 0 | 0 | 3% | 11 s | `60 10 20 5 1 5` |
+| 60 | all | 3 of 20 | 0 | 4% | 16% | 14 s | `60 10 20 5 1 100` |
+| 150 | 5% | 0 of 20 | 0 | 10% | 27% | 16 s | `150 10 20 5 1 5` |
+| 150 | all | 0 of 20 | 2 | 30% | 49% | 15 s | `150 10 20 5 1 100` |
