@@ -121,23 +121,24 @@ Set edge 2 (X > B) from 10 to 15, or else:
 The outcomes, the floor and the effort are as above, with "whole costs" read as "costs in steps". So `:needs_fractions` means that no costs in steps would do, and its adjustment may well be whole: with a lead of 31, it sets X to B to 41. Each change names rivals that would win if it were taken back by one step, or in full.
 
 - **A current cost that misses the step may stay as it is.** Costs are *in steps* if each is a multiple of the step or is unchanged. So an edge at 7 only moves if a rival calls for it, and then to a multiple. To have every cost be a multiple, round the current ones before you ask, which makes the search much faster too.
-- **Give `report_whole` the same step.** An outcome doesn't record it, so the report would otherwise speak of whole costs. It panics rather than rule those out above a list of costs that are all whole.
+- **Give `report_whole` the same step.** An outcome doesn't record it. Without it, the report may wrongly say that a total is the smallest that whole costs allow, or that no whole costs would do. It only notices, and panics, when it has no costs for you to set and those that it would list are all whole.
 
 ## What's proved, and what isn't
-The search for an answer isn't proved. `solve` and `solve_whole` check the answer on every call, and panic rather than return one that fails. The checks are proved, so any answer that they return has the properties below.
+The search for an answer isn't proved. `solve` and `solve_whole` check the answer on every call, and panic rather than return one that fails. The checks are proved, so any answer that they return has the properties below. That covers the outcome itself, and not the words of a report.
 
 For every adjustment, whole or not:
 - Under the new costs, no path between a route's ends is cheaper than the route, and no other path without a loop comes within its lead.
 - Locked edges keep their costs, and the others are in range.
 - `changes` has every edge whose cost moved and no others, once each and in order, with the right costs, and `total_change` is right.
-- Every change names at least one rival. Each is another path without a loop, which costs just the lead more than its route. It would win if any part of that one change were undone, such as 1 of a whole change. For costs in steps above 1, it may cost more by less than a step, and would win if that change were taken back by one step, or in full.
+- Every change names at least one rival, and each is another path without a loop. The route has its lead over that rival with nothing to spare, and would lose it if any part of that one change were undone.
+- With a step above 1, the route may have less than a step to spare. It would lose its lead if the change were taken back by one step, or in full.
 
 For an adjustment from `solve`, or one that comes in place of whole costs:
 - No allowed costs that favor the routes are a smaller total change, whether whole or fractional.
 - If every lead is already met, `solve` gives an adjustment that changes nothing.
 
 For `solve_whole`, at any effort and with any step:
-- The costs in `:whole` are whole, and each one that changed is a multiple of the step.
+- The costs in `:whole` are whole, and each one that changed is a multiple of the step. The others may miss it.
 - No costs in steps that favor the routes change less than its floor. So when `is_smallest()` is true, none change less than its total.
 - That floor is never below the smallest fractional total.
 - It says `:needs_fractions` only if no costs in steps favor the routes.
@@ -147,7 +148,8 @@ For a conflict:
 - No allowed costs favor all the routes. Its rivals are other paths without loops, and under any allowed costs, one of them wins.
 - Every weight is positive. Counting each reason by its weight, the routes and their leads come to more in all than their rivals, under any costs that keep just the listed limits and aren't negative.
 - No limit is missing: whatever you do to the costs, locks and ranges of edges that it doesn't name, you won't get an adjustment.
-- No limit is idle or points the wrong way. Each is its edge's own lock or end of range, and moving that cost the way that it can't go would narrow that weighted gap. For a lock, one of the two ways would. None only keeps a cost from going below 0. They're listed once each, in order.
+- Every limit is in the way. It's a lock or an end of a range, and moving that edge's cost past it would bring those two weighted totals closer. For a lock, that's true of one of the two directions.
+- Limits are listed once each, in order, and none only keeps a cost from going below 0.
 
 These are proved outright, for calls that don't panic:
 - `solve` and `solve_whole` refuse just the input that's described above, and the error names an edge or route that has that fault.
@@ -158,8 +160,8 @@ src/rules.stet defines the terms, without calling the code that they judge. The 
 
 These are only tested:
 - That the search always ends, with an answer that passes the checks. It's compared with trying every cost on tiny networks, and with trying every path on small ones. It's also run on larger ones that are full of ties or have huge costs, where test/audit.stet goes over the rivals and limits with arithmetic of its own.
-- That more effort never gives a worse answer, and that enough settles the problem. Whole costs and costs in steps are compared with trying every cost on tiny networks, and followed from an effort of 0 until they're settled on small ones. Some of those have current costs that miss the step.
-- That the default effort settles a dozen edges with costs and ranges up to 20, and comes within 2% on a backbone of 150 sites, or on one of 60 with a step of 5. The one that spends all of that effort is in slow/full_effort.stet, which is run by hand.
+- That more effort never gives a worse answer, and that enough settles the problem. The proofs would let the search give up with `:undecided`, or stop at a total that's far above the floor. Whole costs and costs in steps are compared with trying every cost on tiny networks, and followed from an effort of 0 until they're settled on small ones. Some of those have current costs that miss the step.
+- That the default effort settles a dozen edges with costs and ranges up to 20, and comes within 2% on a backbone of 150 sites, or on one of 60 with a step of 5. It doesn't always: REVIEWS.md has a dozen edges that a step of 2 leaves undecided. The backbone that spends all of that effort is in slow/full_effort.stet, which is run by hand.
 - That `solve_whole` passes on the very conflict or fractions that `solve` gives, and returns its costs if they're in steps. So it too changes nothing if every lead is met.
 - That a rival takes just one detour from its route, and isn't named twice for one change or conflict.
 - That fractions are in lowest terms.
