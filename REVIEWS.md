@@ -68,3 +68,61 @@ README.md or NOTES.md allows each of these, but they could hurt a user.
 4. **A step that's far above the current costs gives a loose answer, or none.** Eight backbones of
    60 sites, with every cost at 1, leads of 1 and a step of 10, got totals of 2 to 4.5 times their
    floors. One of 150 sites, with every cost at 10 and no locks, was undecided with a step of 100.
+
+## 2027-01-09, a second review, of c264dc5
+The code is as it was for the review above, whose bug and gaps are still open. That one looked
+mostly at steps, so I looked at `solve`, conflicts, reports and large sets of routes. I found two
+bugs, both of speed. I saw no wrong cost, verdict or report, and no panic.
+
+### What I tried
+- Adding the package by `stet add`, and running README.md's three examples. They print what it says.
+- 40,000 small networks with no step, at three efforts and by `solve`, against the package as it was
+  before steps (d83b153). Every report was the same.
+- Following the words of 120,000 reports on tiny networks, against every path without a loop. They
+  had parallel edges, loops and costs of 0. Freeing the edges that a conflict left out never ended it.
+- Over 600,000 dozen-edge networks with a step of 1, changed a little at a time to make them slower.
+  The slowest that the searches ended on was settled in 0.2 s.
+- Backbones with leads up to 100, costs in the thousands, and bad routes among good ones. Also fat
+  trees, tori, hypercubes, full meshes, and the same routes given ten times.
+- Turning every route round, and giving a route for every pair of sites, which found the bugs.
+
+### Bug 1: routes to one hub take minutes, where the same routes from it take seconds or less
+Take a grid of 120 by 120 nodes, joined by 28,560 two-way edges at cost 1, each allowed 1 to 65,535.
+Each of the 14,399 nodes but the top left corner has a route to that corner, with no lead. It goes
+up its column, and then left along the top row. The call is `solve(edges, routes)`.
+
+- **The right answer** is that nothing changes, in about a second or less. README.md says of routes
+  that are already shortest, "thousands of them are confirmed in under a second". It mentions a few
+  searches for each start, but sets no limit on the starts. Traffic to one gateway or depot is an
+  ordinary thing to ask for.
+- **The program** says that nothing changes, after 92 s. With each route turned round, which on
+  two-way edges is the same problem, it takes 0.3 s. A grid of 71 by 71, with 5,040 routes, takes
+  9 s against 0.05 s.
+
+It's slow when costs have to change, too. Take the links and hidden costs of `backbone(0, 3000, 0)`
+in test/backbones.stet. Give each other site a route to site 0 that's shortest under the hidden
+costs, with no lead. The total of 2,141 takes 111 s, and 10 s with the routes turned round.
+
+### Bug 2: a full routing table for 150 sites takes minutes, mostly on routes that add nothing
+Take the 373 links and hidden costs of `backbone(1, 150, 10)`. Give a route with lead 1 for every
+ordered pair of sites that has just one shortest path under the hidden costs. That's 19,836 routes.
+The call is `solve(edges, routes)`.
+
+- **The right answer** is a total of 743321/620, in seconds. Most of the routes are another's
+  reverse or a part of another, and so ask for nothing more. The 2,246 that are left get that same
+  total in 15 s. An operator who hands over her whole table can't know that she should thin it,
+  since README.md says that the time depends mostly on the changes and the ties.
+- **The program** gives that total after 109 s. Seeds 0 and 2 take 87 s and 78 s, against 9 s and
+  7 s when they're thinned. Another backbone of that kind took 156 s. `solve_whole` has to do the
+  same work first, whatever its effort.
+
+### For the owner to decide
+1. **With many routes, a backbone of 100 sites often gets no whole costs.** Give
+   `backbone(seed, 100, 10)` a full table, as in bug 2. Five of the seeds 0 to 5 are `:undecided` at
+   the default effort, after 17 to 50 s, though their hidden costs would do. So was one of three
+   backbones of 150 sites with 1,500 routes, and a full mesh of 40 sites with 400. README.md warns
+   of this only for much larger networks or routes that have to tie, and these are neither.
+2. **One route can take minutes where all costs are equal,** as README.md says. Take a two-way grid
+   at cost 1, allowed 1 to 65,535, and a route round three sides. With 1,104 edges it takes 60 s,
+   and with 1,740 I stopped it at 150 s. With costs drawn from 1 to 100, that takes 14 ms. No effort
+   limits this part of the work. Should one?
