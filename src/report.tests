@@ -196,11 +196,38 @@ test "a fraction misses the step too, and a multiple isn't marked" {
   expect text.contains("from 1 to 10, or else:")
 }
 
-test "a report that isn't given the step won't rule out the whole costs that it would list" {
-  (edges, routes) = (wide_bypass(), routes_through(wide_bypass(), ["A B"], 31))
+test "a report that isn't given the step doesn't rule out whole costs that would do" {
+  edges = hub().map(edge => match edge.allowed {
+    :locked => Edge { ..edge, cost: 31 }
+    :between(_, _) => Edge { ..edge, cost: 10, allowed: :between(1, 19) }
+  })
+
+  routes = routes_through(edges, rim)
   outcome = solve_whole(edges, routes, step: 5)
+  text = report_whole(outcome, edges, routes)
+  expect text.starts_with("No costs in steps of 5 favor every route, though finer values would.")
+  expect text == report_whole(outcome, edges, routes, step: 5)
+  expect solve_whole(edges, routes) is :whole(found)
+    and found.adjustment.total_change.to_int() == 17
+}
+
+test "a report that isn't given the step speaks of the one that was solved with" {
+  (lead, verdict, change) = each(
+    (1, "That's the smallest change that costs in steps of 5 allow.", "to 15,"),
+    (31, "No costs in steps of 5 favor every route", "to 41 (not a multiple of 5),"),
+  )
+
+  (edges, routes) = (wide_bypass(), routes_through(wide_bypass(), ["A B"], lead))
+  text = report_whole(solve_whole(edges, routes, step: 5), edges, routes)
+  expect text.contains(verdict) and text.contains(change)
+}
+
+test "a report that's given another step isn't accepted, whatever the outcome" {
+  (lead, effort, other) = (each(1, 31, 33), each(0, 1_000_000), each(1, 10))
+  (edges, routes) = (wide_bypass(), routes_through(wide_bypass(), ["A B"], lead))
+  outcome = solve_whole(edges, routes, effort, step: 5)
   sim.allow_panics(1)
-  expect tasks.isolated(() => report_whole(outcome, edges, routes)) fails tasks.StopReport(_)
+  expect tasks.isolated(() => report_whole(outcome, edges, routes, other)) fails tasks.StopReport(_)
 }
 
 // The paths that a reader could take these words to mean.
