@@ -333,6 +333,30 @@ fn expect_least(problem: Sample, step: Int) {
   }
 }
 
+// Returns the step that a report's verdict speaks of.
+fn step_in(text: Str) -> Int {
+  if text.contains("whole costs") { return 1 }
+  rest = text.cut_text("costs in steps of ").1 else panic("the report says which costs it means")
+  rest.cut(' ').0.to_int() else panic("the step is a number")
+}
+
+test "a report's verdict is of the step that was solved with, and trying all costs bears it out" {
+  (problem, step, effort) = (tiny_sample(each(0..400)), each(1, 2, 3), each(0, default_effort))
+  outcome = solve_whole(problem.edges, problem.routes, effort, step)
+  text = report_whole(outcome, problem.edges, problem.routes)
+  if outcome is not :impossible(_) {
+    least = least_change(problem, 1, step_in(text))
+    if text.starts_with("No ") { expect least is none }
+    if text.contains("That's the smallest change") {
+      expect least is some(total) and (total == 0 or text.contains(", by {total} in all."))
+    }
+
+    expect step_in(text) == step
+  }
+
+  expect text == report_whole(outcome, problem.edges, problem.routes, step)
+}
+
 test "many of the tiny samples take a search, with either result" {
   (step, stray) = each((1, 0.0), (5, 0.0), (5, 0.3), (5, 1.0))
   var whole = 0, hopeless = 0
