@@ -1,10 +1,7 @@
 # Notes
 
 ## Open questions
-- **May a cost that misses the step stay as it is?** I took "every new cost" to mean every cost that
-  changes. So with a step of 5, an edge at 7 stays at 7 or moves to a multiple of 5, and one that's
-  locked at 7 is no obstacle. Rounding it for its own sake would break rules 2, 3 and 6 below. To
-  have every cost be a multiple, round the current costs before you ask.
+None.
 
 ## What must always hold
 Costs are *in steps* if each is a multiple of my step, or is its edge's current cost. The step is 1
@@ -30,6 +27,7 @@ unless I give one, and then they're just whole costs.
 11. The same call always gives the same answer. More effort never gives a larger total, a lower
     floor, or "undecided" in place of an answer. Enough effort gives the smallest total, or shows
     that no costs in steps would do.
+12. A report's verdict is true of the step that I solved with.
 
 ## Other rules
 - The total change is the sum of how far each edge's cost moves, up or down.
@@ -47,7 +45,8 @@ unless I give one, and then they're just whole costs.
 - A report calls a whole total the smallest when it equals the floor, and otherwise gives the floor.
   When I asked for whole costs and got none, it doesn't tell me to set the fractional ones.
 - With a step above 1, a report gives the step wherever it would speak of whole costs. If I get no
-  costs to set, it marks each change that misses the step. I have to give the report that step too.
+  costs to set, it marks each change that misses the step.
+- A report that's given another step than I solved with panics, even for a conflict.
 - A conflict doesn't name a limit that only keeps a cost from going below 0, since I can't loosen
   that. If leads contradict each other, it may name no limits at all.
 - The effort can't be negative. At 0, I get costs only if the best fractional ones are in steps.

@@ -37,7 +37,7 @@ Edges and routes are known by their positions in your lists. demo/main.stet is a
 | `solve(edges, routes)` | Returns `:adjusted(Adjustment)` or `:impossible(Conflict)`. It fails with an `InputError` if a range is negative, a current cost is outside its range, or a route is broken, visits a node twice or has a negative lead. |
 | `report(outcome, edges, routes)` | Puts either outcome into words. |
 | `solve_whole(edges, routes, effort = default_effort, step = 1)` | Like `solve`, but for whole costs, each new one a multiple of the step. Its four outcomes are listed below. |
-| `report_whole(outcome, edges, routes, step = 1)` | Puts any of those into words. Give it the step that you solved with. |
+| `report_whole(outcome, edges, routes)` | Puts any of those into words, for the step that you solved with. |
 
 A route's **lead** is how much more every other path between its ends has to cost. A path that visits a node twice doesn't count. A rival *wins* if it breaks that lead, and costs *favor* the routes if they're allowed and no rival wins.
 
@@ -108,7 +108,7 @@ fn main() {
 
   routes = [Path.through(edges, ["A", "B"], lead: 1)]
   outcome = solve_whole(edges, routes, step: 5)
-  Console.print(report_whole(outcome, edges, routes, step: 5))
+  Console.print(report_whole(outcome, edges, routes))
 }
 ```
 ```
@@ -121,7 +121,7 @@ Set edge 2 (X > B) from 10 to 15, or else:
 The outcomes, the floor and the effort are as above, with "whole costs" read as "costs in steps". So `:needs_fractions` means that no costs in steps would do, and its adjustment may well be whole: with a lead of 31, it sets X to B to 41. Each change names rivals that would win if it were taken back by one step, or in full.
 
 - **A current cost that misses the step may stay as it is.** Costs are *in steps* if each is a multiple of the step or is unchanged. So an edge at 7 only moves if a rival calls for it, and then to a multiple. To have every cost be a multiple, round the current ones before you ask, which makes the search much faster too.
-- **Give `report_whole` the same step.** An outcome doesn't record it. Without it, the report may wrongly say that a total is the smallest that whole costs allow, or that no whole costs would do. It only notices, and panics, when it has no costs for you to set and those that it would list are all whole.
+- **An outcome records its step,** as `outcome.step()`, so a report needn't be told it. You may still pass `step` to `report_whole`, which panics if it's another one. `==` ignores the step, so a conflict or a fractional adjustment equals the one that `solve` gives.
 
 ## What's proved, and what isn't
 The search for an answer isn't proved. `solve` and `solve_whole` check the answer on every call, and panic rather than return one that fails. The checks are proved, so any answer that they return has the properties below. That covers the outcome itself, and not the words of a report.
@@ -143,6 +143,7 @@ For `solve_whole`, at any effort and with any step:
 - That floor is never below the smallest fractional total.
 - It says `:needs_fractions` only if no costs in steps favor the routes.
 - It gives a conflict just when `solve` does.
+- The outcome records the step that you gave.
 
 For a conflict:
 - No allowed costs favor all the routes. Its rivals are other paths without loops, and under any allowed costs, one of them wins.
@@ -165,7 +166,7 @@ These are only tested:
 - That `solve_whole` passes on the very conflict or fractions that `solve` gives, and returns its costs if they're in steps. So it too changes nothing if every lead is met.
 - That a rival takes just one detour from its route, and isn't named twice for one change or conflict.
 - That fractions are in lowest terms.
-- That the report's words for a rival fit just that path. Its other words are tested by example, as are those of the errors, and which `PathError` is given.
+- That a report's verdict is true of your step, and that its words for a rival fit just that path. Its other words are tested by example, as are those of the errors, and which `PathError` is given.
 
 ## Speed
 The time depends mostly on how many costs have to change, and on how many paths nearly tie. There's no limit on size. These are grids of two-way streets from test/large.stet, on one core:

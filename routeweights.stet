@@ -22,6 +22,8 @@ import ./src/rules {
 import ./src/rungs
 import ./src/whole
 
+pub type Asked = outcome.Asked
+
 pub type Positive = fraction.Positive
 
 pub type Allowed = network.Allowed
@@ -78,6 +80,7 @@ pub fn solve_whole(
 ) -> WholeOutcome fails InputError {
   claim succeeds == is_valid_input(edges, routes)
   claim if fails InputError(error) { is_to_blame(error, edges, routes) }
+  claim if succeeds { result.step() == step }
   claim if succeeds and result is :whole(found) {
     is_in_steps(found.adjustment.costs, edges, step)
       and is_sound_adjustment(found.adjustment, edges, routes, step)
@@ -102,8 +105,8 @@ pub fn solve_whole(
   network.validate(edges, routes)
   var fitter = fitting.Fitter(edges, routes)
   fractional = match confirmed(fitter.propose(edges, routes), edges, routes) {
-    :adjusted(adjustment) => adjustment
-    :impossible(conflict) => return :impossible(conflict)
+    :adjusted(adjustment) => Adjustment { ..adjustment, asked: outcome.Asked(step) }
+    :impossible(conflict) => return :impossible(Conflict { ..conflict, asked: outcome.Asked(step) })
   }
 
   least = outcome.rounded_change(fractional.costs, edges)
@@ -166,7 +169,13 @@ pub fn report(solved: Outcome, edges: [Edge], routes: [Path]) -> Text {
   wording.report(solved, edges, routes)
 }
 
-// Like `report`, for an outcome of `solve_whole`. If you gave that a step, pass the same one here.
-pub fn report_whole(solved: WholeOutcome, edges: [Edge], routes: [Path], step: Step = 1) -> Text {
+// Like `report`, for an outcome of `solve_whole`. It speaks of the step that was solved with, which
+// you needn't repeat. It panics if it's given another.
+pub fn report_whole(
+  solved: WholeOutcome,
+  edges: [Edge],
+  routes: [Path],
+  step: Step? = none,
+) -> Text {
   wording.report_whole(solved, edges, routes, step)
 }

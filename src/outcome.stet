@@ -22,6 +22,29 @@ pub type WholeOutcome =
   | needs_fractions(Adjustment)
   | undecided(Adjustment)
 
+// The step that an answer was asked for in. It's no part of the answer, so `==` ignores it, and a
+// conflict or an adjustment that `solve_whole` passes on still equals the one that `solve` gives.
+pub type Asked { step: Step }
+
+pub fn Asked.new(step: Step) -> Asked { Asked { step } }
+
+Asked is Equal {
+  fn equals(self, _other: Asked) -> Bool { true }
+}
+
+Asked is Shown {
+  fn text(self) -> Text { "step {@step}" }
+}
+
+// Returns the step that was solved with.
+pub fn WholeOutcome.step(self) -> Step {
+  match self {
+    :whole(found) => found.adjustment.asked.step
+    :impossible(conflict) => conflict.asked.step
+    :needs_fractions(adjustment) | :undecided(adjustment) => adjustment.asked.step
+  }
+}
+
 // No costs in steps that meet the leads are a smaller total change than the floor.
 pub data WholeAdjustment { adjustment: Adjustment, floor: Integer }
 
@@ -32,7 +55,12 @@ pub fn WholeAdjustment.is_smallest(self) -> Bool {
 }
 
 // The new costs of all the edges, the sum of how far each has moved, and those that did, in order.
-pub data Adjustment { costs: Costs, total_change: Fraction, changes: List<Change> }
+pub data Adjustment {
+  costs: Costs,
+  total_change: Fraction,
+  changes: List<Change>,
+  asked: Asked = Asked(1),
+}
 
 // Under the new costs, each rival costs just its route's lead more than that route, and would break
 // the lead if this edge's cost went any of the way back. With a step above 1, it may cost a little
@@ -43,7 +71,7 @@ pub data Change { edge: Size, old_cost: Int, new_cost: Fraction, rivals: List<Ri
 // all than their rivals do, even with each edge in `limits` as far in the routes' favor as it's
 // allowed to go. The other edges cancel out, or would only help the routes by costing less than
 // nothing. So whatever the costs are, one of these rivals breaks its route's lead.
-pub data Conflict { reasons: List<Reason>, limits: List<Limit> }
+pub data Conflict { reasons: List<Reason>, limits: List<Limit>, asked: Asked = Asked(1) }
 
 pub data Limit { edge: Size, obstacle: Obstacle }
 
@@ -57,6 +85,7 @@ pub fn adjustment(
   step: Step,
 ) -> Adjustment {
   claim identical(result.costs, old costs) and is_consistent(result, edges)
+  claim identical(result.asked, Asked(step))
 
   var changes = List<Change>()
   for index, edge in edges {
@@ -73,7 +102,7 @@ pub fn adjustment(
   }
 
   total = Fraction(costs.scaled_change(edges), costs.denominator)
-  Adjustment { costs, total_change: total, changes }
+  Adjustment { costs, total_change: total, changes, asked: Asked(step) }
 }
 
 // Returns the total change, rounded up to a whole number.

@@ -3,7 +3,7 @@
 import ./network { Edge, Path }
 import ./outcome { Adjustment, Conflict, Limit, Outcome, WholeAdjustment, WholeOutcome }
 import ./rivals { Rival }
-import ./rungs { Step, are_in_steps }
+import ./rungs { Step }
 
 // The edges and routes have to be those that were solved. The text has no final newline.
 pub fn report(outcome: Outcome, edges: [Edge], routes: [Path]) -> Text {
@@ -15,9 +15,15 @@ pub fn report(outcome: Outcome, edges: [Edge], routes: [Path]) -> Text {
   lines.join("\n")
 }
 
-// The step has to be the one that was solved with, too.
-pub fn report_whole(outcome: WholeOutcome, edges: [Edge], routes: [Path], step: Step = 1) -> Text {
-  terms = terms_for(step)
+pub fn report_whole(
+  outcome: WholeOutcome,
+  edges: [Edge],
+  routes: [Path],
+  step: Step? = none,
+) -> Text {
+  require step is none or step == outcome.step()
+
+  terms = terms_for(outcome.step())
   lines = match outcome {
     :whole(found) => whole_lines(found, edges, routes, terms)
     :impossible(conflict) => conflict_lines(conflict, edges, routes)
@@ -26,14 +32,14 @@ pub fn report_whole(outcome: WholeOutcome, edges: [Edge], routes: [Path], step: 
       adjustment,
       edges,
       routes,
-      step,
+      outcome.step(),
     )
     :undecided(adjustment) => fraction_lines(
       "Undecided: the effort ran out before {terms.wanted} were found or ruled out.",
       adjustment,
       edges,
       routes,
-      step,
+      outcome.step(),
     )
   }
 
@@ -75,11 +81,6 @@ fn fraction_lines(
   routes: [Path],
   step: Step,
 ) -> List<Text> {
-  // The verdict would otherwise rule out the very costs that follow it.
-  if are_in_steps(adjustment.costs, edges, step) {
-    panic("the report is given the step that was solved with")
-  }
-
   (parallel, total, terms) = (parallel_hops(edges), adjustment.total_change, terms_for(step))
   var lines: List<Text> = [
     verdict,

@@ -5,7 +5,7 @@ import big { Integer }
 import ./costs { Costs }
 import ./fitting { Fit, Fitter }
 import ./network { Edge, Path }
-import ./outcome { Adjustment, adjustment, rivals_forcing }
+import ./outcome { Adjustment, Asked, adjustment, rivals_forcing }
 import ./reasons { Reason }
 import ./rivals { Rival }
 import ./rungs { Step, rung_at_least, rung_at_most }
@@ -21,7 +21,9 @@ pub fn trim(
   step: Step,
   work_limit: Int,
 ) -> Adjustment? {
-  claim if result is some(trimmed) { is_consistent(trimmed, edges) }
+  claim if result is some(trimmed) {
+    is_consistent(trimmed, edges) and identical(trimmed.asked, Asked(step))
+  }
 
   var costs = take fit.costs, reasons = take fit.reasons
   loop {

@@ -8,7 +8,7 @@
 import ./branching { History }
 import ./fitting { Fitter }
 import ./frontier { Frontier }
-import ./outcome { Adjustment }
+import ./outcome { Adjustment, Asked }
 import ./rules { is_consistent }
 import ./trimming { trim }
 
@@ -17,7 +17,9 @@ pub fn search(edit frontier: Frontier, edit fitter: Fitter, effort: Int) -> Adju
   claim identical(frontier.edges, old frontier.edges)
     and identical(frontier.routes, old frontier.routes)
     and frontier.step == old frontier.step
-  claim if result is some(adjustment) { is_consistent(adjustment, frontier.edges) }
+  claim if result is some(adjustment) {
+    is_consistent(adjustment, frontier.edges) and identical(adjustment.asked, Asked(frontier.step))
+  }
 
   (edges, routes, step) = (copy frontier.edges, copy frontier.routes, frontier.step)
   fitter.round_leads(step)
