@@ -1,0 +1,94 @@
+// Times routes to a hub against the same routes from it, with every edge turned round too. Neither
+// may take more than three times as long as the other.
+
+import routeweights { Edge, Fraction, Path, solve }
+import tasks
+import ./audit { audit }
+
+data Problem { edges: List<Edge>, routes: List<Path> }
+
+fn main() {
+  for (corner_cost, is_two_way, total) in [(1, true, 0), (4, true, 3), (4, false, 3)] {
+    name = "a corner at {corner_cost}, {if is_two_way { "two-way" } else { "one-way" }}"
+    found = time_both_ways(name, routes_to_corner(120, corner_cost, is_two_way))
+    if found.to_int() != total { panic("{name}: the total is {total}") }
+  }
+}
+
+// Returns the total change. It takes the best of three runs each way, in case the machine is busy.
+fn time_both_ways(name: Str, problem: Problem) -> Fraction {
+  other = turned(problem)
+  var there: Duration = 24h, back: Duration = 24h, totals = List<Fraction>()
+  for _ in 0..3 {
+    (total, time) = timed(name, problem)
+    (other_total, other_time) = timed(name, other)
+    (there, back) = (min(there, time), min(back, other_time))
+    totals.append([total, other_total])
+  }
+
+  Console.print("{name}: {totals[0]} in {there}, and turned round in {back}")
+  if totals.any(total => total != totals[0]) { panic("{name}: the total is the same both ways") }
+  if max(there, back) > min(there, back) * 3 { panic("{name}: the times are alike both ways") }
+  totals[0]
+}
+
+// The limit is about ten times what's needed, or more.
+fn timed(name: Str, problem: Problem, limit: Duration = 20s) -> (Fraction, Duration) {
+  started = Clock.monotonic()
+  outcome = tasks.isolated(
+    limits: tasks.Limits { cpu: :total(limit) },
+    () => solve(problem.edges, problem.routes),
+  ) catch tasks.StopReport(stop) {
+    panic("{name}: {stop}")
+  }
+
+  elapsed = Clock.monotonic() - started
+  audit(outcome, problem.edges, problem.routes)
+  :adjusted(adjustment) = outcome else panic("{name}: it has an answer")
+  (adjustment.total_change, elapsed)
+}
+
+fn turned(problem: Problem) -> Problem {
+  Problem {
+    edges: problem.edges.map(edge => Edge { ..edge, from: edge.to, to: edge.from }),
+    routes: problem.routes.map(turned_route),
+  }
+}
+
+fn turned_route(route: Path) -> Path {
+  Path { ..route, nodes: route.nodes.reversed(), edges: route.edges.reversed() }
+}
+
+// Every node of a grid has a route that goes up its column, and then left along the top row. Each
+// edge costs 1, but for the one that goes up from the far corner.
+fn routes_to_corner(width: Size, corner_cost: Int, is_two_way: Bool) -> Problem {
+  var edges = List<Edge>(), first_steps: List<(Size, Int)> = [(0, 0)]
+  for node in 1..width * width {
+    for (is_there, next) in [(node >= width, node - width), (node % width > 0, node - 1)] {
+      if not is_there { continue }
+      is_first = first_steps.size == node
+      if is_first { first_steps.push((edges.size, next)) }
+      cost = if is_first and node == width * width - 1 { corner_cost } else { 1 }
+      edges.push(Edge {
+        from: "{node}",
+        to: "{next}",
+        cost,
+        allowed: :between(1, 65_535),
+        is_two_way,
+      })
+    }
+  }
+
+  routes = List.filled_by(width * width - 1, number => {
+    var node = number + 1, nodes: List<Text> = ["{number + 1}"], steps = List<Size>()
+    while node != 0 {
+      steps.push(first_steps[node].0)
+      node = first_steps[node].1
+      nodes.push("{node}")
+    }
+
+    Path { nodes, edges: steps }
+  })
+
+  Problem { edges, routes }
+}
