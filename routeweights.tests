@@ -297,6 +297,22 @@ test "a conflict remains when all that it doesn't name is lifted" {
   expect solve(edges, routes) is :impossible(_)
 }
 
+test "turning every edge and route round changes no total, and no verdict" {
+  problem = mixed_sample(each(0..1200), each(0, 5))
+  edges = problem.edges.map(edge => Edge { ..edge, from: edge.to, to: edge.from })
+  routes = problem.routes.map(route => Path {
+    ..route,
+    nodes: route.nodes.reversed(),
+    edges: route.edges.reversed(),
+  })
+
+  expect total_of(solve(edges, routes)) == total_of(solve(problem.edges, problem.routes))
+}
+
+fn total_of(solved: Outcome) -> Fraction? {
+  if solved is :adjusted(adjustment) { adjustment.total_change } else { none }
+}
+
 // Knots often need fractions, and the others have parallel edges, loops and conflicts.
 fn tiny_sample(index: Int) -> Sample {
   if index < 300 { knot(index, 6, 4) } else { with_leads(sample(index, 4, 6, 3), index, 2) }

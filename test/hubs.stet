@@ -1,6 +1,8 @@
 // Times routes to a hub against the same routes from it, with every edge turned round too. Neither
 // may take more than three times as long as the other.
 
+import graph
+import random
 import routeweights { Edge, Fraction, Path, solve }
 import tasks
 import ./audit { audit }
@@ -8,6 +10,7 @@ import ./audit { audit }
 data Problem { edges: List<Edge>, routes: List<Path> }
 
 fn main() {
+  for seed in 0..8 { _ = time_both_ways("hubs {seed}", drawn_hubs(seed)) }
   for (corner_cost, is_two_way, total) in [(1, true, 0), (4, true, 3), (4, false, 3)] {
     name = "a corner at {corner_cost}, {if is_two_way { "two-way" } else { "one-way" }}"
     found = time_both_ways(name, routes_to_corner(120, corner_cost, is_two_way))
@@ -90,5 +93,48 @@ fn routes_to_corner(width: Size, corner_cost: Int, is_two_way: Bool) -> Problem 
     Path { nodes, edges: steps }
   })
 
+  Problem { edges, routes }
+}
+
+// A grid of one-way streets has a few hubs, each with routes from every node or else to every node,
+// and a few other routes. All are shortest under hidden costs, from which a few costs differ.
+fn drawn_hubs(seed: Int) -> Problem {
+  var rng = random.new(seed), ends = List<(Int, Int)>()
+  width = rng.between(60, 70)
+  for node in 0..width * width {
+    if node % width > 0 { ends.append([(node - 1, node), (node, node - 1)]) }
+    if node >= width { ends.append([(node - width, node), (node, node - width)]) }
+  }
+
+  hidden = ends.map(_ => u32(rng.between(1_000_000, 9_000_000)))
+  streets = graph.Network.from_edges(width * width, ends) else panic("the streets are in the grid")
+  var routes = List<Path>()
+  var everywhere = List.filled_by(width * width, node => node)
+  for count in List.filled(rng.between(1, 3), everywhere.size) + [1, 1, 1, 9, 9] {
+    (is_inward, lead) = (rng.chance(0.5), rng.below(2))
+    network = if is_inward { streets.reversed() } else { copy streets }
+    paths = network.shortest_paths([rng.below(width * width)], hidden)
+    rng.shuffle(edit everywhere)
+    for node in everywhere[..count] {
+      found = paths.path(node) else panic("a grid is connected")
+      route = Path {
+        nodes: found.nodes.map(at => "{at}"),
+        edges: found.edges.map(at => Size(at)),
+        lead,
+      }
+
+      routes.push(if is_inward { turned_route(route) } else { route })
+    }
+  }
+
+  var edges = List.filled_by(ends.size, at => Edge {
+    from: "{ends[at].0}",
+    to: "{ends[at].1}",
+    cost: Int(hidden[at]),
+    allowed: :between(1, 9_000_000),
+  })
+
+  for _ in 0..5 { edges[rng.below(edges.size)].cost = 1 }
+  rng.shuffle(edit routes)
   Problem { edges, routes }
 }
