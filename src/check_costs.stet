@@ -4,8 +4,9 @@ import big { Integer }
 import ./check_leads { confirms_leads }
 import ./costs { Costs }
 import ./network { Edge, Path }
-import ./rules { competes, favors, is_allowed, is_shortest, is_walk, length, price }
+import ./rules { competes, favors, has_its_lead, is_allowed, is_shortest, is_walk, length, price }
 import ./search { Atlas }
+import ./turning { choose_hubs, turned, turned_edges, turning_keeps_the_lead }
 
 pub fn confirms_favor(costs: Costs, edges: [Edge], routes: [Path]) -> Bool {
   claim if result { favors(costs, edges, routes) }
@@ -14,6 +15,39 @@ pub fn confirms_favor(costs: Costs, edges: [Edge], routes: [Path]) -> Bool {
   }
 
   if not keeps_to_limits(costs, edges) { return false }
+  hubs = choose_hubs(routes)
+  confirms_from_starts(costs, edges, routes.filter(route => not hubs.has(route.end())))
+    and confirms_from_ends(costs, edges, routes.filter(route => hubs.has(route.end())))
+}
+
+fn confirms_from_ends(costs: Costs, edges: [Edge], routes: [Path]) -> Bool {
+  proved require costs.numerators.size == edges.size
+  claim if result {
+    every route in routes {
+      is_shortest(route, edges, costs) and has_its_lead(route, edges, costs)
+    }
+  }
+
+  if routes.is_empty() { return true }
+  (back_edges, back_routes) = (turned_edges(edges), routes.map(turned))
+  if not confirms_from_starts(costs, back_edges, back_routes) { return false }
+  prove every at, route in routes {
+    is_shortest(route, edges, costs) and has_its_lead(route, edges, costs)
+  } by {
+    turning_keeps_the_lead(route, edges, back_routes[at], back_edges, costs)
+  }
+
+  true
+}
+
+fn confirms_from_starts(costs: Costs, edges: [Edge], routes: [Path]) -> Bool {
+  proved require costs.numerators.size == edges.size
+  claim if result {
+    every route in routes {
+      is_shortest(route, edges, costs) and has_its_lead(route, edges, costs)
+    }
+  }
+
   atlas = Atlas(edges)
   for start, group in routes.group_by(route => route.nodes[0]) {
     distances = atlas.distances_by_name(costs, start)

@@ -8,11 +8,11 @@ import big { Integer }
 import ./costs { Costs }
 import ./network { Edge, Path }
 import ./reasons { Reason }
-import ./rivals { Rival, find_rivals }
+import ./rivals { Rival }
 import ./rounding { extra_lead }
 import ./rungs { Step }
 import ./row { Term }
-import ./search { Atlas }
+import ./scouting { Scout }
 import ./simplex { Multiplier, Optimum, Solver }
 import ./trend { Trend }
 
@@ -24,11 +24,10 @@ pub type Proposal = fitted(Fit) | impossible(List<Reason>)
 
 // What's been learned so far, so that one fit can carry on from the last.
 pub type Fitter {
-  atlas: Atlas,
+  scout: Scout,
   solver: Solver,
   known: List<Rival> = [],
   trend: Trend,
-  work_per_search: Int,
   searches: Int = 0,
   step: Step = 1,
 }
@@ -36,11 +35,7 @@ pub type Fitter {
 // The input has to be valid, and every later call has to be given the same edges and routes.
 pub fn Fitter.new(edges: [Edge], routes: [Path]) -> Fitter {
   solver = Solver(edges.flat_map(edge => [edge.highest() - edge.cost, edge.cost - edge.lowest()]))
-  starts = Set.of(routes.map(route => route.nodes[0]))
-
-  // A search goes over the network once from each start, and the rest of a round a few times more.
-  work_per_search = (starts.size + 4) * edges.size + 8 * routes.sum(route => route.nodes.size)
-  Fitter { atlas: Atlas(edges), solver, trend: Trend(edges), work_per_search }
+  Fitter { scout: Scout(edges, routes), solver, trend: Trend(edges) }
 }
 
 // Has later fits give each route the extra lead that costs in these steps would need.
@@ -78,37 +73,32 @@ pub fn Fitter.propose(edit self, edges: [Edge], routes: [Path]) -> Proposal {
 }
 
 // Returns rivals that win under these costs, at least one for each route whose lead isn't met.
-pub fn Fitter.winners(edit self, costs: Costs, routes: [Path]) -> List<Rival> {
+pub fn Fitter.winners(edit self, costs: Costs) -> List<Rival> {
   @searches += 1
-  find_rivals(@atlas, costs, routes)
+  @scout.rivals(costs)
 }
 
 // Counts the work so far, in steps that each take about as long whatever the problem is.
-pub fn Fitter.work(self) -> Int { @solver.work + @searches * @work_per_search }
+pub fn Fitter.work(self) -> Int { @solver.work + @searches * @scout.work_per_call }
 
 // Like `winners`, but where it can, it takes those that are also the cheapest under the trend,
 // since far fewer rounds are then needed.
 fn Fitter.steady_winners(edit self, costs: Costs, edges: [Edge], routes: [Path]) -> List<Rival> {
   step = @step
-  var winners = @contenders(costs, routes)
+  var winners = @contenders(costs)
   winners.retain(rival => wins(rival, costs, edges, routes, step))
   if winners.is_empty() { return winners }
-  var steady = @contenders(@trend.costs, routes)
+  var steady = @contenders(@trend.costs)
   steady.retain(rival => wins(rival, costs, edges, routes, step))
   served = Set.of(steady.map(rival => rival.route))
   steady + winners.filter(rival => not served.has(rival.route))
 }
 
-// Like `winners`, with each lead rounded up to a multiple of the step, or as near as an Int goes.
-// Where a cost misses the step, these may not all win, and may leave out one that only rounding
-// would make a winner.
-fn Fitter.contenders(edit self, costs: Costs, routes: [Path]) -> List<Rival> {
-  step = @step
-  if step == 1 { return @winners(costs, routes) }
-  @winners(costs, routes.map(route => Path {
-    ..route,
-    lead: route.lead.saturating_add((-route.lead).floor_mod(step)),
-  }))
+// Like `winners`, with each lead rounded up to a multiple of the step. Where a cost misses the
+// step, these may not all win, and may leave out one that only rounding would make a winner.
+fn Fitter.contenders(edit self, costs: Costs) -> List<Rival> {
+  @searches += 1
+  @scout.rivals(costs, @step)
 }
 
 fn wins(rival: Rival, costs: Costs, edges: [Edge], routes: [Path], step: Step) -> Bool {

@@ -57,6 +57,23 @@ pub spec fn has_its_lead(route: Path, edges: [Edge], costs: Costs) -> Bool {
   }
 }
 
+// The edges are the same ones, but each has swapped its ends.
+pub spec fn is_turned_network(back: [Edge], edges: [Edge]) -> Bool {
+  back.size == edges.size and every index, edge in edges {
+    back[index].from == edge.to
+      and back[index].to == edge.from
+      and back[index].is_two_way == edge.is_two_way
+      and back[index].cost == edge.cost
+      and back[index].allowed == edge.allowed
+  }
+}
+
+pub spec fn is_turned_path(back: Path, path: Path) -> Bool {
+  back.nodes == path.nodes.reversed()
+    and back.edges == path.edges.reversed()
+    and back.lead == path.lead
+}
+
 pub spec fn permits(edge: Edge, amount: Int, denominator: Int) -> Bool {
   match edge.allowed {
     :locked => amount == edge.cost * denominator

@@ -68,7 +68,7 @@ fn push_until_met(
 ) -> Rival? {
   var last: Rival? = none
   loop {
-    winners = fitter.winners(costs, routes)
+    winners = fitter.winners(costs)
     if winners.is_empty() { return last }
     for rival in take winners {
       shortfall = rival.shortfall(routes, costs)

@@ -1,0 +1,66 @@
+// Decides which searches it takes to find the routes' rivals, and makes them.
+
+import ./costs { Costs }
+import ./network { Edge, Path }
+import ./rivals { Rival, find_rivals }
+import ./rungs { Step }
+import ./search { Atlas }
+import ./turning { choose_hubs, search_count, turned, turned_edges }
+
+pub type Scout {
+  forward: Beat,
+
+  // The routes to hubs. They and the edges are turned round.
+  backward: Beat,
+
+  // About how much work a call of `rivals` takes.
+  pub readonly work_per_call: Int,
+}
+
+// Some of the routes, and where each is in the caller's list.
+data Beat { atlas: Atlas, routes: List<Path>, positions: List<Size> }
+
+pub fn Scout.new(edges: [Edge], routes: [Path]) -> Scout {
+  hubs = choose_hubs(routes)
+  var forward = Beat { atlas: Atlas(edges), routes: [], positions: [] }
+  var backward = Beat { atlas: Atlas(turned_edges(edges)), routes: [], positions: [] }
+  for position, route in routes {
+    if route.edges.is_empty() { continue }
+    if hubs.has(route.end()) {
+      backward.add(position, turned(route))
+    } else {
+      forward.add(position, route)
+    }
+  }
+
+  // Each search goes over the network once, and the rest of a round a few times more.
+  work_per_call =
+    (search_count(routes, hubs) + 4) * edges.size + 8 * routes.sum(route => route.nodes.size)
+  Scout { forward, backward, work_per_call }
+}
+
+fn Beat.add(edit self, position: Size, take route: Path) {
+  @positions.push(position)
+  @routes.push(route)
+}
+
+// Returns rivals that break their routes' leads, at least one for each route whose lead isn't met.
+// Each lead is first rounded up to a multiple of the step, or as near as an Int goes.
+pub fn Scout.rivals(self, costs: Costs, step: Step = 1) -> List<Rival> {
+  @forward.rivals(costs, step)
+    + @backward.rivals(costs, step).map(rival => Rival { ..rival, path: turned(rival.path) })
+}
+
+fn Beat.rivals(self, costs: Costs, step: Step) -> List<Rival> {
+  var found = if step == 1 {
+    find_rivals(@atlas, costs, @routes)
+  } else {
+    find_rivals(@atlas, costs, @routes.map(route => Path {
+      ..route,
+      lead: route.lead.saturating_add((-route.lead).floor_mod(step)),
+    }))
+  }
+
+  for edit rival in found { rival.route = @positions[rival.route] }
+  found
+}
