@@ -28,6 +28,8 @@ unless I give one, and then they're just whole costs.
     floor, or "undecided" in place of an answer. Enough effort gives the smallest total, or shows
     that no costs in steps would do.
 12. A report's verdict is true of the step that I solved with.
+13. Turning every edge and route round never changes the smallest total, or whether there's a
+    conflict.
 
 ## Other rules
 - The total change is the sum of how far each edge's cost moves, up or down.

@@ -3,6 +3,7 @@
 
 import ./routeweights { Costs, Edge, Effort, Limit, Path, Step, solve, solve_whole }
 import ./src/shortfalls { weighted_shortfall_follows_one_edge }
+import ./src/turning { turned, turned_edges, turning_keeps_the_problem }
 import ./src/rules {
   differ_only_at, favors, has_its_lead, holds_off, is_in_steps, is_real, movement, net_excess,
   obeys_all, price, rise, shortfall, total_change, undoes, weighted_shortfall,
@@ -86,6 +87,28 @@ pub fn named_edges_always_help(
   }
 
   proof_only(not is_pushed or gain > 0 or (limit.obstacle is :locked and gain < 0))
+}
+
+// Turning every edge and route round changes neither the smallest total nor whether there's a
+// conflict.
+pub fn turning_round_changes_nothing(edges: [Edge], routes: [Path]) -> ProofOnly<Bool> {
+  claim if succeeds { result }
+
+  (back_edges, back_routes) = (turned_edges(edges), routes.map(turned))
+  (there, back) = (solve(edges, routes), solve(back_edges, back_routes))
+  prove every costs: Costs {
+    favors(costs, edges, routes) == favors(costs, back_edges, back_routes)
+      and total_change(costs, edges) == total_change(costs, back_edges)
+  } by {
+    turning_keeps_the_problem(costs, edges, routes, back_edges, back_routes)
+  }
+
+  :adjusted(one) = there else return proof_only(back is :impossible(_))
+  :adjusted(other) = back else return proof_only(false)
+  proof_only(
+    one.total_change.numerator.value() * other.total_change.denominator.value()
+      == other.total_change.numerator.value() * one.total_change.denominator.value()
+  )
 }
 
 // An operator who asks for whole costs is told of a conflict just when she would be without them,

@@ -4,8 +4,8 @@
 import ./costs { Costs }
 import ./network { Edge, Path }
 import ./rules {
-  competes, has_its_lead, is_alternative, is_shortest, is_turned_network, is_turned_path, is_walk,
-  length, revisits_a_node,
+  competes, favors, total_change, has_its_lead, is_alternative, is_shortest, is_turned_network,
+  is_turned_path, is_walk, length, revisits_a_node,
 }
 
 pub fn turned_edges(edges: [Edge]) -> List<Edge> {
@@ -75,6 +75,28 @@ pub proof fn turning_keeps_the_lead(
     }
   } by {
     rivals_turn_too(other, route, edges, back, back_edges, costs)
+  }
+}
+
+pub proof fn turning_keeps_the_problem(
+  costs: Costs,
+  edges: [Edge],
+  routes: [Path],
+  back_edges: [Edge],
+  back_routes: [Path],
+) {
+  require is_turned_network(back_edges, edges), back_routes.size == routes.size
+  require every at, route in routes { is_turned_path(back_routes[at], route) }
+  claim favors(costs, edges, routes) == favors(costs, back_edges, back_routes)
+  claim total_change(costs, edges) == total_change(costs, back_edges)
+
+  prove every at, route in routes {
+    has_its_lead(route, edges, costs) == has_its_lead(back_routes[at], back_edges, costs)
+  } by {
+    reversed_twice(route.nodes)
+    reversed_twice(route.edges)
+    turning_keeps_the_lead(route, edges, back_routes[at], back_edges, costs)
+    turning_keeps_the_lead(back_routes[at], back_edges, route, edges, costs)
   }
 }
 
