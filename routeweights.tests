@@ -152,6 +152,21 @@ test "a route that's given twice gets the larger of its leads" {
     and adjustment.costs.to_ints() == [4, 2, 5]
 }
 
+test "a part of a route keeps its own lead, and rivals give routes by their positions" {
+  edges = [
+    road("A", "B", 5, :between(1, 20)),
+    road("B", "C", 1, :locked),
+    road("A", "X", 2, :locked),
+    road("X", "B", 2, :locked),
+  ]
+
+  (long, short, route, path) = each((1, 3, 1, "A > X > B"), (3, 1, 0, "A > X > B > C"))
+  routes = routes_through(edges, ["A B C"], long) + routes_through(edges, ["A B"], short)
+  :adjusted(adjustment) = solve(edges, routes) else panic("it's possible")
+  expect adjustment.costs.to_ints() == [1, 1, 2, 2] and adjustment.total_change.to_int() == 4
+  expect adjustment.changes[0].rivals.map(rival => (rival.route, "{rival.path}")) == [(route, path)]
+}
+
 test "going somewhere and back makes no rival" {
   edges = bypass() + [street("A", "S", 0, :locked)]
   routes = routes_through(edges, ["A B"], 3) + routes_through(edges, ["A"], 5)

@@ -12,10 +12,18 @@ import routeweights { Edge, Effort, Path, Step, default_effort, solve, solve_who
 import tasks
 import ./audit { audit, audit_whole }
 
-pub data Backbone { edges: List<Edge>, routes: List<Path>, step: Step, hidden_change: Int }
+// Sites are numbered from 0, and `ends` has the two that each link joins.
+pub data Backbone {
+  edges: List<Edge>,
+  routes: List<Path>,
+  step: Step,
+  ends: List<(Int, Int)>,
+  hidden: List<u32>,
+  hidden_change: Int,
+}
 
 // The lead can't be more than the step. That percentage of the current costs miss the step.
-data Plan { step: Step = 1, lead: Int = 1, stray_percent: Int = 0 }
+pub data Plan { step: Step = 1, lead: Int = 1, stray_percent: Int = 0 }
 
 data Site { x: F64, y: F64 }
 
@@ -113,7 +121,7 @@ pub fn tried(problem: Backbone, effort: Effort) -> Standing? {
 
 // It has as many routes as sites. A link's current cost follows its length, unless a flat one is
 // given.
-fn backbone(seed: Int, site_count: Size, flat_cost: Int, plan: Plan = Plan {}) -> Backbone {
+pub fn backbone(seed: Int, site_count: Size, flat_cost: Int, plan: Plan = Plan {}) -> Backbone {
   step = plan.step
   var rng = random.new(seed), strays = random.stream(seed, 1)
   sites = List.filled_by(site_count, _ => Site { x: rng.float(), y: rng.float() })
@@ -149,14 +157,32 @@ fn backbone(seed: Int, site_count: Size, flat_cost: Int, plan: Plan = Plan {}) -
     paths = network.shortest_paths([from], hidden)
     found = paths.path(to) else panic("the ring joins every site")
     if from == to or has_a_close_rival(found, paths, ends, hidden, plan.lead) { continue }
-    routes.push(Path {
-      nodes: found.nodes.map(node => "{node}"),
-      edges: found.edges.map(edge => Size(edge)),
-      lead: plan.lead,
-    })
+    routes.push(route_along(found, plan.lead))
   }
 
-  Backbone { edges, routes, step, hidden_change }
+  Backbone { edges, routes, step, ends, hidden, hidden_change }
+}
+
+// Every link costs 10. Each ordered pair of sites that has just one shortest path under the hidden
+// costs has it as a route, with a lead of 1.
+pub fn full_table(seed: Int, site_count: Size) -> Backbone {
+  drawn = backbone(seed, site_count, 10)
+  network = graph.Network.undirected(site_count, drawn.ends) else panic("the links join the sites")
+  var routes = List<Path>()
+  for from in 0..site_count {
+    paths = network.shortest_paths([from], drawn.hidden)
+    for to in 0..site_count {
+      found = paths.path(to) else panic("the ring joins every site")
+      if from == to or has_a_close_rival(found, paths, drawn.ends, drawn.hidden, 1) { continue }
+      routes.push(route_along(found, 1))
+    }
+  }
+
+  Backbone { ..drawn, routes }
+}
+
+fn route_along(path: graph.ShortestPath, lead: Int) -> Path {
+  Path { nodes: path.nodes.map(node => "{node}"), edges: path.edges.map(edge => Size(edge)), lead }
 }
 
 // Joins each site to its three nearest, and to its neighbors on a ring round the middle.
