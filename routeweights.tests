@@ -1,7 +1,7 @@
 import big { Integer }
 import ./src/samples {
   Sample, breaks_lead, bypass, hub, hub_sample, knot, others, rim, road, routes_through, sample,
-  side_by_side, street, stretched, with_leads,
+  side_by_side, street, stretched, two_way, with_leads, with_parts,
 }
 
 fn adjust(edges: [Edge], routes: [Str], lead: Int = 0) -> Adjustment {
@@ -268,6 +268,17 @@ test "new costs are allowed, and no path breaks a lead" {
     expect range_of(edge).0 * parts <= costs[index] <= range_of(edge).1 * parts
   }
 
+  for route in problem.routes {
+    expect others(problem.edges, route).all(path => not breaks_lead(path, route, costs, parts))
+  }
+}
+
+test "every route gets its own lead, among its parts and reverses" {
+  seed = each(0..1000)
+  drawn = with_leads(sample(seed, 6, 10, 30), seed, 4)
+  problem = with_parts(each(drawn, two_way(drawn)), seed, 2)
+  :adjusted(adjustment) = solve(problem.edges, problem.routes) else return
+  (costs, parts) = scaled(adjustment.costs)
   for route in problem.routes {
     expect others(problem.edges, route).all(path => not breaks_lead(path, route, costs, parts))
   }

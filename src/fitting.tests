@@ -1,4 +1,6 @@
-import ./samples { hub, rim, routes_through, wide_bypass }
+import ./samples {
+  Sample, hub, rim, routes_through, sample, two_way, wide_bypass, with_leads, with_parts,
+}
 
 fn Fitter.spokes_with(edit self, first_spoke: (Int, Int)) -> Text {
   var narrowed = hub()
@@ -33,4 +35,16 @@ test "a fit with rounded leads pushes back a rival that the true lead would let 
   _ = fitter.propose(edges, routes)
   fitter.round_leads(5)
   expect fitter.propose(edges, routes) is :fitted(fit) and fit.costs.to_ints() == [20, 10, cost]
+}
+
+fn work_on(problem: Sample) -> Int {
+  var fitter = Fitter(problem.edges, problem.routes)
+  _ = fitter.propose(problem.edges, problem.routes)
+  fitter.work()
+}
+
+test "routes that ask for nothing more than others do take no work" {
+  seed = each(0..500)
+  problem = with_leads(two_way(sample(seed, 7, 14, 30)), seed, 5)
+  expect work_on(with_parts(problem, seed, 0)) == work_on(problem)
 }

@@ -61,6 +61,32 @@ pub fn with_leads(take problem: Sample, seed: Int, top_lead: Int) -> Sample {
   problem
 }
 
+// Adds parts of the routes, some of which are whole. Where the edges allow it, some are reversed.
+// Each has a lead of up to `extra_lead` more than the route that it's from.
+pub fn with_parts(take problem: Sample, seed: Int, extra_lead: Int) -> Sample {
+  var rng = random.stream(seed, 3)
+  for route in copy problem.routes {
+    for _ in 0..3 {
+      last = rng.between(0, route.edges.size)
+      first = rng.between(0, last)
+      var nodes = copy route.nodes[first..=last], edges = copy route.edges[first..last]
+      if edges.all(edge => problem.edges[edge].is_two_way) and rng.chance(0.5) {
+        nodes.reverse()
+        edges.reverse()
+      }
+
+      problem.routes.push(Path { nodes, edges, lead: rng.between(0, route.lead + extra_lead) })
+    }
+  }
+
+  problem
+}
+
+pub fn two_way(take problem: Sample) -> Sample {
+  for edit edge in problem.edges { edge.is_two_way = true }
+  problem
+}
+
 // Multiplies every number by the step, and then shifts the leads and the ends of the ranges by less
 // than a step. It shifts each current cost too, with the chance `stray`.
 pub fn stretched(take problem: Sample, seed: Int, step: Int, stray: F64) -> Sample {
