@@ -28,7 +28,8 @@ unless I give one, and then they're just whole costs.
     floor, or "undecided" in place of an answer. Enough effort gives the smallest total, or shows
     that no costs in steps would do.
 12. A report's verdict is true of the step that I solved with.
-13. Turning every edge and route round never changes the smallest total, or whether there's a
+13. Every route that I give gets its own lead, whatever other routes I give with it.
+14. Turning every edge and route round never changes the smallest total, or whether there's a
     conflict.
 
 ## Other rules
@@ -40,6 +41,8 @@ unless I give one, and then they're just whole costs.
 - A path that takes a parallel edge is another path, even though it visits the route's nodes.
 - An edge is one-way unless it's marked two-way, and then both directions share one cost.
 - A rival follows its route except for one detour, and needn't be the cheapest such path.
+- A route that's a part of another with at least its lead is never named in a rival or a conflict.
+  The longer one is. So it is for a route that's given again, or reversed if all edges are two-way.
 - A change needn't name every rival, nor a conflict the fewest limits.
 - A report gives a rival by its nodes, and by its edges too if another path visits the same nodes.
   It prints the nodes' names as they are, even if they hold " > " or a line break.

@@ -72,7 +72,7 @@ pub fn Fitter.propose(edit self, edges: [Edge], routes: [Path]) -> Proposal {
   }
 }
 
-// Returns rivals that win under these costs, at least one for each route whose lead isn't met.
+// Returns rivals that win under these costs, at least one unless every lead is met.
 pub fn Fitter.winners(edit self, costs: Costs) -> List<Rival> {
   @searches += 1
   @scout.rivals(costs)

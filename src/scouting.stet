@@ -5,6 +5,7 @@ import ./network { Edge, Path }
 import ./rivals { Rival, find_rivals }
 import ./rungs { Step }
 import ./search { Atlas }
+import ./thinning { essential_routes }
 import ./turning { choose_hubs, search_count, turned, turned_edges }
 
 pub type Scout {
@@ -21,21 +22,22 @@ pub type Scout {
 data Beat { atlas: Atlas, routes: List<Path>, positions: List<Size> }
 
 pub fn Scout.new(edges: [Edge], routes: [Path]) -> Scout {
-  hubs = choose_hubs(routes)
+  positions = essential_routes(edges, routes)
+  essential = positions.map(position => routes[position])
+  hubs = choose_hubs(essential)
   var forward = Beat { atlas: Atlas(edges), routes: [], positions: [] }
   var backward = Beat { atlas: Atlas(turned_edges(edges)), routes: [], positions: [] }
-  for position, route in routes {
-    if route.edges.is_empty() { continue }
+  for at, route in essential {
     if hubs.has(route.end()) {
-      backward.add(position, turned(route))
+      backward.add(positions[at], turned(route))
     } else {
-      forward.add(position, route)
+      forward.add(positions[at], route)
     }
   }
 
   // Each search goes over the network once, and the rest of a round a few times more.
   work_per_call =
-    (search_count(routes, hubs) + 4) * edges.size + 8 * routes.sum(route => route.nodes.size)
+    (search_count(essential, hubs) + 4) * edges.size + 8 * essential.sum(route => route.nodes.size)
   Scout { forward, backward, work_per_call }
 }
 
@@ -44,7 +46,7 @@ fn Beat.add(edit self, position: Size, take route: Path) {
   @routes.push(route)
 }
 
-// Returns rivals that break their routes' leads, at least one for each route whose lead isn't met.
+// Returns rivals that break their routes' leads, at least one unless every lead is met.
 // Each lead is first rounded up to a multiple of the step, or as near as an Int goes.
 pub fn Scout.rivals(self, costs: Costs, step: Step = 1) -> List<Rival> {
   @forward.rivals(costs, step)
