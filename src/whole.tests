@@ -239,3 +239,63 @@ test "a step may be as large as an Int holds" {
   expect solve_whole(edges, [Path { nodes: ["A", "B"], edges: [0], lead: top }], step: 10)
     is :needs_fractions(_)
 }
+
+// This takes about a third of a second, if it's all needed.
+const brief_effort = default_effort / 50
+
+test "a dozen edges that a step of 2 rules out are settled at once" {
+  edges = [
+    ("A", "B", 4),
+    ("B", "C", 18),
+    ("C", "D", 20),
+    ("D", "E", 6),
+    ("E", "F", 4),
+    ("F", "G", 6),
+    ("G", "A", 18),
+    ("B", "F", 0),
+    ("B", "G", 6),
+    ("C", "A", 3),
+    ("C", "A", 15),
+    ("D", "E", 19),
+  ].map(
+    ((from, to, cost)) => street(from, to, cost, if cost == 15 { :locked } else { :between(0, 20) })
+  )
+  given: List<(Str, List<Size>, Int)> = [
+    ("C B", [1], 0),
+    ("D C B", [2, 1], 0),
+    ("E D C A", [11, 2, 9], 1),
+    ("F G A", [5, 6], 1),
+    ("F B C", [7, 1], 3),
+    ("G A C", [6, 9], 13),
+    ("B F E", [7, 4], 0),
+    ("A G F", [6, 5], 0),
+    ("A C D", [9, 2], 0),
+  ]
+  routes = given.map(((text, taken, lead)) => Path {
+    nodes: text.words().map(node => copy node),
+    edges: taken,
+    lead,
+  })
+
+  expect solve_whole(edges, routes, brief_effort, step: 2) is :needs_fractions(adjustment)
+    and adjustment.total_change.to_int() == 59
+}
+
+test "a tie that no steps allow is ruled out at once, however wide the ranges are" {
+  wide: Allowed = :between(1, each(65_535, Int.max_value()))
+  edges = [
+    street("A", "X", 12, wide),
+    street("X", "B", 12, wide),
+    street("A", "Y", 20, wide),
+    street("Y", "B", 9, :locked),
+  ]
+  routes = routes_through(edges, ["A X B", "A Y B"])
+  expect solve_whole(edges, routes, brief_effort, step: 10) is :needs_fractions(adjustment)
+    and adjustment.total_change.to_int() == 5
+}
+
+test "a large change that could be shared in many ways is settled at once" {
+  wide: Allowed = :between(1, 16_777_216)
+  edges = [street("A", "B", 60_001, wide), street("A", "X", 11, wide), street("X", "B", 11, wide)]
+  expect total_and_floor(whole(edges, ["A B"], 3, brief_effort, step: 5)) == (59_983, 59_983)
+}
