@@ -217,6 +217,29 @@ pub fn knot(seed: Int, edge_count: Size, top_cost: Int) -> Sample {
   Sample { edges, routes }
 }
 
+// Makes a few strands from A to B, with up to `edge_count` edges in all. The routes are some strands
+// that have to tie, or else one with a lead. Costs may be far apart, and ranges are a router's.
+pub fn strands(seed: Int, edge_count: Size) -> Sample {
+  var rng = random.new(seed), edges = List<Edge>(), paths = List<Path>()
+  while edges.size < edge_count {
+    hops = min(rng.between(1, 3), edge_count - edges.size)
+    var nodes: List<Text> = ["A"], taken = List<Size>()
+    for hop in 1..=hops {
+      nodes.push(if hop == hops { "B" } else { "{edges.size}" })
+      taken.push(edges.size)
+      cost = rng.between(1, if rng.chance(0.2) { 60_000 } else { 30 })
+      allowed: Allowed = if rng.chance(0.2) { :locked } else { :between(1, 16_777_216) }
+      edges.push(street(nodes[hop - 1], nodes[hop], cost, allowed))
+    }
+
+    paths.push(Path { nodes, edges: taken })
+  }
+
+  paths.truncate(rng.between(1, 3))
+  if paths.size == 1 { paths[0].lead = rng.below(9) }
+  Sample { edges, routes: paths }
+}
+
 // Makes one problem of several, which share no nodes.
 pub fn side_by_side(parts: [Sample]) -> Sample {
   var edges = List<Edge>(), routes = List<Path>()

@@ -4,7 +4,9 @@ import sim
 import tasks
 import ../routeweights { WholeAdjustment, default_effort, solve, solve_whole }
 import ./network { Allowed, Edge, Path }
-import ./samples { Sample, bypass, hub, rim, road, routes_through, street, wide_bypass, wide_hub }
+import ./samples {
+  Sample, bypass, hub, rim, road, routes_through, strands, street, wide_bypass, wide_hub,
+}
 
 fn whole(
   edges: [Edge],
@@ -298,4 +300,11 @@ test "a large change that could be shared in many ways is settled at once" {
   wide: Allowed = :between(1, 16_777_216)
   edges = [street("A", "B", 60_001, wide), street("A", "X", 11, wide), street("X", "B", 11, wide)]
   expect total_and_floor(whole(edges, ["A B"], 3, brief_effort, step: 5)) == (59_983, 59_983)
+}
+
+test "any few strands are settled at once, whatever their costs and the step" {
+  problem = strands(each(0..200), each(3, 4, 6))
+  outcome = solve_whole(problem.edges, problem.routes, brief_effort, step: each(2, 5, 10))
+  expect outcome is :impossible(_) | :needs_fractions(_)
+    or (outcome is :whole(found) and found.is_smallest())
 }
