@@ -1,6 +1,6 @@
 // A small exact linear solver. It finds the least sum of some variables, each between 0 and a bound
 // of its own, under constraints that may be added between one solve and the next. A
-// variable's range may be changed then too.
+// variable's range or a constraint's margin may be changed then too.
 //
 // It uses the dual simplex method. That starts with every variable at 0, where the sum is least,
 // and mends one broken constraint at a time, so each solve carries on from the last one's answer.
@@ -29,6 +29,9 @@ pub type Solver {
   // are everywhere when a network's costs are alike, and the solver would otherwise wander among
   // them.
   tie_breaker: Row,
+
+  // The constraints that haven't been forgotten, and how much room each has to be met with.
+  pub readonly margins: Map<Size, Int> = Map(),
 
   constraint_count: Size = 0,
   progress_when_forgetting: (Fraction, Fraction)? = none,
@@ -96,6 +99,7 @@ pub fn Solver.constrain(edit self, take terms: List<Term>, take limit: Integer) 
   var added = Row { basic: slack, scale: Integer.from_int(1), terms, constant: limit }
   for row in @rows { @work += added.eliminate(row) }
   @rows.push(added)
+  @margins[@constraint_count] = 0
   @constraint_count += 1
 }
 
@@ -107,6 +111,18 @@ pub fn Solver.confine(edit self, variable: Size, lowest: Int, highest: Int) {
   base = @bases[variable]
   amount = if @is_reflected[variable] { base + @bounds[variable] - highest } else { lowest - base }
   (@bases[variable], @bounds[variable]) = (lowest, highest - lowest)
+  @shift(variable, amount)
+}
+
+// Has later solves meet a constraint with this much to spare, which may be more or less than
+// before.
+pub fn Solver.set_margin(edit self, constraint: Size, margin: Int) {
+  edit current = @margins.get(constraint) else panic("the constraint hasn't been forgotten")
+  amount = margin - replace(edit current, margin)
+  @shift(@first_slack() + constraint, amount)
+}
+
+fn Solver.shift(edit self, variable: Size, amount: Int) {
   if amount == 0 { return }
   for edit row in @rows { row.shift(variable, amount) }
   @objective.shift(variable, amount)
@@ -141,7 +157,15 @@ pub fn Solver.forget_loose_constraints(edit self) {
   @progress_when_forgetting = progress
 
   first_slack = @first_slack()
-  @rows.retain(row => row.basic < first_slack or row.constant.is_zero())
+  for row in @rows {
+    if is_loose(row, first_slack) { _ = @margins.swap_remove(row.basic - first_slack) }
+  }
+
+  @rows.retain(row => not is_loose(row, first_slack))
+}
+
+fn is_loose(row: Row, first_slack: Size) -> Bool {
+  row.basic >= first_slack and not row.constant.is_zero()
 }
 
 fn basic_value(row: Row) -> Fraction { Fraction(row.constant, row.scale) }

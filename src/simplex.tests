@@ -49,6 +49,7 @@ test "a loose constraint is forgotten, but only once the sum has risen" {
   solver.at_most([1], 6)
   expect values(solver.solve()) == "2"
   solver.forget_loose_constraints()
+  expect solver.margins.keys() == [0, 2]
 
   solver.at_most([-1], -5)
   expect values(solver.solve()) == "5"
@@ -71,6 +72,15 @@ test "a variable's range can be narrowed, and widened again" {
   solver.confine(1, 0, 9)
   solver.confine(0, 0, 9)
   expect values(solver.solve()) == "7/3 1/3"
+}
+
+test "a constraint's margin can be raised, and lowered again" {
+  var solver = Solver([9, 9])
+  solver.at_most([-2, -1], -5)
+  for (margin, expected) in [(1, "3 0"), (20, "9 7"), (23, "infeasible"), (0, "5/2 0")] {
+    solver.set_margin(0, margin)
+    expect values(solver.solve()) == expected
+  }
 }
 
 type Coefficient = Int where -3 <= it <= 3
@@ -102,12 +112,12 @@ test "every verdict comes with multipliers that bear it out" (
 }
 
 type Variable = Int where 0 <= it < 4
-type Step = constrain(Inequality) | confine(Variable, Bound, Bound)
+type Step = constrain(Inequality) | confine(Variable, Bound, Bound) | set_margin(Variable, Bound)
 
-test "a solver whose ranges change agrees with a new one that's given them as constraints" (
+test "a solver whose ranges and margins change agrees with a new one that's given them as constraints" (
   steps: List<Step>,
 ) {
-  var solver = Solver([6; 4]), ranges = [(0, 6); 4], system = List<Inequality>()
+  var solver = Solver([6; 4]), ranges = [(0, 6); 4], margins = [0; 4], system = List<Inequality>()
   for step in steps {
     match step {
       :constrain(inequality) => {
@@ -118,11 +128,16 @@ test "a solver whose ranges change agrees with a new one that's given them as co
         ranges[variable] = (min(a, b), max(a, b))
         solver.confine(variable, min(a, b), max(a, b))
       }
+      :set_margin(constraint, margin) => {
+        if constraint >= system.size { continue }
+        margins[constraint] = margin
+        solver.set_margin(constraint, margin)
+      }
     }
 
     var fresh = Solver([6; 4])
-    for added in system {
-      fresh.at_most(added.coefficients.map(n => Int(n)), added.limit)
+    for at, added in system {
+      fresh.at_most(added.coefficients.map(n => Int(n)), added.limit - (margins.get(at) else 0))
     }
 
     for variable, (lowest, highest) in ranges {
