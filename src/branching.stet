@@ -2,9 +2,10 @@
 // the floor sooner, and leaves the cheap ones to absorb what's left. This only guides the search.
 
 import ./costs { Costs }
+import ./fitting { Fit }
 import ./fraction { Fraction }
 import ./frontier { Cut }
-import ./network { Edge }
+import ./network { Edge, Path }
 import ./rounding { is_stray }
 import ./rungs { Step, rung_at_least, rung_at_most }
 
@@ -31,14 +32,23 @@ pub fn History.record(edit self, cut: Cut, rise: Fraction) {
 
 // Returns a cut that rounds one cost to a rung beside it, or none if they're all in steps.
 // Edges with no cut yet come first, or a few could pass a half among themselves and starve the
-// rest.
-pub fn History.choose_cut(self, costs: Costs, edges: [Edge], cuts: [Cut]) -> Cut? {
-  var best: Cut? = none, best_score = (false, 0.0)
+// rest. Once they've all had one, it settles the strays that keep their leads from being rounded.
+pub fn History.choose_cut(
+  self,
+  fit: Fit,
+  edges: [Edge],
+  narrowed: [Edge],
+  routes: [Path],
+  cuts: [Cut],
+) -> Cut? {
+  costs = fit.costs
+  var best: Cut? = none, best_score = (false, 0.0), between_rungs = Set<Size>()
   for edge, numerator in costs.numerators {
     division = numerator.div_rem_floor(costs.denominator) else panic("a denominator is positive")
     whole = division.quotient.to_int() else panic("a cost is within its range")
     below = rung_at_most(whole, edges[edge], @step)
     if below == whole and division.remainder.is_zero() { continue }
+    between_rungs.add(edge)
     above = rung_at_least(whole + 1, edges[edge], @step)
     part = rough(Fraction {
       numerator: numerator.sub(costs.denominator.mul_int(below)),
@@ -57,7 +67,29 @@ pub fn History.choose_cut(self, costs: Costs, edges: [Edge], cuts: [Cut]) -> Cut
     best_score = score
   }
 
+  if best_score.0 or not @has_strays { return best }
+  for reason in fit.reasons {
+    taken = reason.rival.imbalances(routes).map(imbalance => imbalance.edge)
+    if not taken.any(edge => between_rungs.has(edge)) { continue }
+    edge = taken.first_where(edge => is_stray(narrowed[edge], @step)) else continue
+    return cut_beside_stray(edge, narrowed[edge], costs, @step)
+  }
+
   best
+}
+
+// Returns a cut between a stray's current cost and the next rung, on the side that it's moved to.
+fn cut_beside_stray(index: Size, edge: Edge, costs: Costs, step: Step) -> Cut {
+  direction = costs.numerators[index].sub(costs.denominator.mul_int(edge.cost)).sign()
+  (is_at_least, value) = if direction > 0 {
+    (true, rung_at_least(edge.cost + 1, edge, step))
+  } else if direction < 0 {
+    (false, rung_at_most(edge.cost - 1, edge, step))
+  } else {
+    (edge.lowest() < edge.cost, edge.cost)
+  }
+
+  Cut { edge: index, is_at_least, value }
 }
 
 fn Mean.value(self) -> F64 { @sum / @count }

@@ -9,7 +9,7 @@ import ./costs { Costs }
 import ./network { Edge, Path }
 import ./reasons { Reason }
 import ./rivals { Rival }
-import ./rounding { extra_lead }
+import ./rounding { extra_lead, is_stray }
 import ./rungs { Step }
 import ./row { Term }
 import ./scouting { Scout }
@@ -30,25 +30,53 @@ pub type Fitter {
   trend: Trend,
   searches: Int = 0,
   step: Step = 1,
+
+  // The edges with the ranges that they're confined to, which decide how leads are rounded.
+  narrowed: List<Edge>,
 }
 
 // The input has to be valid, and every later call has to be given the same edges and routes.
 pub fn Fitter.new(edges: [Edge], routes: [Path]) -> Fitter {
   solver = Solver(edges.flat_map(edge => [edge.highest() - edge.cost, edge.cost - edge.lowest()]))
-  Fitter { scout: Scout(edges, routes), solver, trend: Trend(edges) }
+  Fitter { scout: Scout(edges, routes), solver, trend: Trend(edges), narrowed: edges }
 }
 
 // Has later fits give each route the extra lead that costs in these steps would need.
-pub fn Fitter.round_leads(edit self, step: Step) { @step = step }
+pub fn Fitter.round_leads(edit self, step: Step, routes: [Path]) {
+  @step = step
+  for constraint in @solver.margins.keys() { @round_lead(constraint, routes) }
+}
 
-// Keeps each cost in later fits to the range that it has in `narrowed`.
-pub fn Fitter.confine(edit self, edges: [Edge], narrowed: [Edge]) {
+fn Fitter.round_lead(edit self, constraint: Size, routes: [Path]) {
+  @solver.set_margin(constraint, extra_lead(@known[constraint], @narrowed, routes, @step))
+}
+
+// Keeps each cost in later fits to the range that it has in `narrowed`. Where that settles whether
+// a stray stays as it is, the leads that it's part of are rounded again.
+pub fn Fitter.confine(edit self, edges: [Edge], routes: [Path], take narrowed: List<Edge>) {
+  var altered = Set<Size>()
   for index, edge in edges {
     (lowest, highest) =
       (narrowed[index].lowest() - edge.cost, narrowed[index].highest() - edge.cost)
     @solver.confine(rise(index), max(lowest, 0), max(highest, 0))
     @solver.confine(fall(index), max(-highest, 0), max(-lowest, 0))
+    if offset(narrowed[index], @step) != offset(@narrowed[index], @step) { altered.add(index) }
   }
+
+  @narrowed = narrowed
+  if altered.is_empty() { return }
+  for constraint in @solver.margins.keys() {
+    rival = @known[constraint]
+    if rival.path.edges.any(edge => altered.has(edge))
+        or routes[rival.route].edges.any(edge => altered.has(edge)) {
+      @round_lead(constraint, routes)
+    }
+  }
+}
+
+// How far the edge's cost in steps is above a multiple of the step, unless that may vary.
+fn offset(edge: Edge, step: Step) -> Int? {
+  if is_stray(edge, step) { none } else { edge.cost % step }
 }
 
 pub fn Fitter.propose(edit self, edges: [Edge], routes: [Path]) -> Proposal {
@@ -60,15 +88,18 @@ pub fn Fitter.propose(edit self, edges: [Edge], routes: [Path]) -> Proposal {
 
     costs = costs_at(optimum, edges)
     @trend.follow(costs)
-    winners = @steady_winners(costs, edges, routes)
+    winners = @steady_winners(costs, routes)
     if winners.is_empty() {
       reasons = reasons_for(optimum.multipliers, @known)
       return :fitted(Fit { costs, reasons, scale: optimum.scale })
     }
 
     @solver.forget_loose_constraints()
-    for rival in winners { forbid(edit @solver, rival, edges, routes, @step) }
-    @known.append(winners)
+    for rival in take winners {
+      forbid(edit @solver, rival, edges, routes)
+      @known.push(rival)
+      @round_lead(@known.size - 1, routes)
+    }
   }
 }
 
@@ -83,13 +114,12 @@ pub fn Fitter.work(self) -> Int { @solver.work + @searches * @scout.work_per_cal
 
 // Like `winners`, but where it can, it takes those that are also the cheapest under the trend,
 // since far fewer rounds are then needed.
-fn Fitter.steady_winners(edit self, costs: Costs, edges: [Edge], routes: [Path]) -> List<Rival> {
-  step = @step
+fn Fitter.steady_winners(edit self, costs: Costs, routes: [Path]) -> List<Rival> {
   var winners = @contenders(costs)
-  winners.retain(rival => wins(rival, costs, edges, routes, step))
+  winners.retain(rival => @wins(rival, costs, routes))
   if winners.is_empty() { return winners }
   var steady = @contenders(@trend.costs)
-  steady.retain(rival => wins(rival, costs, edges, routes, step))
+  steady.retain(rival => @wins(rival, costs, routes))
   served = Set.of(steady.map(rival => rival.route))
   steady + winners.filter(rival => not served.has(rival.route))
 }
@@ -101,8 +131,8 @@ fn Fitter.contenders(edit self, costs: Costs) -> List<Rival> {
   @scout.rivals(costs, @step)
 }
 
-fn wins(rival: Rival, costs: Costs, edges: [Edge], routes: [Path], step: Step) -> Bool {
-  extra = costs.denominator.mul_int(extra_lead(rival, edges, routes, step))
+fn Fitter.wins(self, rival: Rival, costs: Costs, routes: [Path]) -> Bool {
+  extra = costs.denominator.mul_int(extra_lead(rival, @narrowed, routes, @step))
   rival.shortfall(routes, costs).add(extra).sign() > 0
 }
 
@@ -111,12 +141,9 @@ fn rise(edge: Size) -> Size { 2 * edge }
 
 fn fall(edge: Size) -> Size { 2 * edge + 1 }
 
-// Adds the constraint that the rival costs at least as much as its route and its rounded lead
-// together.
-fn forbid(edit solver: Solver, rival: Rival, edges: [Edge], routes: [Path], step: Step) {
-  var terms = List<Term>()
-  var room =
-    Integer.from_int(-routes[rival.route].lead).sub_int(extra_lead(rival, edges, routes, step))
+// Adds the constraint that the rival costs at least as much as its route and its lead together.
+fn forbid(edit solver: Solver, rival: Rival, edges: [Edge], routes: [Path]) {
+  var terms = List<Term>(), room = Integer.from_int(-routes[rival.route].lead)
   for imbalance in rival.imbalances(routes) {
     (index, excess) = (imbalance.edge, Integer.from_int(imbalance.excess))
     edge = edges[index]

@@ -5,7 +5,7 @@ import ./samples {
 fn Fitter.spokes_with(edit self, first_spoke: (Int, Int)) -> Text {
   var narrowed = hub()
   narrowed[0].allowed = :between(first_spoke.0, first_spoke.1)
-  @confine(hub(), narrowed)
+  @confine(hub(), routes_through(hub(), rim), narrowed)
   :fitted(fit) = @propose(hub(), routes_through(hub(), rim)) else return "impossible"
   [0, 1, 2].map(edge => "{fit.costs.of_edge(edge)}").join(" ")
 }
@@ -33,8 +33,22 @@ test "a fit with rounded leads pushes back a rival that the true lead would let 
   routes = routes_through(edges, ["A B"], lead)
   var fitter = Fitter(edges, routes)
   _ = fitter.propose(edges, routes)
-  fitter.round_leads(5)
+  fitter.round_leads(5, routes)
   expect fitter.propose(edges, routes) is :fitted(fit) and fit.costs.to_ints() == [20, 10, cost]
+}
+
+test "a lead is rounded once a stray has to stay or to move, and no longer when it may do either" {
+  var edges = wide_bypass()
+  edges[1] = Edge { ..edges[1], cost: 7, allowed: :between(1, 7) }
+  routes = routes_through(edges, ["A B"], 1)
+  var fitter = Fitter(edges, routes), narrowed = copy edges
+  fitter.round_leads(5, routes)
+  for (lowest, highest, cost) in [(1, 7, 14), (7, 7, 15), (1, 5, 20), (1, 7, 14)] {
+    narrowed[1] = Edge { ..edges[1], cost: highest, allowed: :between(lowest, highest) }
+    fitter.confine(edges, routes, narrowed)
+    expect fitter.propose(edges, routes) is :fitted(fit)
+      and fit.costs.to_ints() == [20, highest, cost]
+  }
 }
 
 fn work_on(problem: Sample) -> Int {

@@ -5,7 +5,7 @@
 import big { Integer }
 import ./check_reasons { are_sound, lower_bound }
 import ./costs { Costs }
-import ./fraction { Fraction, round_up }
+import ./fraction { Fraction, Positive, round_up }
 import ./network { Allowed, Edge, Path }
 import ./reasons { Reason }
 import ./rounding { grain, total_extra_lead }
@@ -19,24 +19,18 @@ import ./rules {
 pub data Cut { edge: Size, is_at_least: Bool, value: Int }
 
 // The allowed costs that keep to the cuts, the latest of which is last. None that favor the routes
-// are a smaller change than the bound.
-pub data Region { cuts: List<Cut>, bound: Fraction }
+// in steps are a smaller change than the floor. The bound is that before it's rounded up, and only
+// guides the search.
+pub data Region { cuts: List<Cut>, floor: Integer, bound: Fraction }
 
 // The search works on the current region.
 pub type Frontier {
   pub readonly edges: List<Edge>,
   pub readonly routes: List<Path>,
   pub readonly step: Step,
-  pub readonly grain: Step,
   pub readonly current: Region?,
   waiting: Heap<Region>,
 }
-  claim every costs: Costs {
-    if is_in_steps(costs, @edges, @step) and is_allowed(costs, @edges) {
-      total_change(costs, @edges) % @grain == 0
-    }
-  }
-
   claim every costs: Costs {
     if is_in_steps(costs, @edges, @step) and favors(costs, @edges, @routes) {
       (@current is some(region) and holds(region, costs, @edges))
@@ -54,19 +48,21 @@ pub fn Frontier.new(edges: [Edge], routes: [Path], step: Step) -> Frontier {
     edges,
     routes,
     step,
-    grain: grain(edges, step),
-    current: Region { cuts: [], bound },
+    current: Region { cuts: [], floor: Integer.from_int(0), bound },
     waiting: Heap(),
   }
 }
 
-// Makes the region with the lowest bound the current one. There's none if all are ruled out.
+// Makes the region with the lowest floor the current one. There's none if all are ruled out.
 pub fn Frontier.turn_to_lowest(edit self) {
   if @current.take() is some(region) { @waiting.push(region, is_lower) }
   @current = @waiting.pop(is_lower)
 }
 
-fn is_lower(a: Region, b: Region) -> Bool { a.bound.minus(b.bound).numerator.negative }
+fn is_lower(a: Region, b: Region) -> Bool {
+  order = a.floor.compare(b.floor)
+  order < 0 or (order == 0 and a.bound.minus(b.bound).numerator.negative)
+}
 
 // Splits the current region at the cut. The side that keeps to it stays current, and the other
 // waits. No rung lies between them.
@@ -91,28 +87,49 @@ pub fn Frontier.split(edit self, cut: Cut) {
 
 // The cut replaces any like it, so that a region stays small however often it's split.
 fn Region.with_cut(self, cut: Cut) -> Region {
-  claim identical(result.bound, @bound)
+  claim identical(result.floor, @floor)
   claim every costs: Costs {
     if keeps_to(costs, @cuts) and is_inside(costs, cut) { keeps_to(costs, result.cuts) }
   }
 
   kept = @cuts.filter(other => other.edge != cut.edge or other.is_at_least != cut.is_at_least)
-  Region { cuts: kept + [cut], bound: @bound }
+  Region { ..self, cuts: kept + [cut] }
 }
 
-// Gives the current region the bound that the reasons show, when each counts for weight / scale.
-// A later fit may miss a rounded lead that an earlier one met, so a bound is never lowered.
-pub fn Frontier.bound_by(edit self, reasons: [Reason], scale: Integer) {
+// Gives the current region the floor that the reasons show, when each counts for weight / scale.
+// A later fit may miss a rounded lead that an earlier one met, so a floor is never lowered.
+pub fn Frontier.bound_by(edit self, reasons: [Reason], scale: Positive) {
   region = @current.take() else panic("there's a current region")
-  numerator = scaled_bound(region, reasons, scale, @edges, @routes, @step)
-  bounded = Region { ..region, bound: Fraction { numerator, denominator: scale } }
+  narrowed = region.narrow(@edges, @step)
+  moved = Costs.current(narrowed)
+  forced = moved.scaled_change(@edges)
+  further = scaled_bound(narrowed, reasons, scale, @edges, @routes, @step)
+
+  // Beyond what the cuts force, the change is a multiple of the grain.
+  unit = grain(narrowed, @step)
+  units = round_up(Fraction { numerator: further, denominator: scale.mul_int(unit) })
+  floor = forced.add(units.mul_int(unit))
+  prove every costs: Costs {
+    if is_in_steps(costs, @edges, @step)
+        and favors(costs, @edges, @routes)
+        and keeps_to(costs, region.cuts) {
+      floor.value() <= total_change(costs, @edges)
+    }
+  } by {
+    changes_add_up(costs, moved, narrowed, @edges, @edges.size)
+    rounding_up_is_safe(units.value(), unit, scale.value(), total_change(costs, narrowed))
+  }
+
+  bound = Fraction { numerator: further.add(forced.mul(scale)), denominator: scale }
+  bounded = Region { ..region, floor, bound }
   @current = if is_lower(bounded, region) { region } else { bounded }
 }
 
 // Drops the current region. The reasons have to show that no costs in it favor the routes.
 pub fn Frontier.rule_out(edit self, reasons: [Reason]) {
   region = @current.take() else panic("there's a current region")
-  if scaled_bound(region, reasons, Integer.from_int(0), @edges, @routes, @step).sign() <= 0 {
+  narrowed = region.narrow(@edges, @step)
+  if scaled_bound(narrowed, reasons, Integer.from_int(0), @edges, @routes, @step).sign() <= 0 {
     panic("the solver's conflict is real")
   }
 }
@@ -127,42 +144,25 @@ pub fn Frontier.floor(self) -> Integer? {
     }
   }
 
-  var lowest = @current.map(region => region.floor(@grain))
+  var lowest = @current.map(region => copy region.floor)
   for at, region in @waiting.unordered() {
     invariant every costs: Costs {
-      if total_change(costs, @edges) % @grain == 0
-          and ((@current is some(first) and holds(first, costs, @edges))
-            or (any other in @waiting.items()[..at] { holds(other, costs, @edges) })) {
+      if (@current is some(first) and holds(first, costs, @edges))
+          or (any other in @waiting.items()[..at] { holds(other, costs, @edges) }) {
         lowest is some(least) and least.value() <= total_change(costs, @edges)
       }
     }
 
-    floor = region.floor(@grain)
-    prove every costs: Costs {
-      if total_change(costs, @edges) % @grain == 0 and holds(region, costs, @edges) {
-        floor.value() <= total_change(costs, @edges)
-      }
-    }
-
-    if lowest is some(known) and known.compare(floor) <= 0 { continue }
-    lowest = floor
+    if lowest is some(known) and known.compare(region.floor) <= 0 { continue }
+    lowest = region.floor
   }
 
   lowest
 }
 
-// Every total change is a multiple of the unit, so the bound can be rounded up to one.
-pub fn Region.floor(self, unit: Step) -> Integer {
-  claim every total: Int {
-    if total % unit == 0 and is_within_bound(self, total) { result.value() <= total }
-  }
-
-  round_up(Fraction { ..@bound, denominator: @bound.denominator.mul_int(unit) }).mul_int(unit)
-}
-
-// Returns a number that scale × the total change of the region's costs in steps can't be less than.
+// Returns a number that scale × the change from the narrowed edges' costs can't be less than.
 fn scaled_bound(
-  region: Region,
+  narrowed: [Edge],
   reasons: [Reason],
   scale: Integer,
   edges: [Edge],
@@ -170,30 +170,16 @@ fn scaled_bound(
   step: Step,
 ) -> Integer {
   claim every costs: Costs {
-    if is_in_steps(costs, edges, step)
-        and favors(costs, edges, routes)
-        and keeps_to(costs, region.cuts) {
-      result.value() <= scale.value() * total_change(costs, edges)
+    if is_in_steps(costs, narrowed, step)
+        and is_allowed(costs, narrowed)
+        and favors(costs, edges, routes) {
+      result.value() <= scale.value() * total_change(costs, narrowed)
     }
   }
 
   if not are_sound(reasons, edges, routes) { panic("the solver's rivals are real") }
-  narrowed = region.narrow(edges, step)
-  moved = Costs.current(narrowed)
-  forced = moved.scaled_change(edges)
-  further = lower_bound(reasons, scale, narrowed, routes)
-    .add(total_extra_lead(reasons, edges, routes, step))
-  prove every costs: Costs {
-    if is_in_steps(costs, edges, step)
-        and favors(costs, edges, routes)
-        and keeps_to(costs, region.cuts) {
-      further.value() + forced.value() * scale.value() <= scale.value() * total_change(costs, edges)
-    }
-  } by {
-    changes_add_up(costs, moved, narrowed, edges, edges.size)
-  }
-
-  further.add(forced.mul(scale))
+  lower_bound(reasons, scale, narrowed, routes)
+    .add(total_extra_lead(reasons, narrowed, routes, step))
 }
 
 // Returns the edges with the region's ranges, and each cost moved as far as it must to be in range.
@@ -203,6 +189,8 @@ pub fn Region.narrow(self, edges: [Edge], step: Step) -> List<Edge> {
   claim every costs: Costs {
     if is_in_steps(costs, edges, step) and is_allowed(costs, edges) and keeps_to(costs, @cuts) {
       lies_beyond(costs, result, edges)
+        and is_in_steps(costs, result, step)
+        and is_allowed(costs, result)
     }
   }
 
@@ -249,12 +237,8 @@ spec fn keeps_to(costs: Costs, cuts: [Cut]) -> Bool {
   every cut in cuts { is_inside(costs, cut) }
 }
 
-spec fn is_within_bound(region: Region, total: Int) -> Bool {
-  region.bound.numerator.value() <= region.bound.denominator.value() * total
-}
-
 spec fn holds(region: Region, costs: Costs, edges: [Edge]) -> Bool {
-  keeps_to(costs, region.cuts) and is_within_bound(region, total_change(costs, edges))
+  keeps_to(costs, region.cuts) and region.floor.value() <= total_change(costs, edges)
 }
 
 proof fn changes_add_up(costs: Costs, moved: Costs, narrowed: [Edge], edges: [Edge], count: Int) {
@@ -269,4 +253,9 @@ proof fn changes_add_up(costs: Costs, moved: Costs, narrowed: [Edge], edges: [Ed
   decreases count
 
   if count > 0 { changes_add_up(costs, moved, narrowed, edges, count - 1) }
+}
+
+proof fn rounding_up_is_safe(units: Int, unit: Int, scale: Int, total: Int) {
+  require unit > 0, scale > 0, total % unit == 0, (units - 1) * (scale * unit) < scale * total
+  claim units * unit <= total
 }

@@ -31,11 +31,20 @@ test "the floor counts the lead that the steps round up to" {
 
 test "the floor is a multiple of the step, unless a cost that misses it may move" {
   var edges = wide_bypass()
-  (allowed, floor) = each((Allowed.locked, 5), (Allowed.between(7, 9), 2))
+  (allowed, floor) =
+    each((Allowed.locked, 5), (Allowed.between(7, 9), 5), (Allowed.between(7, 10), 2))
   edges.push(road("B", "C", 7, allowed))
   var frontier = Frontier(edges, routes_through(edges, ["A B"], 5), 5)
   frontier.bound_by(by_x(1), Integer.from_int(3))
   expect frontier.floor_is(floor)
+}
+
+test "beyond what its cuts force, a region with no stray left has a floor in whole steps" {
+  edges = wide_bypass() + [road("B", "C", 7)]
+  var frontier = Frontier(edges, routes_through(edges, ["A B"], 5), 5)
+  frontier.split(Cut { edge: 3, is_at_least: true, value: 10 })
+  frontier.bound_by(by_x(1), Integer.from_int(3))
+  expect frontier.current?.floor == Integer.from_int(3 + 5)
 }
 
 test "weaker reasons don't lower the floor" {

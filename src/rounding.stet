@@ -15,7 +15,7 @@ import ./rungs { Step }
 
 // Whether the edge's cost can move by something other than whole steps.
 pub fn is_stray(edge: Edge, step: Step) -> Bool {
-  edge.cost % step != 0 and edge.allowed is not :locked
+  edge.cost % step != 0 and (edge.lowest() != edge.cost or edge.highest() != edge.cost)
 }
 
 // Returns a number that the total change of costs in steps is always a multiple of.

@@ -217,8 +217,9 @@ pub fn knot(seed: Int, edge_count: Size, top_cost: Int) -> Sample {
   Sample { edges, routes }
 }
 
-// Makes a few strands from A to B, with up to `edge_count` edges in all. The routes are some strands
-// that have to tie, or else one with a lead. Costs may be far apart, and ranges are a router's.
+// Makes a few strands from A to B, with up to `edge_count` edges in all. The routes are some
+// strands that have to tie, or else one with a lead. Costs may be far apart, and ranges are a
+// router's.
 pub fn strands(seed: Int, edge_count: Size) -> Sample {
   var rng = random.new(seed), edges = List<Edge>(), paths = List<Path>()
   while edges.size < edge_count {

@@ -22,7 +22,7 @@ pub fn search(edit frontier: Frontier, edit fitter: Fitter, effort: Int) -> Adju
   }
 
   (edges, routes, step) = (copy frontier.edges, copy frontier.routes, frontier.step)
-  fitter.round_leads(step)
+  fitter.round_leads(step, routes)
   work_limit = fitter.work().saturating_add(effort)
   var best: Adjustment? = none, history = History(edges, step), depth = 0
   while fitter.work() < work_limit {
@@ -34,7 +34,8 @@ pub fn search(edit frontier: Frontier, edit fitter: Fitter, effort: Int) -> Adju
     }
 
     region = copy frontier.current else panic("a region that's promising exists")
-    fitter.confine(edges, region.narrow(edges, step))
+    narrowed = region.narrow(edges, step)
+    fitter.confine(edges, routes, narrowed)
     fit = match fitter.propose(edges, routes) {
       :fitted(found) => found
       :impossible(reasons) => {
@@ -51,7 +52,7 @@ pub fn search(edit frontier: Frontier, edit fitter: Fitter, effort: Int) -> Adju
     }
 
     if not is_promising(frontier, best) { continue }
-    if history.choose_cut(fit.costs, edges, region.cuts) is some(cut) {
+    if history.choose_cut(fit, edges, narrowed, routes, region.cuts) is some(cut) {
       frontier.split(cut)
       depth += 1
     } else {
@@ -66,5 +67,5 @@ pub fn search(edit frontier: Frontier, edit fitter: Fitter, effort: Int) -> Adju
 fn is_promising(frontier: Frontier, best: Adjustment?) -> Bool {
   region = frontier.current else return false
   found = best else return true
-  region.floor(frontier.grain).compare(found.total_change.numerator) < 0
+  region.floor.compare(found.total_change.numerator) < 0
 }
