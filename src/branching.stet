@@ -2,7 +2,7 @@
 // the floor sooner, and leaves the cheap ones to absorb what's left. This only guides the search.
 
 import ./costs { Costs }
-import ./fitting { Fit }
+import ./fitting { Fitter }
 import ./fraction { Fraction }
 import ./frontier { Cut }
 import ./network { Edge, Path }
@@ -32,16 +32,15 @@ pub fn History.record(edit self, cut: Cut, rise: Fraction) {
 
 // Returns a cut that rounds one cost to a rung beside it, or none if they're all in steps.
 // Edges with no cut yet come first, or a few could pass a half among themselves and starve the
-// rest. Once they've all had one, it settles the strays that keep their leads from being rounded.
+// rest. Before one is cut again, the strays that keep its leads from being rounded are settled.
 pub fn History.choose_cut(
   self,
-  fit: Fit,
+  costs: Costs,
+  fitter: Fitter,
   edges: [Edge],
-  narrowed: [Edge],
   routes: [Path],
   cuts: [Cut],
 ) -> Cut? {
-  costs = fit.costs
   var best: Cut? = none, best_score = (false, 0.0), between_rungs = Set<Size>()
   for edge, numerator in costs.numerators {
     division = numerator.div_rem_floor(costs.denominator) else panic("a denominator is positive")
@@ -67,15 +66,9 @@ pub fn History.choose_cut(
     best_score = score
   }
 
-  if best_score.0 or not @has_strays { return best }
-  for reason in fit.reasons {
-    taken = reason.rival.imbalances(routes).map(imbalance => imbalance.edge)
-    if not taken.any(edge => between_rungs.has(edge)) { continue }
-    edge = taken.first_where(edge => is_stray(narrowed[edge], @step)) else continue
-    return cut_beside_stray(edge, narrowed[edge], costs, @step)
-  }
-
-  best
+  if best is none or best_score.0 or not @has_strays { return best }
+  stray = fitter.stray_beside(between_rungs, costs, routes) else return best
+  cut_beside_stray(stray, fitter.narrowed[stray], costs, @step)
 }
 
 // Returns a cut between a stray's current cost and the next rung, on the side that it's moved to.

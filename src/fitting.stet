@@ -32,7 +32,7 @@ pub type Fitter {
   step: Step = 1,
 
   // The edges with the ranges that they're confined to, which decide how leads are rounded.
-  narrowed: List<Edge>,
+  pub readonly narrowed: List<Edge>,
 }
 
 // The input has to be valid, and every later call has to be given the same edges and routes.
@@ -107,6 +107,22 @@ pub fn Fitter.propose(edit self, edges: [Edge], routes: [Path]) -> Proposal {
 pub fn Fitter.winners(edit self, costs: Costs) -> List<Rival> {
   @searches += 1
   @scout.rivals(costs)
+}
+
+// Returns a stray that's compared with one of these edges, by a known rival that's within a step of
+// winning.
+pub fn Fitter.stray_beside(self, edges: Set<Size>, costs: Costs, routes: [Path]) -> Size? {
+  for constraint, _ in @solver.margins {
+    rival = @known[constraint]
+    if rival.shortfall(routes, costs).add(costs.denominator.mul_int(@step)).sign() <= 0 { continue }
+    compared = rival.imbalances(routes).map(imbalance => imbalance.edge)
+    if compared.any(edge => edges.has(edge))
+        and compared.first_where(edge => is_stray(@narrowed[edge], @step)) is some(stray) {
+      return stray
+    }
+  }
+
+  none
 }
 
 // Counts the work so far, in steps that each take about as long whatever the problem is.

@@ -34,8 +34,7 @@ pub fn search(edit frontier: Frontier, edit fitter: Fitter, effort: Int) -> Adju
     }
 
     region = copy frontier.current else panic("a region that's promising exists")
-    narrowed = region.narrow(edges, step)
-    fitter.confine(edges, routes, narrowed)
+    fitter.confine(edges, routes, region.narrow(edges, step))
     fit = match fitter.propose(edges, routes) {
       :fitted(found) => found
       :impossible(reasons) => {
@@ -52,7 +51,7 @@ pub fn search(edit frontier: Frontier, edit fitter: Fitter, effort: Int) -> Adju
     }
 
     if not is_promising(frontier, best) { continue }
-    if history.choose_cut(fit, edges, narrowed, routes, region.cuts) is some(cut) {
+    if history.choose_cut(fit.costs, fitter, edges, routes, region.cuts) is some(cut) {
       frontier.split(cut)
       depth += 1
     } else {

@@ -302,6 +302,18 @@ test "a large change that could be shared in many ways is settled at once" {
   expect total_and_floor(whole(edges, ["A B"], 3, brief_effort, step: 5)) == (59_983, 59_983)
 }
 
+test "a stray is settled even if its tie adds nothing to the total" {
+  wide: Allowed = :between(1, 16_777_216)
+  edges = [
+    ("A", "X", 57_468),
+    ("X", "B", 24_381),
+    ("A", "B", 29_199),
+    ("A", "Y", 4),
+    ("Y", "B", 24),
+  ].map(((from, to, cost)) => street(from, to, cost, wide))
+  expect whole(edges, ["A X B", "A B"], 0, brief_effort, step: 2).is_smallest()
+}
+
 test "any few strands are settled at once, whatever their costs and the step" {
   problem = strands(each(0..200), each(3, 4, 6))
   outcome = solve_whole(problem.edges, problem.routes, brief_effort, step: each(2, 5, 10))
