@@ -67,17 +67,21 @@ fn survey(sites: Size, cost: Int, count: Int, effort: Effort, plan: Plan = Plan 
   for seed in 0..count { _ = tried(backbone(seed, sites, cost, plan), effort) }
 }
 
-// The default effort has to come within 2% of the floor, in under a minute.
-pub fn settle_closely(problem: Backbone) -> ignorable Standing? {
+// The total has to come within that percentage of the floor, in under a minute.
+pub fn settle_closely(
+  problem: Backbone,
+  percent: Int = 2,
+  effort: Effort = default_effort,
+) -> ignorable Standing? {
   found = tasks.isolated(
     limits: tasks.Limits { cpu: :total(60s) },
-    () => tried(problem, default_effort),
+    () => tried(problem, effort),
   ) catch tasks.StopReport(stop) {
     panic("{stop}")
   }
 
-  if not (found is some(standing) and 100 * standing.total <= 102 * standing.floor) {
-    panic("the total is within 2% of the floor")
+  if not (found is some(standing) and 100 * standing.total <= (100 + percent) * standing.floor) {
+    panic("the total is within {percent}% of the floor")
   }
 
   found

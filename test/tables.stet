@@ -1,16 +1,26 @@
-// Gives a backbone a full routing table, which may take at most twice as long as a thinned one.
+// Gives backbones full routing tables. With fractions, one may take at most twice as long as it
+// does when it's thinned. Whole costs have to come within 10% of the floor.
 //
-// Its arguments are the number of sites and how many backbones to draw.
+// Its arguments are the number of sites and how many backbones to draw. To ask for whole costs,
+// give the effort too.
 
-import routeweights { Fraction, Path, solve }
+import routeweights { Fraction, Path, default_effort, solve }
 import ./audit { audit }
-import ./backbones { Backbone, full_table }
+import ./backbones { Backbone, full_table, settle_closely, tried }
 
 fn main() {
   match Env.args().map(argument => argument.to_int() else panic("each argument is a number")) {
     [sites, count] => for seed in 0..count { compare_with_thinned(full_table(seed, sites)) }
-    [] => compare_with_thinned(full_table(1, 150))
-    else => panic("give two arguments, or none")
+    [sites, count, effort] => for seed in 0..count { _ = tried(full_table(seed, sites), effort) }
+    [] => {
+      compare_with_thinned(full_table(0, 150))
+
+      // More effort is never worse. slow/full_tables.stet spends all of it.
+      for seed in [0, 1, 2, 4] {
+        settle_closely(full_table(seed, 100), 10, default_effort / 4)
+      }
+    }
+    else => panic("give two or three arguments, or none")
   }
 }
 
