@@ -8,7 +8,7 @@ import big { Integer }
 import ./costs { Costs }
 import ./network { Edge, Path }
 import ./reasons { Reason }
-import ./rivals { Rival }
+import ./rivals { Imbalance, Rival }
 import ./rounding { extra_lead, is_stray }
 import ./rungs { Step }
 import ./row { Term }
@@ -88,7 +88,7 @@ pub fn Fitter.propose(edit self, edges: [Edge], routes: [Path]) -> Proposal {
 
     costs = costs_at(optimum, edges)
     @trend.follow(costs)
-    winners = @steady_winners(costs, routes)
+    winners = distinct(@steady_winners(costs, routes), routes)
     if winners.is_empty() {
       reasons = reasons_for(optimum.multipliers, @known)
       return :fitted(Fit { costs, reasons, scale: optimum.scale })
@@ -145,6 +145,22 @@ fn Fitter.steady_winners(edit self, costs: Costs, routes: [Path]) -> List<Rival>
 fn Fitter.contenders(edit self, costs: Costs) -> List<Rival> {
   @searches += 1
   @scout.rivals(costs, @step)
+}
+
+// Routes that overlap often have rivals that take the same detour. Returns one for each detour,
+// whose route has the largest lead.
+fn distinct(take rivals: List<Rival>, routes: [Path]) -> List<Rival> {
+  var by_detour = Map<List<Imbalance>, Rival>()
+  for rival in take rivals {
+    detour = rival.imbalances(routes).sorted_by(imbalance => imbalance.edge)
+    if by_detour.get(detour) is some(kept) and routes[kept.route].lead >= routes[rival.route].lead {
+      continue
+    }
+
+    by_detour[detour] = rival
+  }
+
+  by_detour.values()
 }
 
 fn Fitter.wins(self, rival: Rival, costs: Costs, routes: [Path]) -> Bool {

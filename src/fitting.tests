@@ -1,5 +1,5 @@
 import ./samples {
-  Sample, hub, rim, routes_through, sample, two_way, wide_bypass, with_leads, with_parts,
+  Sample, hub, rim, road, routes_through, sample, two_way, wide_bypass, with_leads, with_parts,
 }
 
 fn Fitter.spokes_with(edit self, first_spoke: (Int, Int)) -> Text {
@@ -49,6 +49,16 @@ test "a lead is rounded once a stray has to stay or to move, and no longer when 
     expect fitter.propose(edges, routes) is :fitted(fit)
       and fit.costs.to_ints() == [20, highest, cost]
   }
+}
+
+test "a detour that several routes share is forbidden once, with the largest of their leads" {
+  edges = wide_bypass() + ["S", "T", "U"].map(start => road(start, "A", 1))
+  routes = [("S A B", 1), ("T A B", 7), ("U A B", 2)].flat_map(
+    ((text, lead)) => routes_through(edges, [text], lead)
+  )
+  var fitter = Fitter(edges, routes)
+  _ = fitter.propose(edges, routes)
+  expect fitter.known.map(rival => rival.route) == [1]
 }
 
 fn work_on(problem: Sample) -> Int {

@@ -15,7 +15,9 @@ fn main() {
     [] => {
       compare_with_thinned(full_table(0, 150))
 
-      for seed in 0..40 { settle_closely(full_table(seed, 50), 10, default_effort / 25) }
+      for seed in 0..40 {
+        settle_closely(full_table(seed, 50), 10, default_effort / 25)
+      }
 
       // More effort is never worse. slow/full_tables.stet spends all of it.
       for seed in [0, 1, 2, 4] {
