@@ -54,8 +54,12 @@ fn Row.negate_all_but_scale(edit self) {
 // a measure of the work that this took.
 pub fn Row.eliminate(edit self, other: Row) -> ignorable Int {
   at = @find(other.basic) else return 1
-  factor = @terms.remove(at).coefficient.neg()
-  @multiply(other.scale)
+  coefficient = @terms.remove(at).coefficient
+
+  // Rows often share most of a scale, and then there's little to multiply by or to divide out.
+  common = gcd(coefficient, other.scale)
+  factor = divide_exactly(coefficient, common).neg()
+  @multiply(divide_exactly(other.scale, common))
   @terms = add_multiple(replace(edit @terms, []), factor, other.terms)
   @constant = @constant.add(other.constant.mul(factor))
   @reduce()
