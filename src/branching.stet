@@ -3,7 +3,7 @@
 
 import ./costs { Costs }
 import ./fitting { Fitter }
-import ./fraction { Fraction }
+import ./fraction { Fraction, rough }
 import ./frontier { Cut }
 import ./network { Edge, Path }
 import ./rounding { is_stray }
@@ -41,34 +41,58 @@ pub fn History.choose_cut(
   routes: [Path],
   cuts: [Cut],
 ) -> Cut? {
-  var best: Cut? = none, best_score = (false, 0.0), between_rungs = Set<Size>()
+  found = gaps(costs, edges, @step)
+  gap = try found.max_by(it => (not has_cut(cuts, it.edge), @promise(it)))
+  if @has_strays and has_cut(cuts, gap.edge) {
+    if fitter.stray_beside(Set.of(found.map(it => it.edge)), costs, routes) is some(stray) {
+      return cut_beside_stray(stray, fitter.narrowed[stray], costs, @step)
+    }
+  }
+
+  // Strays keep leads from being rounded, and a dive that went to the nearer rung would pass a
+  // small change from edge to edge until it met a dead end.
+  if @has_strays { gap.outward(edges) } else { gap.nearer(edges) }
+}
+
+fn History.promise(self, gap: Gap) -> F64 {
+  gap.part * (1.0 - gap.part) * @at_most[gap.edge].value() * @at_least[gap.edge].value()
+}
+
+fn has_cut(cuts: [Cut], edge: Size) -> Bool { cuts.any(cut => cut.edge == edge) }
+
+// An edge's cost is between two rungs, and this part of the way up.
+pub data Gap { edge: Size, below: Int, above: Int, part: F64 }
+
+// Returns one for each cost that isn't in steps.
+pub fn gaps(costs: Costs, edges: [Edge], step: Step) -> List<Gap> {
+  var found = List<Gap>()
   for edge, numerator in costs.numerators {
     division = numerator.div_rem_floor(costs.denominator) else panic("a denominator is positive")
     whole = division.quotient.to_int() else panic("a cost is within its range")
-    below = rung_at_most(whole, edges[edge], @step)
+    below = rung_at_most(whole, edges[edge], step)
     if below == whole and division.remainder.is_zero() { continue }
-    between_rungs.add(edge)
-    above = rung_at_least(whole + 1, edges[edge], @step)
+    above = rung_at_least(whole + 1, edges[edge], step)
     part = rough(Fraction {
       numerator: numerator.sub(costs.denominator.mul_int(below)),
       denominator: costs.denominator.mul_int(above - below),
     })
 
-    promise = part * (1.0 - part) * @at_most[edge].value() * @at_least[edge].value()
-    score = (not cuts.any(cut => cut.edge == edge), promise)
-    if best is not none and score <= best_score { continue }
-
-    // A half is rounded away from the current cost, which is the way that its rivals push it. So is
-    // any part if there are strays. They keep leads from being rounded, and a dive that went to the
-    // nearer rung would pass a small change from edge to edge until it met a dead end.
-    is_at_least = if @has_strays or part == 0.5 { below >= edges[edge].cost } else { part > 0.5 }
-    best = Cut { edge, is_at_least, value: if is_at_least { above } else { below } }
-    best_score = score
+    found.push(Gap { edge, below, above, part })
   }
 
-  if best is none or best_score.0 or not @has_strays { return best }
-  stray = fitter.stray_beside(between_rungs, costs, routes) else return best
-  cut_beside_stray(stray, fitter.narrowed[stray], costs, @step)
+  found
+}
+
+// Rounds the cost to the nearer rung, or outward if it's halfway.
+pub fn Gap.nearer(self, edges: [Edge]) -> Cut {
+  if @part == 0.5 { @outward(edges) } else { @cut(@part > 0.5) }
+}
+
+// Rounds the cost away from the current one, which is the way that its rivals push it.
+fn Gap.outward(self, edges: [Edge]) -> Cut { @cut(@below >= edges[@edge].cost) }
+
+fn Gap.cut(self, is_at_least: Bool) -> Cut {
+  Cut { edge: @edge, is_at_least, value: if is_at_least { @above } else { @below } }
 }
 
 // Returns a cut between a stray's current cost and the next rung, on the side that it's moved to.
@@ -86,7 +110,3 @@ fn cut_beside_stray(index: Size, edge: Edge, costs: Costs, step: Step) -> Cut {
 }
 
 fn Mean.value(self) -> F64 { @sum / @count }
-
-fn rough(fraction: Fraction) -> F64 {
-  fraction.numerator.divide_to_float(fraction.denominator) else F64.infinity()
-}

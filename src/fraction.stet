@@ -63,3 +63,8 @@ pub fn round_up(fraction: Fraction) -> Integer {
     fraction.numerator.div_rem_floor(fraction.denominator) else panic("a denominator is positive")
   if division.remainder.is_zero() { division.quotient } else { division.quotient.add_int(1) }
 }
+
+// This is only fit to guide a search.
+pub fn rough(fraction: Fraction) -> F64 {
+  fraction.numerator.divide_to_float(fraction.denominator) else F64.infinity()
+}

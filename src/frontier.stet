@@ -18,9 +18,20 @@ import ./rules {
 // An edge's cost is at least this value, or else at most this value.
 pub data Cut { edge: Size, is_at_least: Bool, value: Int }
 
-// The allowed costs that keep to the cuts, the latest of which is last. None that favor the routes
-// in steps are a smaller change than the floor. The bound is that before it's rounded up, and only
-// guides the search.
+// Returns the cut that has all of the edge's other rungs.
+pub fn Cut.opposite(self, edge: Edge, step: Step) -> Cut {
+  value = if @is_at_least {
+    rung_at_most(@value - 1, edge, step)
+  } else {
+    rung_at_least(@value + 1, edge, step)
+  }
+
+  Cut { edge: @edge, is_at_least: not @is_at_least, value }
+}
+
+// The allowed costs that keep to the cuts, the latest of which is last. None that are in steps and
+// favor the routes are a smaller change than the floor. The bound is the floor before it's rounded
+// up, and only guides the search.
 pub data Region { cuts: List<Cut>, floor: Integer, bound: Fraction }
 
 // The search works on the current region.
@@ -68,13 +79,7 @@ fn is_lower(a: Region, b: Region) -> Bool {
 // waits. No rung lies between them.
 pub fn Frontier.split(edit self, cut: Cut) {
   region = @current.take() else panic("there's a current region")
-  value = if cut.is_at_least {
-    rung_at_most(cut.value - 1, @edges[cut.edge], @step)
-  } else {
-    rung_at_least(cut.value + 1, @edges[cut.edge], @step)
-  }
-
-  other_side = region.with_cut(Cut { edge: cut.edge, is_at_least: not cut.is_at_least, value })
+  other_side = region.with_cut(cut.opposite(@edges[cut.edge], @step))
   @current = region.with_cut(cut)
   prove every costs: Costs {
     if is_in_steps(costs, @edges, @step) and holds(region, costs, @edges) {
@@ -86,7 +91,7 @@ pub fn Frontier.split(edit self, cut: Cut) {
 }
 
 // The cut replaces any like it, so that a region stays small however often it's split.
-fn Region.with_cut(self, cut: Cut) -> Region {
+pub fn Region.with_cut(self, cut: Cut) -> Region {
   claim identical(result.floor, @floor)
   claim every costs: Costs {
     if keeps_to(costs, @cuts) and is_inside(costs, cut) { keeps_to(costs, result.cuts) }
