@@ -80,6 +80,8 @@ fn offset(edge: Edge, step: Step) -> Int? {
 }
 
 pub fn Fitter.propose(edit self, edges: [Edge], routes: [Path]) -> Proposal {
+  is_first = @searches == 0
+  var rounds = 0
   loop {
     optimum = match @solver.solve() {
       :optimal(found) => found
@@ -88,14 +90,17 @@ pub fn Fitter.propose(edit self, edges: [Edge], routes: [Path]) -> Proposal {
 
     costs = costs_at(optimum, edges)
     @trend.follow(costs)
-    winners = distinct(@steady_winners(costs, routes), routes)
+    var winners = @rounded_winners(costs, costs, routes)
     if winners.is_empty() {
       reasons = reasons_for(optimum.multipliers, @known)
       return :fitted(Fit { costs, reasons, scale: optimum.scale })
     }
 
+    // Most fits but the first end in a round or two, and the trend would double their searches.
+    rounds += 1
+    if is_first or rounds > 3 { winners = @steadied(winners, costs, routes) }
     @solver.forget_loose_constraints()
-    for rival in take winners {
+    for rival in distinct(winners, routes) {
       forbid(edit @solver, rival, edges, routes)
       @known.push(rival)
       @round_lead(@known.size - 1, routes)
@@ -128,23 +133,21 @@ pub fn Fitter.stray_beside(self, edges: Set<Size>, costs: Costs, routes: [Path])
 // Counts the work so far, in steps that each take about as long whatever the problem is.
 pub fn Fitter.work(self) -> Int { @solver.work + @searches * @scout.work_per_call }
 
-// Like `winners`, but where it can, it takes those that are also the cheapest under the trend,
-// since far fewer rounds are then needed.
-fn Fitter.steady_winners(edit self, costs: Costs, routes: [Path]) -> List<Rival> {
-  var winners = @contenders(costs)
-  winners.retain(rival => @wins(rival, costs, routes))
-  if winners.is_empty() { return winners }
-  var steady = @contenders(@trend.costs)
-  steady.retain(rival => @wins(rival, costs, routes))
+// Where it can, it replaces a route's winners with those that are also the cheapest under the
+// trend, since far fewer rounds are then needed.
+fn Fitter.steadied(edit self, winners: [Rival], costs: Costs, routes: [Path]) -> List<Rival> {
+  steady = @rounded_winners(@trend.costs, costs, routes)
   served = Set.of(steady.map(rival => rival.route))
   steady + winners.filter(rival => not served.has(rival.route))
 }
 
-// Like `winners`, with each lead rounded up to a multiple of the step. Where a cost misses the
-// step, these may not all win, and may leave out one that only rounding would make a winner.
-fn Fitter.contenders(edit self, costs: Costs) -> List<Rival> {
+// Returns rivals that come close under the guide's costs, and break a rounded lead under these.
+// Where a cost misses the step, it may leave out one that only rounding would make a winner.
+fn Fitter.rounded_winners(edit self, guide: Costs, costs: Costs, routes: [Path]) -> List<Rival> {
   @searches += 1
-  @scout.rivals(costs, @step)
+  var found = @scout.rivals(guide, @step)
+  found.retain(rival => @wins(rival, costs, routes))
+  found
 }
 
 // Routes that overlap often have rivals that take the same detour. Returns one for each detour,
