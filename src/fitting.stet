@@ -6,6 +6,7 @@
 
 import big { Integer }
 import ./costs { Costs }
+import ./frontier { Region }
 import ./network { Edge, Path }
 import ./reasons { Reason }
 import ./rivals { Imbalance, Rival }
@@ -53,7 +54,7 @@ fn Fitter.round_lead(edit self, constraint: Size, routes: [Path]) {
 
 // Keeps each cost in later fits to the range that it has in `narrowed`. Where that settles whether
 // a stray stays as it is, the leads that it's part of are rounded again.
-pub fn Fitter.confine(edit self, edges: [Edge], routes: [Path], take narrowed: List<Edge>) {
+fn Fitter.confine(edit self, edges: [Edge], routes: [Path], take narrowed: List<Edge>) {
   var altered = Set<Size>()
   for index, edge in edges {
     (lowest, highest) =
@@ -77,6 +78,11 @@ pub fn Fitter.confine(edit self, edges: [Edge], routes: [Path], take narrowed: L
 // How far the edge's cost in steps is above a multiple of the step, unless that may vary.
 fn offset(edge: Edge, step: Step) -> Int? {
   if is_stray(edge, step) { none } else { edge.cost % step }
+}
+
+pub fn Fitter.propose_within(edit self, region: Region, edges: [Edge], routes: [Path]) -> Proposal {
+  @confine(edges, routes, region.narrow(edges, @step))
+  @propose(edges, routes)
 }
 
 pub fn Fitter.propose(edit self, edges: [Edge], routes: [Path]) -> Proposal {

@@ -1,12 +1,15 @@
 // Searches for costs in steps by branch and bound. It fits costs within a region, splits that
 // region at one that's between rungs, and dives into one side. When a dive can't better the
 // best costs so far, the next starts from the region with the lowest bound, which raises the floor.
+// While the best costs are far from that floor, a Diver takes turns with it to find better ones.
 //
 // The effort only decides when to stop, and never what to try next. That's why more of it can't
 // give a worse answer.
 
 import ./branching { History }
+import ./diving { Diver }
 import ./fitting { Fitter }
+import ./fraction { rough }
 import ./frontier { Frontier }
 import ./outcome { Adjustment, Asked }
 import ./rules { is_consistent }
@@ -24,7 +27,10 @@ pub fn search(edit frontier: Frontier, edit fitter: Fitter, effort: Int) -> Adju
   (edges, routes, step) = (copy frontier.edges, copy frontier.routes, frontier.step)
   fitter.round_leads(step, routes)
   work_limit = fitter.work().saturating_add(effort)
-  var best: Adjustment? = none, history = History(edges, step), depth = 0
+  var best: Adjustment? = none
+  var history = History(edges, step)
+  var diver = Diver(edges, step)
+  var depth = 0
   while fitter.work() < work_limit {
     // A dive could otherwise go on shifting one half from edge to edge, across their whole ranges.
     if not is_promising(frontier, best) or depth > edges.size {
@@ -34,8 +40,7 @@ pub fn search(edit frontier: Frontier, edit fitter: Fitter, effort: Int) -> Adju
     }
 
     region = copy frontier.current else panic("a region that's promising exists")
-    fitter.confine(edges, routes, region.narrow(edges, step))
-    fit = match fitter.propose(edges, routes) {
+    fit = match fitter.propose_within(region, edges, routes) {
       :fitted(found) => found
       :impossible(reasons) => {
         // A dead end is worth as much as a cut that doubles the bound.
@@ -51,12 +56,21 @@ pub fn search(edit frontier: Frontier, edit fitter: Fitter, effort: Int) -> Adju
     }
 
     if not is_promising(frontier, best) { continue }
-    if history.choose_cut(fit.costs, fitter, edges, routes, region.cuts) is some(cut) {
-      frontier.split(cut)
-      depth += 1
-    } else {
+    cut = history.choose_cut(fit.costs, fitter, edges, routes, region.cuts) else {
       best = trim(edit fitter, fit, edges, routes, step, work_limit) else break
+      continue
     }
+
+    // The branch and bound does well enough on its own once the best is close to the floor.
+    to_beat = best.map(found => rough(found.total_change)) else F64.infinity()
+    if depth == 0 and fitter.work() >= diver.due and to_beat > 1.03 * rough(region.bound) {
+      if diver.dive(edit fitter, region, fit, edges, routes, to_beat, work_limit) is some(found) {
+        best = trim(edit fitter, found, edges, routes, step, work_limit) else break
+      }
+    }
+
+    frontier.split(cut)
+    depth += 1
   }
 
   best

@@ -1,0 +1,139 @@
+// Looks for good costs in steps, by rounding one cost after another. The branch and bound has to
+// keep every cut that led to a dead end, and among many routes it seldom gets past them all. A dive
+// here rules nothing out, so it's free to take back the cuts that are to blame, and carry on.
+
+import ./branching { gaps }
+import ./fitting { Fit, Fitter }
+import ./fraction { Fraction, rough }
+import ./frontier { Cut, Region }
+import ./network { Edge, Path }
+import ./reasons { Reason, loads }
+import ./rungs { Step }
+
+// What one dive passes on to the next.
+pub type Diver {
+  step: Step,
+
+  // How many dead ends each edge has had a part in.
+  troubles: List<Int>,
+
+  failures: Int = 0,
+
+  // The fitter's work at which the next dive is due.
+  pub readonly due: Int = 0,
+}
+
+// A region, its best costs, and their total change.
+data Stage { region: Region, fit: Fit, total: F64 }
+
+// After this many, it's better to start again with the troublesome edges.
+const max_retreats = 2
+
+pub fn Diver.new(edges: [Edge], step: Step) -> Diver {
+  Diver { step, troubles: List.filled(edges.size, 0) }
+}
+
+// Starts from a region and its fit, and returns costs in steps that change less than `to_beat`, if
+// it finds some before the fitter's work reaches the limit.
+pub fn Diver.dive(
+  edit self,
+  edit fitter: Fitter,
+  region: Region,
+  fit: Fit,
+  edges: [Edge],
+  routes: [Path],
+  to_beat: F64,
+  work_limit: Int,
+) -> Fit? {
+  started = fitter.work()
+  var stage = Stage(region, fit, edges), turns = List.filled(edges.size, 0), retreats = 0
+  while stage.total < to_beat and retreats <= max_retreats and fitter.work() < work_limit {
+    cut = @choose_cut(stage.fit, turns, edges, routes) else return take stage.fit
+
+    // It could otherwise go on shifting one half from edge to edge, across their whole ranges.
+    turns[cut.edge] += 1
+    if turns.sum() > 2 * edges.size { break }
+    stage = match take @round(edit fitter, stage, cut, edges, routes) {
+      :reached(next) => next
+      :blocked(blamed) => {
+        if blamed.is_empty() { break }
+        retreats += 1
+        for culprit in blamed { @troubles[culprit.edge] += 1 }
+        cuts = stage.region.cuts.filter(kept => not blamed.has(kept))
+        wider = Region { ..stage.region, cuts }
+        :fitted(found) = fitter.propose_within(wider, edges, routes) else break
+        Stage(wider, found, edges)
+      }
+    }
+  }
+
+  // There may be nothing to find, so each failure leaves more of the effort to the branch and
+  // bound.
+  @due = fitter.work().saturating_add((fitter.work() - started).saturating_mul(@failures) / 4)
+  @failures += 1
+  none
+}
+
+fn Stage.new(take region: Region, take fit: Fit, edges: [Edge]) -> Stage {
+  change = Fraction {
+    numerator: fit.costs.scaled_change(edges),
+    denominator: fit.costs.denominator,
+  }
+
+  Stage { region, fit, total: rough(change) }
+}
+
+// Returns none if the costs are in steps. Those that many reasons rest on come first, while the
+// others can still make up for them, and so do those that are near a rung or have given trouble.
+fn Diver.choose_cut(self, fit: Fit, turns: [Int], edges: [Edge], routes: [Path]) -> Cut? {
+  var weights = List.filled(edges.size, 0.0)
+  for reason in fit.reasons {
+    weight = rough(Fraction { numerator: reason.weight, denominator: fit.scale })
+    for imbalance in reason.rival.imbalances(routes) { weights[imbalance.edge] += weight }
+  }
+
+  found = gaps(fit.costs, edges, @step)
+  chosen = try found.max_by(gap => {
+    distance = 0.1 + min(gap.part, 1.0 - gap.part)
+    weights[gap.edge] * F64(1 + @troubles[gap.edge]) / (distance * F64(1 + turns[gap.edge]).powi(2))
+  })
+
+  chosen.nearer(edges)
+}
+
+// If both sides of a cut are dead ends, the earlier cuts that are to blame.
+type Rounding = reached(Stage) | blocked(Set<Cut>)
+
+// Takes the cut if that adds no more than a step to the total, and otherwise the better side of it.
+fn Diver.round(
+  edit self,
+  edit fitter: Fitter,
+  stage: Stage,
+  cut: Cut,
+  edges: [Edge],
+  routes: [Path],
+) -> Rounding {
+  var best: Stage? = none, blamed = Set<Cut>()
+  for side in [cut, cut.opposite(edges[cut.edge], @step)] {
+    narrower = stage.region.with_cut(side)
+    match fitter.propose_within(narrower, edges, routes) {
+      :fitted(found) => {
+        next = Stage(narrower, found, edges)
+        if next.total <= stage.total + F64(@step) { return :reached(next) }
+        if not (best is some(first) and first.total <= next.total) { best = next }
+      }
+      :impossible(reasons) => {
+        @troubles[cut.edge] += 1
+        blamed.extend(in_the_way(stage.region.cuts, reasons, edges, routes))
+      }
+    }
+  }
+
+  if take best is some(next) { :reached(next) } else { :blocked(blamed) }
+}
+
+// Returns the cuts that hold a cost back from where the reasons press it.
+fn in_the_way(cuts: [Cut], reasons: [Reason], edges: [Edge], routes: [Path]) -> List<Cut> {
+  pressures = loads(reasons, routes, edges.size)
+  cuts.filter(cut => pressures[cut.edge].sign() == if cut.is_at_least { 1 } else { -1 })
+}
