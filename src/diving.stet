@@ -88,7 +88,7 @@ fn Stage.new(take region: Region, take fit: Fit, edges: [Edge]) -> Stage {
 fn Diver.choose_cut(self, fit: Fit, turns: [Int], edges: [Edge], routes: [Path]) -> Cut? {
   var weights = List.filled(edges.size, 0.0)
   for reason in fit.reasons {
-    weight = rough(Fraction { numerator: reason.weight, denominator: fit.scale })
+    weight = rough(Fraction { numerator: reason.weight, denominator: copy fit.scale })
     for imbalance in reason.rival.imbalances(routes) { weights[imbalance.edge] += weight }
   }
 

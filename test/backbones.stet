@@ -185,7 +185,7 @@ pub fn full_table(seed: Int, site_count: Size) -> Backbone {
   Backbone { ..drawn, routes }
 }
 
-fn route_along(path: graph.ShortestPath, lead: Int) -> Path {
+pub fn route_along(path: graph.ShortestPath, lead: Int) -> Path {
   Path { nodes: path.nodes.map(node => "{node}"), edges: path.edges.map(edge => Size(edge)), lead }
 }
 

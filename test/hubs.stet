@@ -1,15 +1,26 @@
 // Times routes to a hub against the same routes from it, with every edge turned round too. Neither
 // may take more than three times as long as the other.
+//
+// To time a backbone instead, give its number of sites.
 
 import graph
 import random
 import routeweights { Edge, Fraction, Path, solve }
 import tasks
 import ./audit { audit }
+import ./backbones { backbone, route_along }
 
 data Problem { edges: List<Edge>, routes: List<Path> }
 
 fn main() {
+  match Env.args().map(argument => argument.to_int() else panic("the argument is a number")) {
+    [sites] => _ = time_both_ways("{sites} sites", routes_to_gateway(sites))
+    [] => time_grids()
+    else => panic("give one argument, or none")
+  }
+}
+
+fn time_grids() {
   for seed in 0..8 { _ = time_both_ways("hubs {seed}", drawn_hubs(seed)) }
   for (corner_cost, is_two_way, total) in [(1, true, 0), (4, true, 3), (4, false, 3)] {
     name = "a corner at {corner_cost}, {if is_two_way { "two-way" } else { "one-way" }}"
@@ -36,10 +47,10 @@ fn time_both_ways(name: Str, problem: Problem) -> Fraction {
 }
 
 // The limit is about ten times what's needed, or more.
-fn timed(name: Str, problem: Problem, limit: Duration = 20s) -> (Fraction, Duration) {
+fn timed(name: Str, problem: Problem) -> (Fraction, Duration) {
   started = Clock.monotonic()
   outcome = tasks.isolated(
-    limits: tasks.Limits { cpu: :total(limit) },
+    limits: tasks.Limits { cpu: :total(20s) },
     () => solve(problem.edges, problem.routes),
   ) catch tasks.StopReport(stop) {
     panic("{name}: {stop}")
@@ -137,4 +148,19 @@ fn drawn_hubs(seed: Int) -> Problem {
   for _ in 0..5 { edges[rng.below(edges.size)].cost = 1 }
   rng.shuffle(edit routes)
   Problem { edges, routes }
+}
+
+// Every site of a backbone has a route to the first, which is shortest under the hidden costs.
+fn routes_to_gateway(sites: Size) -> Problem {
+  drawn = backbone(0, sites, 0)
+  network = graph.Network.undirected(sites, drawn.ends) else panic("the links join the sites")
+
+  // allow(slow-guard): the list has one start.
+  paths = network.shortest_paths([0], drawn.hidden)
+  routes = List.filled_by(sites - 1, site => {
+    found = paths.path(site + 1) else panic("the ring joins every site")
+    turned_route(route_along(found, 0))
+  })
+
+  Problem { edges: drawn.edges, routes }
 }
