@@ -21,8 +21,12 @@ pub fn find_rivals(atlas: Atlas, costs: Costs, routes: [Path]) -> List<Rival> {
     tree = atlas.search(costs, start)
     for index in indexes {
       route = routes[index]
-      shortest = atlas.shortest_path(tree, route.end()) else panic("the route reaches its end")
-      var paths = shortcuts(route, shortest, costs)
+      var paths = List<Path>()
+      if atlas.distance(tree, route.end()) != costs.scaled_sum(route.edges) {
+        shortest = atlas.shortest_path(tree, route.end()) else panic("the route reaches its end")
+        paths = shortcuts(route, shortest, costs)
+      }
+
       if paths.is_empty() and route.lead > 0 {
         for approach in atlas.approaches(costs, tree, route) {
           if approach is :close(path) { paths.push(path) }

@@ -54,12 +54,14 @@ fn Row.negate_all_but_scale(edit self) {
 // a measure of the work that this took.
 pub fn Row.eliminate(edit self, other: Row) -> ignorable Int {
   at = @find(other.basic) else return 1
-  coefficient = @terms.remove(at).coefficient
+  var factor = @terms.remove(at).coefficient.neg()
+  if not is_one(other.scale) {
+    // Rows often share most of a scale, and then there's little to multiply by or to divide out.
+    common = gcd(factor, other.scale)
+    factor = divide_exactly(factor, common)
+    @multiply(divide_exactly(other.scale, common))
+  }
 
-  // Rows often share most of a scale, and then there's little to multiply by or to divide out.
-  common = gcd(coefficient, other.scale)
-  factor = divide_exactly(coefficient, common).neg()
-  @multiply(divide_exactly(other.scale, common))
   @terms = add_multiple(replace(edit @terms, []), factor, other.terms)
   @constant = @constant.add(other.constant.mul(factor))
   @reduce()
@@ -75,6 +77,7 @@ fn Row.multiply(edit self, factor: Integer) {
 
 // Divides out any common factor. Without this, the numbers would grow with every pivot.
 fn Row.reduce(edit self) {
+  if is_one(@scale) { return }
   var common = gcd(@scale, @constant)
   for term in @terms {
     if is_one(common) { return }

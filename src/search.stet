@@ -66,6 +66,7 @@ pub fn Atlas.search(self, costs: Costs, start: Str) -> Tree {
   while queue.pop(is_nearer) is some(visit) {
     if distances[visit.node] != visit.distance { continue }  // A shorter way was found since.
     for exit in @exits[visit.node] {
+      if distances[exit.node] is some(known) and known.compare(visit.distance) <= 0 { continue }
       distance = visit.distance.add(costs.numerators[exit.edge])
       if distances[exit.node] is some(known) and known.compare(distance) <= 0 { continue }
       distances[exit.node] = distance
@@ -78,6 +79,9 @@ pub fn Atlas.search(self, costs: Costs, start: Str) -> Tree {
 }
 
 fn is_nearer(a: Visit, b: Visit) -> Bool { a.distance.compare(b.distance) < 0 }
+
+// Returns none if the tree doesn't reach that node.
+pub fn Atlas.distance(self, tree: Tree, end: Str) -> Integer? { tree.distances[@number(end)] }
 
 // Returns none if the tree doesn't reach that node.
 pub fn Atlas.shortest_path(self, tree: Tree, end: Str) -> Path? {
@@ -148,10 +152,11 @@ fn Atlas.approach(
     here = tree.distances[visit.node] else panic("the start reaches every node that's queued")
     fence[@names[visit.node]] = here.add(lead).sub(visit.distance)
     for entrance in @entrances[visit.node] {
+      if entrance.edge == route.edges[join - 1] { continue }
+      if positions.get(entrance.node) is some(position) and position >= join { continue }
       there = tree.distances[entrance.node] else continue
       extra = visit.distance.add(there).add(costs.numerators[entrance.edge]).sub(here)
-      if extra.compare(lead) >= 0 or entrance.edge == route.edges[join - 1] { continue }
-      if positions.get(entrance.node) is some(position) and position >= join { continue }
+      if extra.compare(lead) >= 0 { continue }
       if detours.get(entrance.node) is some(known) and known.extra.compare(extra) <= 0 { continue }
       onward = Link { edge: entrance.edge, node: visit.node }
       detours[entrance.node] = Detour { extra, onward }
