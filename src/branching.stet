@@ -49,7 +49,7 @@ pub fn History.choose_cut(
     }
   }
 
-  // Strays keep leads from being rounded, and a dive that went to the nearer rung would pass a
+  // Strays keep leads from being rounded, and a descent that went to the nearer rung would pass a
   // small change from edge to edge until it met a dead end.
   if @has_strays { gap.outward(edges) } else { gap.nearer(edges) }
 }

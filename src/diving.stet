@@ -29,6 +29,10 @@ data Stage { region: Region, fit: Fit, total: F64 }
 // After this many, it's better to start again with the troublesome edges.
 const max_retreats = 2
 
+// An edge that's rounded more often is likely passing a half back and forth, across its whole
+// range.
+const max_turns = 4
+
 pub fn Diver.new(edges: [Edge], step: Step) -> Diver {
   Diver { step, troubles: List.filled(edges.size, 0) }
 }
@@ -50,9 +54,8 @@ pub fn Diver.dive(
   while stage.total < to_beat and retreats <= max_retreats and fitter.work() < work_limit {
     cut = @choose_cut(stage.fit, turns, edges, routes) else return take stage.fit
 
-    // It could otherwise go on shifting one half from edge to edge, across their whole ranges.
     turns[cut.edge] += 1
-    if turns.sum() > 2 * edges.size { break }
+    if turns[cut.edge] > max_turns { break }
     stage = match take @round(edit fitter, stage, cut, edges, routes) {
       :reached(next) => next
       :blocked(blamed) => {
@@ -69,7 +72,8 @@ pub fn Diver.dive(
 
   // There may be nothing to find, so each failure leaves more of the effort to the branch and
   // bound.
-  @due = fitter.work().saturating_add((fitter.work() - started).saturating_mul(@failures) / 4)
+  wait = (fitter.work() - started).saturating_mul(@failures) / 4
+  @due = fitter.work().saturating_add(wait)
   @failures += 1
   none
 }

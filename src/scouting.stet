@@ -37,7 +37,7 @@ pub fn Scout.new(edges: [Edge], routes: [Path]) -> Scout {
 
   // Each search goes over the network once, and the rest of a round a few times more.
   work_per_call =
-    (search_count(essential, hubs) + 4) * edges.size + 8 * essential.sum(route => route.nodes.size)
+    (search_count(essential, hubs) + 10) * edges.size + 8 * essential.sum(route => route.nodes.size)
   Scout { forward, backward, work_per_call }
 }
 

@@ -1,7 +1,8 @@
 // Searches for costs in steps by branch and bound. It fits costs within a region, splits that
-// region at one that's between rungs, and dives into one side. When a dive can't better the
-// best costs so far, the next starts from the region with the lowest bound, which raises the floor.
-// While the best costs are far from that floor, a Diver takes turns with it to find better ones.
+// region at one that's between rungs, and goes down one side. When a descent can't better the best
+// costs so far, the next starts from the region with the lowest floor, which raises the floor of
+// all. While the best costs are far from that floor, a Diver takes turns with it to find better
+// ones.
 //
 // The effort only decides when to stop, and never what to try next. That's why more of it can't
 // give a worse answer.
@@ -32,7 +33,8 @@ pub fn search(edit frontier: Frontier, edit fitter: Fitter, effort: Int) -> Adju
   var diver = Diver(edges, step)
   var depth = 0
   while fitter.work() < work_limit {
-    // A dive could otherwise go on shifting one half from edge to edge, across their whole ranges.
+    // A descent could otherwise go on shifting one half from edge to edge, across their whole
+    // ranges.
     if not is_promising(frontier, best) or depth > edges.size {
       frontier.turn_to_lowest()
       depth = 0
