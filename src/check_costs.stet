@@ -16,6 +16,7 @@ pub fn confirms_favor(costs: Costs, edges: [Edge], routes: [Path]) -> Bool {
 
   if not keeps_to_limits(costs, edges) { return false }
   hubs = choose_hubs(routes)
+  if hubs.is_empty() { return confirms_from_starts(costs, edges, routes) }
   confirms_from_starts(costs, edges, routes.filter(route => not hubs.has(route.end())))
     and confirms_from_ends(costs, edges, routes.filter(route => hubs.has(route.end())))
 }
@@ -28,7 +29,6 @@ fn confirms_from_ends(costs: Costs, edges: [Edge], routes: [Path]) -> Bool {
     }
   }
 
-  if routes.is_empty() { return true }
   (back_edges, back_routes) = (turned_edges(edges), routes.map(turned))
   if not confirms_from_starts(costs, back_edges, back_routes) { return false }
   prove every at, route in routes {

@@ -25,9 +25,13 @@ pub fn Scout.new(edges: [Edge], routes: [Path]) -> Scout {
   positions = essential_routes(edges, routes)
   essential = positions.map(position => routes[position])
   hubs = choose_hubs(essential)
+
+  // Each search goes over the network once, and the rest of a round a few times more.
+  work_per_call =
+    (search_count(essential, hubs) + 10) * edges.size + 8 * essential.sum(route => route.nodes.size)
   var forward = Beat { atlas: Atlas(edges), routes: [], positions: [] }
   var backward = Beat { atlas: Atlas(turned_edges(edges)), routes: [], positions: [] }
-  for at, route in essential {
+  for at, route in take essential {
     if hubs.has(route.end()) {
       backward.add(positions[at], turned(route))
     } else {
@@ -35,9 +39,6 @@ pub fn Scout.new(edges: [Edge], routes: [Path]) -> Scout {
     }
   }
 
-  // Each search goes over the network once, and the rest of a round a few times more.
-  work_per_call =
-    (search_count(essential, hubs) + 10) * edges.size + 8 * essential.sum(route => route.nodes.size)
   Scout { forward, backward, work_per_call }
 }
 

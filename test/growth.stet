@@ -19,6 +19,7 @@ fn main() {
     20s,
   )
   solve_in_time("leads from a hub to every node", [leading_routes_from_corner(80)], 20s)
+  solve_in_time("routes that share a long trunk", [broom(1500, 1500)], 5s)
 }
 
 // The limit is for all of the problems together.
@@ -96,6 +97,18 @@ fn leading_routes_from_corner(width: Size) -> Problem {
   var problem = with_lead(good_routes_from_corner(width), 3)
   for edit edge in problem.edges[width - 1..width * (width - 1)] { edge.cost = 4 }
   problem
+}
+
+// A route leads along a trunk to each of its nodes, and to each of the leaves at its far end. So
+// every route on the trunk is a part of every route to a leaf.
+fn broom(length: Size, leaf_count: Size) -> Problem {
+  edges = List.filled_by(length + leaf_count, at => link("{min(at, length)}", "{at + 1}", 1))
+  routes = List.filled_by(edges.size, last => {
+    taken = List.filled_by(min(last, length), at => Size(at)) + [Size(last)]
+    Path { nodes: taken.map(at => edges[at].from) + ["{last + 1}"], edges: taken }
+  })
+
+  Problem { edges, routes }
 }
 
 // Thousands of routes that are already shortest have a few starts among them, in no order.
