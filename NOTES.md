@@ -41,8 +41,9 @@ unless I give one, and then they're just whole costs.
 - A path that takes a parallel edge is another path, even though it visits the route's nodes.
 - An edge is one-way unless it's marked two-way, and then both directions share one cost.
 - A rival follows its route except for one detour, and needn't be the cheapest such path.
-- A route that's a part of another with at least its lead is never named in a rival or a conflict.
-  The longer one is. So it is for a route that's given again, or reversed if all edges are two-way.
+- Where one route asks for all that another does, rivals and conflicts name the one that asks for
+  more, or else the first. That goes for a part or a repeat with no larger a lead, and for its
+  reverse if all edges are two-way.
 - A change needn't name every rival, nor a conflict the fewest limits.
 - A report gives a rival by its nodes, and by its edges too if another path visits the same nodes.
   It prints the nodes' names as they are, even if they hold " > " or a line break.
@@ -56,7 +57,10 @@ unless I give one, and then they're just whole costs.
   that. If leads contradict each other, it may name no limits at all.
 - The effort can't be negative. At 0, I get costs only if the best fractional ones are in steps.
 - A step below 1 isn't accepted. Ranges and leads needn't be multiples of the step.
-- At the default effort, a dozen edges with costs and ranges up to 20 are settled exactly. A
-  backbone of 150 sites and 150 routes gets whole costs within 2% of the floor, in under a minute.
-  So does one of 60 sites and 60 routes, with every cost at 10, and a step and leads of 5.
+- At the default effort, a dozen edges with costs and ranges up to 20 are settled exactly, with any
+  step. A backbone of 150 sites and 150 routes gets whole costs within 2% of the floor, in under a
+  minute. So does one of 60 sites and 60 routes, with every cost at 10, and a step and leads of 5. A
+  full table of 100 sites gets them within 10%.
+- Routes to one place take at most three times as long as the same routes from it, with the edges
+  turned round. A full table takes at most twice as long as a thinned one.
 - A backbone's ring joins its sites in order of their angle from the middle.
