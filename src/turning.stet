@@ -74,6 +74,7 @@ pub proof fn turning_keeps_the_lead(
         <= length(costs, other.edges)
     }
   } by {
+    // The other path's mirror is a rival of the turned route, and costs the same.
     rivals_turn_too(other, route, edges, back, back_edges, costs)
   }
 }
@@ -93,8 +94,6 @@ pub proof fn turning_keeps_the_problem(
   prove every at, route in routes {
     has_its_lead(route, edges, costs) == has_its_lead(back_routes[at], back_edges, costs)
   } by {
-    reversed_twice(route.nodes)
-    reversed_twice(route.edges)
     turning_keeps_the_lead(route, edges, back_routes[at], back_edges, costs)
     turning_keeps_the_lead(back_routes[at], back_edges, route, edges, costs)
   }
@@ -118,7 +117,4 @@ proof fn rivals_turn_too(
   claim if is_alternative(other, route, edges) { is_alternative(mirror(other), back, back_edges) }
   claim length(costs, mirror(other).edges) == length(costs, other.edges)
   claim length(costs, back.edges) == length(costs, route.edges)
-
-  reversed_twice(other.edges)
-  reversed_twice(route.edges)
 }
