@@ -221,13 +221,13 @@ These are from test/tables.stet. Every link of a backbone costs 10, and nearly e
 | 100 | about 9,000 | 0.3 s | 1.1 s | `100 10` |
 | 150 | about 19,000 | 2 s | 5 s | `150 10` |
 
-These are for whole costs, at the default effort:
+These are from test/whole_tables.stet, for whole costs at the default effort:
 
 | Sites | Settled | Undecided | Median gap | Worst gap | Median time | Worst time | Arguments |
 |-:|-:|-:|-:|-:|-:|-:|-|
-| 50 | 18 of 20 | 0 | 0 | 1.4% | 0.8 s | 9 s | `50 20 250000000` |
-| 100 | 0 of 20 | 0 | 1.9% | 4.4% | 9 s | 14 s | `100 20 250000000` |
-| 150 | 0 of 10 | 2 | 3.6% | 6.0% | 13 s | 17 s | `150 10 250000000` |
+| 50 | 18 of 20 | 0 | 0 | 1.4% | 0.8 s | 9 s | `50 20` |
+| 100 | 0 of 20 | 0 | 1.9% | 4.4% | 9 s | 14 s | `100 20` |
+| 150 | 0 of 10 | 2 | 3.6% | 6.0% | 13 s | 17 s | `150 10` |
 
 In a longer run, each of 300 tables of 100 sites came within 10% of its floor.
 

@@ -22,8 +22,6 @@ import ./src/rules {
 import ./src/rungs
 import ./src/whole
 
-pub type Asked = outcome.Asked
-
 pub type Positive = fraction.Positive
 
 pub type Allowed = network.Allowed
@@ -43,6 +41,7 @@ pub type Limit = outcome.Limit
 pub type Obstacle = outcome.Obstacle
 pub type WholeOutcome = outcome.WholeOutcome
 pub type WholeAdjustment = outcome.WholeAdjustment
+pub type Asked = outcome.Asked
 
 // Every cost that `solve_whole` changes becomes a multiple of this.
 pub type Step = rungs.Step

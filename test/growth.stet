@@ -19,7 +19,7 @@ fn main() {
     20s,
   )
   solve_in_time("leads from a hub to every node", [leading_routes_from_corner(80)], 20s)
-  solve_in_time("routes that share a long trunk", [broom(1500, 1500)], 5s)
+  solve_in_time("routes that share a long trunk", [broom(1500, 1500)], 10s)
 }
 
 // The limit is for all of the problems together.

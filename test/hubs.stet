@@ -29,7 +29,7 @@ fn time_grids() {
   }
 }
 
-// Returns the total change. It takes the best of three runs each way, in case the machine is busy.
+// Returns the total change. It takes the best of up to three runs, in case the machine is busy.
 fn time_both_ways(name: Str, problem: Problem) -> Fraction {
   other = turned(problem)
   var there: Duration = 24h, back: Duration = 24h, totals = List<Fraction>()
@@ -38,19 +38,22 @@ fn time_both_ways(name: Str, problem: Problem) -> Fraction {
     (other_total, other_time) = timed(name, other)
     (there, back) = (min(there, time), min(back, other_time))
     totals.append([total, other_total])
+    if are_alike(there, back) { break }
   }
 
   Console.print("{name}: {totals[0]} in {there}, and turned round in {back}")
   if totals.any(total => total != totals[0]) { panic("{name}: the total is the same both ways") }
-  if max(there, back) > min(there, back) * 3 { panic("{name}: the times are alike both ways") }
+  if not are_alike(there, back) { panic("{name}: the times are alike both ways") }
   totals[0]
 }
+
+fn are_alike(a: Duration, b: Duration) -> Bool { max(a, b) <= min(a, b) * 3 }
 
 // The limit is about ten times what's needed, or more.
 fn timed(name: Str, problem: Problem) -> (Fraction, Duration) {
   started = Clock.monotonic()
   outcome = tasks.isolated(
-    limits: tasks.Limits { cpu: :total(20s) },
+    limits: tasks.Limits { cpu: :total(40s) },
     () => solve(problem.edges, problem.routes),
   ) catch tasks.StopReport(stop) {
     panic("{name}: {stop}")

@@ -1,0 +1,16 @@
+// Asks for whole costs on full routing tables, which have to come within 10% of the floor.
+//
+// To print times and gaps instead, give the number of sites and how many backbones to draw.
+
+import routeweights { default_effort }
+import ./backbones { full_table, settle_closely, tried }
+
+fn main() {
+  match Env.args().map(argument => argument.to_int() else panic("each argument is a number")) {
+    [sites, count] => for seed in 0..count { _ = tried(full_table(seed, sites), default_effort) }
+    [] => for seed in 0..40 {
+      settle_closely(full_table(seed, 50), 10, default_effort / 25)
+    }
+    else => panic("give two arguments, or none")
+  }
+}
