@@ -189,7 +189,8 @@ pub fn route_along(path: graph.ShortestPath, lead: Int) -> Path {
   Path { nodes: path.nodes.map(node => "{node}"), edges: path.edges.map(edge => Size(edge)), lead }
 }
 
-// Joins each site to its three nearest, and to its neighbors on a ring round the middle.
+// Joins each site to its three nearest, and to its neighbors on a ring. The ring joins the sites in
+// order of their angle from the middle.
 fn links(sites: [Site]) -> List<(Int, Int)> {
   numbers = List.filled_by(sites.size, number => number)
   ring = numbers.sorted_by(number => (sites[number].y - 0.5).atan2(sites[number].x - 0.5))
