@@ -55,6 +55,12 @@ test "the smallest change may be a fraction" {
   expect "{adjustment.total_change}" == "3/2" and adjustment.costs.to_ints() is none
 }
 
+test "costs with fractions share one denominator, locked edges included" {
+  found = adjust(hub(), rim).costs
+  expect scaled(found) == ([3, 3, 3, 6, 6, 6], 2)
+  expect found.of_path(Path.through(hub(), ["A", "H", "B"])).to_int() == 3
+}
+
 test "costs may be as large as an Int holds" {
   top = Int.max_value()
   edges = [
@@ -165,6 +171,43 @@ test "a part of a route keeps its own lead, and rivals give routes by their posi
   :adjusted(adjustment) = solve(edges, routes) else panic("it's possible")
   expect adjustment.costs.to_ints() == [1, 1, 2, 2] and adjustment.total_change.to_int() == 4
   expect adjustment.changes[0].rivals.map(rival => (rival.route, "{rival.path}")) == [(route, path)]
+}
+
+test "of a route and its reverse, a rival names the one with the larger lead, or else the first" {
+  edges = [
+    street("A", "B", 5, :between(1, 20)),
+    street("A", "X", 2, :locked),
+    street("X", "B", 2, :locked),
+  ]
+
+  (lead, cost, total, route, path) = each((1, 3, 2, 0, "B > X > A"), (2, 2, 3, 1, "A > X > B"))
+  routes = routes_through(edges, ["B A"], 1) + routes_through(edges, ["A B"], lead)
+  :adjusted(adjustment) = solve(edges, routes) else panic("it's possible")
+  expect adjustment.costs.to_ints() == [cost, 2, 2] and adjustment.total_change.to_int() == total
+  expect adjustment.changes[0].rivals.map(rival => (rival.route, "{rival.path}")) == [(route, path)]
+}
+
+test "a route to a hub has its rival the right way round, in a change or a conflict" {
+  edges = [
+    road("A", "H", 9, :between(1, 20)),
+    road("B", "H", 1, :locked),
+    road("C", "H", 1, :locked),
+    road("A", "B", 2, :locked),
+  ]
+
+  var routes = routes_through(edges, ["B H", "C H", "A H"])
+  expect report(solve(edges, routes), edges, routes) == """
+    Change 1 cost, by 6 in all.
+    Set edge 0 (A > H) from 9 to 3, or else:
+      A > B > H beats route 2 (A > H)
+    """
+
+  routes[2].lead = 3
+  :impossible(conflict) = solve(edges, routes) else panic("it's impossible")
+  expect conflict.reasons.map(reason => (reason.rival.route, "{reason.rival.path}"))
+    == [(2, "A > B > H")]
+  expect conflict.limits.map(limit => (limit.edge, limit.obstacle))
+    == [(0, :cannot_fall), (1, :locked), (3, :locked)]
 }
 
 test "going somewhere and back makes no rival" {

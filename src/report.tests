@@ -80,6 +80,21 @@ test "rivals that visit the same nodes can be told from each other" {
     """
 }
 
+test "a node's name is printed as it is, even if it looks like a path" {
+  edges = [
+    road("P > Q", "R", 9, :between(1, 20)),
+    road("P > Q", "X", 2, :locked),
+    road("X", "R", 2, :locked),
+  ]
+
+  routes = [Path { nodes: ["P > Q", "R"], edges: [0] }]
+  expect report(solve(edges, routes), edges, routes) == """
+    Change 1 cost, by 5 in all.
+    Set edge 0 (P > Q > R) from 9 to 4, or else:
+      P > Q > X > R beats route 0 (P > Q > R)
+    """
+}
+
 expect report_on([road("A", "B", 1)], "A B", 2) == "Every route already has its lead."
 
 test "a rival that would only tie or come close is said to break the lead" {

@@ -192,6 +192,45 @@ test "a cost falls by steps, but not out of its range" {
   expect solve_whole(edges, routes_through(edges, ["A B"], 11), step: 10) is :needs_fractions(_)
 }
 
+test "a cost may fall to 0, which is a multiple of any step, but only if its range allows it" {
+  var edges = [
+    road("A", "B", 3, :between(0, 20)),
+    road("A", "X", 1, :locked),
+    road("X", "B", 1, :locked),
+  ]
+  found = whole(edges, ["A B"], 1, step: 5)
+  expect found.adjustment.costs.to_ints() == [0, 1, 1] and total_and_floor(found) == (3, 3)
+
+  edges[0].allowed = :between(1, 20)
+  :needs_fractions(adjustment) =
+    solve_whole(edges, routes_through(edges, ["A B"], 1), step: 5) else panic("0 is too low")
+  expect adjustment.costs.to_ints() == [1, 1, 1] and adjustment.total_change.to_int() == 2
+}
+
+// X to B has to cost at least 2, for a lead of 1.
+fn cheap_bypass() -> List<Edge> {
+  [road("A", "B", 2, :locked), road("A", "X", 1, :locked), road("X", "B", 1, :between(1, 65_535))]
+}
+
+test "a step far above the costs takes some effort, and the outcome gives it either way" {
+  (edges, routes) = (cheap_bypass(), routes_through(cheap_bypass(), ["A B"], 1))
+  settled = solve_whole(edges, routes, step: 100)
+  :whole(found) = settled else panic("it's possible")
+  expect found.adjustment.costs.to_ints() == [2, 1, 100] and total_and_floor(found) == (99, 99)
+
+  hurried = solve_whole(edges, routes, 0, step: 100)
+  expect hurried is :undecided(adjustment) and adjustment.costs.to_ints() == [2, 1, 2]
+  expect settled.step() == 100 and hurried.step() == 100
+}
+
+test "a negative effort isn't accepted" {
+  effort = each(-1, Int.min_value())
+  sim.allow_panics(1)
+  expect tasks.isolated(
+    () => whole(cheap_bypass(), ["A B"], 1, effort, 100)
+  ) fails tasks.StopReport(_)
+}
+
 test "a hub's spokes share the change in steps" {
   (lead, step, spokes, total) = each(
     (0, 5, [15, 15, 15], 15),
