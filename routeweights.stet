@@ -66,7 +66,7 @@ pub fn solve(edges: [Edge], routes: [Path]) -> Outcome fails InputError {
 
   network.validate(edges, routes)
   var fitter = fitting.Fitter(edges, routes)
-  confirmed(fitter.propose(edges, routes), edges, routes)
+  confirmed(fitter.propose(), edges, routes)
 }
 
 // Like `solve`, but every cost that changes has to become a multiple of the step. If the best costs
@@ -103,7 +103,7 @@ pub fn solve_whole(
 
   network.validate(edges, routes)
   var fitter = fitting.Fitter(edges, routes)
-  fractional = match confirmed(fitter.propose(edges, routes), edges, routes) {
+  fractional = match confirmed(fitter.propose(), edges, routes) {
     :adjusted(adjustment) => Adjustment { ..adjustment, asked: outcome.Asked(step) }
     :impossible(conflict) => return :impossible(Conflict { ..conflict, asked: outcome.Asked(step) })
   }

@@ -33,18 +33,12 @@ pub fn History.record(edit self, cut: Cut, rise: Fraction) {
 // Returns a cut that rounds one cost to a rung beside it, or none if they're all in steps.
 // Edges with no cut yet come first, or a few could pass a half among themselves and starve the
 // rest. Before one is cut again, the strays that keep its leads from being rounded are settled.
-pub fn History.choose_cut(
-  self,
-  costs: Costs,
-  fitter: Fitter,
-  edges: [Edge],
-  routes: [Path],
-  cuts: [Cut],
-) -> Cut? {
+pub fn History.choose_cut(self, costs: Costs, fitter: Fitter, cuts: [Cut]) -> Cut? {
+  edges = fitter.edges
   found = gaps(costs, edges, @step)
   gap = try found.max_by(it => (not has_cut(cuts, it.edge), @promise(it)))
   if @has_strays and has_cut(cuts, gap.edge) {
-    if fitter.stray_beside(Set.of(found.map(it => it.edge)), costs, routes) is some(stray) {
+    if fitter.stray_beside(Set.of(found.map(it => it.edge)), costs) is some(stray) {
       return cut_beside_stray(stray, fitter.narrowed[stray], costs, @step)
     }
   }

@@ -44,19 +44,17 @@ pub fn Diver.dive(
   edit fitter: Fitter,
   region: Region,
   fit: Fit,
-  edges: [Edge],
-  routes: [Path],
   to_beat: F64,
   work_limit: Int,
 ) -> Fit? {
-  started = fitter.work()
+  (edges, routes, started) = (fitter.edges, fitter.routes, fitter.work())
   var stage = Stage(region, fit, edges), turns = List.filled(edges.size, 0), retreats = 0
   while stage.total < to_beat and retreats <= max_retreats and fitter.work() < work_limit {
     cut = @choose_cut(stage.fit, turns, edges, routes) else return take stage.fit
 
     turns[cut.edge] += 1
     if turns[cut.edge] > max_turns { break }
-    stage = match take @round(edit fitter, stage, cut, edges, routes) {
+    stage = match take @round(edit fitter, stage, cut) {
       :reached(next) => next
       :blocked(blamed) => {
         if blamed.is_empty() { break }
@@ -64,7 +62,7 @@ pub fn Diver.dive(
         for culprit in blamed { @troubles[culprit.edge] += 1 }
         cuts = stage.region.cuts.filter(kept => not blamed.has(kept))
         wider = Region { ..stage.region, cuts }
-        :fitted(found) = fitter.propose_within(wider, edges, routes) else break
+        :fitted(found) = fitter.propose_within(wider) else break
         Stage(wider, found, edges)
       }
     }
@@ -109,18 +107,12 @@ fn Diver.choose_cut(self, fit: Fit, turns: [Int], edges: [Edge], routes: [Path])
 type Rounding = reached(Stage) | blocked(Set<Cut>)
 
 // Takes the cut if that adds no more than a step to the total, and otherwise the better side of it.
-fn Diver.round(
-  edit self,
-  edit fitter: Fitter,
-  stage: Stage,
-  cut: Cut,
-  edges: [Edge],
-  routes: [Path],
-) -> Rounding {
+fn Diver.round(edit self, edit fitter: Fitter, stage: Stage, cut: Cut) -> Rounding {
+  (edges, routes) = (fitter.edges, fitter.routes)
   var best: Stage? = none, blamed = Set<Cut>()
   for side in [cut, cut.opposite(edges[cut.edge], @step)] {
     narrower = stage.region.with_cut(side)
-    match fitter.propose_within(narrower, edges, routes) {
+    match fitter.propose_within(narrower) {
       :fitted(found) => {
         next = Stage(narrower, found, edges)
         if next.total <= stage.total + F64(@step) { return :reached(next) }

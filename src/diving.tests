@@ -7,9 +7,9 @@ fn dive_into(problem: Sample, step: Step, to_beat: F64, work_limit: Int = 10_000
   (edges, routes) = (problem.edges, problem.routes)
   region = Frontier(edges, routes, step).current else panic("a new frontier has a region")
   var fitter = Fitter(edges, routes), diver = Diver(edges, step)
-  fitter.round_leads(step, routes)
-  :fitted(fit) = fitter.propose_within(region, edges, routes) else return none
-  diver.dive(edit fitter, region, fit, edges, routes, to_beat, work_limit)
+  fitter.round_leads(step)
+  :fitted(fit) = fitter.propose_within(region) else return none
+  diver.dive(edit fitter, region, fit, to_beat, work_limit)
 }
 
 test "a dive has to beat the total, within the limit" {

@@ -25,38 +25,49 @@ pub type Proposal = fitted(Fit) | impossible(List<Reason>)
 
 // What's been learned so far, so that one fit can carry on from the last.
 pub type Fitter {
+  pub readonly edges: [Edge],
+  pub readonly routes: [Path],
   scout: Scout,
   solver: Solver,
   known: List<Rival> = [],
   trend: Trend,
-  searches: Int = 0,
   step: Step = 1,
 
   // The edges with the ranges that they're confined to, which decide how leads are rounded.
   pub readonly narrowed: List<Edge>,
 }
 
-// The input has to be valid, and every later call has to be given the same edges and routes.
+// Most fits within a region end in a round or two, and the trend would double their searches.
+const rounds_without_trend = 3
+
+// The input has to be valid.
 pub fn Fitter.new(edges: [Edge], routes: [Path]) -> Fitter {
   solver = Solver(edges.flat_map(edge => [edge.highest() - edge.cost, edge.cost - edge.lowest()]))
-  Fitter { scout: Scout(edges, routes), solver, trend: Trend(edges), narrowed: edges }
+  Fitter {
+    edges,
+    routes,
+    scout: Scout(edges, routes),
+    solver,
+    trend: Trend(edges),
+    narrowed: edges,
+  }
 }
 
 // Has later fits give each route the extra lead that costs in these steps would need.
-pub fn Fitter.round_leads(edit self, step: Step, routes: [Path]) {
+pub fn Fitter.round_leads(edit self, step: Step) {
   @step = step
-  for constraint in @solver.margins.keys() { @round_lead(constraint, routes) }
+  for constraint in @solver.margins.keys() { @round_lead(constraint) }
 }
 
-fn Fitter.round_lead(edit self, constraint: Size, routes: [Path]) {
-  @solver.set_margin(constraint, extra_lead(@known[constraint], @narrowed, routes, @step))
+fn Fitter.round_lead(edit self, constraint: Size) {
+  @solver.set_margin(constraint, extra_lead(@known[constraint], @narrowed, @routes, @step))
 }
 
 // Keeps each cost in later fits to the range that it has in `narrowed`. Where that settles whether
 // a stray stays as it is, the leads that it's part of are rounded again.
-fn Fitter.confine(edit self, edges: [Edge], routes: [Path], take narrowed: List<Edge>) {
+fn Fitter.confine(edit self, take narrowed: List<Edge>) {
   var altered = Set<Size>()
-  for index, edge in edges {
+  for index, edge in @edges {
     (lowest, highest) =
       (narrowed[index].lowest() - edge.cost, narrowed[index].highest() - edge.cost)
     @solver.confine(rise(index), max(lowest, 0), max(highest, 0))
@@ -69,8 +80,8 @@ fn Fitter.confine(edit self, edges: [Edge], routes: [Path], take narrowed: List<
   for constraint in @solver.margins.keys() {
     rival = @known[constraint]
     if rival.path.edges.any(edge => altered.has(edge))
-        or routes[rival.route].edges.any(edge => altered.has(edge)) {
-      @round_lead(constraint, routes)
+        or @routes[rival.route].edges.any(edge => altered.has(edge)) {
+      @round_lead(constraint)
     }
   }
 }
@@ -80,13 +91,16 @@ fn offset(edge: Edge, step: Step) -> Int? {
   if is_stray(edge, step) { none } else { edge.cost % step }
 }
 
-pub fn Fitter.propose_within(edit self, region: Region, edges: [Edge], routes: [Path]) -> Proposal {
-  @confine(edges, routes, region.narrow(edges, @step))
-  @propose(edges, routes)
+// Makes the first fit, which has every rival still to find, and so follows the trend throughout.
+pub fn Fitter.propose(edit self) -> Proposal { @fit(plain_rounds: 0) }
+
+pub fn Fitter.propose_within(edit self, region: Region) -> Proposal {
+  @confine(region.narrow(@edges, @step))
+  @fit(plain_rounds: rounds_without_trend)
 }
 
-pub fn Fitter.propose(edit self, edges: [Edge], routes: [Path]) -> Proposal {
-  is_first = @searches == 0
+// It consults the trend after the plain rounds.
+fn Fitter.fit(edit self, plain_rounds: Int) -> Proposal {
   var rounds = 0
   loop {
     optimum = match @solver.solve() {
@@ -94,39 +108,38 @@ pub fn Fitter.propose(edit self, edges: [Edge], routes: [Path]) -> Proposal {
       :infeasible(multipliers) => return :impossible(reasons_for(multipliers, @known))
     }
 
-    costs = costs_at(optimum, edges)
+    costs = costs_at(optimum, @edges)
     @trend.follow(costs)
-    var winners = @rounded_winners(costs, costs, routes)
+    var winners = @rounded_winners(costs, costs)
     if winners.is_empty() {
       reasons = reasons_for(optimum.multipliers, @known)
       return :fitted(Fit { costs, reasons, scale: optimum.scale })
     }
 
-    // Most fits but the first end in a round or two, and the trend would double their searches.
     rounds += 1
-    if is_first or rounds > 3 { winners = @steadied(winners, costs, routes) }
+    if rounds > plain_rounds { winners = @steadied(winners, costs) }
     @solver.forget_loose_constraints()
-    for rival in distinct(winners, routes) {
-      forbid(edit @solver, rival, edges, routes)
+    for rival in distinct(winners, @routes) {
+      forbid(edit @solver, rival, @edges, @routes)
       @known.push(rival)
-      @round_lead(@known.size - 1, routes)
+      @round_lead(@known.size - 1)
     }
   }
 }
 
 // Returns rivals that win under these costs, at least one unless every lead is met.
-pub fn Fitter.winners(edit self, costs: Costs) -> List<Rival> {
-  @searches += 1
-  @scout.rivals(costs)
-}
+pub fn Fitter.winners(edit self, costs: Costs) -> List<Rival> { @scout.rivals(costs) }
 
 // Returns a stray that's compared with one of these edges, by a known rival that's within a step of
 // winning.
-pub fn Fitter.stray_beside(self, edges: Set<Size>, costs: Costs, routes: [Path]) -> Size? {
+pub fn Fitter.stray_beside(self, edges: Set<Size>, costs: Costs) -> Size? {
   for constraint, _ in @solver.margins {
     rival = @known[constraint]
-    if rival.shortfall(routes, costs).add(costs.denominator.mul_int(@step)).sign() <= 0 { continue }
-    compared = rival.imbalances(routes).map(imbalance => imbalance.edge)
+    if rival.shortfall(@routes, costs).add(costs.denominator.mul_int(@step)).sign() <= 0 {
+      continue
+    }
+
+    compared = rival.imbalances(@routes).map(imbalance => imbalance.edge)
     if compared.any(edge => edges.has(edge))
         and compared.first_where(edge => is_stray(@narrowed[edge], @step)) is some(stray) {
       return stray
@@ -136,23 +149,22 @@ pub fn Fitter.stray_beside(self, edges: Set<Size>, costs: Costs, routes: [Path])
   none
 }
 
-// Counts the work so far, in steps that each take about as long whatever the problem is.
-pub fn Fitter.work(self) -> Int { @solver.work + @searches * @scout.work_per_call }
+// The work so far, in units that each take about as long whatever the problem is.
+pub fn Fitter.work(self) -> Int { @solver.work + @scout.work }
 
 // Where it can, it replaces a route's winners with those that are also the cheapest under the
 // trend, since far fewer rounds are then needed.
-fn Fitter.steadied(edit self, winners: [Rival], costs: Costs, routes: [Path]) -> List<Rival> {
-  steady = @rounded_winners(@trend.costs, costs, routes)
+fn Fitter.steadied(edit self, winners: [Rival], costs: Costs) -> List<Rival> {
+  steady = @rounded_winners(@trend.costs, costs)
   served = Set.of(steady.map(rival => rival.route))
   steady + winners.filter(rival => not served.has(rival.route))
 }
 
 // Returns rivals that come close under the guide's costs, and break a rounded lead under these.
 // Where a cost misses the step, it may leave out one that only rounding would make a winner.
-fn Fitter.rounded_winners(edit self, guide: Costs, costs: Costs, routes: [Path]) -> List<Rival> {
-  @searches += 1
+fn Fitter.rounded_winners(edit self, guide: Costs, costs: Costs) -> List<Rival> {
   var found = @scout.rivals(guide, @step)
-  found.retain(rival => @wins(rival, costs, routes))
+  found.retain(rival => @wins(rival, costs))
   found
 }
 
@@ -172,9 +184,9 @@ fn distinct(take rivals: List<Rival>, routes: [Path]) -> List<Rival> {
   by_detour.values()
 }
 
-fn Fitter.wins(self, rival: Rival, costs: Costs, routes: [Path]) -> Bool {
-  extra = costs.denominator.mul_int(extra_lead(rival, @narrowed, routes, @step))
-  rival.shortfall(routes, costs).add(extra).sign() > 0
+fn Fitter.wins(self, rival: Rival, costs: Costs) -> Bool {
+  extra = costs.denominator.mul_int(extra_lead(rival, @narrowed, @routes, @step))
+  rival.shortfall(@routes, costs).add(extra).sign() > 0
 }
 
 // The solver has two variables for each edge, which say how far its cost rises and falls.

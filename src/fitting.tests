@@ -5,8 +5,8 @@ import ./samples {
 fn Fitter.spokes_with(edit self, first_spoke: (Int, Int)) -> Text {
   var narrowed = hub()
   narrowed[0].allowed = :between(first_spoke.0, first_spoke.1)
-  @confine(hub(), routes_through(hub(), rim), narrowed)
-  :fitted(fit) = @propose(hub(), routes_through(hub(), rim)) else return "impossible"
+  @confine(narrowed)
+  :fitted(fit) = @propose() else return "impossible"
   [0, 1, 2].map(edge => "{fit.costs.of_edge(edge)}").join(" ")
 }
 
@@ -32,9 +32,9 @@ test "a fit with rounded leads pushes back a rival that the true lead would let 
   (lead, cost) = each((5, 15), (6, 20), (10, 20))
   routes = routes_through(edges, ["A B"], lead)
   var fitter = Fitter(edges, routes)
-  _ = fitter.propose(edges, routes)
-  fitter.round_leads(5, routes)
-  expect fitter.propose(edges, routes) is :fitted(fit) and fit.costs.to_ints() == [20, 10, cost]
+  _ = fitter.propose()
+  fitter.round_leads(5)
+  expect fitter.propose() is :fitted(fit) and fit.costs.to_ints() == [20, 10, cost]
 }
 
 test "a lead is rounded once a stray has to stay or to move, and no longer when it may do either" {
@@ -42,12 +42,11 @@ test "a lead is rounded once a stray has to stay or to move, and no longer when 
   edges[1] = Edge { ..edges[1], cost: 7, allowed: :between(1, 7) }
   routes = routes_through(edges, ["A B"], 1)
   var fitter = Fitter(edges, routes), narrowed = copy edges
-  fitter.round_leads(5, routes)
+  fitter.round_leads(5)
   for (lowest, highest, cost) in [(1, 7, 14), (7, 7, 15), (1, 5, 20), (1, 7, 14)] {
     narrowed[1] = Edge { ..edges[1], cost: highest, allowed: :between(lowest, highest) }
-    fitter.confine(edges, routes, narrowed)
-    expect fitter.propose(edges, routes) is :fitted(fit)
-      and fit.costs.to_ints() == [20, highest, cost]
+    fitter.confine(narrowed)
+    expect fitter.propose() is :fitted(fit) and fit.costs.to_ints() == [20, highest, cost]
   }
 }
 
@@ -57,13 +56,13 @@ test "a detour that several routes share is forbidden once, with the largest of 
     ((text, lead)) => routes_through(edges, [text], lead)
   )
   var fitter = Fitter(edges, routes)
-  _ = fitter.propose(edges, routes)
+  _ = fitter.propose()
   expect fitter.known.map(rival => rival.route) == [1]
 }
 
 fn work_on(problem: Sample) -> Int {
   var fitter = Fitter(problem.edges, problem.routes)
-  _ = fitter.propose(problem.edges, problem.routes)
+  _ = fitter.propose()
   fitter.work()
 }
 

@@ -14,8 +14,9 @@ pub type Scout {
   // The routes to hubs. They and the edges are turned round.
   backward: Beat,
 
-  // About how much work a call of `rivals` takes.
-  pub readonly work_per_call: Int,
+  // About how much work a call of `rivals` takes, and how much they all have so far.
+  work_per_call: Int,
+  pub readonly work: Int = 0,
 }
 
 // Some of the routes, and where each is in the caller's list.
@@ -49,7 +50,8 @@ fn Beat.add(edit self, position: Size, take route: Path) {
 
 // Returns rivals that break their routes' leads, at least one unless every lead is met.
 // Each lead is first rounded up to a multiple of the step, or as near as an Int goes.
-pub fn Scout.rivals(self, costs: Costs, step: Step = 1) -> List<Rival> {
+pub fn Scout.rivals(edit self, costs: Costs, step: Step = 1) -> List<Rival> {
+  @work += @work_per_call
   @forward.rivals(costs, step)
     + @backward.rivals(costs, step).map(rival => Rival { ..rival, path: turned(rival.path) })
 }

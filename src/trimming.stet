@@ -13,18 +13,12 @@ import ./rules { is_consistent }
 
 // The fit's costs have to be in steps, and favor the routes. Two costs could take turns to go back
 // a step for a very long time, so it returns none if the fitter's work reaches the limit first.
-pub fn trim(
-  edit fitter: Fitter,
-  take fit: Fit,
-  edges: [Edge],
-  routes: [Path],
-  step: Step,
-  work_limit: Int,
-) -> Adjustment? {
+pub fn trim(edit fitter: Fitter, take fit: Fit, step: Step, work_limit: Int) -> Adjustment? {
   claim if result is some(trimmed) {
-    is_consistent(trimmed, edges) and identical(trimmed.asked, Asked(step))
+    is_consistent(trimmed, fitter.edges) and identical(trimmed.asked, Asked(step))
   }
 
+  (edges, routes) = (fitter.edges, fitter.routes)
   var costs = take fit.costs, reasons = take fit.reasons
   loop {
     var has_moved = false
@@ -39,8 +33,7 @@ pub fn trim(
       if fitter.work() >= work_limit { return none }
 
       costs.numerators[index] = Integer.from_int(edge.cost)
-      if push_until_met(edit fitter, edit costs, index, direction, edges, routes, step)
-          is some(rival) {
+      if push_until_met(edit fitter, edit costs, index, direction, step) is some(rival) {
         reasons.push(Reason { rival, weight: Integer.from_int(1) })
       }
 
@@ -62,8 +55,6 @@ fn push_until_met(
   edit costs: Costs,
   edge: Size,
   direction: Int,
-  edges: [Edge],
-  routes: [Path],
   step: Step,
 ) -> Rival? {
   var last: Rival? = none
@@ -71,15 +62,15 @@ fn push_until_met(
     winners = fitter.winners(costs)
     if winners.is_empty() { return last }
     for rival in take winners {
-      shortfall = rival.shortfall(routes, costs)
+      shortfall = rival.shortfall(fitter.routes, costs)
       if shortfall.sign() <= 0 { continue }
       pushed = costs.numerators[edge].add(shortfall.mul_int(direction))
       needed = pushed.to_int() else panic("a cost is within its range")
       costs.numerators[edge] = Integer.from_int(
         if direction > 0 {
-          rung_at_least(needed, edges[edge], step)
+          rung_at_least(needed, fitter.edges[edge], step)
         } else {
-          rung_at_most(needed, edges[edge], step)
+          rung_at_most(needed, fitter.edges[edge], step)
         }
       )
 

@@ -7,7 +7,7 @@ fn trimmed(edges: [Edge], routes: [Path], ints: [Int], step: Step = 1) -> Adjust
   one = Integer.from_int(1)
   costs = Costs { numerators: ints.map(n => Integer.from_int(n)), denominator: one }
   var fitter = Fitter(edges, routes)
-  trim(edit fitter, Fit { costs, reasons: [], scale: one }, edges, routes, step, 1_000_000)
+  trim(edit fitter, Fit { costs, reasons: [], scale: one }, step, 1_000_000)
 }
 
 test "a change goes back as far as the lead allows, which may be all the way" {

@@ -18,6 +18,7 @@ import ./trimming { trim }
 
 // Returns the best costs in steps that it finds. A fit that's been begun is always finished.
 pub fn search(edit frontier: Frontier, edit fitter: Fitter, effort: Int) -> Adjustment? {
+  proved require identical(frontier.edges[..], fitter.edges)
   claim identical(frontier.edges, old frontier.edges)
     and identical(frontier.routes, old frontier.routes)
     and frontier.step == old frontier.step
@@ -25,8 +26,8 @@ pub fn search(edit frontier: Frontier, edit fitter: Fitter, effort: Int) -> Adju
     is_consistent(adjustment, frontier.edges) and identical(adjustment.asked, Asked(frontier.step))
   }
 
-  (edges, routes, step) = (copy frontier.edges, copy frontier.routes, frontier.step)
-  fitter.round_leads(step, routes)
+  (edges, step) = (fitter.edges, frontier.step)
+  fitter.round_leads(step)
   work_limit = fitter.work().saturating_add(effort)
   var best: Adjustment? = none
   var history = History(edges, step)
@@ -42,7 +43,7 @@ pub fn search(edit frontier: Frontier, edit fitter: Fitter, effort: Int) -> Adju
     }
 
     region = copy frontier.current else panic("a region that's promising exists")
-    fit = match fitter.propose_within(region, edges, routes) {
+    fit = match fitter.propose_within(region) {
       :fitted(found) => found
       :impossible(reasons) => {
         // A dead end is worth as much as a cut that doubles the bound.
@@ -58,16 +59,16 @@ pub fn search(edit frontier: Frontier, edit fitter: Fitter, effort: Int) -> Adju
     }
 
     if not is_promising(frontier, best) { continue }
-    cut = history.choose_cut(fit.costs, fitter, edges, routes, region.cuts) else {
-      best = trim(edit fitter, fit, edges, routes, step, work_limit) else break
+    cut = history.choose_cut(fit.costs, fitter, region.cuts) else {
+      best = trim(edit fitter, fit, step, work_limit) else break
       continue
     }
 
     // The branch and bound does well enough on its own once the best is close to the floor.
     to_beat = best.map(found => rough(found.total_change)) else F64.infinity()
     if depth == 0 and fitter.work() >= diver.due and to_beat > 1.03 * rough(region.bound) {
-      if diver.dive(edit fitter, region, fit, edges, routes, to_beat, work_limit) is some(found) {
-        best = trim(edit fitter, found, edges, routes, step, work_limit) else break
+      if diver.dive(edit fitter, region, fit, to_beat, work_limit) is some(found) {
+        best = trim(edit fitter, found, step, work_limit) else break
       }
     }
 
