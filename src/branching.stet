@@ -39,7 +39,7 @@ pub fn History.choose_cut(self, costs: Costs, fitter: Fitter, cuts: [Cut]) -> Cu
   gap = try found.max_by(it => (not has_cut(cuts, it.edge), @promise(it)))
   if @has_strays and has_cut(cuts, gap.edge) {
     if fitter.stray_beside(Set.of(found.map(it => it.edge)), costs) is some(stray) {
-      return cut_beside_stray(stray, fitter.narrowed[stray], costs, @step)
+      return cut_beside_stray(stray, fitter.rounder.narrowed[stray], costs, @step)
     }
   }
 

@@ -10,7 +10,7 @@ import ./frontier { Region }
 import ./network { Edge, Path }
 import ./reasons { Reason }
 import ./rivals { Imbalance, Rival }
-import ./rounding { extra_lead, is_stray }
+import ./rounding { Rounder, is_stray }
 import ./rungs { Step }
 import ./row { Term }
 import ./scouting { Scout }
@@ -31,10 +31,7 @@ pub type Fitter {
   solver: Solver,
   known: List<Rival> = [],
   trend: Trend,
-  step: Step = 1,
-
-  // The edges with the ranges that they're confined to, which decide how leads are rounded.
-  pub readonly narrowed: List<Edge>,
+  pub readonly rounder: Rounder,
 }
 
 // Most fits within a region end in a round or two, and the trend would double their searches.
@@ -49,33 +46,31 @@ pub fn Fitter.new(edges: [Edge], routes: [Path]) -> Fitter {
     scout: Scout(edges, routes),
     solver,
     trend: Trend(edges),
-    narrowed: edges,
+    rounder: Rounder(edges, routes),
   }
 }
 
 // Has later fits give each route the extra lead that costs in these steps would need.
 pub fn Fitter.round_leads(edit self, step: Step) {
-  @step = step
+  @rounder.step = step
   for constraint in @solver.margins.keys() { @round_lead(constraint) }
 }
 
 fn Fitter.round_lead(edit self, constraint: Size) {
-  @solver.set_margin(constraint, extra_lead(@known[constraint], @narrowed, @routes, @step))
+  @solver.set_margin(constraint, @rounder.extra_lead_over(@known[constraint]))
 }
 
 // Keeps each cost in later fits to the range that it has in `narrowed`. Where that settles whether
 // a stray stays as it is, the leads that it's part of are rounded again.
 fn Fitter.confine(edit self, take narrowed: List<Edge>) {
-  var altered = Set<Size>()
   for index, edge in @edges {
     (lowest, highest) =
       (narrowed[index].lowest() - edge.cost, narrowed[index].highest() - edge.cost)
     @solver.confine(rise(index), max(lowest, 0), max(highest, 0))
     @solver.confine(fall(index), max(-highest, 0), max(-lowest, 0))
-    if offset(narrowed[index], @step) != offset(@narrowed[index], @step) { altered.add(index) }
   }
 
-  @narrowed = narrowed
+  altered = @rounder.confine(narrowed)
   if altered.is_empty() { return }
   for constraint in @solver.margins.keys() {
     rival = @known[constraint]
@@ -86,16 +81,11 @@ fn Fitter.confine(edit self, take narrowed: List<Edge>) {
   }
 }
 
-// How far the edge's cost in steps is above a multiple of the step, unless that may vary.
-fn offset(edge: Edge, step: Step) -> Int? {
-  if is_stray(edge, step) { none } else { edge.cost % step }
-}
-
 // Makes the first fit, which has every rival still to find, and so follows the trend throughout.
 pub fn Fitter.propose(edit self) -> Proposal { @fit(plain_rounds: 0) }
 
 pub fn Fitter.propose_within(edit self, region: Region) -> Proposal {
-  @confine(region.narrow(@edges, @step))
+  @confine(region.narrow(@edges, @rounder.step))
   @fit(plain_rounds: rounds_without_trend)
 }
 
@@ -135,13 +125,14 @@ pub fn Fitter.winners(edit self, costs: Costs) -> List<Rival> { @scout.rivals(co
 pub fn Fitter.stray_beside(self, edges: Set<Size>, costs: Costs) -> Size? {
   for constraint, _ in @solver.margins {
     rival = @known[constraint]
-    if rival.shortfall(@routes, costs).add(costs.denominator.mul_int(@step)).sign() <= 0 {
+    if rival.shortfall(@routes, costs).add(costs.denominator.mul_int(@rounder.step)).sign() <= 0 {
       continue
     }
 
     compared = rival.imbalances(@routes).map(imbalance => imbalance.edge)
     if compared.any(edge => edges.has(edge))
-        and compared.first_where(edge => is_stray(@narrowed[edge], @step)) is some(stray) {
+        and compared.first_where(edge => is_stray(@rounder.narrowed[edge], @rounder.step))
+          is some(stray) {
       return stray
     }
   }
@@ -161,10 +152,9 @@ fn Fitter.steadied(edit self, winners: [Rival], costs: Costs) -> List<Rival> {
 }
 
 // Returns rivals that come close under the guide's costs, and break a rounded lead under these.
-// Where a cost misses the step, it may leave out one that only rounding would make a winner.
 fn Fitter.rounded_winners(edit self, guide: Costs, costs: Costs) -> List<Rival> {
-  var found = @scout.rivals(guide, @step)
-  found.retain(rival => @wins(rival, costs))
+  var found = @scout.rivals(guide, @rounder.step)
+  found.retain(rival => @rounder.lets_win(rival, costs))
   found
 }
 
@@ -182,11 +172,6 @@ fn distinct(take rivals: List<Rival>, routes: [Path]) -> List<Rival> {
   }
 
   by_detour.values()
-}
-
-fn Fitter.wins(self, rival: Rival, costs: Costs) -> Bool {
-  extra = costs.denominator.mul_int(extra_lead(rival, @narrowed, @routes, @step))
-  rival.shortfall(@routes, costs).add(extra).sign() > 0
 }
 
 // The solver has two variables for each edge, which say how far its cost rises and falls.

@@ -1,6 +1,12 @@
 // Under costs in steps, the gap between a route and a rival only moves by whole steps. So with a
 // step of 5 and costs in fives, a lead of 1 is really one of 5. The search has to know that, or it
 // would pass a change of 1 from edge to edge, and seldom reach costs in steps at all.
+//
+// How far a lead rounds up depends on the rival, since a cost that misses the step shifts the gap.
+// `extra_lead` gives that exactly, and it alone decides who wins and what the floor is. But rivals
+// have to be found first, so they're looked for within the `scouting_lead`, which is what every
+// rival gets if no cost misses the step. Otherwise that may bring in a rival that doesn't win,
+// which is dropped, or miss one that wins only by rounding, which a later cut makes up for.
 
 import big { Integer }
 import ./costs { Costs }
@@ -12,6 +18,46 @@ import ./rules {
   weighted_shortfall,
 }
 import ./rungs { Step }
+
+// Rounds the routes' leads, for costs that are confined to some ranges.
+pub type Rounder {
+  routes: [Path],
+  pub step: Step = 1,
+
+  // The edges with those ranges, which decide which of them are strays.
+  pub readonly narrowed: List<Edge>,
+}
+
+pub fn Rounder.new(edges: [Edge], routes: [Path]) -> Rounder { Rounder { routes, narrowed: edges } }
+
+// Takes on other ranges, and returns the edges that now round a lead differently.
+pub fn Rounder.confine(edit self, take narrowed: List<Edge>) -> Set<Size> {
+  var altered = Set<Size>()
+  for index, edge in narrowed {
+    if offset(edge, @step) != offset(@narrowed[index], @step) { altered.add(index) }
+  }
+
+  @narrowed = narrowed
+  altered
+}
+
+// How far the edge's cost in steps is above a multiple of the step, unless that may vary.
+fn offset(edge: Edge, step: Step) -> Int? {
+  if is_stray(edge, step) { none } else { edge.cost % step }
+}
+
+pub fn Rounder.extra_lead_over(self, rival: Rival) -> Int {
+  extra_lead(rival, @narrowed, @routes, @step)
+}
+
+// Whether the rival breaks its route's lead, once that's rounded.
+pub fn Rounder.lets_win(self, rival: Rival, costs: Costs) -> Bool {
+  extra = costs.denominator.mul_int(@extra_lead_over(rival))
+  rival.shortfall(@routes, costs).add(extra).sign() > 0
+}
+
+// Returns the lead rounded up to a multiple of the step, or as near as an Int goes.
+pub fn scouting_lead(lead: Int, step: Step) -> Int { lead.saturating_add((-lead).floor_mod(step)) }
 
 // Whether the edge's cost can move by something other than whole steps.
 pub fn is_stray(edge: Edge, step: Step) -> Bool {

@@ -1,5 +1,5 @@
 import ./network { Allowed }
-import ./samples { road, routes_through, wide_bypass }
+import ./samples { others, road, routes_through, sample, stretched, wide_bypass, with_leads }
 
 fn extra_over_x(edges: [Edge], lead: Int, step: Step, start: Str = "A") -> Int {
   rival = Rival { route: 0, path: routes_through(edges, ["{start} X B"])[0] }
@@ -21,3 +21,16 @@ test "a locked cost that misses the step shifts the rounding, and one that may m
 test "a cost that misses the step doesn't matter if both paths take it" {
   expect extra_over_x(wide_bypass() + [road("S", "A", 7)], 1, 5, start: "S A") == 4
 }
+
+test "if no cost misses the step, every rival's lead rounds up to the scouting lead" {
+  (seed, step) = (each(0..200), each(1, 2, 5))
+  problem = stretched(with_leads(sample(seed, 5, 10, 9), seed, 3), seed, step, 0.0)
+  for index, route in problem.routes {
+    for path in others(problem.edges, route) {
+      extra = extra_lead(Rival { route: index, path }, problem.edges, problem.routes, step)
+      expect route.lead + extra == scouting_lead(route.lead, step)
+    }
+  }
+}
+
+expect scouting_lead(Int.max_value() - 1, 10) == Int.max_value()

@@ -3,6 +3,7 @@
 import ./costs { Costs }
 import ./network { Edge, Path }
 import ./rivals { Rival, find_rivals }
+import ./rounding { scouting_lead }
 import ./rungs { Step }
 import ./search { Atlas }
 import ./thinning { essential_routes }
@@ -49,7 +50,7 @@ fn Beat.add(edit self, position: Size, take route: Path) {
 }
 
 // Returns rivals that break their routes' leads, at least one unless every lead is met.
-// Each lead is first rounded up to a multiple of the step, or as near as an Int goes.
+// With a step, it goes by each route's `scouting_lead` instead.
 pub fn Scout.rivals(edit self, costs: Costs, step: Step = 1) -> List<Rival> {
   @work += @work_per_call
   @forward.rivals(costs, step)
@@ -60,10 +61,8 @@ fn Beat.rivals(self, costs: Costs, step: Step) -> List<Rival> {
   var found = if step == 1 {
     find_rivals(@atlas, costs, @routes)
   } else {
-    find_rivals(@atlas, costs, @routes.map(route => Path {
-      ..route,
-      lead: route.lead.saturating_add((-route.lead).floor_mod(step)),
-    }))
+    rounded = @routes.map(route => Path { ..route, lead: scouting_lead(route.lead, step) })
+    find_rivals(@atlas, costs, rounded)
   }
 
   for edit rival in found { rival.route = @positions[rival.route] }
