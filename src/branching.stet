@@ -1,8 +1,8 @@
 // Chooses where to split a region. Splitting first at the costs that are dear to round raises
 // the floor sooner, and leaves the cheap ones to absorb what's left. This only guides the search.
 
+import ./constraints { Constraints }
 import ./costs { Costs }
-import ./fitting { Fitter }
 import ./fraction { Fraction, rough }
 import ./frontier { Cut }
 import ./network { Edge, Path }
@@ -10,13 +10,22 @@ import ./rounding { is_stray }
 import ./rungs { Step, rung_at_least, rung_at_most }
 
 // For each edge, by how many steps its cuts have raised the bound so far, on either side.
-pub type History { step: Step, has_strays: Bool, at_most: List<Mean>, at_least: List<Mean> }
+pub type History {
+  edges: [Edge],
+  routes: [Path],
+  step: Step,
+  has_strays: Bool,
+  at_most: List<Mean>,
+  at_least: List<Mean>,
+}
 
 // It starts with a guess, which counts for half of one cut.
 data Mean { sum: F64 = 0.25, count: F64 = 0.5 }
 
-pub fn History.new(edges: [Edge], step: Step) -> History {
+pub fn History.new(edges: [Edge], routes: [Path], step: Step) -> History {
   History {
+    edges,
+    routes,
     step,
     has_strays: edges.any(edge => is_stray(edge, step)),
     at_most: List.filled(edges.size, Mean {}),
@@ -33,19 +42,35 @@ pub fn History.record(edit self, cut: Cut, rise: Fraction) {
 // Returns a cut that rounds one cost to a rung beside it, or none if they're all in steps.
 // Edges with no cut yet come first, or a few could pass a half among themselves and starve the
 // rest. Before one is cut again, the strays that keep its leads from being rounded are settled.
-pub fn History.choose_cut(self, costs: Costs, fitter: Fitter, cuts: [Cut]) -> Cut? {
-  edges = fitter.edges
-  found = gaps(costs, edges, @step)
+pub fn History.choose_cut(self, costs: Costs, cuts: [Cut], constraints: Constraints) -> Cut? {
+  found = gaps(costs, @edges, @step)
   gap = try found.max_by(it => (not has_cut(cuts, it.edge), @promise(it)))
   if @has_strays and has_cut(cuts, gap.edge) {
-    if fitter.stray_beside(Set.of(found.map(it => it.edge)), costs) is some(stray) {
-      return cut_beside_stray(stray, fitter.rounder.narrowed[stray], costs, @step)
+    if @stray_beside(found, costs, constraints) is some(stray) {
+      return cut_beside_stray(stray, constraints.rounder.narrowed[stray], costs, @step)
     }
   }
 
   // Strays keep leads from being rounded, and a descent that went to the nearer rung would pass a
   // small change from edge to edge until it met a dead end.
-  if @has_strays { gap.outward(edges) } else { gap.nearer(edges) }
+  if @has_strays { gap.outward(@edges) } else { gap.nearer(@edges) }
+}
+
+// Returns a stray that's compared with the edge of one of these gaps, by a forbidden rival that's
+// within a step of winning.
+fn History.stray_beside(self, found: [Gap], costs: Costs, constraints: Constraints) -> Size? {
+  (between_rungs, narrowed) = (Set.of(found.map(gap => gap.edge)), constraints.rounder.narrowed)
+  one_step = costs.denominator.mul_int(@step)
+  for _, rival in constraints.forbidden {
+    if rival.shortfall(@routes, costs).add(one_step).sign() <= 0 { continue }
+    compared = rival.imbalances(@routes).map(imbalance => imbalance.edge)
+    if compared.any(edge => between_rungs.has(edge))
+        and compared.first_where(edge => is_stray(narrowed[edge], @step)) is some(stray) {
+      return stray
+    }
+  }
+
+  none
 }
 
 fn History.promise(self, gap: Gap) -> F64 {

@@ -5,7 +5,7 @@ import ./samples {
 fn Fitter.spokes_with(edit self, first_spoke: (Int, Int)) -> Text {
   var narrowed = hub()
   narrowed[0].allowed = :between(first_spoke.0, first_spoke.1)
-  @confine(narrowed)
+  @constraints.confine(narrowed)
   :fitted(fit) = @propose() else return "impossible"
   [0, 1, 2].map(edge => "{fit.costs.of_edge(edge)}").join(" ")
 }
@@ -45,7 +45,7 @@ test "a lead is rounded once a stray has to stay or to move, and no longer when 
   fitter.round_leads(5)
   for (lowest, highest, cost) in [(1, 7, 14), (7, 7, 15), (1, 5, 20), (1, 7, 14)] {
     narrowed[1] = Edge { ..edges[1], cost: highest, allowed: :between(lowest, highest) }
-    fitter.confine(narrowed)
+    fitter.constraints.confine(narrowed)
     expect fitter.propose() is :fitted(fit) and fit.costs.to_ints() == [20, highest, cost]
   }
 }
@@ -57,7 +57,7 @@ test "a detour that several routes share is forbidden once, with the largest of 
   )
   var fitter = Fitter(edges, routes)
   _ = fitter.propose()
-  expect fitter.known.map(rival => rival.route) == [1]
+  expect fitter.constraints.forbidden.map((_, rival) => rival.route) == [1]
 }
 
 fn work_on(problem: Sample) -> Int {

@@ -31,7 +31,7 @@ pub type Solver {
   tie_breaker: Row,
 
   // The constraints that haven't been forgotten, and how much room each has to be met with.
-  pub readonly margins: Map<Size, Int> = Map(),
+  margins: Map<Size, Int> = Map(),
 
   constraint_count: Size = 0,
   progress_when_forgetting: (Fraction, Fraction)? = none,
@@ -80,8 +80,9 @@ fn negated_sum(weights: [Int]) -> Row {
   Row { basic: weights.size, scale: Integer.from_int(1), terms, constant: Integer.from_int(0) }
 }
 
-// Adds the constraint that the terms add up to at most the limit. No two may share a variable.
-pub fn Solver.constrain(edit self, take terms: List<Term>, take limit: Integer) {
+// Adds the constraint that the terms add up to at most the limit, and returns its number. No two
+// terms may share a variable.
+pub fn Solver.constrain(edit self, take terms: List<Term>, take limit: Integer) -> ignorable Size {
   terms.retain(term => not term.coefficient.is_zero())
   terms.sort_by(term => term.variable)
   for edit term in terms {
@@ -95,12 +96,14 @@ pub fn Solver.constrain(edit self, take terms: List<Term>, take limit: Integer) 
     }
   }
 
-  slack = @first_slack() + @constraint_count
+  constraint = @constraint_count
+  slack = @first_slack() + constraint
   var added = Row { basic: slack, scale: Integer.from_int(1), terms, constant: limit }
   for row in @rows { @work += added.eliminate(row) }
   @rows.push(added)
-  @margins[@constraint_count] = 0
+  @margins[constraint] = 0
   @constraint_count += 1
+  constraint
 }
 
 // Gives a variable a new range, which may be narrower or wider. That leaves the rates as they are,
@@ -147,21 +150,25 @@ pub fn Solver.solve(edit self, patience: Size = 50) -> Verdict {
 }
 
 // Drops the constraints that the last optimum meets with room to spare, so that pivots needn't keep
-// their rows up to date. That optimum still stands, but a later one may break them.
+// their rows up to date, and returns their numbers. That optimum still stands, but a later one may
+// break them.
 //
 // It does nothing unless a sum has risen since the last time. Otherwise a caller that adds broken
 // constraints again could go on swapping the same ones in and out forever.
-pub fn Solver.forget_loose_constraints(edit self) {
+pub fn Solver.forget_loose_constraints(edit self) -> List<Size> {
   progress = (basic_value(@objective), basic_value(@tie_breaker))
-  if @progress_when_forgetting == progress { return }
+  if @progress_when_forgetting == progress { return [] }
   @progress_when_forgetting = progress
 
   first_slack = @first_slack()
+  var forgotten = List<Size>()
   for row in @rows {
-    if is_loose(row, first_slack) { _ = @margins.swap_remove(row.basic - first_slack) }
+    if is_loose(row, first_slack) { forgotten.push(row.basic - first_slack) }
   }
 
+  for constraint in forgotten { _ = @margins.swap_remove(constraint) }
   @rows.retain(row => not is_loose(row, first_slack))
+  forgotten
 }
 
 fn is_loose(row: Row, first_slack: Size) -> Bool {

@@ -45,10 +45,10 @@ test "a loose constraint is forgotten, but only once the sum has risen" {
   solver.at_most([-1], -2)
   solver.at_most([1], 4)
   expect values(solver.solve()) == "2"
-  solver.forget_loose_constraints()
+  expect solver.forget_loose_constraints() == [1]
   solver.at_most([1], 6)
   expect values(solver.solve()) == "2"
-  solver.forget_loose_constraints()
+  expect solver.forget_loose_constraints().is_empty()
   expect solver.margins.keys() == [0, 2]
 
   solver.at_most([-1], -5)

@@ -30,7 +30,7 @@ pub fn search(edit frontier: Frontier, edit fitter: Fitter, effort: Int) -> Adju
   fitter.round_leads(step)
   work_limit = fitter.work().saturating_add(effort)
   var best: Adjustment? = none
-  var history = History(edges, step)
+  var history = History(edges, fitter.routes, step)
   var diver = Diver(edges, step)
   var depth = 0
   while fitter.work() < work_limit {
@@ -59,7 +59,7 @@ pub fn search(edit frontier: Frontier, edit fitter: Fitter, effort: Int) -> Adju
     }
 
     if not is_promising(frontier, best) { continue }
-    cut = history.choose_cut(fit.costs, fitter, region.cuts) else {
+    cut = history.choose_cut(fit.costs, region.cuts, fitter.constraints) else {
       best = trim(edit fitter, fit, step, work_limit) else break
       continue
     }
