@@ -3,8 +3,8 @@
 
 import ./constraints { Constraints }
 import ./costs { Costs }
+import ./cuts { Cut }
 import ./fraction { Fraction, rough }
-import ./frontier { Cut }
 import ./network { Edge, Path }
 import ./rounding { is_stray }
 import ./rungs { Step, rung_at_least, rung_at_most }

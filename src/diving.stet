@@ -3,9 +3,9 @@
 // here rules nothing out, so it's free to take back the cuts that are to blame, and carry on.
 
 import ./branching { gaps }
+import ./cuts { Cut, with_cut }
 import ./fitting { Fit, Fitter }
 import ./fraction { Fraction, rough }
-import ./frontier { Cut, Region }
 import ./network { Edge, Path }
 import ./reasons { Reason, loads }
 import ./rungs { Step }
@@ -23,8 +23,8 @@ pub type Diver {
   pub readonly due: Int = 0,
 }
 
-// A region, its best costs, and their total change.
-data Stage { region: Region, fit: Fit, total: F64 }
+// Some cuts, the best costs that keep to them, and their total change.
+data Stage { cuts: List<Cut>, fit: Fit, total: F64 }
 
 // After this many, it's better to start again with the troublesome edges.
 const max_retreats = 2
@@ -37,18 +37,18 @@ pub fn Diver.new(edges: [Edge], step: Step) -> Diver {
   Diver { step, troubles: List.filled(edges.size, 0) }
 }
 
-// Starts from a region and its fit, and returns costs in steps that change less than `to_beat`, if
-// it finds some before the fitter's work reaches the limit.
+// Starts from some cuts and their fit, and returns costs in steps that change less than `to_beat`,
+// if it finds some before the fitter's work reaches the limit.
 pub fn Diver.dive(
   edit self,
   edit fitter: Fitter,
-  region: Region,
+  cuts: [Cut],
   fit: Fit,
   to_beat: F64,
   work_limit: Int,
 ) -> Fit? {
   (edges, routes, started) = (fitter.edges, fitter.routes, fitter.work())
-  var stage = Stage(region, fit, edges), turns = List.filled(edges.size, 0), retreats = 0
+  var stage = Stage(cuts, fit, edges), turns = List.filled(edges.size, 0), retreats = 0
   while stage.total < to_beat and retreats <= max_retreats and fitter.work() < work_limit {
     cut = @choose_cut(stage.fit, turns, edges, routes) else return take stage.fit
 
@@ -60,8 +60,7 @@ pub fn Diver.dive(
         if blamed.is_empty() { break }
         retreats += 1
         for culprit in blamed { @troubles[culprit.edge] += 1 }
-        cuts = stage.region.cuts.filter(kept => not blamed.has(kept))
-        wider = Region { ..stage.region, cuts }
+        wider = stage.cuts.filter(kept => not blamed.has(kept))
         :fitted(found) = fitter.propose_within(wider) else break
         Stage(wider, found, edges)
       }
@@ -76,13 +75,13 @@ pub fn Diver.dive(
   none
 }
 
-fn Stage.new(take region: Region, take fit: Fit, edges: [Edge]) -> Stage {
+fn Stage.new(take cuts: List<Cut>, take fit: Fit, edges: [Edge]) -> Stage {
   change = Fraction {
     numerator: fit.costs.scaled_change(edges),
     denominator: fit.costs.denominator,
   }
 
-  Stage { region, fit, total: rough(change) }
+  Stage { cuts, fit, total: rough(change) }
 }
 
 // Returns none if the costs are in steps. Those that many reasons rest on come first, while the
@@ -111,7 +110,7 @@ fn Diver.round(edit self, edit fitter: Fitter, stage: Stage, cut: Cut) -> Roundi
   (edges, routes) = (fitter.edges, fitter.routes)
   var best: Stage? = none, blamed = Set<Cut>()
   for side in [cut, cut.opposite(edges[cut.edge], @step)] {
-    narrower = stage.region.with_cut(side)
+    narrower = with_cut(stage.cuts, side)
     match fitter.propose_within(narrower) {
       :fitted(found) => {
         next = Stage(narrower, found, edges)
@@ -120,7 +119,7 @@ fn Diver.round(edit self, edit fitter: Fitter, stage: Stage, cut: Cut) -> Roundi
       }
       :impossible(reasons) => {
         @troubles[cut.edge] += 1
-        blamed.extend(in_the_way(stage.region.cuts, reasons, edges, routes))
+        blamed.extend(in_the_way(stage.cuts, reasons, edges, routes))
       }
     }
   }

@@ -1,15 +1,13 @@
 import ./check_costs { confirms_favor }
-import ./frontier { Frontier }
 import ./rungs { are_in_steps }
 import ./samples { Sample, hub, knot, rim, routes_through, stretched }
 
 fn dive_into(problem: Sample, step: Step, to_beat: F64, work_limit: Int = 10_000_000) -> Fit? {
   (edges, routes) = (problem.edges, problem.routes)
-  region = Frontier(edges, routes, step).current else panic("a new frontier has a region")
   var fitter = Fitter(edges, routes), diver = Diver(edges, step)
   fitter.round_leads(step)
-  :fitted(fit) = fitter.propose_within(region) else return none
-  diver.dive(edit fitter, region, fit, to_beat, work_limit)
+  :fitted(fit) = fitter.propose_within([]) else return none
+  diver.dive(edit fitter, [], fit, to_beat, work_limit)
 }
 
 test "a dive has to beat the total, within the limit" {

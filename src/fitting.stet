@@ -7,7 +7,7 @@
 import big { Integer }
 import ./constraints { Constraints }
 import ./costs { Costs }
-import ./frontier { Region }
+import ./cuts { Cut, narrow }
 import ./network { Edge, Path }
 import ./reasons { Reason }
 import ./rivals { Imbalance, Rival }
@@ -30,7 +30,7 @@ pub type Fitter {
   trend: Trend,
 }
 
-// Most fits within a region end in a round or two, and the trend would double their searches.
+// Most fits within cuts end in a round or two, and the trend would double their searches.
 const rounds_without_trend = 3
 
 // The input has to be valid.
@@ -50,8 +50,8 @@ pub fn Fitter.round_leads(edit self, step: Step) { @constraints.round_leads(step
 // Makes the first fit, which has every rival still to find, and so follows the trend throughout.
 pub fn Fitter.propose(edit self) -> Proposal { @fit(plain_rounds: 0) }
 
-pub fn Fitter.propose_within(edit self, region: Region) -> Proposal {
-  @constraints.confine(region.narrow(@edges, @constraints.rounder.step))
+pub fn Fitter.propose_within(edit self, cuts: [Cut]) -> Proposal {
+  @constraints.confine(narrow(@edges, cuts, @constraints.rounder.step))
   @fit(plain_rounds: rounds_without_trend)
 }
 

@@ -5,34 +5,25 @@
 import big { Integer }
 import ./check_reasons { are_sound, lower_bound }
 import ./costs { Costs }
+import ./cuts { Cut, is_inside, keeps_to, lies_beyond, narrow, with_cut }
 import ./fraction { Fraction, Positive, round_up }
-import ./network { Allowed, Edge, Path }
+import ./network { Edge, Path }
 import ./reasons { Reason }
 import ./rounding { grain, total_extra_lead }
-import ./rungs { Step, rung_at_least, rung_at_most }
+import ./rungs { Step }
 import ./rules {
   favors, holds_off, is_allowed, is_floor, is_in_steps, is_whole, movement, permits, price,
   total_change,
 }
 
-// An edge's cost is at least this value, or else at most this value.
-pub data Cut { edge: Size, is_at_least: Bool, value: Int }
-
-// Returns the cut that has all of the edge's other rungs.
-pub fn Cut.opposite(self, edge: Edge, step: Step) -> Cut {
-  value = if @is_at_least {
-    rung_at_most(@value - 1, edge, step)
-  } else {
-    rung_at_least(@value + 1, edge, step)
-  }
-
-  Cut { edge: @edge, is_at_least: not @is_at_least, value }
-}
-
 // The allowed costs that keep to the cuts, the latest of which is last. None that are in steps and
 // favor the routes are a smaller change than the floor. The bound is the floor before it's rounded
-// up, and only guides the search.
-pub data Region { cuts: List<Cut>, floor: Integer, bound: Fraction }
+// up, and only guides the search. Only a Frontier makes regions, so that no floor goes unproved.
+pub type Region {
+  pub readonly cuts: List<Cut>,
+  pub readonly floor: Integer,
+  pub readonly bound: Fraction,
+}
 
 // The search works on the current region.
 pub type Frontier {
@@ -90,22 +81,21 @@ pub fn Frontier.split(edit self, cut: Cut) {
   @waiting.push(other_side, is_lower)
 }
 
-// The cut replaces any like it, so that a region stays small however often it's split.
-pub fn Region.with_cut(self, cut: Cut) -> Region {
+// A part of a region keeps its floor.
+fn Region.with_cut(self, cut: Cut) -> Region {
   claim identical(result.floor, @floor)
   claim every costs: Costs {
     if keeps_to(costs, @cuts) and is_inside(costs, cut) { keeps_to(costs, result.cuts) }
   }
 
-  kept = @cuts.filter(other => other.edge != cut.edge or other.is_at_least != cut.is_at_least)
-  Region { ..self, cuts: kept + [cut] }
+  Region { ..self, cuts: with_cut(@cuts, cut) }
 }
 
 // Gives the current region the floor that the reasons show, when each counts for weight / scale.
 // A later fit may miss a rounded lead that an earlier one met, so a floor is never lowered.
 pub fn Frontier.bound_by(edit self, reasons: [Reason], scale: Positive) {
   region = @current.take() else panic("there's a current region")
-  narrowed = region.narrow(@edges, @step)
+  narrowed = narrow(@edges, region.cuts, @step)
   moved = Costs.current(narrowed)
   forced = moved.scaled_change(@edges)
   further = scaled_bound(narrowed, reasons, scale, @edges, @routes, @step)
@@ -133,7 +123,7 @@ pub fn Frontier.bound_by(edit self, reasons: [Reason], scale: Positive) {
 // Drops the current region. The reasons have to show that no costs in it favor the routes.
 pub fn Frontier.rule_out(edit self, reasons: [Reason]) {
   region = @current.take() else panic("there's a current region")
-  narrowed = region.narrow(@edges, @step)
+  narrowed = narrow(@edges, region.cuts, @step)
   if scaled_bound(narrowed, reasons, Integer.from_int(0), @edges, @routes, @step).sign() <= 0 {
     panic("the solver's conflict is real")
   }
@@ -185,61 +175,6 @@ fn scaled_bound(
   if not are_sound(reasons, edges, routes) { panic("the solver's rivals are real") }
   lower_bound(reasons, scale, narrowed, routes)
     .add(total_extra_lead(reasons, narrowed, routes, step))
-}
-
-// Returns the edges with the region's ranges, and each cost moved as far as it must to be in range.
-// Each range starts and ends on a rung, so a cost that's between rungs has one on either side.
-pub fn Region.narrow(self, edges: [Edge], step: Step) -> List<Edge> {
-  claim result.size == edges.size
-  claim every costs: Costs {
-    if is_in_steps(costs, edges, step) and is_allowed(costs, edges) and keeps_to(costs, @cuts) {
-      lies_beyond(costs, result, edges)
-        and is_in_steps(costs, result, step)
-        and is_allowed(costs, result)
-    }
-  }
-
-  var narrowed = edges.map(edge => from_rung_to_rung(edge, step))
-  for cut in @cuts {
-    edit edge = narrowed[cut.edge]
-    if cut.is_at_least {
-      edge.allowed = :between(cut.value, edge.highest())
-      edge.cost = max(edge.cost, cut.value)
-    } else {
-      edge.allowed = :between(edge.lowest(), cut.value)
-      edge.cost = min(edge.cost, cut.value)
-    }
-  }
-
-  narrowed
-}
-
-fn from_rung_to_rung(edge: Edge, step: Step) -> Edge {
-  :between(lowest, highest) = edge.allowed else return edge
-  allowed: Allowed = :between(rung_at_least(lowest, edge, step), rung_at_most(highest, edge, step))
-  Edge { ..edge, allowed }
-}
-
-// The costs are in the narrowed ranges, and the way to each passes through its narrowed edge's
-// cost.
-spec fn lies_beyond(costs: Costs, narrowed: [Edge], edges: [Edge]) -> Bool {
-  narrowed.size == edges.size and every index, edge in narrowed {
-    permits(edge, price(costs, index), 1)
-      and (edges[index].cost <= edge.cost <= price(costs, index)
-        or price(costs, index) <= edge.cost <= edges[index].cost)
-  }
-}
-
-spec fn is_inside(costs: Costs, cut: Cut) -> Bool {
-  if cut.is_at_least {
-    price(costs, cut.edge) >= cut.value
-  } else {
-    price(costs, cut.edge) <= cut.value
-  }
-}
-
-spec fn keeps_to(costs: Costs, cuts: [Cut]) -> Bool {
-  every cut in cuts { is_inside(costs, cut) }
 }
 
 spec fn holds(region: Region, costs: Costs, edges: [Edge]) -> Bool {

@@ -1,5 +1,6 @@
 import sim
 import tasks
+import ./network { Allowed }
 import ./rivals { Rival }
 import ./samples { bypass, road, routes_through, wide_bypass }
 

@@ -43,7 +43,7 @@ pub fn search(edit frontier: Frontier, edit fitter: Fitter, effort: Int) -> Adju
     }
 
     region = copy frontier.current else panic("a region that's promising exists")
-    fit = match fitter.propose_within(region) {
+    fit = match fitter.propose_within(region.cuts) {
       :fitted(found) => found
       :impossible(reasons) => {
         // A dead end is worth as much as a cut that doubles the bound.
@@ -67,7 +67,7 @@ pub fn search(edit frontier: Frontier, edit fitter: Fitter, effort: Int) -> Adju
     // The branch and bound does well enough on its own once the best is close to the floor.
     to_beat = best.map(found => rough(found.total_change)) else F64.infinity()
     if depth == 0 and fitter.work() >= diver.due and to_beat > 1.03 * rough(region.bound) {
-      if diver.dive(edit fitter, region, fit, to_beat, work_limit) is some(found) {
+      if diver.dive(edit fitter, region.cuts, fit, to_beat, work_limit) is some(found) {
         best = trim(edit fitter, found, step, work_limit) else break
       }
     }
