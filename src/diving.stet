@@ -6,6 +6,7 @@ import ./branching { gaps }
 import ./cuts { Cut, with_cut }
 import ./fitting { Fit, Fitter }
 import ./fraction { Fraction, rough }
+import ./frontier { Region }
 import ./network { Edge, Path }
 import ./reasons { Reason, loads }
 import ./rungs { Step }
@@ -17,10 +18,29 @@ pub type Diver {
   // How many dead ends each edge has had a part in.
   troubles: List<Int>,
 
-  failures: Int = 0,
+  schedule: Schedule = Schedule {},
+}
 
-  // The fitter's work at which the next dive is due.
-  pub readonly due: Int = 0,
+// How many dives have found nothing, and the fitter's work at which the next is due.
+type Schedule { failures: Int = 0, due: Int = 0 }
+
+// The branch and bound does well enough on its own, once the best total is no more than this many
+// times its bound.
+const close_ratio = 1.03
+
+// There may be nothing to find, so each failure leaves more of the effort to the branch and bound.
+// After this many, the wait that follows another is as long as that dive was.
+const failures_for_even_shares = 4
+
+fn Schedule.is_due(self, work: Int, to_beat: F64, bound: F64) -> Bool {
+  work >= @due and to_beat > close_ratio * bound
+}
+
+// A dive has found nothing, between these two readings of the fitter's work.
+fn Schedule.put_off(edit self, started: Int, ended: Int) {
+  wait = (ended - started).saturating_mul(@failures) / failures_for_even_shares
+  @due = ended.saturating_add(wait)
+  @failures += 1
 }
 
 // Some cuts, the best costs that keep to them, and their total change.
@@ -37,9 +57,25 @@ pub fn Diver.new(edges: [Edge], step: Step) -> Diver {
   Diver { step, troubles: List.filled(edges.size, 0) }
 }
 
+// Dives from a region and its fit, or returns none at once if no dive is due.
+pub fn Diver.take_turn(
+  edit self,
+  edit fitter: Fitter,
+  region: Region,
+  fit: Fit,
+  to_beat: F64,
+  work_limit: Int,
+) -> Fit? {
+  started = fitter.work()
+  if not @schedule.is_due(started, to_beat, rough(region.bound)) { return none }
+  found = @dive(edit fitter, region.cuts, fit, to_beat, work_limit)
+  if found is none { @schedule.put_off(started, fitter.work()) }
+  found
+}
+
 // Starts from some cuts and their fit, and returns costs in steps that change less than `to_beat`,
 // if it finds some before the fitter's work reaches the limit.
-pub fn Diver.dive(
+fn Diver.dive(
   edit self,
   edit fitter: Fitter,
   cuts: [Cut],
@@ -47,7 +83,7 @@ pub fn Diver.dive(
   to_beat: F64,
   work_limit: Int,
 ) -> Fit? {
-  (edges, routes, started) = (fitter.edges, fitter.routes, fitter.work())
+  (edges, routes) = (fitter.edges, fitter.routes)
   var stage = Stage(cuts, fit, edges), turns = List.filled(edges.size, 0), retreats = 0
   while stage.total < to_beat and retreats <= max_retreats and fitter.work() < work_limit {
     cut = @choose_cut(stage.fit, turns, edges, routes) else return take stage.fit
@@ -67,11 +103,6 @@ pub fn Diver.dive(
     }
   }
 
-  // There may be nothing to find, so each failure leaves more of the effort to the branch and
-  // bound.
-  wait = (fitter.work() - started).saturating_mul(@failures) / 4
-  @due = fitter.work().saturating_add(wait)
-  @failures += 1
   none
 }
 
@@ -103,10 +134,10 @@ fn Diver.choose_cut(self, fit: Fit, turns: [Int], edges: [Edge], routes: [Path])
 }
 
 // If both sides of a cut are dead ends, the earlier cuts that are to blame.
-type Rounding = reached(Stage) | blocked(Set<Cut>)
+type Attempt = reached(Stage) | blocked(Set<Cut>)
 
 // Takes the cut if that adds no more than a step to the total, and otherwise the better side of it.
-fn Diver.round(edit self, edit fitter: Fitter, stage: Stage, cut: Cut) -> Rounding {
+fn Diver.round(edit self, edit fitter: Fitter, stage: Stage, cut: Cut) -> Attempt {
   (edges, routes) = (fitter.edges, fitter.routes)
   var best: Stage? = none, blamed = Set<Cut>()
   for side in [cut, cut.opposite(edges[cut.edge], @step)] {

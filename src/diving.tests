@@ -34,3 +34,16 @@ test "the costs that a dive finds are in steps, and favor the routes" {
 
   expect found >= 30
 }
+
+test "no dive is due once the best total is close to the bound" {
+  (to_beat, is_due) = each((103.0, false), (104.0, true), (F64.infinity(), true))
+  expect Schedule {}.is_due(0, to_beat, 100.0) == is_due
+}
+
+test "each dive that fails puts the next one off for longer" {
+  var schedule = Schedule {}
+  for wait in [0, 25, 50, 75, 100, 125] {
+    schedule.put_off(900, 1000)
+    expect schedule.is_due(1000 + wait, 2.0, 1.0) and not schedule.is_due(999 + wait, 2.0, 1.0)
+  }
+}

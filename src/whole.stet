@@ -64,12 +64,10 @@ pub fn search(edit frontier: Frontier, edit fitter: Fitter, effort: Int) -> Adju
       continue
     }
 
-    // The branch and bound does well enough on its own once the best is close to the floor.
     to_beat = best.map(found => rough(found.total_change)) else F64.infinity()
-    if depth == 0 and fitter.work() >= diver.due and to_beat > 1.03 * rough(region.bound) {
-      if diver.dive(edit fitter, region.cuts, fit, to_beat, work_limit) is some(found) {
-        best = trim(edit fitter, found, step, work_limit) else break
-      }
+    if depth == 0
+        and diver.take_turn(edit fitter, region, fit, to_beat, work_limit) is some(found) {
+      best = trim(edit fitter, found, step, work_limit) else break
     }
 
     frontier.split(cut)
