@@ -9,7 +9,6 @@ import ./src/check_reasons { confirms_conflict, confirms_least_change }
 import ./src/costs
 import ./src/fraction
 import ./src/fitting
-import ./src/frontier
 import ./src/network
 import ./src/outcome
 import ./src/reasons
@@ -113,10 +112,9 @@ pub fn solve_whole(
     return :whole(WholeAdjustment { adjustment: fractional, floor: least })
   }
 
-  var regions = frontier.Frontier(edges, routes, step)
-  best = whole.search(edit regions, edit fitter, effort)
-  floor = regions.floor() else return :needs_fractions(fractional)
-  adjustment = best else return :undecided(fractional)
+  findings = whole.branch_and_bound(fitter, step, effort)
+  floor = take findings.floor else return :needs_fractions(fractional)
+  adjustment = take findings.best else return :undecided(fractional)
   if not rungs.are_in_steps(adjustment.costs, edges, step) {
     panic("the search's costs are in steps")
   }

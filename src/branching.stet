@@ -33,9 +33,11 @@ pub fn History.new(edges: [Edge], routes: [Path], step: Step) -> History {
   }
 }
 
-pub fn History.record(edit self, cut: Cut, rise: Fraction) {
+// Credits the last of a region's cuts with this gain in the bound.
+pub fn History.record(edit self, cuts: [Cut], gain: Fraction) {
+  cut = cuts.last() else return
   edit mean = if cut.is_at_least { @at_least[cut.edge] } else { @at_most[cut.edge] }
-  mean.sum += rough(rise) / F64(@step)
+  mean.sum += rough(gain) / F64(@step)
   mean.count += 1.0
 }
 
