@@ -1,8 +1,9 @@
 import big { Integer }
 import ./src/samples {
-  Sample, breaks_lead, bypass, hub, hub_sample, knot, others, rim, road, routes_through, sample,
+  breaks_lead, bypass, hub, hub_sample, knot, others, rim, road, routes_through, sample,
   side_by_side, street, stretched, two_way, with_leads, with_parts,
 }
+import ./test/support/problem { Problem, turned }
 
 fn adjust(edges: [Edge], routes: [Str], lead: Int = 0) -> Adjustment {
   :adjusted(adjustment) =
@@ -226,7 +227,7 @@ test "leads round a hub are shared among its spokes" {
 
 // The model tries every way to give each edge a multiple of step / parts or leave it as it is, and
 // returns the least total change that favors the routes, in those parts.
-fn least_change(problem: Sample, parts: Int, step: Int = 1) -> Int? {
+fn least_change(problem: Problem, parts: Int, step: Int = 1) -> Int? {
   contests =
     problem.routes.flat_map(route => others(problem.edges, route).map(path => (route, path)))
   choices = problem.edges.map(edge => {
@@ -284,7 +285,7 @@ test "the answer is the one that trying all costs gives" {
 }
 
 // Only about three of the first thousand have fractions in their answers, so the rest are made to.
-fn mixed_sample(index: Int, top_lead: Int = 0) -> Sample {
+fn mixed_sample(index: Int, top_lead: Int = 0) -> Problem {
   with_leads(
     if index < 1000 { sample(index, 7, 18, 30) } else { hub_sample(index) },
     index,
@@ -368,22 +369,19 @@ test "a conflict remains when all that it doesn't name is lifted" {
 
 test "turning every edge and route round changes no total, and no verdict" {
   problem = mixed_sample(each(0..1200), each(0, 5))
-  edges = problem.edges.map(edge => Edge { ..edge, from: edge.to, to: edge.from })
-  routes = problem.routes.map(route => Path {
-    ..route,
-    nodes: route.nodes.reversed(),
-    edges: route.edges.reversed(),
-  })
-
-  expect total_of(solve(edges, routes)) == total_of(solve(problem.edges, problem.routes))
+  expect total_of(turned(problem)) == total_of(problem)
 }
 
-fn total_of(solved: Outcome) -> Fraction? {
-  if solved is :adjusted(adjustment) { adjustment.total_change } else { none }
+fn total_of(problem: Problem) -> Fraction? {
+  if solve(problem.edges, problem.routes) is :adjusted(adjustment) {
+    adjustment.total_change
+  } else {
+    none
+  }
 }
 
 // Knots often need fractions, and the others have parallel edges, loops and conflicts.
-fn tiny_sample(index: Int) -> Sample {
+fn tiny_sample(index: Int) -> Problem {
   if index < 300 { knot(index, 6, 4) } else { with_leads(sample(index, 4, 6, 3), index, 2) }
 }
 
@@ -403,7 +401,7 @@ test "so are costs in steps that are wide for the ranges" {
   expect_least(tiny_sample(each(0..400)), each(2, 3, 5))
 }
 
-fn expect_least(problem: Sample, step: Int) {
+fn expect_least(problem: Problem, step: Int) {
   least = least_change(problem, 1, step)
   match solve_whole(problem.edges, problem.routes, step: step) {
     :whole(found) => {
@@ -466,7 +464,7 @@ test "a dozen edges with costs up to 20 are settled at the default effort" {
 
 // Costs that needn't be the best are still in steps and allowed, meet the leads, and name their
 // rivals.
-fn expect_usable(adjustment: Adjustment, problem: Sample, step: Int) {
+fn expect_usable(adjustment: Adjustment, problem: Problem, step: Int) {
   costs = adjustment.costs.to_ints() else panic("the costs are whole")
   for route in problem.routes {
     expect others(problem.edges, route).all(path => not breaks_lead(path, route, costs))
@@ -489,7 +487,7 @@ fn expect_usable(adjustment: Adjustment, problem: Sample, step: Int) {
 
 // Raises the effort a little at a time until the problem is settled, and returns each new total and
 // floor on the way.
-fn progress(problem: Sample, step: Int) -> List<(Int, Int)> {
+fn progress(problem: Problem, step: Int) -> List<(Int, Int)> {
   :adjusted(fractional) = solve(problem.edges, problem.routes) else return []
   var seen = List<(Int, Int)>(), effort = 0
   loop {

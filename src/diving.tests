@@ -1,8 +1,9 @@
+import ../test/support/problem { Problem }
 import ./check_costs { confirms_favor }
 import ./rungs { are_in_steps }
-import ./samples { Sample, hub, knot, rim, routes_through, stretched }
+import ./samples { hub, knot, rim, routes_through, stretched }
 
-fn dive_into(problem: Sample, step: Step, to_beat: F64, work_limit: Int = 10_000_000) -> Fit? {
+fn dive_into(problem: Problem, step: Step, to_beat: F64, work_limit: Int = 10_000_000) -> Fit? {
   (edges, routes) = (problem.edges, problem.routes)
   var fitter = Fitter(edges, routes), diver = Diver(edges, step)
   fitter.round_leads(step)
@@ -11,14 +12,14 @@ fn dive_into(problem: Sample, step: Step, to_beat: F64, work_limit: Int = 10_000
 }
 
 test "a dive has to beat the total, within the limit" {
-  problem = Sample { edges: hub(), routes: routes_through(hub(), rim) }
+  problem = Problem { edges: hub(), routes: routes_through(hub(), rim) }
   expect dive_into(problem, 1, 3.0) is some(fit) and fit.costs.scaled_change(hub()).to_int() == 2
   expect dive_into(problem, 1, 2.0) is none and dive_into(problem, 1, 3.0, 0) is none
 }
 
 test "a dive ends where no whole costs would do" {
   routes = routes_through(hub(), rim + ["A H B", "B H C", "C H A"])
-  expect dive_into(Sample { edges: hub(), routes }, 1, F64.infinity(), Int.max_value()) is none
+  expect dive_into(Problem { edges: hub(), routes }, 1, F64.infinity(), Int.max_value()) is none
 }
 
 test "the costs that a dive finds are in steps, and favor the routes" {

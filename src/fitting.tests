@@ -1,5 +1,6 @@
+import ../test/support/problem { Problem }
 import ./samples {
-  Sample, hub, rim, road, routes_through, sample, two_way, wide_bypass, with_leads, with_parts,
+  hub, rim, road, routes_through, sample, two_way, wide_bypass, with_leads, with_parts,
 }
 
 fn Fitter.spokes_with(edit self, first_spoke: (Int, Int)) -> Text {
@@ -60,7 +61,7 @@ test "a detour that several routes share is forbidden once, with the largest of 
   expect fitter.constraints.forbidden.map((_, rival) => rival.route) == [1]
 }
 
-fn work_on(problem: Sample) -> Int {
+fn work_on(problem: Problem) -> Int {
   var fitter = Fitter(problem.edges, problem.routes)
   _ = fitter.propose()
   fitter.work()

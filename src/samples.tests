@@ -1,6 +1,7 @@
 // Networks for the tests, and a slow, plain model to compare the package with.
 
 import random
+import ../test/support/problem { Problem }
 import ./network { Allowed, Edge, Path }
 
 pub fn road(from: Str, to: Str, cost: Int, allowed: Allowed = :between(0, 99)) -> Edge {
@@ -53,9 +54,7 @@ pub fn breaks_lead(path: Path, route: Path, costs: [Int], parts: Int = 1) -> Boo
   length(path, costs) < length(route, costs) + route.lead * parts
 }
 
-pub data Sample { edges: List<Edge>, routes: List<Path> }
-
-pub fn with_leads(take problem: Sample, seed: Int, top_lead: Int) -> Sample {
+pub fn with_leads(take problem: Problem, seed: Int, top_lead: Int) -> Problem {
   var rng = random.stream(seed, 1)
   for edit route in problem.routes { route.lead = rng.between(0, top_lead) }
   problem
@@ -63,7 +62,7 @@ pub fn with_leads(take problem: Sample, seed: Int, top_lead: Int) -> Sample {
 
 // Adds parts of the routes, some of which are whole. Where the edges allow it, some are reversed.
 // Each has a lead of up to `extra_lead` more than the route that it's from.
-pub fn with_parts(take problem: Sample, seed: Int, extra_lead: Int) -> Sample {
+pub fn with_parts(take problem: Problem, seed: Int, extra_lead: Int) -> Problem {
   var rng = random.stream(seed, 3)
   for route in copy problem.routes {
     for _ in 0..3 {
@@ -82,14 +81,14 @@ pub fn with_parts(take problem: Sample, seed: Int, extra_lead: Int) -> Sample {
   problem
 }
 
-pub fn two_way(take problem: Sample) -> Sample {
+pub fn two_way(take problem: Problem) -> Problem {
   for edit edge in problem.edges { edge.is_two_way = true }
   problem
 }
 
 // Multiplies every number by the step, and then shifts the leads and the ends of the ranges by less
 // than a step. It shifts each current cost too, with the chance `stray`.
-pub fn stretched(take problem: Sample, seed: Int, step: Int, stray: F64) -> Sample {
+pub fn stretched(take problem: Problem, seed: Int, step: Int, stray: F64) -> Problem {
   var rng = random.stream(seed, 2)
   for edit route in problem.routes { route.lead = max(0, route.lead * step - rng.below(step)) }
   for edit edge in problem.edges {
@@ -105,7 +104,7 @@ pub fn stretched(take problem: Sample, seed: Int, step: Int, stray: F64) -> Samp
 }
 
 // Makes a crowded little network, with parallel edges, loops, ties, locks and costs of 0.
-pub fn sample(seed: Int, node_count: Int, edge_count: Size, top_cost: Int) -> Sample {
+pub fn sample(seed: Int, node_count: Int, edge_count: Size, top_cost: Int) -> Problem {
   var rng = random.new(seed)
   var edges = List<Edge>(), routes = List<Path>()
   for _ in 0..edge_count {
@@ -129,12 +128,12 @@ pub fn sample(seed: Int, node_count: Int, edge_count: Size, top_cost: Int) -> Sa
     routes.push(paths[rng.below(paths.size)])
   }
 
-  Sample { edges, routes }
+  Problem { edges, routes }
 }
 
 // Makes a hub with a spoke to each node, and locked roads among the nodes, which are the routes.
 // Each road needs its two spokes to rise, and an odd ring of such needs is often met by halves.
-pub fn hub_sample(seed: Int) -> Sample {
+pub fn hub_sample(seed: Int) -> Problem {
   var rng = random.new(seed)
   var edges = List.filled_by(5, node => street("Hub", "{node}", rng.between(0, 2)))
   var routes = List<Path>()
@@ -146,7 +145,7 @@ pub fn hub_sample(seed: Int) -> Sample {
     }
   }
 
-  Sample { edges, routes }
+  Problem { edges, routes }
 }
 
 // The ticket's two networks. A to B is locked at 4, and going by X ties with it.
@@ -178,7 +177,7 @@ pub fn wide_hub() -> List<Edge> {
 // Makes a dense network whose routes are the shortest under hidden costs, many of which are halves.
 // Routes that tie are all wanted, and the others get all the lead that they have, so fractions are
 // hard to avoid, and sometimes can't be.
-pub fn knot(seed: Int, edge_count: Size, top_cost: Int) -> Sample {
+pub fn knot(seed: Int, edge_count: Size, top_cost: Int) -> Problem {
   var rng = random.new(seed)
   node_count = rng.between(4, max(4, edge_count / 2 + 1))
   spoke_count = node_count - 1
@@ -214,13 +213,13 @@ pub fn knot(seed: Int, edge_count: Size, top_cost: Int) -> Sample {
     }
   }
 
-  Sample { edges, routes }
+  Problem { edges, routes }
 }
 
 // Makes a few strands from A to B, with up to `edge_count` edges in all. The routes are some
 // strands that have to tie, or else one with a lead. Costs may be far apart, and ranges are a
 // router's.
-pub fn strands(seed: Int, edge_count: Size) -> Sample {
+pub fn strands(seed: Int, edge_count: Size) -> Problem {
   var rng = random.new(seed), edges = List<Edge>(), paths = List<Path>()
   while edges.size < edge_count {
     hops = min(rng.between(1, 3), edge_count - edges.size)
@@ -238,11 +237,11 @@ pub fn strands(seed: Int, edge_count: Size) -> Sample {
 
   paths.truncate(rng.between(1, 3))
   if paths.size == 1 { paths[0].lead = rng.below(9) }
-  Sample { edges, routes: paths }
+  Problem { edges, routes: paths }
 }
 
 // Makes one problem of several, which share no nodes.
-pub fn side_by_side(parts: [Sample]) -> Sample {
+pub fn side_by_side(parts: [Problem]) -> Problem {
   var edges = List<Edge>(), routes = List<Path>()
   for at, part in parts {
     for route in part.routes {
@@ -258,5 +257,5 @@ pub fn side_by_side(parts: [Sample]) -> Sample {
     }
   }
 
-  Sample { edges, routes }
+  Problem { edges, routes }
 }

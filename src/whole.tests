@@ -3,10 +3,9 @@ import random
 import sim
 import tasks
 import ../routeweights { WholeAdjustment, default_effort, solve, solve_whole }
+import ../test/support/problem { Problem }
 import ./network { Allowed, Edge, Path }
-import ./samples {
-  Sample, bypass, hub, rim, road, routes_through, strands, street, wide_bypass, wide_hub,
-}
+import ./samples { bypass, hub, rim, road, routes_through, strands, street, wide_bypass, wide_hub }
 
 fn whole(
   edges: [Edge],
@@ -119,7 +118,7 @@ test "a hub that needs fractions is found among many that don't" {
 
 // Each two spokes of hub H have to cost as much as the same two of hub G, and an edge that costs 1.
 // So their costs differ by a half, wherever they are in their ranges, unless one such edge changes.
-fn twin_hubs(seed: Int, top_cost: Int, first_offset: Allowed) -> Sample {
+fn twin_hubs(seed: Int, top_cost: Int, first_offset: Allowed) -> Problem {
   var rng = random.new(seed), edges = List<Edge>(), texts = List<Text>()
   for (name, offset) in [("H", 0), ("G", 1)] {
     for n in 0..3 {
@@ -131,7 +130,7 @@ fn twin_hubs(seed: Int, top_cost: Int, first_offset: Allowed) -> Sample {
     }
   }
 
-  Sample { routes: texts.map(text => Path.through(edges, text.words().list())), edges }
+  Problem { routes: texts.map(text => Path.through(edges, text.words().list())), edges }
 }
 
 test "halves that no one edge is to blame for are ruled out across their ranges" {

@@ -5,8 +5,7 @@ import random
 import routeweights { Edge, Path, solve }
 import tasks
 import ./audit { audit }
-
-data Problem { edges: List<Edge>, routes: List<Path> }
+import ./support/problem { Problem }
 
 fn main() {
   solve_in_time("a bypass of 40 bundles", [bypassed_bundles(40)], 10s)

@@ -8,9 +8,9 @@ import random
 import routeweights { Edge, Fraction, Path, solve }
 import tasks
 import ./audit { audit }
-import ./backbones { backbone, route_along }
-
-data Problem { edges: List<Edge>, routes: List<Path> }
+import ./support/backbones { backbone }
+import ./support/planted { route_along }
+import ./support/problem { Problem, turned, turned_route }
 
 fn main() {
   match Env.args().map(argument => argument.to_int() else panic("the argument is a number")) {
@@ -63,17 +63,6 @@ fn timed(name: Str, problem: Problem) -> (Fraction, Duration) {
   audit(outcome, problem.edges, problem.routes)
   :adjusted(adjustment) = outcome else panic("{name}: it has an answer")
   (adjustment.total_change, elapsed)
-}
-
-fn turned(problem: Problem) -> Problem {
-  Problem {
-    edges: problem.edges.map(edge => Edge { ..edge, from: edge.to, to: edge.from }),
-    routes: problem.routes.map(turned_route),
-  }
-}
-
-fn turned_route(route: Path) -> Path {
-  Path { ..route, nodes: route.nodes.reversed(), edges: route.edges.reversed() }
 }
 
 // Every node of a grid has a route that goes up its column, and then left along the top row. Each
@@ -131,12 +120,7 @@ fn drawn_hubs(seed: Int) -> Problem {
     rng.shuffle(edit everywhere)
     for node in everywhere[..count] {
       found = paths.path(node) else panic("a grid is connected")
-      route = Path {
-        nodes: found.nodes.map(at => "{at}"),
-        edges: found.edges.map(at => Size(at)),
-        lead,
-      }
-
+      route = route_along(found, lead)
       routes.push(if is_inward { turned_route(route) } else { route })
     }
   }
@@ -162,8 +146,8 @@ fn routes_to_gateway(sites: Size) -> Problem {
   paths = network.shortest_paths([0], drawn.hidden)
   routes = List.filled_by(sites - 1, site => {
     found = paths.path(site + 1) else panic("the ring joins every site")
-    turned_route(route_along(found, 0))
+    turned_route(route_along(found))
   })
 
-  Problem { edges: drawn.edges, routes }
+  Problem { edges: drawn.problem.edges, routes }
 }

@@ -9,10 +9,10 @@ import graph
 import random
 import routeweights { Edge, Path, solve }
 import ./audit { audit }
+import ./support/planted { Planted, route_along }
+import ./support/problem { Problem }
 
 const top_cost = 1000
-
-data City { edges: List<Edge>, routes: List<Path>, hidden_change: Int }
 
 fn main() {
   numbers = Env.args().map(argument => argument.to_int() else panic("each argument is a number"))
@@ -21,23 +21,22 @@ fn main() {
     [] => {
       uneven = city(23, 100, 100, 50)
       adjust(uneven)
-      for room in [5, 30] { refute(uneven, room) }
+      for room in [5, 30] { refute(uneven.problem, room) }
       adjust(city(16, 100, 1, 9))  // Equal costs, as with hop counts, make ties everywhere.
     }
     else => panic("give four arguments, or none")
   }
 }
 
-fn city(width: Int, route_count: Int, highest: Int, spread: Int) -> City {
+fn city(width: Int, route_count: Int, highest: Int, spread: Int) -> Planted {
   var rng = random.new(1)
   ends = grid(width)
-  var edges = List<Edge>(), hidden = List<u32>(), hidden_change = 0
+  var edges = List<Edge>(), hidden = List<u32>()
   for (from, to) in ends {
     cost = rng.between(1, highest)
     is_locked = rng.chance(0.1)
     hidden_cost = if is_locked { cost } else { rng.between(max(1, cost - spread), cost + spread) }
     hidden.push(u32(hidden_cost))
-    hidden_change += (hidden_cost - cost).abs()
     edges.push(Edge {
       from: "{from}",
       to: "{to}",
@@ -52,24 +51,21 @@ fn city(width: Int, route_count: Int, highest: Int, spread: Int) -> City {
   for _ in 0..route_count {
     (from, to) = (rng.below(width * width), rng.below(width * width))
     found = streets.shortest_path(from, to, hidden) else panic("a grid is connected")
-    routes.push(Path {
-      nodes: found.nodes.map(node => "{node}"),
-      edges: found.edges.map(edge => Size(edge)),
-    })
+    routes.push(route_along(found))
   }
 
-  City { edges, routes, hidden_change }
+  Planted { problem: Problem { edges, routes }, ends, hidden }
 }
 
-fn adjust(problem: City) {
-  (edges, routes) = (problem.edges, problem.routes)
+fn adjust(planted: Planted) {
+  (edges, routes) = (planted.problem.edges, planted.problem.routes)
   started = Clock.monotonic()
   outcome = solve(edges, routes)
   elapsed = Clock.monotonic() - started
   audit(outcome, edges, routes)
   :adjusted(adjustment) = outcome else panic("the hidden costs favor every route")
   total = adjustment.total_change
-  if total.numerator.compare(total.denominator.mul_int(problem.hidden_change)) > 0 {
+  if total.numerator.compare(total.denominator.mul_int(planted.hidden_change())) > 0 {
     panic("the hidden costs are a smaller change")
   }
 
@@ -80,7 +76,7 @@ fn adjust(problem: City) {
 }
 
 // Lets no cost move further than `room`.
-fn refute(problem: City, room: Int) {
+fn refute(problem: Problem, room: Int) {
   edges = problem.edges.map(edge => match edge.allowed {
     :locked => copy edge
     :between(_, _) => Edge { ..edge, allowed: :between(max(0, edge.cost - room), edge.cost + room) }

@@ -5,13 +5,15 @@
 
 import routeweights { Fraction, Path, default_effort, solve }
 import ./audit { audit }
-import ./backbones { Backbone, full_table, settle_closely }
+import ./support/backbones { full_table }
+import ./support/problem { Problem }
+import ./support/settling { settle_closely }
 
 fn main() {
   match Env.args().map(argument => argument.to_int() else panic("each argument is a number")) {
-    [sites, count] => for seed in 0..count { compare_with_thinned(full_table(seed, sites)) }
+    [sites, count] => for seed in 0..count { compare_with_thinned(full_table(seed, sites).problem) }
     [] => {
-      compare_with_thinned(full_table(0, 150))
+      compare_with_thinned(full_table(0, 150).problem)
 
       // More effort is never worse. slow/full_tables.stet spends all of it.
       for seed in [0, 1, 2, 4] {
@@ -23,8 +25,8 @@ fn main() {
 }
 
 // It takes the best of up to three runs of each, in case the machine is busy.
-fn compare_with_thinned(full: Backbone) {
-  thin = Backbone { ..full, routes: thinned(full.routes) }
+fn compare_with_thinned(full: Problem) {
+  thin = Problem { ..full, routes: thinned(full.routes) }
   var full_time: Duration = 24h, thin_time: Duration = 24h
   for _ in 0..3 {
     ((total, time), (thin_total, other_time)) = (timed(full), timed(thin))
@@ -37,7 +39,7 @@ fn compare_with_thinned(full: Backbone) {
   if full_time > thin_time * 2 { panic("the full table takes at most twice as long") }
 }
 
-fn timed(problem: Backbone) -> (Fraction, Duration) {
+fn timed(problem: Problem) -> (Fraction, Duration) {
   started = Clock.monotonic()
   outcome = solve(problem.edges, problem.routes)
   elapsed = Clock.monotonic() - started

@@ -3,7 +3,8 @@
 // To print times and gaps instead, give the number of sites and how many backbones to draw.
 
 import routeweights { default_effort }
-import ./backbones { full_table, settle_closely, tried }
+import ./support/backbones { full_table }
+import ./support/settling { settle_closely, tried }
 
 fn main() {
   match Env.args().map(argument => argument.to_int() else panic("each argument is a number")) {
