@@ -7,12 +7,12 @@
 // effort, give a step, a lead, and how many links in a hundred have a cost that misses the step.
 
 import routeweights { Effort, default_effort }
+import ./support/arguments
 import ./support/backbones { Plan, backbone, hard_backbone }
 import ./support/settling { never_worsens, settle_closely, tried }
 
 fn main() {
-  numbers = Env.args().map(argument => argument.to_int() else panic("each argument is a number"))
-  match numbers {
+  match arguments.numbers() {
     [sites, cost, count] => survey(sites, cost, count, default_effort)
     [sites, cost, count, effort] => survey(sites, cost, count, effort)
     [sites, cost, count, step, lead, stray_percent] =>

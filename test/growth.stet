@@ -2,10 +2,9 @@
 // shape a limit on CPU time. A limit is about ten times what's needed, or more.
 
 import random
-import routeweights { Edge, Path, solve }
-import tasks
-import ./audit { audit }
+import routeweights { Edge, Path }
 import ./support/problem { Problem }
+import ./support/timing { adjust_all }
 
 fn main() {
   solve_in_time("a bypass of 40 bundles", [bypassed_bundles(40)], 10s)
@@ -23,19 +22,7 @@ fn main() {
 
 // The limit is for all of the problems together.
 fn solve_in_time(name: Str, problems: [Problem], limit: Duration) {
-  started = Clock.monotonic()
-  outcomes = tasks.isolated(
-    limits: tasks.Limits { cpu: :total(limit) },
-    () => problems.map(problem => solve(problem.edges, problem.routes)),
-  ) catch tasks.StopReport(stop) {
-    panic("{name}: {stop}")
-  }
-
-  Console.print("{name}: {Clock.monotonic() - started}")
-  for at, outcome in outcomes {
-    audit(outcome, problems[at].edges, problems[at].routes)
-    if outcome is not :adjusted(_) { panic("each problem has an answer") }
-  }
+  Console.print("{name}: {adjust_all(name, problems, limit).time}")
 }
 
 fn link(from: Str, to: Str, cost: Int) -> Edge {

@@ -5,23 +5,23 @@
 
 import graph
 import random
-import routeweights { Edge, Fraction, Path, solve }
-import tasks
-import ./audit { audit }
+import routeweights { Edge, Fraction, Path }
+import ./support/arguments
 import ./support/backbones { backbone }
 import ./support/planted { route_along }
 import ./support/problem { Problem, turned, turned_route }
+import ./support/timing { compare_times }
 
 fn main() {
-  match Env.args().map(argument => argument.to_int() else panic("the argument is a number")) {
-    [sites] => _ = time_both_ways("{sites} sites", routes_to_gateway(sites))
+  match arguments.numbers() {
+    [sites] => time_both_ways("{sites} sites", routes_to_gateway(sites))
     [] => time_grids()
     else => panic("give one argument, or none")
   }
 }
 
 fn time_grids() {
-  for seed in 0..8 { _ = time_both_ways("hubs {seed}", drawn_hubs(seed)) }
+  for seed in 0..8 { time_both_ways("hubs {seed}", drawn_hubs(seed)) }
   for (corner_cost, is_two_way, total) in [(1, true, 0), (4, true, 3), (4, false, 3)] {
     name = "a corner at {corner_cost}, {if is_two_way { "two-way" } else { "one-way" }}"
     found = time_both_ways(name, routes_to_corner(120, corner_cost, is_two_way))
@@ -29,40 +29,9 @@ fn time_grids() {
   }
 }
 
-// Returns the total change. It takes the best of up to three runs, in case the machine is busy.
-fn time_both_ways(name: Str, problem: Problem) -> Fraction {
-  other = turned(problem)
-  var there: Duration = 24h, back: Duration = 24h, totals = List<Fraction>()
-  for _ in 0..3 {
-    (total, time) = timed(name, problem)
-    (other_total, other_time) = timed(name, other)
-    (there, back) = (min(there, time), min(back, other_time))
-    totals.append([total, other_total])
-    if are_alike(there, back) { break }
-  }
-
-  Console.print("{name}: {totals[0]} in {there}, and turned round in {back}")
-  if totals.any(total => total != totals[0]) { panic("{name}: the total is the same both ways") }
-  if not are_alike(there, back) { panic("{name}: the times are alike both ways") }
-  totals[0]
-}
-
-fn are_alike(a: Duration, b: Duration) -> Bool { max(a, b) <= min(a, b) * 3 }
-
-// The limit is about ten times what's needed, or more.
-fn timed(name: Str, problem: Problem) -> (Fraction, Duration) {
-  started = Clock.monotonic()
-  outcome = tasks.isolated(
-    limits: tasks.Limits { cpu: :total(40s) },
-    () => solve(problem.edges, problem.routes),
-  ) catch tasks.StopReport(stop) {
-    panic("{name}: {stop}")
-  }
-
-  elapsed = Clock.monotonic() - started
-  audit(outcome, problem.edges, problem.routes)
-  :adjusted(adjustment) = outcome else panic("{name}: it has an answer")
-  (adjustment.total_change, elapsed)
+// Returns the total change. The limit on each call is about ten times what's needed, or more.
+fn time_both_ways(name: Str, problem: Problem) -> ignorable Fraction {
+  compare_times(name, problem, turned(problem), 40s, (a, b) => max(a, b) <= min(a, b) * 3)
 }
 
 // Every node of a grid has a route that goes up its column, and then left along the top row. Each

@@ -9,20 +9,21 @@ import graph
 import random
 import routeweights { Edge, Path, solve }
 import ./audit { audit }
+import ./support/arguments
 import ./support/planted { Planted, route_along }
 import ./support/problem { Problem }
+import ./support/timing { adjust }
 
 const top_cost = 1000
 
 fn main() {
-  numbers = Env.args().map(argument => argument.to_int() else panic("each argument is a number"))
-  match numbers {
-    [width, route_count, highest, spread] => adjust(city(width, route_count, highest, spread))
+  match arguments.numbers() {
+    [width, route_count, highest, spread] => favor(city(width, route_count, highest, spread))
     [] => {
       uneven = city(23, 100, 100, 50)
-      adjust(uneven)
+      favor(uneven)
       for room in [5, 30] { refute(uneven.problem, room) }
-      adjust(city(16, 100, 1, 9))  // Equal costs, as with hop counts, make ties everywhere.
+      favor(city(16, 100, 1, 9))  // Equal costs, as with hop counts, make ties everywhere.
     }
     else => panic("give four arguments, or none")
   }
@@ -57,13 +58,10 @@ fn city(width: Int, route_count: Int, highest: Int, spread: Int) -> Planted {
   Planted { problem: Problem { edges, routes }, ends, hidden }
 }
 
-fn adjust(planted: Planted) {
+fn favor(planted: Planted) {
   (edges, routes) = (planted.problem.edges, planted.problem.routes)
-  started = Clock.monotonic()
-  outcome = solve(edges, routes)
-  elapsed = Clock.monotonic() - started
-  audit(outcome, edges, routes)
-  :adjusted(adjustment) = outcome else panic("the hidden costs favor every route")
+  solved = adjust("a city", planted.problem)
+  adjustment = solved.result
   total = adjustment.total_change
   if total.numerator.compare(total.denominator.mul_int(planted.hidden_change())) > 0 {
     panic("the hidden costs are a smaller change")
@@ -71,7 +69,7 @@ fn adjust(planted: Planted) {
 
   Console.print(
     "{edges.size} edges, {routes.size} routes: {adjustment.changes.size} changes, "
-      + "{total} in all, in {elapsed}"
+      + "{total} in all, in {solved.time}"
   )
 }
 

@@ -8,11 +8,12 @@
 import random
 import routeweights { Edge, Path, solve, solve_whole }
 import ./audit { audit, audit_whole }
+import ./support/arguments
 
 fn main() {
-  count = match Env.args() {
+  count = match arguments.numbers() {
     [] => 300
-    [argument] => argument.to_int() else panic("the argument is a number")
+    [number] => number
     else => panic("give one argument, or none")
   }
 

@@ -3,14 +3,15 @@
 //
 // Its arguments are the number of sites and how many backbones to draw.
 
-import routeweights { Fraction, Path, default_effort, solve }
-import ./audit { audit }
+import routeweights { Path, default_effort }
+import ./support/arguments
 import ./support/backbones { full_table }
 import ./support/problem { Problem }
 import ./support/settling { settle_closely }
+import ./support/timing { compare_times }
 
 fn main() {
-  match Env.args().map(argument => argument.to_int() else panic("each argument is a number")) {
+  match arguments.numbers() {
     [sites, count] => for seed in 0..count { compare_with_thinned(full_table(seed, sites).problem) }
     [] => {
       compare_with_thinned(full_table(0, 150).problem)
@@ -24,28 +25,10 @@ fn main() {
   }
 }
 
-// It takes the best of up to three runs of each, in case the machine is busy.
 fn compare_with_thinned(full: Problem) {
   thin = Problem { ..full, routes: thinned(full.routes) }
-  var full_time: Duration = 24h, thin_time: Duration = 24h
-  for _ in 0..3 {
-    ((total, time), (thin_total, other_time)) = (timed(full), timed(thin))
-    if total != thin_total { panic("the thinned table has the same total") }
-    (full_time, thin_time) = (min(full_time, time), min(thin_time, other_time))
-    if full_time <= thin_time * 2 { break }
-  }
-
-  Console.print("{full.routes.size} routes in {full_time}, and {thin.routes.size} in {thin_time}")
-  if full_time > thin_time * 2 { panic("the full table takes at most twice as long") }
-}
-
-fn timed(problem: Problem) -> (Fraction, Duration) {
-  started = Clock.monotonic()
-  outcome = solve(problem.edges, problem.routes)
-  elapsed = Clock.monotonic() - started
-  audit(outcome, problem.edges, problem.routes)
-  :adjusted(adjustment) = outcome else panic("the hidden costs meet every lead")
-  (adjustment.total_change, elapsed)
+  name = "{full.routes.size} routes, thinned to {thin.routes.size}"
+  compare_times(name, full, thin, forever, (full_time, thin_time) => full_time <= thin_time * 2)
 }
 
 // Leaves out the routes that are a part of another, and one of each route and its reverse. In a

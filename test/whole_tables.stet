@@ -3,11 +3,12 @@
 // To print times and gaps instead, give the number of sites and how many backbones to draw.
 
 import routeweights { default_effort }
+import ./support/arguments
 import ./support/backbones { full_table }
 import ./support/settling { settle_closely, tried }
 
 fn main() {
-  match Env.args().map(argument => argument.to_int() else panic("each argument is a number")) {
+  match arguments.numbers() {
     [sites, count] => for seed in 0..count { _ = tried(full_table(seed, sites), default_effort) }
     [] => for seed in 0..40 {
       settle_closely(full_table(seed, 50), 10, default_effort / 25)

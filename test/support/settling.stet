@@ -1,9 +1,9 @@
 // Asks for whole costs on a planted problem, and judges how close they come to the floor.
 
 import routeweights { Effort, default_effort, solve, solve_whole }
-import tasks
 import ../audit { audit, audit_whole }
 import ./planted { Planted }
+import ./timing { timed }
 
 pub data Standing { total: Int, floor: Int }
 
@@ -13,13 +13,7 @@ pub fn settle_closely(
   percent: Int = 2,
   effort: Effort = default_effort,
 ) -> ignorable Standing? {
-  found = tasks.isolated(
-    limits: tasks.Limits { cpu: :total(60s) },
-    () => tried(planted, effort),
-  ) catch tasks.StopReport(stop) {
-    panic("{stop}")
-  }
-
+  found = timed("whole costs", 60s, () => tried(planted, effort)).result
   if not (found is some(standing) and 100 * standing.total <= (100 + percent) * standing.floor) {
     panic("the total is within {percent}% of the floor")
   }
@@ -41,16 +35,14 @@ pub fn never_worsens(standings: [Standing?]) {
 // Returns none if the effort leaves it undecided.
 pub fn tried(planted: Planted, effort: Effort) -> Standing? {
   (edges, routes) = (planted.problem.edges, planted.problem.routes)
-  started = Clock.monotonic()
-  outcome = solve_whole(edges, routes, effort, planted.step)
-  elapsed = Clock.monotonic() - started
+  solved = timed("whole costs", forever, () => solve_whole(edges, routes, effort, planted.step))
   fractional = solve(edges, routes)
   audit(fractional, edges, routes)
-  audit_whole(outcome, fractional, edges, routes, planted.step)
-  found = match outcome {
+  audit_whole(solved.result, fractional, edges, routes, planted.step)
+  found = match solved.result {
     :whole(adjusted) => adjusted
     :undecided(_) => {
-      Console.print("{edges.size} links: undecided in {elapsed}")
+      Console.print("{edges.size} links: undecided in {solved.time}")
       return none
     }
     :impossible(_) | :needs_fractions(_) => panic("the hidden costs meet every lead")
@@ -59,6 +51,6 @@ pub fn tried(planted: Planted, effort: Effort) -> Standing? {
   total = found.adjustment.total_change.to_int() else panic("the total is small")
   floor = found.floor.to_int() else panic("the floor is small")
   if floor > planted.hidden_change() { panic("the hidden costs don't change less than the floor") }
-  Console.print("{edges.size} links: total {total}, floor {floor}, in {elapsed}")
+  Console.print("{edges.size} links: total {total}, floor {floor}, in {solved.time}")
   Standing { total, floor }
 }
