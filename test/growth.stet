@@ -3,6 +3,7 @@
 
 import random
 import routeweights { Edge, Path }
+import ./support/grids { across_and_down, streets }
 import ./support/problem { Problem }
 import ./support/timing { adjust_all }
 
@@ -68,7 +69,7 @@ fn bypassed_corridor(seed: Int) -> Problem {
 // node.
 fn good_routes_from_corner(width: Size) -> Problem {
   Problem {
-    edges: grid(width),
+    edges: grid_edges(width),
     routes: List.filled_by(width * width, node => across_and_down(width, 0, node)),
   }
 }
@@ -81,7 +82,10 @@ fn with_lead(take problem: Problem, lead: Int) -> Problem {
 // Streets across cost more below the first row, so each route already has its lead.
 fn leading_routes_from_corner(width: Size) -> Problem {
   var problem = with_lead(good_routes_from_corner(width), 3)
-  for edit edge in problem.edges[width - 1..width * (width - 1)] { edge.cost = 4 }
+  for at, (from, to) in streets(width) {
+    if from >= width and to == from + 1 { problem.edges[at].cost = 4 }
+  }
+
   problem
 }
 
@@ -107,29 +111,9 @@ fn good_routes_from_few_starts(seed: Int) -> Problem {
     across_and_down(width, starts[rng.below(starts.size)], end)
   })
 
-  Problem { edges: grid(width), routes }
+  Problem { edges: grid_edges(width), routes }
 }
 
-// The streets of each row come first, and then those that lead down from one row to the next.
-fn grid(width: Size) -> List<Edge> {
-  var edges = List<Edge>()
-  for node in 0..width * width {
-    if node % width < width - 1 { edges.push(link("{node}", "{node + 1}", 1)) }
-  }
-
-  for node in 0..width * (width - 1) { edges.push(link("{node}", "{node + width}", 1)) }
-  edges
-}
-
-// The end can't be above the start, or to its left.
-fn across_and_down(width: Size, start: Int, end: Int) -> Path {
-  var nodes: List<Text> = ["{start}"], edges = List<Size>(), node = start
-  while node != end {
-    is_across = node % width < end % width
-    edges.push(if is_across { node - node / width } else { width * (width - 1) + node })
-    node += if is_across { 1 } else { width }
-    nodes.push("{node}")
-  }
-
-  Path { nodes, edges }
+fn grid_edges(width: Size) -> List<Edge> {
+  streets(width).map(((from, to)) => link("{from}", "{to}", 1))
 }

@@ -8,6 +8,7 @@ import random
 import routeweights { Edge, Fraction, Path }
 import ./support/arguments
 import ./support/backbones { backbone }
+import ./support/grids
 import ./support/planted { route_along }
 import ./support/problem { Problem, turned, turned_route }
 import ./support/timing { compare_times }
@@ -37,47 +38,25 @@ fn time_both_ways(name: Str, problem: Problem) -> ignorable Fraction {
 // Every node of a grid has a route that goes up its column, and then left along the top row. Each
 // edge costs 1, but for the one that goes up from the far corner.
 fn routes_to_corner(width: Size, corner_cost: Int, is_two_way: Bool) -> Problem {
-  var edges = List<Edge>(), first_steps: List<(Size, Int)> = [(0, 0)]
-  for node in 1..width * width {
-    for (is_there, next) in [(node >= width, node - width), (node % width > 0, node - 1)] {
-      if not is_there { continue }
-      is_first = first_steps.size == node
-      if is_first { first_steps.push((edges.size, next)) }
-      cost = if is_first and node == width * width - 1 { corner_cost } else { 1 }
-      edges.push(Edge {
-        from: "{node}",
-        to: "{next}",
-        cost,
-        allowed: :between(1, 65_535),
-        is_two_way,
-      })
-    }
-  }
-
-  routes = List.filled_by(width * width - 1, number => {
-    var node = number + 1, nodes: List<Text> = ["{number + 1}"], steps = List<Size>()
-    while node != 0 {
-      steps.push(first_steps[node].0)
-      node = first_steps[node].1
-      nodes.push("{node}")
-    }
-
-    Path { nodes, edges: steps }
+  var edges = grids.streets(width).map(((from, to)) => Edge {
+    from: "{from}",
+    to: "{to}",
+    cost: 1,
+    allowed: :between(1, 65_535),
+    is_two_way,
   })
 
-  Problem { edges, routes }
+  edges[edges.size - 1].cost = corner_cost
+  routes = List.filled_by(width * width - 1, number => grids.across_and_down(width, 0, number + 1))
+  turned(Problem { edges, routes })
 }
 
 // A grid of one-way streets has a few hubs, each with routes from every node or else to every node,
 // and a few other routes. All are shortest under hidden costs, from which a few costs differ.
 fn drawn_hubs(seed: Int) -> Problem {
-  var rng = random.new(seed), ends = List<(Int, Int)>()
+  var rng = random.new(seed)
   width = rng.between(60, 70)
-  for node in 0..width * width {
-    if node % width > 0 { ends.append([(node - 1, node), (node, node - 1)]) }
-    if node >= width { ends.append([(node - width, node), (node, node - width)]) }
-  }
-
+  ends = grids.streets(width).flat_map(((from, to)) => [(from, to), (to, from)])
   hidden = ends.map(_ => u32(rng.between(1_000_000, 9_000_000)))
   streets = graph.Network.from_edges(width * width, ends) else panic("the streets are in the grid")
   var routes = List<Path>()

@@ -10,6 +10,7 @@ import random
 import routeweights { Edge, Path, solve }
 import ./audit { audit }
 import ./support/arguments
+import ./support/grids
 import ./support/planted { Planted, route_along }
 import ./support/problem { Problem }
 import ./support/timing { adjust }
@@ -29,9 +30,9 @@ fn main() {
   }
 }
 
-fn city(width: Int, route_count: Int, highest: Int, spread: Int) -> Planted {
+fn city(width: Size, route_count: Int, highest: Int, spread: Int) -> Planted {
   var rng = random.new(1)
-  ends = grid(width)
+  ends = grids.streets(width)
   var edges = List<Edge>(), hidden = List<u32>()
   for (from, to) in ends {
     cost = rng.between(1, highest)
@@ -84,14 +85,4 @@ fn refute(problem: Problem, room: Int) {
   audit(outcome, edges, problem.routes)
   :impossible(conflict) = outcome else panic("the ranges are too narrow")
   Console.print("Within {room}: {conflict.reasons.size} rivals, {conflict.limits.size} limits")
-}
-
-fn grid(width: Int) -> List<(Int, Int)> {
-  var ends = List<(Int, Int)>()
-  for node in 0..width * width {
-    if node % width > 0 { ends.push((node - 1, node)) }
-    if node >= width { ends.push((node - width, node)) }
-  }
-
-  ends
 }
