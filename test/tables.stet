@@ -1,26 +1,17 @@
 // Gives a backbone a full routing table, which may take at most twice as long as a thinned one.
-// With no arguments, it also asks for whole costs on tables of 100 sites.
 //
 // Its arguments are the number of sites and how many backbones to draw.
 
-import routeweights { Path, default_effort }
+import routeweights { Path }
 import ./support/arguments
 import ./support/backbones { full_table }
 import ./support/problem { Problem }
-import ./support/settling { settle_closely }
 import ./support/timing { compare_times }
 
 fn main() {
   match arguments.numbers() {
     [sites, count] => for seed in 0..count { compare_with_thinned(full_table(seed, sites).problem) }
-    [] => {
-      compare_with_thinned(full_table(0, 150).problem)
-
-      // More effort is never worse. slow/full_tables.stet spends all of it.
-      for seed in [0, 1, 2, 4] {
-        settle_closely(full_table(seed, 100), 10, default_effort / 4)
-      }
-    }
+    [] => compare_with_thinned(full_table(0, 150).problem)
     else => panic("give two arguments, or none")
   }
 }
