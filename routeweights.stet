@@ -45,7 +45,7 @@ pub type Asked = outcome.Asked
 // Every cost that `solve_whole` changes becomes a multiple of this.
 pub type Step = rungs.Step
 
-// How many steps of work the search for whole costs may take, beyond finding the fractional ones.
+// How many units of work the search for whole costs may take, beyond finding the fractional ones.
 pub type Effort = Int where it >= 0
 
 pub const default_effort = 250_000_000

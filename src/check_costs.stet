@@ -5,7 +5,7 @@ import ./check_leads { confirms_leads }
 import ./costs { Costs }
 import ./network { Edge, Path }
 import ./rules { competes, favors, has_its_lead, is_allowed, is_shortest, is_walk, length, price }
-import ./search { Atlas }
+import ./atlas as search { Atlas }
 import ./turning { choose_hubs, turned, turned_edges, turning_keeps_the_lead }
 
 pub fn confirms_favor(costs: Costs, edges: [Edge], routes: [Path]) -> Bool {
@@ -93,7 +93,7 @@ fn costs_its_distance(
   costs: Costs,
   distances: Map<Text, Integer>,
 ) -> Bool {
-  proved require are_consistent(edges, costs, distances)
+  proved require leave_no_shortcut(edges, costs, distances)
   claim if result { is_shortest(route, edges, costs) }
 
   at_start = distances.get(route.start()) else return false
@@ -111,7 +111,7 @@ fn costs_its_distance(
 
 pub fn has_no_shortcut(edges: [Edge], costs: Costs, distances: Map<Text, Integer>) -> Bool {
   proved require costs.numerators.size == edges.size
-  claim if result { are_consistent(edges, costs, distances) }
+  claim if result { leave_no_shortcut(edges, costs, distances) }
 
   for index, edge in edges {
     amount = costs.numerators[index]
@@ -134,7 +134,7 @@ spec fn is_within(from: Text, to: Text, amount: Int, distances: Map<Text, Intege
   distances.get(to) is some(after) and after.value() <= before.value() + amount
 }
 
-pub spec fn are_consistent(edges: [Edge], costs: Costs, distances: Map<Text, Integer>) -> Bool {
+pub spec fn leave_no_shortcut(edges: [Edge], costs: Costs, distances: Map<Text, Integer>) -> Bool {
   every index, edge in edges {
     is_within(edge.from, edge.to, price(costs, index), distances)
       and (not edge.is_two_way or is_within(edge.to, edge.from, price(costs, index), distances))
@@ -143,18 +143,18 @@ pub spec fn are_consistent(edges: [Edge], costs: Costs, distances: Map<Text, Int
 
 pub proof fn no_walk_is_a_shortcut(
   walk: Path,
-  steps: Int,
+  count: Int,
   edges: [Edge],
   costs: Costs,
   distances: Map<Text, Integer>,
 ) {
   require is_walk(walk, edges),
-    are_consistent(edges, costs, distances),
-    0 <= steps <= walk.edges.size
-  claim is_within(walk.nodes[0], walk.nodes[steps], length(costs, walk.edges[..steps]), distances)
-  decreases steps
+    leave_no_shortcut(edges, costs, distances),
+    0 <= count <= walk.edges.size
+  claim is_within(walk.nodes[0], walk.nodes[count], length(costs, walk.edges[..count]), distances)
+  decreases count
 
-  if steps > 0 {
-    no_walk_is_a_shortcut(walk, steps - 1, edges, costs, distances)
+  if count > 0 {
+    no_walk_is_a_shortcut(walk, count - 1, edges, costs, distances)
   }
 }

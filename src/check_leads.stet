@@ -6,11 +6,11 @@
 // the route, that getting there in that way costs the lead more than the route does.
 
 import big { Integer }
-import ./check_costs { are_consistent, has_no_shortcut, no_walk_is_a_shortcut }
+import ./check_costs { leave_no_shortcut, has_no_shortcut, no_walk_is_a_shortcut }
 import ./costs { Costs }
 import ./network { Edge, Path }
 import ./rules { has_its_lead, is_alternative, is_walk, length, price, revisits_a_node }
-import ./search { Approach, Atlas, Fence }
+import ./atlas as search { Approach, Atlas, Fence }
 
 // The routes have to be shortest ones. It leaves out those whose lead is 0, which need no more.
 pub fn confirms_leads(costs: Costs, edges: [Edge], routes: [Path]) -> Bool {
@@ -80,7 +80,7 @@ spec fn lists_every_edge(touching: Map<Text, List<Size>>, edges: [Edge]) -> Bool
   }
 }
 
-// There's an approach for each step of the route.
+// A leg is an edge's position along the route, and there's an approach for each.
 fn confirms_lead(
   route: Path,
   approaches: [Approach],
@@ -89,37 +89,36 @@ fn confirms_lead(
   costs: Costs,
   distances: Map<Text, Integer>,
 ) -> Bool {
-  proved require are_consistent(edges, costs, distances), lists_every_edge(touching, edges)
+  proved require leave_no_shortcut(edges, costs, distances), lists_every_edge(touching, edges)
   claim if result { has_its_lead(route, edges, costs) }
 
   if not route.runs_along(edges) or route.has_loop() { return false }
   if not (distances.get(route.start()) is some(origin) and origin.is_zero()) { return false }
 
   var needed = costs.denominator.mul_int(route.lead)
-  for step, edge in route.edges {
+  for leg, edge in route.edges {
     invariant needed.value()
-      == length(costs, route.edges[..step]) + route.lead * costs.denominator.value()
+      == length(costs, route.edges[..leg]) + route.lead * costs.denominator.value()
 
     // No path can join the route at any node so far without losing by the lead.
-    invariant every earlier in 0..step { is_dear_to_join(route, earlier, edges, costs) }
+    invariant every earlier in 0..leg { is_dear_to_join(route, earlier, edges, costs) }
 
     needed = needed.add(costs.numerators[edge])
-    :clear(fence) = approaches[step] else return false
-    least = fence.get(route.nodes[step + 1]) else return false
+    :clear(fence) = approaches[leg] else return false
+    least = fence.get(route.nodes[leg + 1]) else return false
     if least.compare(needed) < 0 or fence.has(route.start()) { return false }
-    if not confirms_fence(fence, route, step, edges, touching, costs, distances) { return false }
+    if not confirms_fence(fence, route, leg, edges, touching, costs, distances) { return false }
     prove every walk: Path {
       every count in 0..=walk.edges.size {
-        if keeps_off(walk, count, route, step, edges)
-            and walk.nodes[count] == route.nodes[step + 1] {
+        if keeps_off(walk, count, route, leg, edges) and walk.nodes[count] == route.nodes[leg + 1] {
           least.value() <= length(costs, walk.edges[..count])
         }
       }
     } by {
-      fence_holds(walk, count, fence, route, step, edges, costs, distances)
+      fence_holds(walk, count, fence, route, leg, edges, costs, distances)
     }
 
-    prove is_dear_to_join(route, step, edges, costs)
+    prove is_dear_to_join(route, leg, edges, costs)
   }
 
   prove every other: Path {
@@ -137,30 +136,30 @@ fn confirms_lead(
 fn confirms_fence(
   fence: Fence,
   route: Path,
-  step: Size,
+  leg: Size,
   edges: [Edge],
   touching: Map<Text, List<Size>>,
   costs: Costs,
   distances: Map<Text, Integer>,
 ) -> Bool {
-  proved require step < route.edges.size, lists_every_edge(touching, edges)
-  claim if result { has_no_gap(fence, route, step, edges, costs, distances) }
+  proved require leg < route.edges.size, lists_every_edge(touching, edges)
+  claim if result { has_no_gap(fence, route, leg, edges, costs, distances) }
 
-  rest = route.nodes[step + 1..]
+  rest = route.nodes[leg + 1..]
   for node, least in fence {
     invariant every done, bound in fence {
       _rest.has(done) or every index in 0..edges.size {
-        guards(done, bound.value(), index, fence, route, step, edges, costs, distances)
+        guards(done, bound.value(), index, fence, route, leg, edges, costs, distances)
       }
     }
 
     listed = touching.get(node) else return false
     for at, index in listed {
       invariant every earlier in listed[..at] {
-        guards(node, least.value(), earlier, fence, route, step, edges, costs, distances)
+        guards(node, least.value(), earlier, fence, route, leg, edges, costs, distances)
       }
 
-      if index == route.edges[step] and node == route.nodes[step + 1] { continue }
+      if index == route.edges[leg] and node == route.nodes[leg + 1] { continue }
       (edge, needed) = (edges[index], least.sub(costs.numerators[index]))
       if edge.to == node and is_too_near(edge.from, needed, rest, fence, distances) { return false }
       if edge.is_two_way
@@ -209,14 +208,14 @@ spec fn guards(
   index: Int,
   fence: Fence,
   route: Path,
-  step: Int,
+  leg: Int,
   edges: [Edge],
   costs: Costs,
   distances: Map<Text, Integer>,
 ) -> Bool {
-  if not (0 <= step < route.edges.size and 0 <= index < edges.size) { return true }
-  if index == route.edges[step] and node == route.nodes[step + 1] { return true }
-  (edge, rest, needed) = (edges[index], route.nodes[step + 1..], least - price(costs, index))
+  if not (0 <= leg < route.edges.size and 0 <= index < edges.size) { return true }
+  if index == route.edges[leg] and node == route.nodes[leg + 1] { return true }
+  (edge, rest, needed) = (edges[index], route.nodes[leg + 1..], least - price(costs, index))
   (edge.to != node or is_far(edge.from, needed, rest, fence, distances))
     and (not edge.is_two_way
       or edge.from != node
@@ -227,36 +226,36 @@ spec fn guards(
 spec fn has_no_gap(
   fence: Fence,
   route: Path,
-  step: Int,
+  leg: Int,
   edges: [Edge],
   costs: Costs,
   distances: Map<Text, Integer>,
 ) -> Bool {
   every node, least in fence {
     every index in 0..edges.size {
-      guards(node, least.value(), index, fence, route, step, edges, costs, distances)
+      guards(node, least.value(), index, fence, route, leg, edges, costs, distances)
     }
   }
 }
 
-// The walk starts where the route does. For `count` steps it keeps off the part of the route that
-// follows this step, and doesn't end by taking this step.
-spec fn keeps_off(walk: Path, count: Int, route: Path, step: Int, edges: [Edge]) -> Bool {
+// The walk starts where the route does. For `count` legs it keeps off the part of the route that
+// follows this leg, and doesn't end by taking this leg.
+spec fn keeps_off(walk: Path, count: Int, route: Path, leg: Int, edges: [Edge]) -> Bool {
   is_walk(walk, edges)
     and walk.nodes[0] == route.nodes[0]
     and 0 <= count <= walk.edges.size
-    and 0 <= step < route.edges.size
-    and (every i in 0..count { not route.nodes[step + 1..].has(walk.nodes[i]) })
+    and 0 <= leg < route.edges.size
+    and (every i in 0..count { not route.nodes[leg + 1..].has(walk.nodes[i]) })
     and (count == 0
-      or walk.nodes[count] != route.nodes[step + 1]
-      or walk.edges[count - 1] != route.edges[step])
+      or walk.nodes[count] != route.nodes[leg + 1]
+      or walk.edges[count - 1] != route.edges[leg])
 }
 
-spec fn is_dear_to_join(route: Path, step: Int, edges: [Edge], costs: Costs) -> Bool {
+spec fn is_dear_to_join(route: Path, leg: Int, edges: [Edge], costs: Costs) -> Bool {
   every walk: Path {
     every count in 0..=walk.edges.size {
-      if keeps_off(walk, count, route, step, edges) and walk.nodes[count] == route.nodes[step + 1] {
-        length(costs, route.edges[..step + 1]) + route.lead * costs.denominator.value()
+      if keeps_off(walk, count, route, leg, edges) and walk.nodes[count] == route.nodes[leg + 1] {
+        length(costs, route.edges[..leg + 1]) + route.lead * costs.denominator.value()
           <= length(costs, walk.edges[..count])
       }
     }
@@ -268,14 +267,14 @@ proof fn fence_holds(
   count: Int,
   fence: Fence,
   route: Path,
-  step: Int,
+  leg: Int,
   edges: [Edge],
   costs: Costs,
   distances: Map<Text, Integer>,
 ) {
-  require keeps_off(walk, count, route, step, edges), not fence.has(route.nodes[0])
-  require are_consistent(edges, costs, distances),
-    has_no_gap(fence, route, step, edges, costs, distances)
+  require keeps_off(walk, count, route, leg, edges), not fence.has(route.nodes[0])
+  require leave_no_shortcut(edges, costs, distances),
+    has_no_gap(fence, route, leg, edges, costs, distances)
   require distances.get(route.nodes[0]) is some(origin) and origin.value() == 0
   claim if fence.get(walk.nodes[count]) is some(least) {
     least.value() <= length(costs, walk.edges[..count])
@@ -290,17 +289,17 @@ proof fn fence_holds(
       walk.edges[count - 1],
       fence,
       route,
-      step,
+      leg,
       edges,
       costs,
       distances,
     )
     no_walk_is_a_shortcut(walk, count - 1, edges, costs, distances)
-    fence_holds(walk, count - 1, fence, route, step, edges, costs, distances)
+    fence_holds(walk, count - 1, fence, route, leg, edges, costs, distances)
   }
 }
 
-// The other path is at the same node after `count` steps as the route is after `join`, and has so
+// The other path is at the same node after `count` legs as the route is after `join`, and has so
 // far kept off the route's later nodes.
 proof fn loses_where_it_joins(
   other: Path,
@@ -318,7 +317,7 @@ proof fn loses_where_it_joins(
   require other.nodes[0] == route.nodes[0], other.nodes[count] == route.nodes[join]
   require every i in 0..count { not route.nodes[join..].has(other.nodes[i]) }
   require other.edges[..count] != route.edges[..join]
-  require every step in 0..route.edges.size { is_dear_to_join(route, step, edges, costs) }
+  require every leg in 0..route.edges.size { is_dear_to_join(route, leg, edges, costs) }
   claim length(costs, route.edges[..join]) + route.lead * costs.denominator.value()
     <= length(costs, other.edges[..count])
   decreases join

@@ -14,7 +14,7 @@ import ./reasons { Reason, loaded_price, loaded_sum, loads, total_lead }
 import ./rivals { Rival }
 import ./rules {
   favors, holds_off, is_allowed, is_conflict, is_least_change, is_real, is_walk, movement, permits,
-  price, total_change, weighted_shortfall, ceiling, floor, net_excess, is_decisive,
+  price, total_change, weighted_shortfall, highest_cost, lowest_cost, net_excess, is_decisive,
   lists_its_limits, obeys_all,
 }
 
@@ -186,25 +186,25 @@ proof fn least_is_least(edge: Edge, load: Int, scale: Int, amount: Int, denomina
     <= scale * max(amount - edge.cost * denominator, edge.cost * denominator - amount)
       + load * amount
 
-  floor = least(edge, load, scale) - load * edge.cost
+  bottom = least(edge, load, scale) - load * edge.cost
   rise = amount - edge.cost * denominator
   if rise >= 0 {
-    least_is_at_an_end(floor, scale + load, rise, edge.highest() - edge.cost, denominator)
+    least_is_at_an_end(bottom, scale + load, rise, edge.highest() - edge.cost, denominator)
   } else {
-    least_is_at_an_end(floor, scale - load, -rise, edge.cost - edge.lowest(), denominator)
+    least_is_at_an_end(bottom, scale - load, -rise, edge.cost - edge.lowest(), denominator)
   }
 }
 
-// A line that's at least `floor` at both 0 and `room` is at least that between them.
-proof fn least_is_at_an_end(floor: Int, slope: Int, distance: Int, room: Int, denominator: Int) {
-  require denominator > 0, 0 <= distance <= room * denominator, floor <= 0, floor <= slope * room
-  claim floor * denominator <= slope * distance
+// A line that's at least `bottom` at both 0 and `room` is at least that between them.
+proof fn least_is_at_an_end(bottom: Int, slope: Int, distance: Int, room: Int, denominator: Int) {
+  require denominator > 0, 0 <= distance <= room * denominator, bottom <= 0, bottom <= slope * room
+  claim bottom * denominator <= slope * distance
 }
 
 // The amount is within the end of the edge's range that the load presses it toward.
 spec fn stops_short(edge: Edge, load: Int, amount: Int, denominator: Int) -> Bool {
-  (load <= 0 or amount >= floor(edge) * denominator)
-    and (load >= 0 or amount <= ceiling(edge) * denominator)
+  (load <= 0 or amount >= lowest_cost(edge) * denominator)
+    and (load >= 0 or amount <= highest_cost(edge) * denominator)
 }
 
 spec fn is_held_back(costs: Costs, reasons: [Reason], edges: [Edge], routes: [Path]) -> Bool {
@@ -222,6 +222,6 @@ proof fn one_end_is_enough(edge: Edge, load: Int, amount: Int, denominator: Int)
   require denominator > 0, stops_short(edge, load, amount, denominator)
   claim least(edge, load, 0) * denominator <= load * amount
 
-  end = if load > 0 { floor(edge) } else { ceiling(edge) }
+  end = if load > 0 { lowest_cost(edge) } else { highest_cost(edge) }
   prove least(edge, load, 0) <= load * end
 }

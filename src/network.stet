@@ -78,9 +78,9 @@ pub fn Path.through(edges: [Edge], nodes: [Str], lead: Int = 0) -> Path fails Pa
   }
 
   if nodes.is_empty() { fail :no_nodes }
-  var steps = List<Size>()
-  for i in 0..nodes.size - 1 { steps.push(only_edge(edges, nodes[i], nodes[i + 1])) }
-  Path { nodes: nodes.map(node => copy node), edges: steps, lead }
+  var taken = List<Size>()
+  for i in 0..nodes.size - 1 { taken.push(only_edge(edges, nodes[i], nodes[i + 1])) }
+  Path { nodes: nodes.map(node => copy node), edges: taken, lead }
 }
 
 fn only_edge(edges: [Edge], from: Str, to: Str) -> Size fails PathError {
@@ -96,7 +96,7 @@ pub fn Path.start(self) -> Str { @nodes[0] }
 
 pub fn Path.end(self) -> Str { @nodes[@edges.size] }
 
-// Whether each step is an edge of this network, taken in a direction that the edge allows.
+// Whether each of its edges is one of this network's, taken in a direction that the edge allows.
 pub fn Path.runs_along(self, edges: [Edge]) -> Bool {
   claim result == is_walk(self, edges)
 

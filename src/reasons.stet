@@ -47,21 +47,21 @@ pub fn loads(reasons: [Reason], routes: [Path], edge_count: Size) -> List<Intege
   totals
 }
 
-fn add_along(edit totals: List<Integer>, steps: [Size], amount: Integer) {
+fn add_along(edit totals: List<Integer>, taken: [Size], amount: Integer) {
   claim totals.size == old totals.size
   claim every edge, total in totals {
-    total.value() == (old totals)[edge].value() + amount.value() * times_taken(steps, edge)
+    total.value() == (old totals)[edge].value() + amount.value() * times_taken(taken, edge)
   }
 
   claim every costs: Costs {
     loaded_sum(totals, costs)
-      == loaded_sum(old totals, costs) + amount.value() * length(costs, steps)
+      == loaded_sum(old totals, costs) + amount.value() * length(costs, taken)
   }
 
-  for at, edge in steps {
+  for at, edge in taken {
     invariant every index, total in totals {
       total.value()
-        == (old totals)[index].value() + amount.value() * times_taken(steps[..at], index)
+        == (old totals)[index].value() + amount.value() * times_taken(taken[..at], index)
     }
 
     spec before = totals

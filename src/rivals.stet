@@ -4,7 +4,7 @@ import big { Integer }
 import ./costs { Costs }
 import ./network { Path }
 import ./rules { shortfall }
-import ./search { Atlas }
+import ./atlas as search { Atlas }
 
 // Another path between the ends of routes[route].
 pub data Rival { route: Size, path: Path }

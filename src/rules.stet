@@ -14,7 +14,7 @@ pub spec fn price(costs: Costs, edge: Int) -> Int {
   if 0 <= edge < costs.numerators.size { costs.numerators[edge].value() } else { 0 }
 }
 
-pub spec fn length(costs: Costs, steps: [Size]) -> Int { steps.sum(edge => price(costs, edge)) }
+pub spec fn length(costs: Costs, taken: [Size]) -> Int { taken.sum(edge => price(costs, edge)) }
 
 // A walk follows the network's edges, and may visit a node any number of times.
 pub spec fn is_walk(path: Path, edges: [Edge]) -> Bool {
@@ -175,7 +175,7 @@ pub spec fn shortfall(rival: Rival, routes: [Path], costs: Costs) -> Int {
     + lead_over(rival, routes) * costs.denominator.value()
 }
 
-pub spec fn times_taken(steps: [Size], edge: Int) -> Int { steps.count(step => step == edge) }
+pub spec fn times_taken(taken: [Size], edge: Int) -> Int { taken.count(other => other == edge) }
 
 // How many more times a route takes an edge than its rival does.
 pub spec fn excess(rival: Rival, routes: [Path], edge: Int) -> Int {
@@ -285,17 +285,17 @@ pub spec fn net_excess(reasons: [Reason], routes: [Path], edge: Int) -> Int {
   reasons.sum(reason => reason.weight.value() * excess(reason.rival, routes, edge))
 }
 
-pub spec fn floor(edge: Edge) -> Int {
+pub spec fn lowest_cost(edge: Edge) -> Int {
   if edge.allowed is :between(lowest, _) { lowest } else { edge.cost }
 }
 
-pub spec fn ceiling(edge: Edge) -> Int {
+pub spec fn highest_cost(edge: Edge) -> Int {
   if edge.allowed is :between(_, highest) { highest } else { edge.cost }
 }
 
 // The routes would gain if this edge's cost could go past its limit, without going below 0.
 pub spec fn is_in_the_way(edge: Edge, pressure: Int) -> Bool {
-  pressure < 0 or (pressure > 0 and floor(edge) > 0)
+  pressure < 0 or (pressure > 0 and lowest_cost(edge) > 0)
 }
 
 // The limit is on an edge that's in the way, and names the lock or the end that holds it back.
@@ -325,8 +325,8 @@ pub spec fn obeys(costs: Costs, limit: Limit, edges: [Edge]) -> Bool {
   (amount, denominator) = (price(costs, limit.edge), costs.denominator.value())
   match limit.obstacle {
     :locked => amount == edges[limit.edge].cost * denominator
-    :cannot_fall => amount >= floor(edges[limit.edge]) * denominator
-    :cannot_rise => amount <= ceiling(edges[limit.edge]) * denominator
+    :cannot_fall => amount >= lowest_cost(edges[limit.edge]) * denominator
+    :cannot_rise => amount <= highest_cost(edges[limit.edge]) * denominator
   }
 }
 

@@ -5,7 +5,7 @@ import ./network { Edge, Path }
 import ./rivals { Rival, find_rivals }
 import ./rounding { scouting_lead }
 import ./rungs { Step }
-import ./search { Atlas }
+import ./atlas { Atlas }
 import ./thinning { essential_routes }
 import ./turning { choose_hubs, search_count, turned, turned_edges }
 

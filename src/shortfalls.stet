@@ -63,11 +63,11 @@ proof fn shortfall_follows_one_edge(rival: Rival, routes: [Path], a: Costs, b: C
   }
 }
 
-proof fn length_follows_one_edge(steps: [Size], a: Costs, b: Costs, edge: Int) {
+proof fn length_follows_one_edge(taken: [Size], a: Costs, b: Costs, edge: Int) {
   require differ_only_at(a, b, edge)
-  claim length(b, steps) * a.denominator.value()
-    == length(a, steps) * b.denominator.value() + times_taken(steps, edge) * rise(a, b, edge)
-  decreases steps.size
+  claim length(b, taken) * a.denominator.value()
+    == length(a, taken) * b.denominator.value() + times_taken(taken, edge) * rise(a, b, edge)
+  decreases taken.size
 
-  if steps.size > 0 { length_follows_one_edge(steps[..steps.size - 1], a, b, edge) }
+  if taken.size > 0 { length_follows_one_edge(taken[..taken.size - 1], a, b, edge) }
 }

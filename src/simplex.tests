@@ -112,14 +112,14 @@ test "every verdict comes with multipliers that bear it out" (
 }
 
 type Variable = Int where 0 <= it < 4
-type Step = constrain(Inequality) | confine(Variable, Bound, Bound) | set_margin(Variable, Bound)
+type Action = constrain(Inequality) | confine(Variable, Bound, Bound) | set_margin(Variable, Bound)
 
 test "a solver whose ranges and margins change agrees with a new one that's given them as constraints" (
-  steps: List<Step>,
+  actions: List<Action>,
 ) {
   var solver = Solver([6; 4]), ranges = [(0, 6); 4], margins = [0; 4], system = List<Inequality>()
-  for step in steps {
-    match step {
+  for action in actions {
+    match action {
       :constrain(inequality) => {
         solver.at_most(inequality.coefficients.map(n => Int(n)), inequality.limit)
         system.push(inequality)

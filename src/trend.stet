@@ -28,8 +28,8 @@ pub fn Trend.follow(edit self, latest: Costs) {
   divisor = latest.denominator.mul_int(parts)
   for edge, edit numerator in @costs.numerators {
     gap = latest.numerators[edge].mul_int(precision).sub(numerator.mul(latest.denominator))
-    step = gap.div_rem_floor(divisor) else panic("a denominator is positive")
-    numerator = numerator.add(step.quotient)
+    move = gap.div_rem_floor(divisor) else panic("a denominator is positive")
+    numerator = numerator.add(move.quotient)
   }
 
   @rounds += 1

@@ -117,8 +117,8 @@ fn audit_rivals(rivals: [Rival], edges: [Edge], routes: [Path]) {
   for at, rival in rivals {
     insist(not rivals[..at].has(rival), "a rival is named once")
     path = rival.path
-    for i, step in path.edges {
-      (edge, from, to) = (edges[step], path.nodes[i], path.nodes[i + 1])
+    for i, index in path.edges {
+      (edge, from, to) = (edges[index], path.nodes[i], path.nodes[i + 1])
       insist(
         (edge.from, edge.to) == (from, to)
           or (edge.is_two_way and (edge.to, edge.from) == (from, to)),
@@ -141,7 +141,7 @@ fn takes_one_detour(path: Path, route: Path) -> Bool {
     and path.nodes[before + 1..path.edges.size - after].all(node => not route.nodes.has(node))
 }
 
-// How many steps the two lists begin with in common.
+// How many edges the two lists begin with in common.
 fn shared(a: [Size], b: [Size]) -> Size {
   var count = 0
   while count < a.size and b.get(count) == a[count] { count += 1 }

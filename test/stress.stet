@@ -70,19 +70,19 @@ fn random_edges(edit rng: random.Rng, top_cost: Int) -> List<Edge> {
 }
 
 fn wander(edit rng: random.Rng, edges: [Edge]) -> Path {
-  var nodes: List<Text> = [edges[rng.below(edges.size)].from], steps = List<Size>()
+  var nodes: List<Text> = [edges[rng.below(edges.size)].from], taken = List<Size>()
   for _ in 0..rng.between(1, 6) {
-    here = copy nodes[steps.size]
+    here = copy nodes[taken.size]
     var exits = List<(Size, Text)>()
     for index, edge in edges {
       if edge.from == here { exits.push((index, edge.to)) }
       if edge.is_two_way and edge.to == here { exits.push((index, edge.from)) }
     }
 
-    (step, next) = rng.choice(exits.filter(exit => not nodes.has(exit.1))) else break
-    steps.push(step)
+    (exit_edge, next) = rng.choice(exits.filter(exit => not nodes.has(exit.1))) else break
+    taken.push(exit_edge)
     nodes.push(next)
   }
 
-  Path { nodes, edges: steps }
+  Path { nodes, edges: taken }
 }

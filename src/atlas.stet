@@ -127,7 +127,7 @@ data Detour { extra: Integer, onward: Link }
 pub fn Atlas.approaches(self, costs: Costs, tree: Tree, route: Path) -> List<Approach> {
   var positions = Map<Size, Size>()
   for position, name in route.nodes { positions[@number(name)] = position }
-  List.filled_by(route.edges.size, step => @approach(costs, tree, route, positions, step + 1))
+  List.filled_by(route.edges.size, leg => @approach(costs, tree, route, positions, leg + 1))
 }
 
 // Searches backward from route.nodes[join], in order of what a path would cost beyond the route. It
