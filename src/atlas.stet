@@ -54,15 +54,14 @@ fn Atlas.number(self, name: Str) -> Size {
   @numbers.get(name) else panic("the node is at one end of an edge")
 }
 
-// No cost may be negative.
+// No cost may be negative. From a start that no edge touches, the tree reaches no numbered node.
 pub fn Atlas.search(self, costs: Costs, start: Str) -> Tree {
-  require @has(start)
-
   var distances = List<Integer?>.filled(@names.size, none)
   var arrivals = List<Link?>.filled(@names.size, none)
+  origin = @numbers.get(start) else return Tree { distances, arrivals }
   var queue = Heap<Visit>()
-  distances[@number(start)] = Integer.from_int(0)
-  queue.push(Visit { distance: Integer.from_int(0), node: @number(start) }, is_nearer)
+  distances[origin] = Integer.from_int(0)
+  queue.push(Visit { distance: Integer.from_int(0), node: origin }, is_nearer)
   while queue.pop(is_nearer) is some(visit) {
     if distances[visit.node] != visit.distance { continue }  // A shorter way was found since.
     for exit in @exits[visit.node] {
@@ -99,12 +98,11 @@ pub fn Atlas.shortest_path(self, tree: Tree, end: Str) -> Path? {
   Path { nodes: nodes.reversed(), edges: edges.reversed() }
 }
 
-// Returns the distance to each node that can be reached, even from a start that no edge touches.
-pub fn Atlas.distances_by_name(self, costs: Costs, start: Str) -> Map<Text, Integer> {
+// Returns the distance to each node that the tree reaches from this start, including the start.
+pub fn Atlas.distances_by_name(self, tree: Tree, start: Str) -> Map<Text, Integer> {
   var by_name = Map<Text, Integer>()
   by_name[start] = Integer.from_int(0)
-  if not @has(start) { return by_name }
-  for node, found in @search(costs, start).distances {
+  for node, found in tree.distances {
     if found is some(distance) { by_name[@names[node]] = distance }
   }
 

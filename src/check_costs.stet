@@ -1,11 +1,15 @@
 // Checks that costs favor the routes. This is proved, and trusts neither the solver nor the search.
+//
+// It checks the locks and ranges itself, and makes one search from each start or hub. With what
+// that finds, check_distances.stet shows that a route is a shortest one, and then check_leads.stet
+// that it has its lead.
 
-import big { Integer }
-import ./check_leads { confirms_leads }
+import ./atlas { Atlas }
+import ./check_distances { confirms_shortest }
+import ./check_leads { confirms_lead, edges_by_node, lists_every_edge }
 import ./costs { Costs }
 import ./network { Edge, Path }
-import ./rules { competes, favors, has_its_lead, is_allowed, is_shortest, is_walk, length, price }
-import ./atlas as search { Atlas }
+import ./rules { favors, has_its_lead, is_allowed, is_shortest }
 import ./turning { choose_hubs, turned, turned_edges, turning_keeps_the_lead }
 
 pub fn confirms_favor(costs: Costs, edges: [Edge], routes: [Path]) -> Bool {
@@ -49,13 +53,46 @@ fn confirms_from_starts(costs: Costs, edges: [Edge], routes: [Path]) -> Bool {
   }
 
   atlas = Atlas(edges)
+  by_node = if routes.any(needs_fences) { edges_by_node(edges) } else { none }
   for start, group in routes.group_by(route => route.nodes[0]) {
-    distances = atlas.distances_by_name(costs, start)
-    if not confirms_shortest(group, edges, costs, distances) { return false }
+    if not confirms_from(start, group, costs, edges, atlas, by_node) { return false }
   }
 
-  confirms_leads(costs, edges, routes)
+  true
 }
+
+fn confirms_from(
+  start: Str,
+  routes: [Path],
+  costs: Costs,
+  edges: [Edge],
+  atlas: Atlas,
+  by_node: Map<Text, List<Size>>?,
+) -> Bool {
+  proved require costs.numerators.size == edges.size
+  proved require if by_node is some(touching) { lists_every_edge(touching, edges) }
+  claim if result {
+    every route in routes {
+      is_shortest(route, edges, costs) and has_its_lead(route, edges, costs)
+    }
+  }
+
+  tree = atlas.search(costs, start)
+  distances = atlas.distances_by_name(tree, start)
+  if not confirms_shortest(routes, edges, costs, distances) { return false }
+  prove every route in routes { needs_fences(route) or has_its_lead(route, edges, costs) }
+  for route in routes {
+    if not needs_fences(route) { continue }
+    touching = by_node else panic("the edges are listed if any route needs fences")
+    approaches = atlas.approaches(costs, tree, route)
+    if not confirms_lead(route, approaches, edges, touching, costs, distances) { return false }
+  }
+
+  true
+}
+
+// Any other route has its lead just by being a shortest one.
+fn needs_fences(route: Path) -> Bool { route.lead > 0 and route.edges.size > 0 }
 
 fn keeps_to_limits(costs: Costs, edges: [Edge]) -> Bool {
   claim result == is_allowed(costs, edges)
@@ -68,93 +105,4 @@ fn keeps_to_limits(costs: Costs, edges: [Edge]) -> Bool {
   }
 
   true
-}
-
-// If no edge adds more to the distance than it costs, then no walk does either. So a route that
-// costs just what it adds to the distance is a shortest one.
-fn confirms_shortest(
-  routes: [Path],
-  edges: [Edge],
-  costs: Costs,
-  distances: Map<Text, Integer>,
-) -> Bool {
-  proved require costs.numerators.size == edges.size
-  claim if result {
-    every route in routes { is_shortest(route, edges, costs) }
-  }
-
-  has_no_shortcut(edges, costs, distances)
-    and routes.all(route => costs_its_distance(route, edges, costs, distances))
-}
-
-fn costs_its_distance(
-  route: Path,
-  edges: [Edge],
-  costs: Costs,
-  distances: Map<Text, Integer>,
-) -> Bool {
-  proved require leave_no_shortcut(edges, costs, distances)
-  claim if result { is_shortest(route, edges, costs) }
-
-  at_start = distances.get(route.start()) else return false
-  at_end = distances.get(route.end()) else return false
-  prove every other: Path {
-    if competes(other, route, edges) {
-      at_end.value() - at_start.value() <= length(costs, other.edges)
-    }
-  } by {
-    no_walk_is_a_shortcut(other, other.edges.size, edges, costs, distances)
-  }
-
-  costs.scaled_sum(route.edges).compare(at_end.sub(at_start)) <= 0
-}
-
-pub fn has_no_shortcut(edges: [Edge], costs: Costs, distances: Map<Text, Integer>) -> Bool {
-  proved require costs.numerators.size == edges.size
-  claim if result { leave_no_shortcut(edges, costs, distances) }
-
-  for index, edge in edges {
-    amount = costs.numerators[index]
-    if is_shortcut(edge.from, edge.to, amount, distances) { return false }
-    if edge.is_two_way and is_shortcut(edge.to, edge.from, amount, distances) { return false }
-  }
-
-  true
-}
-
-// A node that has no distance is infinitely far away.
-fn is_shortcut(from: Str, to: Str, amount: Integer, distances: Map<Text, Integer>) -> Bool {
-  before = distances.get(from) else return false
-  after = distances.get(to) else return true
-  before.add(amount).compare(after) < 0
-}
-
-spec fn is_within(from: Text, to: Text, amount: Int, distances: Map<Text, Integer>) -> Bool {
-  before = distances.get(from) else return true
-  distances.get(to) is some(after) and after.value() <= before.value() + amount
-}
-
-pub spec fn leave_no_shortcut(edges: [Edge], costs: Costs, distances: Map<Text, Integer>) -> Bool {
-  every index, edge in edges {
-    is_within(edge.from, edge.to, price(costs, index), distances)
-      and (not edge.is_two_way or is_within(edge.to, edge.from, price(costs, index), distances))
-  }
-}
-
-pub proof fn no_walk_is_a_shortcut(
-  walk: Path,
-  count: Int,
-  edges: [Edge],
-  costs: Costs,
-  distances: Map<Text, Integer>,
-) {
-  require is_walk(walk, edges),
-    leave_no_shortcut(edges, costs, distances),
-    0 <= count <= walk.edges.size
-  claim is_within(walk.nodes[0], walk.nodes[count], length(costs, walk.edges[..count]), distances)
-  decreases count
-
-  if count > 0 {
-    no_walk_is_a_shortcut(walk, count - 1, edges, costs, distances)
-  }
 }

@@ -1,3 +1,4 @@
+import big { Integer }
 import ./samples { road, routes_through, street }
 
 fn thirds(numerators: [Int]) -> Costs {

@@ -1,60 +1,18 @@
-// Checks that routes have their leads. This is proved, and trusts neither the solver nor the
-// search.
+// Checks that a route has its lead, given distances from its start that leave no shortcut. This is
+// proved, and doesn't trust the search that put up the fences.
 //
 // Any other path joins its route for good at some node, by an edge that isn't the route's. If it
 // has no loop, it avoids the rest of the route until then. So it's enough to show, for each node of
 // the route, that getting there in that way costs the lead more than the route does.
 
 import big { Integer }
-import ./check_costs { leave_no_shortcut, has_no_shortcut, no_walk_is_a_shortcut }
+import ./atlas { Approach, Fence }
+import ./check_distances { leave_no_shortcut, no_walk_is_a_shortcut }
 import ./costs { Costs }
 import ./network { Edge, Path }
 import ./rules { has_its_lead, is_alternative, is_walk, length, price, revisits_a_node }
-import ./atlas as search { Approach, Atlas, Fence }
 
-// The routes have to be shortest ones. It leaves out those whose lead is 0, which need no more.
-pub fn confirms_leads(costs: Costs, edges: [Edge], routes: [Path]) -> Bool {
-  proved require costs.numerators.size == edges.size
-  claim if result {
-    every route in routes { route.lead <= 0 or has_its_lead(route, edges, costs) }
-  }
-
-  prove every route in routes { route.edges.size > 0 or has_its_lead(route, edges, costs) }
-  leading = routes.filter(route => route.lead > 0 and route.edges.size > 0)
-  if leading.is_empty() { return true }
-  (atlas, touching) = (Atlas(edges), edges_by_node(edges))
-  for start, group in leading.group_by(route => route.nodes[0]) {
-    if not confirms_leads_from(start, group, edges, atlas, touching, costs) { return false }
-  }
-
-  prove every route in leading { has_its_lead(route, edges, costs) }
-  true
-}
-
-fn confirms_leads_from(
-  start: Str,
-  routes: [Path],
-  edges: [Edge],
-  atlas: Atlas,
-  touching: Map<Text, List<Size>>,
-  costs: Costs,
-) -> Bool {
-  proved require costs.numerators.size == edges.size, lists_every_edge(touching, edges)
-  claim if result {
-    every route in routes { has_its_lead(route, edges, costs) }
-  }
-
-  (tree, distances) = (atlas.search(costs, start), atlas.distances_by_name(costs, start))
-  if not has_no_shortcut(edges, costs, distances) { return false }
-  for route in routes {
-    approaches = atlas.approaches(costs, tree, route)
-    if not confirms_lead(route, approaches, edges, touching, costs, distances) { return false }
-  }
-
-  true
-}
-
-fn edges_by_node(edges: [Edge]) -> Map<Text, List<Size>> {
+pub fn edges_by_node(edges: [Edge]) -> Map<Text, List<Size>> {
   claim lists_every_edge(result, edges)
 
   var touching = Map<Text, List<Size>>()
@@ -74,14 +32,14 @@ spec fn is_listed(touching: Map<Text, List<Size>>, node: Text, edge: Int) -> Boo
   touching.get(node) is some(listed) and any index in listed { index == edge }
 }
 
-spec fn lists_every_edge(touching: Map<Text, List<Size>>, edges: [Edge]) -> Bool {
+pub spec fn lists_every_edge(touching: Map<Text, List<Size>>, edges: [Edge]) -> Bool {
   every index, edge in edges {
     is_listed(touching, edge.from, index) and is_listed(touching, edge.to, index)
   }
 }
 
 // A leg is an edge's position along the route, and there's an approach for each.
-fn confirms_lead(
+pub fn confirms_lead(
   route: Path,
   approaches: [Approach],
   edges: [Edge],

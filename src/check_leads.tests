@@ -1,3 +1,4 @@
+import ./atlas { Atlas }
 import ./check_costs { confirms_favor }
 import ./samples { breaks_lead, others, road, routes_through, sample, street, with_leads }
 
@@ -16,7 +17,8 @@ test "no fence can vouch for a lead that's broken" {
   edges = [road("A", "B", 1), street("B", "X", 1), road("A", "X", 5)]
   (lead, costs) = (each(5, 6), Costs.current(edges))
   route = routes_through(edges, ["A B"], lead)[0]
-  distances = Atlas(edges).distances_by_name(costs, "A")
+  atlas = Atlas(edges)
+  distances = atlas.distances_by_name(atlas.search(costs, "A"), "A")
   posts = [("A", each<Int?>(none, 1)), ("B", each<Int?>(none, 6, 7)), ("X", each<Int?>(none, 5, 6))]
   var fence = Map<Text, Integer>()
   for (node, least) in posts {
