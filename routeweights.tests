@@ -1,7 +1,6 @@
-import big { Integer }
 import ./src/samples {
   breaks_lead, bypass, hub, hub_sample, knot, others, rim, road, routes_through, sample,
-  side_by_side, street, stretched, two_way, with_leads, with_parts,
+  side_by_side, small, street, stretched, two_way, with_leads, with_parts,
 }
 import ./test/support/problem { Problem, turned }
 
@@ -44,14 +43,8 @@ test "locks and ranges move the change to other edges" {
   expect adjust(tight, ["A B"]).costs.to_ints() == [7, 2, 5]
 }
 
-// Each two spokes together have to rise by 1, to match the locked rim between their ends.
-fn wheel() -> List<Edge> {
-  spokes = ["A", "B", "C"].map(node => street("Hub", node, 1))
-  spokes + [("A", "B"), ("B", "C"), ("C", "A")].map(((from, to)) => road(from, to, 3, :locked))
-}
-
 test "the smallest change may be a fraction" {
-  adjustment = adjust(wheel(), ["A B", "B C", "C A"])
+  adjustment = adjust(hub(), rim)
   expect every spoke in 0..3 { "{adjustment.costs.of_edge(spoke)}" == "3/2" }
   expect "{adjustment.total_change}" == "3/2" and adjustment.costs.to_ints() is none
 }
@@ -266,8 +259,7 @@ fn range_of(edge: Edge) -> (Int, Int) {
 
 // Returns the costs times their denominator, and that denominator.
 fn scaled(given: Costs) -> (List<Int>, Int) {
-  numerators = given.numerators.map(numerator => numerator.to_int() else panic("it's small"))
-  (numerators, given.denominator.to_int() else panic("it's small"))
+  (given.numerators.map(small), small(given.denominator))
 }
 
 test "the answer is the one that trying all costs gives" {
@@ -384,8 +376,6 @@ fn total_of(problem: Problem) -> Fraction? {
 fn tiny_sample(index: Int) -> Problem {
   if index < 300 { knot(index, 6, 4) } else { with_leads(sample(index, 4, 6, 3), index, 2) }
 }
-
-fn small(number: Integer) -> Int { number.to_int() else panic("it's small") }
 
 test "whole costs are the smallest change that trying them all gives" {
   expect_least(tiny_sample(each(0..400)), 1)

@@ -1,7 +1,6 @@
-import big { Integer }
 import ./fraction { Fraction }
 import ./outcome { Change }
-import ./samples { road, routes_through }
+import ./samples { costs_of, road, routes_through }
 
 // The route is S A B, which costs 10. Going by X costs 5, and going by Y costs 9.
 const forks: List<Edge> = [
@@ -14,8 +13,7 @@ const forks: List<Edge> = [
 ]
 
 fn accepts(new_costs: [Int], edge: Size, rivals: [Str], route: Size = 0, step: Step = 1) -> Bool {
-  one = Integer.from_int(1)
-  costs = Costs { numerators: new_costs.map(n => Integer.from_int(n)), denominator: one }
+  costs = costs_of(new_costs)
   change = Change {
     edge,
     old_cost: forks[edge].cost,
@@ -23,7 +21,7 @@ fn accepts(new_costs: [Int], edge: Size, rivals: [Str], route: Size = 0, step: S
     rivals: routes_through(forks, rivals).map(path => Rival { route, path }),
   }
 
-  total_change = Fraction(costs.scaled_change(forks), one)
+  total_change = Fraction(costs.scaled_change(forks), costs.denominator)
   adjustment = Adjustment { costs, total_change, changes: [change] }
   confirms_rivals(adjustment, forks, routes_through(forks, ["S A B"]), step)
 }

@@ -1,5 +1,5 @@
 import ./network { Allowed }
-import ./samples { road, routes_through }
+import ./samples { costs_of, road, routes_through }
 
 // The route is the direct road, which costs 9. Going by X costs 4.
 fn fork(direct: Allowed, first_leg: Allowed) -> List<Edge> {
@@ -15,15 +15,8 @@ fn reason(edges: [Edge], nodes: Str, weight: Int, route: Size = 0) -> Reason {
 
 fn accepts_as_least(new_costs: [Int], weight: Int, scale: Int) -> Bool {
   edges = fork(:between(0, 99), :between(0, 99))
-  costs = Costs {
-    numerators: new_costs.map(n => Integer.from_int(n)),
-    denominator: Integer.from_int(1),
-  }
-
-  reasons = [reason(edges, "A X B", weight)]
-  confirms_least_change(costs, reasons, Integer.from_int(scale), edges, routes_through(edges, [
-    "A B",
-  ]))
+  (reasons, routes) = ([reason(edges, "A X B", weight)], routes_through(edges, ["A B"]))
+  confirms_least_change(costs_of(new_costs), reasons, Integer.from_int(scale), edges, routes)
 }
 
 test "the smallest change is accepted with the right weights" {

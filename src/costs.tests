@@ -1,15 +1,13 @@
-fn halves(numerators: [Int]) -> Costs {
-  Costs { numerators: numerators.map(n => Integer.from_int(n)), denominator: Integer.from_int(2) }
-}
+import ./samples { costs_of }
 
 test "each cost is given in lowest terms" {
-  costs = halves([3, 4])
+  costs = costs_of([3, 4], 2)
   expect "{costs.of_edge(0)}" == "3/2" and "{costs.of_edge(1)}" == "2"
 }
 
 test "costs become Ints only if all of them are whole" {
-  expect halves([2, 4]).to_ints() == [1, 2]
-  expect halves([2, 3]).to_ints() is none
+  expect costs_of([2, 4], 2).to_ints() == [1, 2]
+  expect costs_of([2, 3], 2).to_ints() is none
 }
 
 test "a path may cost more than an Int holds" {

@@ -23,21 +23,18 @@ test "each change is followed by its rivals" {
 }
 
 test "a new cost that's a fraction is given exactly, and so is the total" {
-  spokes = ["A", "B", "C"].map(node => street("Hub", node, 1))
-  edges =
-    spokes + [("A", "B"), ("B", "C"), ("C", "A")].map(((from, to)) => road(from, to, 3, :locked))
-  routes = routes_through(edges, ["A B", "B C", "C A"])
+  (edges, routes) = (hub(), routes_through(hub(), rim))
   expect report(solve(edges, routes), edges, routes) == """
     Change 3 costs, by 3/2 in all.
-    Set edge 0 (Hub <> A) from 1 to 3/2, or else:
-      A > Hub > B beats route 0 (A > B)
-      C > Hub > A beats route 2 (C > A)
-    Set edge 1 (Hub <> B) from 1 to 3/2, or else:
-      A > Hub > B beats route 0 (A > B)
-      B > Hub > C beats route 1 (B > C)
-    Set edge 2 (Hub <> C) from 1 to 3/2, or else:
-      B > Hub > C beats route 1 (B > C)
-      C > Hub > A beats route 2 (C > A)
+    Set edge 0 (H <> A) from 1 to 3/2, or else:
+      A > H > B beats route 0 (A > B)
+      C > H > A beats route 2 (C > A)
+    Set edge 1 (H <> B) from 1 to 3/2, or else:
+      A > H > B beats route 0 (A > B)
+      B > H > C beats route 1 (B > C)
+    Set edge 2 (H <> C) from 1 to 3/2, or else:
+      B > H > C beats route 1 (B > C)
+      C > H > A beats route 2 (C > A)
     """
 }
 

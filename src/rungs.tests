@@ -1,5 +1,4 @@
-import big { Integer }
-import ./samples { road }
+import ./samples { costs_of, road }
 
 test "the nearest rungs are those that counting finds" {
   (cost, step, value) = (each(0..13), each(1..7), each(0..13))
@@ -16,12 +15,7 @@ test "a current cost is a rung even if the next multiple wouldn't fit in an Int"
 }
 
 fn fits_fives(numerators: [Int], denominator: Int = 1) -> Bool {
-  costs = Costs {
-    numerators: numerators.map(n => Integer.from_int(n)),
-    denominator: Integer.from_int(denominator),
-  }
-
-  are_in_steps(costs, [road("A", "B", 7), road("B", "C", 10)], 5)
+  are_in_steps(costs_of(numerators, denominator), [road("A", "B", 7), road("B", "C", 10)], 5)
 }
 
 test "a cost may miss the step only if it hasn't moved" {

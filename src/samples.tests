@@ -1,7 +1,9 @@
 // Networks for the tests, and a slow, plain model to compare the package with.
 
+import big { Integer }
 import random
 import ../test/support/problem { Problem }
+import ./costs { Costs }
 import ./network { Allowed, Edge, Path }
 
 pub fn road(from: Str, to: Str, cost: Int, allowed: Allowed = :between(0, 99)) -> Edge {
@@ -16,6 +18,15 @@ pub fn street(from: Str, to: Str, cost: Int, allowed: Allowed = :between(0, 99))
 pub fn routes_through(edges: [Edge], texts: [Str], lead: Int = 0) -> List<Path> {
   texts.map(text => Path.through(edges, text.words().list(), lead))
 }
+
+pub fn costs_of(numerators: [Int], denominator: Int = 1) -> Costs {
+  Costs {
+    numerators: numerators.map(numerator => Integer.from_int(numerator)),
+    denominator: Integer.from_int(denominator),
+  }
+}
+
+pub fn small(number: Integer) -> Int { number.to_int() else panic("the test's numbers are small") }
 
 // Returns every path from a node that has no loop, including the one that goes nowhere.
 pub fn paths_from(edges: [Edge], start: Str) -> List<Path> {
@@ -148,12 +159,20 @@ pub fn hub_sample(seed: Int) -> Problem {
   Problem { edges, routes }
 }
 
-// The ticket's two networks. A to B is locked at 4, and going by X ties with it.
+// Going from A to C by way of B costs 4, and going straight there costs 3.
+pub const triangle: List<Edge> = [
+  road("A", "B", 2, :between(1, 3)),
+  road("B", "C", 2, :locked),
+  street("C", "A", 3, :between(0, 9)),
+]
+
+// A to B is locked at 4, and going by X ties with it.
 pub fn bypass() -> List<Edge> {
   [road("A", "B", 4, :locked), road("A", "X", 2, :locked), road("X", "B", 2, :between(1, 9))]
 }
 
-// Three spokes from H come first, and then the locked rim. The suffix is added to each name.
+// Three spokes from H come first, and then the locked rim. Each two spokes together have to rise by
+// 1, to match the rim between their ends. The suffix is added to each name.
 pub fn hub(suffix: Str = "") -> List<Edge> {
   [h, a, b, c] = ["H", "A", "B", "C"].map(name => name + suffix) else panic("there are four")
   [a, b, c].map(node => street(h, node, 1, :between(1, 9)))
@@ -162,7 +181,7 @@ pub fn hub(suffix: Str = "") -> List<Edge> {
 
 pub const rim: [Str] = ["A B", "B C", "C A"]
 
-// The networks of the ticket on steps.
+// This and `wide_hub` have their costs in tens, which leaves room for steps.
 pub fn wide_bypass() -> List<Edge> {
   [road("A", "B", 20, :locked), road("A", "X", 10, :locked), road("X", "B", 10, :between(1, 42))]
 }

@@ -1,3 +1,5 @@
+import ./samples { small }
+
 fn Solver.at_most(edit self, coefficients: [Int], limit: Int) {
   terms = List.filled_by(coefficients.size, variable => Term {
     variable,
@@ -170,8 +172,6 @@ test "a solver whose every pivot stalls still ends, with a true verdict" (
     }
   }
 }
-
-fn small(number: Integer) -> Int { number.to_int() else panic("the test's numbers are small") }
 
 fn is_met(inequality: Inequality, point: [Int], denominator: Int) -> Bool {
   var sum = 0

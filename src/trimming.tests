@@ -1,13 +1,12 @@
 import ./check_changes { confirms_rivals }
 import ./check_costs { confirms_favor }
 import ./network { Allowed }
-import ./samples { bypass, length, others, road, routes_through, sample, street }
+import ./samples { bypass, costs_of, length, others, road, routes_through, sample, street }
 
 fn trimmed(edges: [Edge], routes: [Path], ints: [Int], step: Step = 1) -> Adjustment? {
-  one = Integer.from_int(1)
-  costs = Costs { numerators: ints.map(n => Integer.from_int(n)), denominator: one }
+  fit = Fit { costs: costs_of(ints), reasons: [], scale: Integer.from_int(1) }
   var fitter = Fitter(edges, routes)
-  trim(edit fitter, Fit { costs, reasons: [], scale: one }, step, 1_000_000)
+  trim(edit fitter, fit, step, 1_000_000)
 }
 
 test "a change goes back as far as the lead allows, which may be all the way" {

@@ -5,7 +5,9 @@ import tasks
 import ../routeweights { WholeAdjustment, default_effort, solve, solve_whole }
 import ../test/support/problem { Problem }
 import ./network { Allowed, Edge, Path }
-import ./samples { bypass, hub, rim, road, routes_through, strands, street, wide_bypass, wide_hub }
+import ./samples {
+  bypass, hub, rim, road, routes_through, small, strands, street, wide_bypass, wide_hub,
+}
 
 fn whole(
   edges: [Edge],
@@ -25,10 +27,7 @@ fn spokes_of(found: WholeAdjustment) -> List<Int> {
 }
 
 fn total_and_floor(found: WholeAdjustment) -> (Int, Int) {
-  (
-    found.adjustment.total_change.to_int() else panic("it's whole"),
-    found.floor.to_int() else panic("it's small"),
-  )
+  (found.adjustment.total_change.to_int() else panic("it's whole"), small(found.floor))
 }
 
 test "halves round a hub become whole, at the least extra change" {
@@ -138,7 +137,7 @@ test "halves that no one edge is to blame for are ruled out across their ranges"
   expect solve_whole(problem.edges, problem.routes) is :needs_fractions(_)
 }
 
-test "a dive that could go on across the ranges is left for one that ends" {
+test "a descent that could go on across the ranges is left for one that ends" {
   problem = twin_hubs(each(0..50), 65_535, :between(each(0, 1), 3))
   expect solve_whole(problem.edges, problem.routes, 1_000_000) is :whole(found)
     and found.is_smallest()
