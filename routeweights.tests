@@ -1,6 +1,10 @@
+// Tests of `solve`, by example and then against the model. Those of `solve_whole` are in
+// src/whole.tests, and those of the reports are in src/report.tests.
+
+import ./src/model { breaks_lead, least_change, others, range_of }
 import ./src/samples {
-  breaks_lead, bypass, hub, hub_sample, knot, others, rim, road, routes_through, sample,
-  side_by_side, small, street, stretched, two_way, with_leads, with_parts,
+  bypass, hub, hub_sample, rim, road, routes_through, sample, small, street, two_way, with_leads,
+  with_parts,
 }
 import ./test/support/problem { Problem, turned }
 
@@ -218,45 +222,6 @@ test "leads round a hub are shared among its spokes" {
   expect "{adjustment.total_change}" == total
 }
 
-// The model tries every way to give each edge a multiple of step / parts or leave it as it is, and
-// returns the least total change that favors the routes, in those parts.
-fn least_change(problem: Problem, parts: Int, step: Int = 1) -> Int? {
-  contests =
-    problem.routes.flat_map(route => others(problem.edges, route).map(path => (route, path)))
-  choices = problem.edges.map(edge => {
-    (lowest, highest) = range_of(edge)
-    List
-      .filled_by((highest - lowest) * parts + 1, n => lowest * parts + n)
-      .filter(cost => cost % step == 0 or cost == edge.cost * parts)
-  })
-
-  var chosen = List.filled(choices.size, 0), least: Int? = none
-  loop {
-    costs = List.filled_by(choices.size, edge => choices[edge][chosen[edge]])
-    if contests.all(((route, path)) => not breaks_lead(path, route, costs, parts)) {
-      var change = 0
-      for index, edge in problem.edges { change += (costs[index] - edge.cost * parts).abs() }
-      least = min(least else change, change)
-    }
-
-    var carry = 0
-    while carry < chosen.size and chosen[carry] == choices[carry].size - 1 {
-      chosen[carry] = 0
-      carry += 1
-    }
-
-    if carry == chosen.size { return least }
-    chosen[carry] += 1
-  }
-}
-
-fn range_of(edge: Edge) -> (Int, Int) {
-  match edge.allowed {
-    :locked => (edge.cost, edge.cost)
-    :between(lowest, highest) => (lowest, highest)
-  }
-}
-
 // Returns the costs times their denominator, and that denominator.
 fn scaled(given: Costs) -> (List<Int>, Int) {
   (given.numerators.map(small), small(given.denominator))
@@ -370,156 +335,4 @@ fn total_of(problem: Problem) -> Fraction? {
   } else {
     none
   }
-}
-
-// Knots often need fractions, and the others have parallel edges, loops and conflicts.
-fn tiny_sample(index: Int) -> Problem {
-  if index < 300 { knot(index, 6, 4) } else { with_leads(sample(index, 4, 6, 3), index, 2) }
-}
-
-test "whole costs are the smallest change that trying them all gives" {
-  expect_least(tiny_sample(each(0..400)), 1)
-}
-
-test "costs in steps are the smallest change that trying them all gives" {
-  set_time_limit(120s)
-  (index, step, stray) = (each(0..400), each(2, 5), each(0.0, 0.3, 1.0))
-  expect_least(stretched(tiny_sample(index), index, step, stray), step)
-}
-
-test "so are costs in steps that are wide for the ranges" {
-  expect_least(tiny_sample(each(0..400)), each(2, 3, 5))
-}
-
-fn expect_least(problem: Problem, step: Int) {
-  least = least_change(problem, 1, step)
-  match solve_whole(problem.edges, problem.routes, step: step) {
-    :whole(found) => {
-      expect found.adjustment.total_change.to_int() == least and found.floor.to_int() == least
-      expect_usable(found.adjustment, problem, step)
-    }
-    :impossible(conflict) =>
-      expect least is none and solve(problem.edges, problem.routes) == :impossible(conflict)
-    :needs_fractions(adjustment) =>
-      expect least is none and solve(problem.edges, problem.routes) == :adjusted(adjustment)
-    :undecided(_) => panic("the default effort is enough")
-  }
-}
-
-// Returns the step that a report's verdict speaks of.
-fn step_in(text: Str) -> Int {
-  if text.contains("whole costs") { return 1 }
-  rest = text.cut_text("costs in steps of ").1 else panic("the report says which costs it means")
-  rest.cut(' ').0.to_int() else panic("the step is a number")
-}
-
-test "a report's verdict is of the step that was solved with, and trying all costs bears it out" {
-  (problem, step, effort) = (tiny_sample(each(0..400)), each(1, 2, 3), each(0, default_effort))
-  outcome = solve_whole(problem.edges, problem.routes, effort, step)
-  text = report_whole(outcome, problem.edges, problem.routes)
-  if outcome is not :impossible(_) {
-    least = least_change(problem, 1, step_in(text))
-    if text.starts_with("No ") { expect least is none }
-    if text.contains("That's the smallest change") {
-      expect least is some(total) and (total == 0 or text.contains(", by {total} in all."))
-    }
-
-    expect step_in(text) == step
-  }
-
-  expect text == report_whole(outcome, problem.edges, problem.routes, step)
-}
-
-test "many of the tiny samples take a search, with either result" {
-  (step, stray) = each((1, 0.0), (5, 0.0), (5, 0.3), (5, 1.0))
-  var whole = 0, hopeless = 0
-  for index in 0..400 {
-    problem = stretched(tiny_sample(index), index, step, stray)
-    if solve_whole(problem.edges, problem.routes, 0, step) is not :undecided(_) { continue }
-    if solve_whole(problem.edges, problem.routes, step: step) is :whole(_) {
-      whole += 1
-    } else {
-      hopeless += 1
-    }
-  }
-
-  expect min(whole, hopeless) >= 30
-}
-
-test "a dozen edges with costs up to 20 are settled at the default effort" {
-  problem = knot(each(0..500), 12, 20)
-  outcome = solve_whole(problem.edges, problem.routes, step: each(1, 2, 5))
-  expect outcome is :needs_fractions(_) or (outcome is :whole(found) and found.is_smallest())
-}
-
-// Costs that needn't be the best are still in steps and allowed, meet the leads, and name their
-// rivals.
-fn expect_usable(adjustment: Adjustment, problem: Problem, step: Int) {
-  costs = adjustment.costs.to_ints() else panic("the costs are whole")
-  for route in problem.routes {
-    expect others(problem.edges, route).all(path => not breaks_lead(path, route, costs))
-  }
-
-  for index, edge in problem.edges {
-    expect range_of(edge).0 <= costs[index] <= range_of(edge).1
-    if costs[index] == edge.cost { continue }
-    expect costs[index] % step == 0
-    change =
-      adjustment.changes.first_where(listed => listed.edge == index) else panic("it's listed")
-    var undone = copy costs
-    undone[index] += (edge.cost - costs[index]).clamp(-step, step)
-    expect not change.rivals.is_empty() and change.rivals.all(rival => {
-      route = problem.routes[rival.route]
-      others(problem.edges, route).has(rival.path) and breaks_lead(rival.path, route, undone)
-    })
-  }
-}
-
-// Raises the effort a little at a time until the problem is settled, and returns each new total and
-// floor on the way.
-fn progress(problem: Problem, step: Int) -> List<(Int, Int)> {
-  :adjusted(fractional) = solve(problem.edges, problem.routes) else return []
-  var seen = List<(Int, Int)>(), effort = 0
-  loop {
-    match solve_whole(problem.edges, problem.routes, effort, step) {
-      :whole(found) => {
-        expect_usable(found.adjustment, problem, step)
-        (total, floor) = (small(found.adjustment.total_change.numerator), small(found.floor))
-        least = fractional.total_change
-        expect small(least.numerator) <= floor * small(least.denominator) and floor <= total
-        expect found.is_smallest() == (floor == total)
-        if seen.last() is some(last) { expect total <= last.0 and floor >= last.1 }
-        seen.push_unique((total, floor))
-        if total == floor { return seen }
-      }
-      :undecided(adjustment) => {
-        expect seen.is_empty() and adjustment == fractional
-        expect fractional.changes.any(
-          change => not (change.new_cost.to_int() is some(cost) and cost % step == 0)
-        )
-      }
-      :needs_fractions(_) => {
-        expect seen.is_empty()
-        return seen
-      }
-      :impossible(_) => panic("fractions would do")
-    }
-
-    effort += 200 + effort / 4
-  }
-}
-
-test "more effort never gives a worse answer, and enough gives the best" {
-  set_time_limit(120s)
-  step = each(1, 5)
-  var unsettled = 0, improved = 0
-  for seed in 0..250 {
-    problem = side_by_side([knot(seed, 14, 20), hub_sample(seed)])
-    seen = progress(stretched(problem, seed, step, if seed % 2 == 0 { 0.0 } else { 0.3 }), step)
-    if seen.size > 1 { unsettled += 1 }
-    if seen.size > 1 and seen[0].0 > seen[seen.size - 1].0 { improved += 1 }
-  }
-
-  // Otherwise a change to the samples could leave nothing to compare.
-  expect unsettled >= 20 and improved >= 5
 }

@@ -1,4 +1,5 @@
-import ./samples { alternatives, length, road, sample, street }
+import ./model { alternatives, length }
+import ./samples { road, sample, street }
 
 fn shortest(edges: [Edge], start: Str, end: Str) -> Path? {
   atlas = Atlas(edges)

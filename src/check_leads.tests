@@ -1,6 +1,7 @@
 import ./atlas { Atlas }
 import ./check_costs { confirms_favor }
-import ./samples { breaks_lead, others, road, routes_through, sample, street, with_leads }
+import ./model { breaks_lead, others }
+import ./samples { road, routes_through, sample, street, with_leads }
 
 test "costs are accepted just when trying every path shows that the leads are met" {
   seed = each(0..2000)

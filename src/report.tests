@@ -1,9 +1,10 @@
 import big { Integer }
 import sim
 import tasks
-import ../routeweights { solve, solve_whole }
+import ../routeweights { default_effort, solve, solve_whole }
+import ./model { alternatives, least_change }
 import ./samples {
-  alternatives, bypass, hub, rim, road, routes_through, sample, street, wide_bypass, wide_hub,
+  bypass, hub, rim, road, routes_through, sample, street, tiny_sample, wide_bypass, wide_hub,
 }
 
 fn report_on(edges: [Edge], route: Str, lead: Int = 0) -> Text {
@@ -240,6 +241,30 @@ test "a report that's given another step isn't accepted, whatever the outcome" {
   outcome = solve_whole(edges, routes, effort, step: 5)
   sim.allow_panics(1)
   expect tasks.isolated(() => report_whole(outcome, edges, routes, other)) fails tasks.StopReport(_)
+}
+
+// Returns the step that a report's verdict speaks of.
+fn step_in(text: Str) -> Int {
+  if text.contains("whole costs") { return 1 }
+  rest = text.cut_text("costs in steps of ").1 else panic("the report says which costs it means")
+  rest.cut(' ').0.to_int() else panic("the step is a number")
+}
+
+test "a report's verdict is of the step that was solved with, and trying all costs bears it out" {
+  (problem, step, effort) = (tiny_sample(each(0..400)), each(1, 2, 3), each(0, default_effort))
+  outcome = solve_whole(problem.edges, problem.routes, effort, step)
+  text = routeweights.report_whole(outcome, problem.edges, problem.routes)
+  if outcome is not :impossible(_) {
+    least = least_change(problem, 1, step_in(text))
+    if text.starts_with("No ") { expect least is none }
+    if text.contains("That's the smallest change") {
+      expect least is some(total) and (total == 0 or text.contains(", by {total} in all."))
+    }
+
+    expect step_in(text) == step
+  }
+
+  expect text == routeweights.report_whole(outcome, problem.edges, problem.routes, step)
 }
 
 // The paths that a reader could take these words to mean.

@@ -1,7 +1,6 @@
 import ./network { Edge }
-import ./samples {
-  alternatives, breaks_lead, length, others, road, routes_through, sample, street, with_leads,
-}
+import ./model { alternatives, breaks_lead, length, others }
+import ./samples { road, routes_through, sample, street, with_leads }
 
 fn rivals_of(edges: [Edge], route: Str, lead: Int = 0) -> List<Text> {
   rivals = find_rivals(Atlas(edges), Costs.current(edges), routes_through(edges, [route], lead))

@@ -1,5 +1,6 @@
 import ./network { Allowed }
-import ./samples { others, road, routes_through, sample, stretched, wide_bypass, with_leads }
+import ./model { others }
+import ./samples { road, routes_through, sample, stretched, wide_bypass, with_leads }
 
 fn extra_over_x(edges: [Edge], lead: Int, step: Step, start: Str = "A") -> Int {
   rival = Rival { route: 0, path: routes_through(edges, ["{start} X B"])[0] }

@@ -1,9 +1,10 @@
-// Networks for the tests, and a slow, plain model to compare the package with.
+// Networks for the tests, and the helpers that they share.
 
 import big { Integer }
 import random
 import ../test/support/problem { Problem }
 import ./costs { Costs }
+import ./model { length, paths_from }
 import ./network { Allowed, Edge, Path }
 
 pub fn road(from: Str, to: Str, cost: Int, allowed: Allowed = :between(0, 99)) -> Edge {
@@ -27,43 +28,6 @@ pub fn costs_of(numerators: [Int], denominator: Int = 1) -> Costs {
 }
 
 pub fn small(number: Integer) -> Int { number.to_int() else panic("the test's numbers are small") }
-
-// Returns every path from a node that has no loop, including the one that goes nowhere.
-pub fn paths_from(edges: [Edge], start: Str) -> List<Path> {
-  var paths: List<Path> = [Path { nodes: [start], edges: [] }], next = 0
-  while next < paths.size {
-    path = copy paths[next]
-    here = path.nodes[path.edges.size]
-    for index, edge in edges {
-      if edge.from != here and not (edge.is_two_way and edge.to == here) { continue }
-      there = if edge.from == here { edge.to } else { edge.from }
-      if not path.nodes.has(there) {
-        paths.push(Path { nodes: path.nodes + [there], edges: path.edges + [index] })
-      }
-    }
-
-    next += 1
-  }
-
-  paths
-}
-
-// Returns every path between a route's ends that has no loop, including the route.
-pub fn alternatives(edges: [Edge], route: Path) -> List<Path> {
-  paths_from(edges, route.nodes[0]).filter(path => path.nodes.last() == route.nodes.last())
-}
-
-pub fn length(path: Path, costs: [Int]) -> Int { path.edges.sum(edge => costs[edge]) }
-
-// Returns the paths that a route's lead is over.
-pub fn others(edges: [Edge], route: Path) -> List<Path> {
-  alternatives(edges, route).filter(path => path.edges != route.edges)
-}
-
-// The costs are in parts of a whole.
-pub fn breaks_lead(path: Path, route: Path, costs: [Int], parts: Int = 1) -> Bool {
-  length(path, costs) < length(route, costs) + route.lead * parts
-}
 
 pub fn with_leads(take problem: Problem, seed: Int, top_lead: Int) -> Problem {
   var rng = random.stream(seed, 1)
@@ -233,6 +197,11 @@ pub fn knot(seed: Int, edge_count: Size, top_cost: Int) -> Problem {
   }
 
   Problem { edges, routes }
+}
+
+// Knots often need fractions, and the others have parallel edges, loops and conflicts.
+pub fn tiny_sample(index: Int) -> Problem {
+  if index < 300 { knot(index, 6, 4) } else { with_leads(sample(index, 4, 6, 3), index, 2) }
 }
 
 // Makes a few strands from A to B, with up to `edge_count` edges in all. The routes are some

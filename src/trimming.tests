@@ -1,7 +1,8 @@
 import ./check_changes { confirms_rivals }
 import ./check_costs { confirms_favor }
 import ./network { Allowed }
-import ./samples { bypass, costs_of, length, others, road, routes_through, sample, street }
+import ./model { length, others }
+import ./samples { bypass, costs_of, road, routes_through, sample, street }
 
 fn trimmed(edges: [Edge], routes: [Path], ints: [Int], step: Step = 1) -> Adjustment? {
   fit = Fit { costs: costs_of(ints), reasons: [], scale: Integer.from_int(1) }

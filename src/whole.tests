@@ -1,12 +1,17 @@
+// Tests of `solve_whole`, by example and then against the model.
+
 import big { Integer }
 import random
 import sim
 import tasks
-import ../routeweights { WholeAdjustment, default_effort, solve, solve_whole }
+import ../routeweights { default_effort, solve, solve_whole }
 import ../test/support/problem { Problem }
+import ./model { breaks_lead, least_change, others, range_of }
 import ./network { Allowed, Edge, Path }
+import ./outcome { WholeAdjustment }
 import ./samples {
-  bypass, hub, rim, road, routes_through, small, strands, street, wide_bypass, wide_hub,
+  bypass, hub, hub_sample, knot, rim, road, routes_through, side_by_side, small, strands, street,
+  stretched, tiny_sample, wide_bypass, wide_hub,
 }
 
 fn whole(
@@ -356,4 +361,127 @@ test "any few strands are settled at once, whatever their costs and the step" {
   outcome = solve_whole(problem.edges, problem.routes, brief_effort, step: each(2, 5, 10))
   expect outcome is :impossible(_) | :needs_fractions(_)
     or (outcome is :whole(found) and found.is_smallest())
+}
+
+test "whole costs are the smallest change that trying them all gives" {
+  expect_least(tiny_sample(each(0..400)), 1)
+}
+
+test "costs in steps are the smallest change that trying them all gives" {
+  set_time_limit(120s)
+  (index, step, stray) = (each(0..400), each(2, 5), each(0.0, 0.3, 1.0))
+  expect_least(stretched(tiny_sample(index), index, step, stray), step)
+}
+
+test "so are costs in steps that are wide for the ranges" {
+  expect_least(tiny_sample(each(0..400)), each(2, 3, 5))
+}
+
+fn expect_least(problem: Problem, step: Int) {
+  least = least_change(problem, 1, step)
+  match solve_whole(problem.edges, problem.routes, step: step) {
+    :whole(found) => {
+      expect found.adjustment.total_change.to_int() == least and found.floor.to_int() == least
+      expect_usable(found.adjustment, problem, step)
+    }
+    :impossible(conflict) =>
+      expect least is none and solve(problem.edges, problem.routes) == :impossible(conflict)
+    :needs_fractions(adjustment) =>
+      expect least is none and solve(problem.edges, problem.routes) == :adjusted(adjustment)
+    :undecided(_) => panic("the default effort is enough")
+  }
+}
+
+test "many of the tiny samples take a search, with either result" {
+  (step, stray) = each((1, 0.0), (5, 0.0), (5, 0.3), (5, 1.0))
+  var whole = 0, hopeless = 0
+  for index in 0..400 {
+    problem = stretched(tiny_sample(index), index, step, stray)
+    if solve_whole(problem.edges, problem.routes, 0, step) is not :undecided(_) { continue }
+    if solve_whole(problem.edges, problem.routes, step: step) is :whole(_) {
+      whole += 1
+    } else {
+      hopeless += 1
+    }
+  }
+
+  expect min(whole, hopeless) >= 30
+}
+
+test "a dozen edges with costs up to 20 are settled at the default effort" {
+  problem = knot(each(0..500), 12, 20)
+  outcome = solve_whole(problem.edges, problem.routes, step: each(1, 2, 5))
+  expect outcome is :needs_fractions(_) or (outcome is :whole(found) and found.is_smallest())
+}
+
+// Costs that needn't be the best are still in steps and allowed, meet the leads, and name their
+// rivals.
+fn expect_usable(adjustment: Adjustment, problem: Problem, step: Int) {
+  costs = adjustment.costs.to_ints() else panic("the costs are whole")
+  for route in problem.routes {
+    expect others(problem.edges, route).all(path => not breaks_lead(path, route, costs))
+  }
+
+  for index, edge in problem.edges {
+    expect range_of(edge).0 <= costs[index] <= range_of(edge).1
+    if costs[index] == edge.cost { continue }
+    expect costs[index] % step == 0
+    change =
+      adjustment.changes.first_where(listed => listed.edge == index) else panic("it's listed")
+    var undone = copy costs
+    undone[index] += (edge.cost - costs[index]).clamp(-step, step)
+    expect not change.rivals.is_empty() and change.rivals.all(rival => {
+      route = problem.routes[rival.route]
+      others(problem.edges, route).has(rival.path) and breaks_lead(rival.path, route, undone)
+    })
+  }
+}
+
+// Raises the effort a little at a time until the problem is settled, and returns each new total and
+// floor on the way.
+fn progress(problem: Problem, step: Int) -> List<(Int, Int)> {
+  :adjusted(fractional) = solve(problem.edges, problem.routes) else return []
+  var seen = List<(Int, Int)>(), effort = 0
+  loop {
+    match solve_whole(problem.edges, problem.routes, effort, step) {
+      :whole(found) => {
+        expect_usable(found.adjustment, problem, step)
+        (total, floor) = (small(found.adjustment.total_change.numerator), small(found.floor))
+        least = fractional.total_change
+        expect small(least.numerator) <= floor * small(least.denominator) and floor <= total
+        expect found.is_smallest() == (floor == total)
+        if seen.last() is some(last) { expect total <= last.0 and floor >= last.1 }
+        seen.push_unique((total, floor))
+        if total == floor { return seen }
+      }
+      :undecided(adjustment) => {
+        expect seen.is_empty() and adjustment == fractional
+        expect fractional.changes.any(
+          change => not (change.new_cost.to_int() is some(cost) and cost % step == 0)
+        )
+      }
+      :needs_fractions(_) => {
+        expect seen.is_empty()
+        return seen
+      }
+      :impossible(_) => panic("fractions would do")
+    }
+
+    effort += 200 + effort / 4
+  }
+}
+
+test "more effort never gives a worse answer, and enough gives the best" {
+  set_time_limit(120s)
+  step = each(1, 5)
+  var unsettled = 0, improved = 0
+  for seed in 0..250 {
+    problem = side_by_side([knot(seed, 14, 20), hub_sample(seed)])
+    seen = progress(stretched(problem, seed, step, if seed % 2 == 0 { 0.0 } else { 0.3 }), step)
+    if seen.size > 1 { unsettled += 1 }
+    if seen.size > 1 and seen[0].0 > seen[seen.size - 1].0 { improved += 1 }
+  }
+
+  // Otherwise a change to the samples could leave nothing to compare.
+  expect unsettled >= 20 and improved >= 5
 }
