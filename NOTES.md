@@ -32,15 +32,12 @@ unless I give one, and then they're just whole costs.
     conflict.
 
 ## Other rules
-- The total change is the sum of how far each edge's cost moves, up or down.
-- An edge is one-way unless it's marked two-way, and then both directions share one cost.
 - A route of one node and no edges is accepted, and has any lead.
 - A path that takes a parallel edge is another path, even though it visits the route's nodes.
 - A rival needn't be the cheapest path that takes one detour from its route.
 - Where one route asks for all that another does, rivals and conflicts name the one that asks for
   more, or else the first. That goes for a part or a repeat with no larger a lead, and for its
   reverse if all edges are two-way.
-- At an effort of 0, I get costs only if the best fractional ones are in steps.
 - A report gives a rival by its nodes, and by its edges too if another path visits the same nodes.
   It prints the nodes' names as they are, even if they hold " > " or a line break.
 - A report gives the lead that a rival would break, and says "beats" only where the lead is 0.
@@ -48,9 +45,3 @@ unless I give one, and then they're just whole costs.
   When I asked for whole costs and got none, it doesn't tell me to set the fractional ones.
 - With a step above 1, a report gives the step wherever it would speak of whole costs. If I get no
   costs to set, it marks each change that misses the step.
-- At the default effort, a dozen edges with costs and ranges up to 20 are settled exactly, with any
-  step. A backbone of 150 sites and 150 routes gets whole costs within 2% of the floor, in under a
-  minute. So does one of 60 sites and 60 routes, with every cost at 10, and a step and leads of 5. A
-  full table of 100 sites gets them within 10%.
-- Routes to one place take at most three times as long as the same routes from it, with the edges
-  turned round. A full table takes at most twice as long as a thinned one.
