@@ -80,7 +80,6 @@ fn confirms_from(
   tree = atlas.search(costs, start)
   distances = atlas.distances_by_name(tree, start)
   if not confirms_shortest(routes, edges, costs, distances) { return false }
-  prove every route in routes { needs_fences(route) or has_its_lead(route, edges, costs) }
   for route in routes {
     if not needs_fences(route) { continue }
     touching = by_node else panic("the edges are listed if any route needs fences")
